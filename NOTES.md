@@ -1,0 +1,19 @@
+# Notes
+
+## Open questions
+- **Does a recovery plan also restore the steps before it?** The spec doesn't say. We take the safer reading: it stands in for its own step's undo only, and every earlier step is still reversed. A step that needs no reversing, such as a backup, is given an undo time of 0.
+- **Who may approve?** The spec names no roles. Anyone who can write to the folder may, and the name that they type isn't verified.
+- **May a window be in the past?** It may. Nothing is compared with today's date.
+
+## Rules that must always hold
+1. My plan passes exactly when finishing, and recovering from any one failed step, both fit the window and keep clear of freezes and other approved work.
+2. The time to recover counts the failed step and every step before it.
+3. If I keep to a deadline on the run sheet, I have time to back out. A minute later, I don't.
+4. I can't submit, and nobody can approve, a plan that doesn't pass, or that has an irreversible step with no recovery plan.
+5. What was approved is what the approver saw, and it doesn't change while it's approved.
+6. Approving someone else's change never takes time away from mine.
+7. What I've saved isn't lost to a crash, or overwritten by a colleague who hadn't seen it.
+
+## Other rules
+- A failure is assumed to show at the worst time, which is the end of the step's check.
+- Ending on the very minute that the window closes, or that a freeze begins, fits.
