@@ -1,0 +1,47 @@
+// What an engineer enters: a window, and the steps to take in it.
+import unicode
+
+// Whole minutes since 1970 began in UTC, up to the end of 9999. Counting these, and not times on a
+// local clock, keeps sums right on a night when the clocks change.
+pub type Instant = Int where 0 <= it < 4_223_371_680
+
+pub data Span { start: Instant, end: Instant } where start < end, "must end after it starts"
+
+// A year is far beyond any window, and keeps sums of durations from overflowing.
+pub const max_minutes = 365 * 24 * 60
+
+pub type Minutes = Int where 0 <= it <= max_minutes
+pub type StepMinutes = Int where 1 <= it <= max_minutes
+pub type Words = Text where not unicode.trim(it).is_empty(), "can't be blank"
+
+// A service has one spelling, so that a freeze on "Payments" also stops work on "payments".
+pub type Service = Text where not it.is_empty() and it == service_key(it), "must be in lower case"
+
+pub fn service_key(name: Str) -> Text { unicode.name_key(name).words().list().join(" ") }
+
+pub data Procedure { text: Words, minutes: Minutes }
+
+// A draft may have an irreversible step whose recovery plan hasn't been written yet.
+pub type Reversal = undo(Procedure) | irreversible(recovery: Procedure?)
+
+pub data Step {
+  title: Words,
+  minutes: StepMinutes,
+  services: List<Service>,
+  check: Procedure,
+  reversal: Reversal,
+}
+
+// The undo procedure, or the recovery plan that stands in for it.
+pub fn Step.way_back(self) -> Procedure? {
+  match @reversal {
+    :undo(procedure) => procedure
+    :irreversible(recovery) => recovery
+  }
+}
+
+pub fn Step.lacks_recovery(self) -> Bool { @reversal is :irreversible(none) }
+
+pub data Plan { title: Words, engineer: Words, window: Span, steps: List<Step> = [] }
+
+expect service_key("  Card   Payments ") == "card payments"

@@ -1,0 +1,34 @@
+// Plans that several modules' tests share.
+import ./plan { Instant, Minutes, Plan, Procedure, Service, Span, Step, StepMinutes }
+
+// A time in UTC on the night of Saturday 9 January 2027. Hours before noon are on the Sunday.
+pub fn at(hour: Int, minute: Int = 0) -> Instant {
+  day = if hour < 12 { 20_828 } else { 20_827 }
+  (day * 24 + hour) * 60 + minute
+}
+
+// Its check takes 5 minutes more.
+pub fn step(service: Service, minutes: StepMinutes, undo: Minutes) -> Step {
+  Step {
+    title: "Upgrade {service}",
+    minutes,
+    services: [service],
+    check: Procedure { text: "Probe {service}", minutes: 5 },
+    reversal: :undo(Procedure { text: "Downgrade {service}", minutes: undo }),
+  }
+}
+
+pub fn irreversible(service: Service, minutes: StepMinutes, recovery: Minutes?) -> Step {
+  procedure = recovery.map(needed => Procedure { text: "Restore {service}", minutes: needed })
+  Step { ..step(service, minutes, 0), reversal: :irreversible(procedure) }
+}
+
+// Its window is from 22:00 to 02:00.
+pub fn overnight(take steps: List<Step>) -> Plan {
+  Plan { title: "Release 7", engineer: "Ann", window: Span { start: at(22), end: at(2) }, steps }
+}
+
+// Its steps start at 22:00, 22:30 and 23:30. It finishes at 23:50, or at worst recovers by 01:05.
+pub fn release() -> Plan {
+  overnight([step("gateway", 25, 10), irreversible("ledger", 55, 45), step("cards", 15, 20)])
+}
