@@ -17,3 +17,5 @@
 ## Other rules
 - A failure is assumed to show at the worst time, which is the end of the step's check.
 - Ending on the very minute that the window closes, or that a freeze begins, fits.
+- A service is in use from the start of the first step that affects it until the whole change has finished or been backed out. Work can't pause for a freeze and carry on after it.
+- Service names are compared without regard to case or extra spaces, and are shown in lower case.

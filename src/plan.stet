@@ -1,4 +1,4 @@
-// What an engineer enters: a window, and the steps to take in it.
+// What an engineer enters: a window, the steps to take in it, and the bookings to keep clear of.
 import unicode
 
 // Whole minutes since 1970 began in UTC, up to the end of 9999. Counting these, and not times on a
@@ -43,5 +43,17 @@ pub fn Step.way_back(self) -> Procedure? {
 pub fn Step.lacks_recovery(self) -> Bool { @reversal is :irreversible(none) }
 
 pub data Plan { title: Words, engineer: Words, window: Span, steps: List<Step> = [] }
+
+pub table BookingKind | label: Str {
+  freeze              | "freeze"
+  approved_work       | "approved work"
+}
+
+// A time when these services can't be changed. With none listed, it covers every service.
+pub data Booking { kind: BookingKind, title: Words, span: Span, services: List<Service> }
+
+pub fn Booking.covers(self, step: Step) -> Bool {
+  @services.is_empty() or step.services.any(service => @services.has(service))
+}
 
 expect service_key("  Card   Payments ") == "card payments"

@@ -1,5 +1,5 @@
 // Plans that several modules' tests share.
-import ./plan { Instant, Minutes, Plan, Procedure, Service, Span, Step, StepMinutes }
+import ./plan { Booking, Instant, Minutes, Plan, Procedure, Service, Span, Step, StepMinutes }
 
 // A time in UTC on the night of Saturday 9 January 2027. Hours before noon are on the Sunday.
 pub fn at(hour: Int, minute: Int = 0) -> Instant {
@@ -31,4 +31,8 @@ pub fn overnight(take steps: List<Step>) -> Plan {
 // Its steps start at 22:00, 22:30 and 23:30. It finishes at 23:50, or at worst recovers by 01:05.
 pub fn release() -> Plan {
   overnight([step("gateway", 25, 10), irreversible("ledger", 55, 45), step("cards", 15, 20)])
+}
+
+pub fn freeze(start: Instant, end: Instant, take services: List<Service> = []) -> Booking {
+  Booking { kind: :freeze, title: "Settlement", span: Span { start, end }, services }
 }

@@ -1,7 +1,7 @@
-import ./samples { at, irreversible, overnight, release, step }
+import ./samples { at, freeze, irreversible, overnight, release, step }
 
-fn timings_of(plan: Plan) -> List<Timing> {
-  :timed(timings) = work_out(plan) else panic("the plan has no deadlines")
+fn timings_of(plan: Plan, bookings: [Booking] = []) -> List<Timing> {
+  :timed(timings) = work_out(plan, bookings) else panic("the plan has no deadlines")
   timings
 }
 
@@ -19,18 +19,55 @@ test "deadlines count back from the end of the window" {
 }
 
 test "recovery may end as the window closes, but not a minute later" {
-  expect work_out(overnight([step("cards", 115, 120)])).passes()
-  expect not work_out(overnight([step("cards", 115, 121)])).passes()
+  expect work_out(overnight([step("cards", 115, 120)]), []).passes()
+  expect not work_out(overnight([step("cards", 115, 121)]), []).passes()
 }
 
 test "a plan with nothing to undo still has to finish in time" {
-  expect work_out(overnight([step("cards", 235, 0)])).passes()
-  expect not work_out(overnight([step("cards", 236, 0)])).passes()
+  expect work_out(overnight([step("cards", 235, 0)]), []).passes()
+  expect not work_out(overnight([step("cards", 236, 0)]), []).passes()
 }
 
 test "each irreversible step needs a recovery plan of its own" {
-  schedule = work_out(overnight([irreversible("ledger", 5, 5), irreversible("cards", 5, none)]))
+  schedule = work_out(overnight([irreversible("ledger", 5, 5), irreversible("cards", 5, none)]), [])
   expect schedule == :needs_recovery(1) and not schedule.passes()
 }
 
-test "a plan with no steps doesn't pass" { expect not work_out(overnight([])).passes() }
+test "a plan with no steps doesn't pass" { expect not work_out(overnight([]), []).passes() }
+
+fn cutoffs(bookings: [Booking]) -> List<Instant> {
+  timings_of(release(), bookings).map(timing => timing.cutoff.at)
+}
+
+test "a freeze limits the first step that it covers, and all that follow" {
+  expect cutoffs([freeze(at(1, 30), at(5), ["ledger"])]) == [at(2), at(1, 30), at(1, 30)]
+  expect cutoffs([freeze(at(1, 30), at(5))]) == [at(1, 30), at(1, 30), at(1, 30)]
+  expect cutoffs([freeze(at(1, 30), at(5), ["mortgages"])]) == [at(2), at(2), at(2)]
+}
+
+test "a plan that would finish before a freeze fails if its recovery wouldn't" {
+  expect work_out(release(), [freeze(at(1, 5), at(5), ["gateway"])]).passes()
+  expect not work_out(release(), [freeze(at(1, 4), at(5), ["gateway"])]).passes()
+}
+
+test "a step can start as a booking ends, and no earlier" {
+  booked = freeze(at(20), at(23, 30), ["cards"])
+  expect work_out(release(), [booked]).passes()
+  expect timings_of(release(), [booked])[2].earliest == Limit { at: at(23, 30), booking: booked }
+  expect not work_out(release(), [freeze(at(20), at(23, 31), ["cards"])]).passes()
+}
+
+test "a booking is noticed whether it's inside one step or around the whole window" {
+  expect not work_out(release(), [freeze(at(22, 40), at(22, 41), ["ledger"])]).passes()
+  expect not work_out(release(), [freeze(0, 4_223_371_679)]).passes()
+}
+
+test "bookings that only touch the window change nothing" {
+  expect work_out(release(), [freeze(at(20), at(22)), freeze(at(2), at(5))])
+    == work_out(release(), [])
+}
+
+test "the nearest booking counts, in whichever order they're listed" {
+  (near, far) = (freeze(at(1, 10), at(1, 20)), freeze(at(1, 40), at(5)))
+  expect cutoffs([near, far])[2] == at(1, 10) and cutoffs([far, near])[2] == at(1, 10)
+}
