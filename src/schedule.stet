@@ -1,6 +1,7 @@
 // Considers a failure at each step of a plan, and works out its deadlines. Times are counted as an
 // Instant's are, but those of a plan that doesn't fit may lie anywhere.
 import ./plan { Booking, Instant, Plan, Span, Step }
+import ./rules { applies_to, fits, is_clear, is_complete, may_run_until, time_after, undo_time }
 
 // An edge of the time that's free. It's the window's own unless a booking sets it.
 pub data Limit { at: Instant, booking: Booking? = none }
@@ -42,6 +43,10 @@ pub fn Schedule.passes(self) -> Bool {
 // Finds when a step's services are free, around its planned start. If they're booked at that
 // moment, the second limit is the start of that booking, and so the step doesn't fit.
 fn free_time(window: Span, step: Step, start: Int, bookings: [Booking]) -> (Limit, Limit) {
+  claim window.start <= result.0.at <= max(start, window.start) and result.1.at <= window.end
+  claim is_clear(step, bookings, result.0.at, result.1.at)
+  claim result.1.at == window.end or not is_clear(step, bookings, start, result.1.at + 1)
+
   var from = Limit { at: window.start }, until = Limit { at: window.end }
   for booking in bookings {
     if not booking.covers(step) { continue }
@@ -55,12 +60,37 @@ fn free_time(window: Span, step: Step, start: Int, bookings: [Booking]) -> (Limi
   (from, until)
 }
 
+// Whether this is the right timing for the step at this position.
+pub spec fn is_right(timing: Timing, plan: Plan, bookings: [Booking], at: Size) -> Bool {
+  at < plan.steps.size
+    and timing.start == time_after(plan, at)
+    and timing.checked == time_after(plan, at + 1)
+    and timing.checked == timing.start + plan.steps[at].minutes + plan.steps[at].check.minutes
+    and timing.recovery == undo_time(plan, at + 1)
+    and may_run_until(plan, bookings, at + 1, timing.cutoff.at)
+    and not may_run_until(plan, bookings, at + 1, timing.cutoff.at + 1)
+    and plan.window.start <= timing.earliest.at <= timing.start
+    and is_clear(plan.steps[at], bookings, timing.earliest.at, timing.cutoff.at)
+}
+
 pub fn work_out(plan: Plan, bookings: [Booking]) -> Schedule {
+  claim (result is :timed(_)) == is_complete(plan)
+  claim if result is :timed(timings) {
+    timings.size == plan.steps.size
+      and every at, timing in timings { is_right(timing, plan, bookings, at) }
+  }
+
   if plan.steps.is_empty() { return :no_steps }
 
   var timings = List<Timing>(), start: Int = plan.window.start, recovery = 0
   var cutoff = Limit { at: plan.window.end }
   for at, step in plan.steps {
+    invariant start == time_after(plan, at) and recovery == undo_time(plan, at)
+    invariant may_run_until(plan, bookings, at, cutoff.at)
+    invariant not may_run_until(plan, bookings, at, cutoff.at + 1)
+    invariant timings.size == at
+    invariant every done, timing in timings { is_right(timing, plan, bookings, done) }
+
     way_back = step.way_back() else return :needs_recovery(at)
     checked = start + step.minutes + step.check.minutes
     recovery += way_back.minutes
@@ -73,4 +103,46 @@ pub fn work_out(plan: Plan, bookings: [Booking]) -> Schedule {
   }
 
   :timed(timings)
+}
+
+pub proof fn passes_exactly_when_it_fits(plan: Plan, bookings: [Booking]) {
+  claim work_out(plan, bookings).passes() == fits(plan, bookings)
+}
+
+// Any time up to a deadline leaves room to back out, and no time after it does.
+pub proof fn deadlines_are_exact(plan: Plan, bookings: [Booking], at: Size, now: Instant) {
+  require at < plan.steps.size
+
+  claim if work_out(plan, bookings) is :timed(timings) {
+    (now <= timings[at].decide_by())
+      == may_run_until(plan, bookings, at + 1, now + undo_time(plan, at + 1))
+  }
+
+  claim if work_out(plan, bookings) is :timed(timings) {
+    failed = now + plan.steps[at].minutes + plan.steps[at].check.minutes
+    (now <= timings[at].last_start())
+      == may_run_until(plan, bookings, at + 1, failed + undo_time(plan, at + 1))
+  }
+}
+
+// The harm to rule out: an engineer backs out by the deadline, and yet there's a minute when a
+// service that they touched is still being changed outside the window, or while it's booked.
+pub proof fn no_minute_trespasses(
+  plan: Plan,
+  bookings: [Booking],
+  touched: Size,
+  failed: Size,
+  minute: Int,
+) {
+  require touched <= failed < plan.steps.size
+
+  claim if work_out(plan, bookings) is :timed(timings)
+      and timings[touched].earliest.at
+        <= minute
+        < timings[failed].decide_by() + undo_time(plan, failed + 1) {
+    plan.window.start <= minute < plan.window.end and every booking in bookings {
+      not (applies_to(booking, plan.steps[touched])
+        and booking.span.start <= minute < booking.span.end)
+    }
+  }
 }

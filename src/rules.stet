@@ -1,0 +1,52 @@
+// What it means for a plan to pass, in the spec's own terms. Only claims use these, and they share
+// no helper with the code that they judge.
+import ./plan { Booking, Plan, Step }
+
+// When this many steps and their checks are over, if all goes to plan.
+pub spec fn time_after(plan: Plan, count: Size) -> Int {
+  plan.window.start + plan.steps.first_items(count).sum(step => step.minutes + step.check.minutes)
+}
+
+// How long it takes to reverse this many steps.
+pub spec fn undo_time(plan: Plan, count: Size) -> Int {
+  plan.steps.first_items(count).sum(step => match step.reversal {
+    :undo(procedure) | :irreversible(some(procedure)) => procedure.minutes
+    :irreversible(none) => 0
+  })
+}
+
+pub spec fn is_complete(plan: Plan) -> Bool {
+  plan.steps.size > 0 and every step in plan.steps { step.reversal is not :irreversible(none) }
+}
+
+pub spec fn applies_to(booking: Booking, step: Step) -> Bool {
+  booking.services.size == 0 or any service in step.services { booking.services.has(service) }
+}
+
+// Whether a step's services can be in use for all of this time.
+pub spec fn is_clear(step: Step, bookings: [Booking], from: Int, until: Int) -> Bool {
+  every booking in bookings {
+    if applies_to(booking, step) { booking.span.end <= from or until <= booking.span.start }
+  }
+}
+
+// Whether a change that has begun this many steps may still be under way up to this time.
+pub spec fn may_run_until(plan: Plan, bookings: [Booking], count: Size, until: Int) -> Bool {
+  until <= plan.window.end and every at, step in plan.steps {
+    if at < count { is_clear(step, bookings, time_after(plan, at), until) }
+  }
+}
+
+// Finishing fits, and so does recovering from a failure of any one step.
+pub spec fn fits(plan: Plan, bookings: [Booking]) -> Bool {
+  is_complete(plan)
+    and may_run_until(plan, bookings, plan.steps.size, time_after(plan, plan.steps.size))
+    and every failed in 0..plan.steps.size {
+      may_run_until(
+        plan,
+        bookings,
+        failed + 1,
+        time_after(plan, failed + 1) + undo_time(plan, failed + 1),
+      )
+    }
+}
