@@ -19,3 +19,5 @@
 - Ending on the very minute that the window closes, or that a freeze begins, fits.
 - A service is in use from the start of the first step that affects it until the whole change has finished or been backed out. Work can't pause for a freeze and carry on after it.
 - Service names are compared without regard to case or extra spaces, and are shown in lower case.
+- An approved request reserves each of its services for all the time that its deadlines allow, and not only until its planned finish.
+- An approved request's deadlines never move later, even if a booking that it was fitted around is lifted.

@@ -7,6 +7,8 @@ pub type Instant = Int where 0 <= it < 4_223_371_680
 
 pub data Span { start: Instant, end: Instant } where start < end, "must end after it starts"
 
+pub fn Span.overlaps(self, other: Span) -> Bool { @start < other.end and other.start < @end }
+
 // A year is far beyond any window, and keeps sums of durations from overflowing.
 pub const max_minutes = 365 * 24 * 60
 
@@ -16,6 +18,8 @@ pub type Words = Text where not unicode.trim(it).is_empty(), "can't be blank"
 
 // A service has one spelling, so that a freeze on "Payments" also stops work on "payments".
 pub type Service = Text where not it.is_empty() and it == service_key(it), "must be in lower case"
+
+pub type Services = List<Service> where not it.is_empty(), "can't be empty"
 
 pub fn service_key(name: Str) -> Text { unicode.name_key(name).words().list().join(" ") }
 
@@ -27,7 +31,7 @@ pub type Reversal = undo(Procedure) | irreversible(recovery: Procedure?)
 pub data Step {
   title: Words,
   minutes: StepMinutes,
-  services: List<Service>,
+  services: Services,
   check: Procedure,
   reversal: Reversal,
 }
@@ -54,6 +58,10 @@ pub data Booking { kind: BookingKind, title: Words, span: Span, services: List<S
 
 pub fn Booking.covers(self, step: Step) -> Bool {
   @services.is_empty() or step.services.any(service => @services.has(service))
+}
+
+pub fn Booking.bears_on(self, plan: Plan) -> Bool {
+  @span.overlaps(plan.window) and plan.steps.any(step => @covers(step))
 }
 
 expect service_key("  Card   Payments ") == "card payments"

@@ -1,0 +1,90 @@
+// A change request, on its way from draft to approval.
+import ./plan { Booking, Plan, Words }
+import ./rules { fits }
+import ./schedule { work_out }
+
+pub type Number = Int where it >= 1
+
+// `around` keeps the bookings that the plan was fitted around. If one is later lifted, the request
+// doesn't spread into time that nobody approved it for.
+pub data Approval { approver: Words, around: List<Booking> }
+
+pub type Status = draft | submitted | approved(Approval)
+
+pub type Request {
+  pub readonly number: Number,
+  pub readonly plan: Plan,
+  pub readonly status: Status,
+}
+  claim every method { old @status is :draft or @plan == old @plan }
+
+pub type Action = revise(Plan) | submit | approve(approver: Words) | withdraw
+
+pub table Refusal | message: Str {
+  not_draft       | "This request is no longer a draft. Withdraw it first."
+  not_submitted   | "Only a submitted request can be approved."
+  no_steps        | "The plan has no steps."
+  needs_recovery  | "Every irreversible step needs its own recovery plan first."
+  does_not_fit    | "The plan doesn't leave time to back out. See the review page."
+}
+
+pub fn Request.new(number: Number, take plan: Plan) -> Request {
+  Request { number, plan, status: :draft }
+}
+
+pub fn Request.name(self) -> Text { "CR-{@number}" }
+
+pub fn Request.apply(edit self, action: Action, bookings: [Booking]) {
+  claim succeeds == match action {
+    :revise(_) => old @status is :draft
+    :submit => old @status is :draft and fits(old @plan, bookings)
+    :approve(_) => old @status is :submitted and fits(old @plan, bookings)
+    :withdraw => true
+  }
+
+  claim if succeeds { @status is :draft or fits(@plan, bookings) } else { self == old self }
+
+  match action {
+    :revise(plan) => {
+      if @status is not :draft { fail Refusal.not_draft }
+      @plan = plan
+    }
+    :submit => {
+      if @status is not :draft { fail Refusal.not_draft }
+      refuse_unless_it_passes(@plan, bookings)
+      @status = :submitted
+    }
+    :approve(approver) => {
+      // The calendar may have changed since it was submitted.
+      if @status is not :submitted { fail Refusal.not_submitted }
+      refuse_unless_it_passes(@plan, bookings)
+      around = bookings.filter(booking => booking.bears_on(@plan))
+      @status = :approved(Approval { approver, around })
+    }
+    :withdraw => @status = :draft
+  }
+}
+
+fn refuse_unless_it_passes(plan: Plan, bookings: [Booking]) {
+  claim succeeds == fits(plan, bookings)
+
+  outcome = work_out(plan, bookings)
+  match outcome {
+    :no_steps => fail Refusal.no_steps
+    :needs_recovery(_) => fail Refusal.needs_recovery
+    :timed(_) => if not outcome.passes() { fail Refusal.does_not_fit }
+  }
+}
+
+// The time that other plans have to keep clear of: all that an approved request's run sheet lets
+// it use, and not only what it expects to.
+pub fn Request.reservations(self) -> List<Booking> {
+  :approved(approval) = @status else return []
+  :timed(timings) = work_out(@plan, approval.around) else panic("an approved plan has passed")
+  List.filled_by(timings.size, at => Booking {
+    kind: :approved_work,
+    title: "{@name()} {@plan.title}",
+    span: plan.Span { start: timings[at].earliest.at, end: timings[at].cutoff.at },
+    services: @plan.steps[at].services,
+  })
+}
