@@ -21,3 +21,5 @@
 - Service names are compared without regard to case or extra spaces, and are shown in lower case.
 - An approved request reserves each of its services for all the time that its deadlines allow, and not only until its planned finish.
 - An approved request's deadlines never move later, even if a booking that it was fitted around is lifted.
+- A calendar entry is never refused for clashing with an approved request. That request keeps its status, and is flagged.
+- Only a draft can be deleted, and its number isn't used again.

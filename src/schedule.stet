@@ -40,6 +40,12 @@ pub fn Schedule.passes(self) -> Bool {
   self is :timed(timings) and timings.all(timing => timing.spare() >= 0)
 }
 
+// Each step's earliest start and cutoff.
+pub fn Schedule.limits(self) -> List<(Instant, Instant)> {
+  :timed(timings) = self else return []
+  timings.map(timing => (timing.earliest.at, timing.cutoff.at))
+}
+
 // Finds when a step's services are free, around its planned start. If they're booked at that
 // moment, the second limit is the start of that booking, and so the step doesn't fit.
 fn free_time(window: Span, step: Step, start: Int, bookings: [Booking]) -> (Limit, Limit) {

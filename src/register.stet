@@ -1,0 +1,84 @@
+// Every request, and the calendar of freezes and outside work, which a team shares.
+import ./plan { Booking, Plan }
+import ./request { Action, Number, Refusal, Request }
+import ./rules { fits }
+import ./schedule { Schedule, work_out }
+
+pub type Register {
+  pub readonly calendar: List<Booking> = [],
+  pub readonly requests: List<Request> = [],
+  // A number isn't used again after its request is deleted.
+  next_number: Number = 1,
+}
+
+// `seen` is the record as the user saw it, so that nobody changes or approves what they haven't.
+pub type Change =
+  | add_request(Plan)
+  | act(seen: Request, action: Action)
+  | remove_request(seen: Request)
+  | add_booking(Booking)
+  | replace_booking(seen: Booking, replacement: Booking)
+  | remove_booking(seen: Booking)
+
+pub data ChangedMeanwhile {}
+
+pub fn Register.new() -> Register { Register {} }
+
+pub fn Register.find(self, number: Number) -> read Request? {
+  @requests.first_where(request => request.number == number)
+}
+
+// All that this request has to keep clear of.
+pub fn Register.bookings_for(self, request: Request) -> List<Booking> {
+  claim every booking in @calendar { result.has(booking) }
+
+  var bookings = copy @calendar
+  for other in @requests {
+    if other.number != request.number and other.plan.window.overlaps(request.plan.window) {
+      bookings.append(other.reservations())
+    }
+  }
+
+  if request.status is :approved(approval) { bookings.extend(approval.around) }
+  bookings
+}
+
+pub fn Register.schedule_for(self, request: Request) -> Schedule {
+  work_out(request.plan, @bookings_for(request))
+}
+
+// Whether the calendar has cut into an approved request's time, which outdates its run sheet.
+pub fn Register.has_squeezed(self, request: Request) -> Bool {
+  :approved(approval) = request.status else return false
+  @schedule_for(request).limits() != work_out(request.plan, approval.around).limits()
+}
+
+pub fn Register.apply(edit self, change: Change) {
+  claim if fails { self == old self }
+  claim if succeeds and change is :act(seen, _) { (old @requests).has(seen) }
+  claim if succeeds and change is :act(seen, :submit | :approve(_)) { fits(seen.plan, @calendar) }
+
+  match change {
+    :add_request(plan) => {
+      @requests.push(Request.new(@next_number, plan))
+      @next_number += 1
+    }
+    :act(seen, action) => {
+      at = position_of(seen, @requests)
+      bookings = @bookings_for(seen)
+      @requests[at].apply(action, bookings)
+    }
+    :remove_request(seen) => {
+      at = position_of(seen, @requests)
+      if seen.status is not :draft { fail Refusal.not_draft }
+      @requests.remove(at)
+    }
+    :add_booking(booking) => @calendar.push(booking)
+    :replace_booking(seen, replacement) => @calendar[position_of(seen, @calendar)] = replacement
+    :remove_booking(seen) => @calendar.remove(position_of(seen, @calendar))
+  }
+}
+
+fn position_of<T: Equal>(seen: T, records: [T]) -> Size {
+  records.find(seen) else fail ChangedMeanwhile {}
+}

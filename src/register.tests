@@ -1,0 +1,112 @@
+import ./plan { Span }
+import ./samples { at, freeze, overnight, release, step }
+
+fn Register.act(edit self, number: Number, action: Action) {
+  seen = @find(number) else panic("there's no such request")
+  @apply(:act(seen, action))
+}
+
+fn Register.approve_new(edit self, plan: Plan) {
+  number = @next_number
+  @apply(:add_request(plan))
+  @act(number, :submit)
+  @act(number, :approve("Bo"))
+}
+
+fn late_ledger_work() -> Plan {
+  Plan { ..overnight([step("ledger", 10, 10)]), window: Span { start: at(1, 30), end: at(4) } }
+}
+
+test "approved work keeps others off its services until its window closes" {
+  var register = Register.new()
+  register.approve_new(release())
+  register.approve_new(overnight([step("mortgages", 10, 10)]))
+  expect register.approve_new(late_ledger_work()) fails Refusal.does_not_fit
+
+  register.act(1, :withdraw)
+  register.act(3, :submit)
+}
+
+test "of two submitted requests that clash, only one can be approved" {
+  var register = Register.new()
+  for number in 1..=2 {
+    register.apply(:add_request(release()))
+    register.act(number, :submit)
+  }
+
+  register.act(2, :approve("Bo"))
+  expect register.act(1, :approve("Bo")) fails Refusal.does_not_fit
+}
+
+test "a plan is fitted around approved work, and keeps those deadlines if that's withdrawn" {
+  var register = Register.new()
+  register.approve_new(late_ledger_work())
+  register.approve_new(release())
+  register.act(1, :withdraw)
+  expect register.schedule_for(register.requests[1]).limits()
+    == [(at(22), at(2)), (at(22), at(1, 30)), (at(22), at(1, 30))]
+}
+
+test "a freeze that comes after approval still counts" {
+  var register = Register.new()
+  register.approve_new(release())
+  register.apply(:add_booking(freeze(at(1), at(5))))
+  expect register.has_squeezed(register.requests[0])
+  expect not register.schedule_for(register.requests[0]).passes()
+}
+
+test "a request that was revised after the approver read it isn't approved" {
+  var register = Register.new()
+  register.apply(:add_request(release()))
+  register.act(1, :submit)
+  seen = register.requests[0]
+  for action in [Action.withdraw, :revise(late_ledger_work()), :submit] { register.act(1, action) }
+  expect register.apply(:act(seen, :approve("Bo"))) fails ChangedMeanwhile {}
+}
+
+test "a booking that someone else has changed isn't removed" {
+  var register = Register.new()
+  (short, long) = (freeze(at(1), at(2)), freeze(at(1), at(5)))
+  register.apply(:add_booking(short))
+  register.apply(:replace_booking(short, long))
+  expect register.apply(:remove_booking(short)) fails ChangedMeanwhile {}
+  expect register.calendar == [long]
+}
+
+test "only a draft can be deleted, and its number isn't used again" {
+  var register = Register.new()
+  register.approve_new(release())
+  expect register.apply(:remove_request(register.requests[0])) fails Refusal.not_draft
+
+  register.act(1, :withdraw)
+  register.apply(:remove_request(register.requests[0]))
+  register.apply(:add_request(release()))
+  expect register.requests.map(request => request.number) == [2]
+}
+
+// There are few services and times, so that plans often meet.
+type Few = Int where 0 <= it <= 2
+type Event = propose(opens: Few, first: Few, second: Few) | withdraw(Few)
+
+test "no approval takes time from another, or shares a service with it" (events: List<Event>) {
+  var register = Register.new()
+  for event in events {
+    match event {
+      :propose(opens, first, second) => {
+        window = Span { start: at(22) + 60 * opens, end: at(1) + 60 * opens }
+        steps = overnight([step("s{first}", 25 + 30 * second, 5), step("s{second}", 10, 5)])
+        register.approve_new(Plan { ..steps, window }) catch Refusal(:does_not_fit) {}
+      }
+      :withdraw(index) => if index < register.requests.size { register.act(index + 1, :withdraw) }
+    }
+
+    approved = register.requests.filter(request => request.status is :approved(_))
+    for index, request in approved {
+      expect register.schedule_for(request).passes() and not register.has_squeezed(request)
+      for theirs in approved[..index].flat_map(other => other.reservations()) {
+        expect not request.reservations()
+          .any(ours => ours.services == theirs.services and ours.span.overlaps(theirs.span))
+      }
+    }
+  }
+}
