@@ -1,4 +1,5 @@
 // Every request, and the calendar of freezes and outside work, which a team shares.
+import json { Json }
 import ./plan { Booking, Plan }
 import ./request { Action, Number, Refusal, Request }
 import ./rules { fits }
@@ -10,6 +11,8 @@ pub type Register {
   // A number isn't used again after its request is deleted.
   next_number: Number = 1,
 }
+
+pub Register is Json { is_saved = true }
 
 // `seen` is the record as the user saw it, so that nobody changes or approves what they haven't.
 pub type Change =
@@ -26,6 +29,25 @@ pub fn Register.new() -> Register { Register {} }
 
 pub fn Register.find(self, number: Number) -> read Request? {
   @requests.first_where(request => request.number == number)
+}
+
+// Says what's wrong with a register that no changes could have led to, as after an edit by hand.
+pub fn Register.inconsistency(self) -> Text? {
+  var previous = 0
+  for request in @requests {
+    if not (previous < request.number < @next_number) {
+      return "{request.name()} is out of sequence"
+    }
+
+    if request.status is :approved(approval)
+        and not work_out(request.plan, approval.around).passes() {
+      return "{request.name()} couldn't have been approved"
+    }
+
+    previous = request.number
+  }
+
+  none
 }
 
 // All that this request has to keep clear of.

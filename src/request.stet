@@ -1,4 +1,5 @@
 // A change request, on its way from draft to approval.
+import json { Json }
 import ./plan { Booking, Plan, Words }
 import ./rules { fits }
 import ./schedule { work_out }
@@ -17,6 +18,8 @@ pub type Request {
   pub readonly status: Status,
 }
   claim every method { old @status is :draft or @plan == old @plan }
+
+pub Request is Json
 
 pub type Action = revise(Plan) | submit | approve(approver: Words) | withdraw
 

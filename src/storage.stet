@@ -1,0 +1,40 @@
+// Keeps the register in a folder that several people may use at once.
+import io
+import json
+import ./register { Change, Register }
+
+pub data Damaged { reason: Text }
+
+pub Damaged is Shown {
+  fn text(self) -> Text { "register.json is damaged: {@reason}" }
+}
+
+fn decode(saved: [u8]) -> Register {
+  register = json.decode_saved<Register>(saved) catch e { fail Damaged { reason: "{e}" } }
+  if register.inconsistency() is some(reason) { fail Damaged { reason } }
+  register
+}
+
+pub fn load(folder: Path) -> Register {
+  saved = io.read("{folder}/register.json") catch io.Error { reason: :missing, .. } {
+    return Register.new()
+  }
+
+  decode(saved)
+}
+
+// The screen is frozen while a save waits for someone else's.
+const longest_wait = 10s
+
+// Applies the change to what the file holds now, and returns the register as it was saved.
+pub fn save(folder: Path, change: Change) -> Register {
+  var register = Register.new()
+  io.make_folders(folder)
+  io.update("{folder}/register.json", wait: longest_wait, contents => {
+    register = if contents is some(saved) { decode(saved) } else { Register.new() }
+    register.apply(change)
+    concat([json.pretty(json.encode(register)), "\n"])
+  })
+
+  register
+}
