@@ -23,3 +23,5 @@
 - An approved request's deadlines never move later, even if a booking that it was fitted around is lifted.
 - A calendar entry is never refused for clashing with an approved request. That request keeps its status, and is flagged.
 - Only a draft can be deleted, and its number isn't used again.
+- Durations are whole minutes, up to a year. A step takes at least a minute.
+- A time that the clocks skip is refused. One that they repeat needs its offset, as in `2027-10-31 01:30 +0100`.
