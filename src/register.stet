@@ -1,6 +1,6 @@
 // Every request, and the calendar of freezes and outside work, which a team shares.
 import json { Json }
-import ./plan { Booking, Plan }
+import ./plan { Booking, Plan, Step }
 import ./request { Action, Number, Refusal, Request }
 import ./rules { fits }
 import ./schedule { Schedule, work_out }
@@ -22,6 +22,12 @@ pub type Change =
   | add_booking(Booking)
   | replace_booking(seen: Booking, replacement: Booking)
   | remove_booking(seen: Booking)
+
+pub fn Change.of_steps(seen: Request, revise: fn(edit List<Step>)) -> Change {
+  var plan = copy seen.plan
+  revise(edit plan.steps)
+  :act(seen, :revise(plan))
+}
 
 pub data ChangedMeanwhile {}
 

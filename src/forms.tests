@@ -1,0 +1,68 @@
+import ./samples { at, freeze, irreversible, overnight, release, step }
+
+fn utc() -> Zone { Zone.new_utc() }
+
+fn step_form(take only: Step) -> Form {
+  Form.new(:step(Request.new(1, overnight([only])), 0), utc())
+}
+
+test "saving a form untouched changes nothing" {
+  seen =
+    Request.new(1, Plan { ..release(), steps: release().steps + [irreversible("atm", 5, none)] })
+  subject = each(Subject.details(seen), :step(seen, 0), :step(seen, 1), :step(seen, 3))
+  expect Form.new(subject, utc()).change(utc()) == :act(seen, :revise(seen.plan))
+
+  booking = each(freeze(at(1), at(5)), Booking {
+    ..freeze(at(1), at(5), ["atm", "cards"]),
+    kind: :approved_work,
+  })
+
+  expect Form.new(:booking(booking), utc()).change(utc()) == :replace_booking(booking, booking)
+}
+
+test "each part of a reversible step is required" {
+  var form = step_form(step("cards", 10, 10))
+  field = each(form.fields().filter(listed => not listed.is_checkbox()))
+  form.typed[field] = " "
+  _ = form.step() catch mistake {
+    expect mistake.field == field
+    return
+  }
+
+  expect false
+}
+
+test "an undo procedure doesn't become a recovery plan" {
+  var form = step_form(step("cards", 10, 10))
+  form.is_checked = true
+  expect form.step().reversal == :irreversible(none)
+}
+
+test "a recovery plan needs both its words and its time" {
+  var form = step_form(irreversible("cards", 10, 10))
+  form.typed[each(Field.recovery, :recovery_time)] = "\u{a0}"
+  expect form.step() fails Mistake { .. }
+}
+
+test "services are given one spelling, and listed once" {
+  var form = step_form(step("cards", 10, 10))
+  form.typed[:services] = "Cards, Online  Banking ,,CARDS"
+  expect form.step().services == ["cards", "online banking"]
+}
+
+test "a window has to end after it starts" {
+  var form = Form.new(:details(Request.new(1, release())), utc())
+  form.typed[:end] = each("2027-01-09 22:00", "2027-01-09 02:00")
+  expect form.change(utc()) fails Mistake { field: :end, .. }
+}
+
+test "any text is either accepted or explained" (field: Field, text: Text, is_checked: Bool) {
+  seen = Request.new(1, release())
+  for subject in [Subject.details(seen), :step(seen, 0), :booking(freeze(at(1), at(5)))] {
+    var form = Form { ..Form.new(subject, utc()), is_checked }
+    form.typed[field] = text
+    _ = form.change(utc()) catch mistake {
+      expect mistake.field == field or mistake.field is :recovery | :recovery_time | :end
+    }
+  }
+}
