@@ -1,0 +1,161 @@
+// Puts a request's schedule into words.
+import zone { Zone }
+import ./page { Line, Page }
+import ./plan { Booking, Procedure, Step }
+import ./register { Register }
+import ./request { Request }
+import ./schedule { Limit, Schedule, Timing }
+import ./times { WindowClock, duration_text, span_text }
+
+pub type Report {
+  pub readonly request: read Request,
+  pub readonly schedule: Schedule,
+  pub readonly clock: WindowClock,
+  register: read Register,
+}
+
+pub fn Report.new(register: Register, request: Request, local: Zone) -> Report {
+  clock = WindowClock { local, window: request.plan.window }
+  Report { request, schedule: register.schedule_for(request), clock, register }
+}
+
+// The verdict in a word, and the reason for it.
+pub fn Report.verdict(self) -> (Str, Line) {
+  timings = match @schedule {
+    :no_steps => return ("INCOMPLETE", Line { text: "The plan has no steps.", tone: :caution })
+    :needs_recovery(at) => {
+      text = "Step {at + 1} is irreversible, and needs its own recovery plan."
+      return ("INCOMPLETE", Line { text, tone: :caution })
+    }
+    :timed(timings) => timings
+  }
+
+  if timings.find_where(timing => timing.spare() < 0) is some(at) {
+    return ("FAILS", Line { text: @shortfall(at, timings[at]), tone: :bad })
+  }
+
+  if @register.has_squeezed(@request) {
+    text = "It passes, but deadlines have moved since approval. Reissue the run sheet."
+    return ("CHANGED", Line { text, tone: :caution })
+  }
+
+  spare = duration_text(least_spare(timings))
+  (
+    "PASSES",
+    Line { text: "Any one failed step can be recovered, with {spare} to spare.", tone: :good },
+  )
+}
+
+fn least_spare(timings: [Timing]) -> Int {
+  timings.map(timing => timing.spare()).min() else panic("a timed plan has a step")
+}
+
+fn Report.shortfall(self, at: Size, timing: Timing) -> Text {
+  need = if timing.checked > timing.cutoff.at {
+    "Step {at + 1} runs from {@clock.show(timing.start)} to {@clock.show(timing.checked)}"
+  } else {
+    "If step {at + 1} fails, recovery ends {@clock.show(timing.recovered())}"
+  }
+
+  "{need}, but {@cutoff_reason(timing.cutoff)}."
+}
+
+pub fn Report.cutoff_reason(self, cutoff: Limit) -> Text {
+  booking = cutoff.booking else return "the window closes {@clock.show(cutoff.at)}"
+  "{booking_name(booking)} runs from {@clock.show(cutoff.at)} to {@clock.show(booking.span.end)}"
+}
+
+fn booking_name(booking: Booking) -> Text { "the {booking.kind.label} \"{booking.title}\"" }
+
+pub fn services_text(booking: Booking) -> Text {
+  if booking.services.is_empty() { "every service" } else { booking.services.join(", ") }
+}
+
+pub fn Report.status(self) -> Text {
+  match @request.status {
+    :draft => "draft"
+    :submitted => "submitted"
+    :approved(approval) => "approved by {approval.approver}"
+  }
+}
+
+fn Report.cover(self, title: Str) -> Page {
+  var page = Page {}
+  page.heading("{title}: {@request.name()} {@request.plan.title}")
+  page.field("Engineer", @request.plan.engineer)
+  page.field("Window", span_text(@clock.local, @request.plan.window))
+  page.field("Status", @status())
+  (word, reason) = @verdict()
+  page.field(word, reason.text, reason.tone)
+  page
+}
+
+pub fn Report.review(self) -> Page {
+  var page = @cover("REVIEW")
+  if @schedule is :timed(timings) {
+    page.heading("If a step fails at the end of its check")
+    page.columns(@failure_rows(timings))
+  }
+
+  page.heading("Freezes and approved work on these services, in this window")
+  bookings =
+    Set.of(@register.bookings_for(@request).filter(booking => booking.bears_on(@request.plan)))
+  if bookings.is_empty() { page.paragraph("  None") }
+  for booking in bookings {
+    when = "{@clock.show(booking.span.start)} to {@clock.show(booking.span.end)}"
+    page.field(
+      if booking.kind is :freeze { "Freeze" } else { "Work" },
+      "{booking.title}: {when}, on {services_text(booking)}",
+    )
+  }
+
+  for at, step in @request.plan.steps {
+    page.heading(step_heading(at, step))
+    page.field("Services", step.services.join(", "))
+    page.field("Duration", duration_text(step.minutes))
+    page.field("Check", procedure_text(step.check))
+    page.field(
+      way_back_label(step),
+      way_back_text(step),
+      if step.lacks_recovery() { :bad } else { :plain },
+    )
+  }
+
+  page
+}
+
+fn Report.failure_rows(self, timings: [Timing]) -> List<List<Text>> {
+  var rows: List<List<Text>> = [["Step", "Fails at", "Recovery", "Recovered", "Limit", "Spare"]]
+  for at, timing in timings {
+    rows.push([
+      "{at + 1}",
+      @clock.show(timing.checked),
+      duration_text(timing.recovery),
+      @clock.show(timing.recovered()),
+      @clock.show(timing.cutoff.at),
+      if timing.spare() < 0 {
+        "{duration_text(-timing.spare())} OVER"
+      } else {
+        duration_text(timing.spare())
+      },
+    ])
+  }
+
+  rows
+}
+
+fn step_heading(at: Size, step: Step) -> Text {
+  "Step {at + 1}: {step.title}{if step.reversal is :undo(_) { "" } else { " (IRREVERSIBLE)" }}"
+}
+
+pub fn procedure_text(procedure: Procedure) -> Text {
+  "{procedure.text} ({duration_text(procedure.minutes)})"
+}
+
+pub fn way_back_label(step: Step) -> Str {
+  if step.reversal is :undo(_) { "Undo" } else { "Recover" }
+}
+
+pub fn way_back_text(step: Step) -> Text {
+  procedure_text(step.way_back() else return "There's no recovery plan yet.")
+}
