@@ -144,6 +144,73 @@ fn Report.failure_rows(self, timings: [Timing]) -> List<List<Text>> {
   rows
 }
 
+pub fn Report.run_sheet(self) -> Page {
+  var page = @cover("RUN SHEET")
+  if not @schedule.passes() {
+    page.field("DO NOT RUN", "Only a plan that passes is given deadlines.", :bad)
+    return page
+  }
+
+  if @request.status is not :approved(_) {
+    page.field("DO NOT RUN", "This request hasn't been approved.", :bad)
+  }
+
+  :timed(timings) = @schedule else panic("a plan that passes is timed")
+  for at in 0..timings.size { @add_instructions(edit page, timings, at) }
+
+  page.heading("Backing out: start at the last step that was begun, and work down")
+  for at, step in reverse @request.plan.steps {
+    page.field("Step {at + 1}", "{way_back_label(step)}: {way_back_text(step)}")
+  }
+
+  page
+}
+
+fn Report.add_instructions(self, edit page: Page, timings: [Timing], at: Size) {
+  (step, timing) = (@request.plan.steps[at], timings[at])
+  page.heading(step_heading(at, step))
+  page.field("Services", step.services.join(", "))
+  page.field(
+    "Planned",
+    "{@clock.show(timing.start)} to {@clock.show(timing.checked)}, including the check",
+  )
+  if timing.earliest.booking is some(booking) {
+    page.field(
+      "Not before",
+      "{@clock.show(timing.earliest.at)}, when {booking_name(booking)} ends.",
+      :caution,
+    )
+  }
+
+  on_track = timing.start + least_spare(timings[at..])
+  if on_track < timing.last_start() {
+    page.field("To finish", "Begin by {@clock.show(on_track)}, or the later steps won't all fit.")
+  }
+
+  instead = if at == 0 {
+    "call the change off"
+  } else {
+    "back out, starting by {@clock.show(timings[at - 1].decide_by())}"
+  }
+
+  page.field(
+    "Last start",
+    "{@clock.show(timing.last_start())}. If it's missed, {instead}.",
+    :caution,
+  )
+  page.field("Check", procedure_text(step.check))
+  page.field(
+    "Decide by",
+    "{@clock.show(timing.decide_by())}. If the check hasn't passed, back out at once.",
+    :caution,
+  )
+  page.field(
+    "Backing out",
+    "Takes {duration_text(timing.recovery)}, and {@cutoff_reason(timing.cutoff)}.",
+  )
+  page.field("Record", "Began ____:____   Checked ____:____   [ ] Pass   [ ] Fail")
+}
+
 fn step_heading(at: Size, step: Step) -> Text {
   "Step {at + 1}: {step.title}{if step.reversal is :undo(_) { "" } else { " (IRREVERSIBLE)" }}"
 }

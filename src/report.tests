@@ -54,3 +54,24 @@ test "the review page" {
   expect worded(register_of(release(), calendar), report => report.review().text())
     == expected_review.utf8_lossy()
 }
+
+const expected_run_sheet: [u8] = embed "../test/run-sheet.txt"
+
+fn run_sheet_of(register: Register) -> Text {
+  worded(register, report => report.run_sheet().text())
+}
+
+test "the run sheet" {
+  expect run_sheet_of(approved(register_of(release(), calendar))) == expected_run_sheet.utf8_lossy()
+}
+
+test "a run sheet warns that it isn't approved" {
+  expect run_sheet_of(register_of(release())).contains("DO NOT RUN")
+}
+
+test "an approved plan that no longer passes has no deadlines" {
+  var register = approved(register_of(release()))
+  register.apply(:add_booking(freeze(at(1), at(5))))
+  sheet = run_sheet_of(register)
+  expect sheet.contains("DO NOT RUN") and not sheet.contains("Last start")
+}
