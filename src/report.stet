@@ -72,11 +72,8 @@ pub fn services_text(booking: Booking) -> Text {
 }
 
 pub fn Report.status(self) -> Text {
-  match @request.status {
-    :draft => "draft"
-    :submitted => "submitted"
-    :approved(approval) => "approved by {approval.approver}"
-  }
+  :approved(approval) = @request.status else return @request.status.word()
+  "approved by {approval.approver}"
 }
 
 fn Report.cover(self, title: Str) -> Page {

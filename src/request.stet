@@ -12,6 +12,14 @@ pub data Approval { approver: Words, around: List<Booking> }
 
 pub type Status = draft | submitted | approved(Approval)
 
+pub fn Status.word(self) -> Str {
+  match self {
+    :draft => "draft"
+    :submitted => "submitted"
+    :approved(_) => "approved"
+  }
+}
+
 pub type Request {
   pub readonly number: Number,
   pub readonly plan: Plan,
