@@ -4,8 +4,10 @@ import zone { Zone }
 import ./forms { Field, Form, Subject }
 import ./page { Line }
 import ./register { Change, ChangedMeanwhile, Register }
-import ./request { Refusal }
+import ./request { Number, Refusal }
 import ./storage
+
+pub type Screen = requests | request(Number)
 
 pub data Question { text: Text, change: Change }
 
@@ -16,7 +18,9 @@ pub data App {
   // These two are frozen because the whole App is copied at each key.
   local: Frozen<Zone>,
   register: Frozen<Register>,
+  screen: Screen = :requests,
   selected_request: Size = 0,
+  selected_step: Size = 0,
   dialog: Dialog? = none,
   // It's shown until the next key.
   notice: Line? = none,
@@ -51,21 +55,29 @@ pub fn App.save(edit self, change: Change) -> Bool {
     return false
   }
 
-  if change is :add_request(_) { @selected_request = @register.requests.size - 1 }
+  if change is :add_request(_) { @open_request(@register.requests.size - 1) }
   true
+}
+
+pub fn App.open_request(edit self, row: Size) {
+  @screen = :request(@register.requests[row].number)
+  @selected_request = row
+  @selected_step = 0
 }
 
 pub fn App.open_form(edit self, subject: Subject) { @dialog = :form(Form.new(subject, @local)) }
 
 // Saves and closes the open form. If it has a mistake, this returns the field to mend.
 pub fn App.save_form(edit self) -> Field? {
-  some(:form(form)) = @dialog else panic("a form is open")
+  some(:form(form)) = copy @dialog else panic("a form is open")
   change = form.change(@local) catch mistake {
     @warn("{mistake.field.label}: {mistake.message}.")
     return mistake.field
   }
 
-  if @save(change) { @dialog = none }
+  if not @save(change) { return none }
+  if form.subject is :new_step(_, at) { @selected_step = at }
+  @dialog = none
   none
 }
 

@@ -2,7 +2,10 @@
 import extra/term_ui as ui
 import ./app { App }
 import ./dialogs
+import ./report { Report }
+import ./request { Number }
 import ./screens/requests
+import ./screens/steps
 import ./widgets { show_line }
 
 const reload_interval = 5s
@@ -15,7 +18,12 @@ pub fn show(edit app: App) {
 
   if ui.every("reload", reload_interval) { _ = app.reload() }
 
-  requests.show(edit app)
+  match app.screen {
+    :requests => requests.show(edit app)
+    :request(number) => show_request(edit app, number)
+  }
+
+  if app.screen is not :requests and ui.is_pressed(:escape, help: "back") { app.screen = :requests }
   if ui.is_pressed(:char('q'), help: "quit") { ui.quit() }
 
   if app.dialog is none {
@@ -24,4 +32,15 @@ pub fn show(edit app: App) {
   }
 
   dialogs.show(edit app)
+}
+
+fn show_request(edit app: App, number: Number) {
+  (register, local) = (copy app.register, copy app.local)
+  request = register.find(number) else return ui.panel(
+    "CR-{number}",
+    height: :fill,
+    () => ui.text("Someone has deleted this request."),
+  )
+
+  steps.show(edit app, Report.new(register, request, local))
 }

@@ -65,3 +65,71 @@ test "a colleague's request appears by itself" {
   user.session.advance(reload_interval)
   expect user.press("").contains("Release 7")
 }
+
+const add_gateway = "aUpgrade gateway\r25\rGateway\rProbe gateway\r5\r\rDowngrade gateway\r10\r"
+const add_ledger = "aUpgrade ledger\r55\rledger\rProbe ledger\r5\r \r\r\r"
+const add_cards = "aUpgrade cards\r15\rcards\rProbe cards\r5\r\rDowngrade cards\r20\r"
+
+fn user_with_release() -> User {
+  colleague_saves(:add_request(release()))
+  var user = User.new()
+  _ = user.press("\r")
+  user
+}
+
+fn saved_request() -> request.Request { storage.load("team").requests[0] }
+
+fn saved_services() -> Text {
+  saved_request().plan.steps.map(step => step.services[0]).join(" ")
+}
+
+fn words_of(screen: Str) -> Text { screen.words().list().join(" ") }
+
+test "a plan is entered, and can be submitted once its irreversible step has a recovery plan" {
+  var user = User.new()
+  _ = user.press("{new_request}{add_gateway}{add_ledger}{add_cards}")
+  expect user.press("s").contains("Every irreversible step needs its own recovery plan")
+  expect saved_request().status is :draft
+
+  expect user.press("{up}\r\t\t\t\t\t\tRestore ledger\r45\rs").contains("submitted")
+  expect saved_request().plan == release() and saved_request().status is :submitted
+}
+
+test "each step shows its planned start, last start and decision deadline" {
+  var user = user_with_release()
+  expect words_of(user.press("")).contains("2! Upgrade ledger Sat 22:30 Sun 00:05 Sun 01:05 1h35m")
+}
+
+test "steps are moved, deleted and inserted at the selection" {
+  var user = user_with_release()
+  _ = user.press("[]]]")
+  expect saved_services() == "ledger cards gateway"
+  _ = user.press("dy{up}{add_gateway}")
+  expect saved_services() == "ledger gateway cards"
+}
+
+test "a window that's too short fails the plan, which then can't be submitted" {
+  var user = user_with_release()
+  expect user.press("w\r\r\r{erase}2027-01-10 01:04\rs").contains("FAILS  If step 3 fails")
+  expect saved_request().status is :draft
+}
+
+test "a submitted request can't be edited until it's withdrawn" {
+  var user = user_with_release()
+  _ = user.press("s]dy")
+  expect saved_services() == "gateway ledger cards"
+  _ = user.press("uydy")
+  expect saved_services() == "ledger cards"
+}
+
+test "of two people editing one request, the second doesn't overwrite the first" {
+  var ann = user_with_release(), bo = User.new()
+  _ = ann.press("\r, carefully")
+  _ = bo.press("\rdy")
+  expect ann.press(save).contains("Someone else has just changed this")
+  expect ann.press(save).contains("Upgrade gateway, carefully")
+  expect saved_services() == "ledger cards"
+
+  _ = bo.press("{escape}dy")
+  expect ann.press("{escape}]").contains("Someone has deleted this request")
+}

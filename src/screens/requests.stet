@@ -33,6 +33,7 @@ pub fn show(edit app: App) {
   if ui.is_pressed(:char('n'), help: "new") { app.open_form(:details(none)) }
 
   request = app.register.requests.get(app.selected_request) else return
+  if ui.is_pressed(:enter, help: "open") { app.open_request(app.selected_request) }
   if request.status is :draft and ui.is_pressed(:char('d'), help: "delete") {
     app.ask("Delete {request.name()}, {request.plan.title}?", :remove_request(request))
   }

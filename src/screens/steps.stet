@@ -1,0 +1,128 @@
+// One request: its verdict, and its steps with their deadlines.
+import extra/term_ui as ui
+import extra/tui { Run }
+import ../app { App }
+import ../register { Change }
+import ../report { Report, procedure_text, way_back_label, way_back_text }
+import ../request { Request }
+import ../schedule { Timing }
+import ../times { duration_text, span_text }
+import ../widgets { style_of }
+
+const columns = [
+  ui.TableColumn { title: "#", width: :fit },
+  ui.TableColumn { title: "Step" },
+  ui.TableColumn { title: "Planned", width: :fit },
+  ui.TableColumn { title: "Last start", width: :fit },
+  ui.TableColumn { title: "Decide by", width: :fit },
+  ui.TableColumn { title: "Spare", width: :fit },
+]
+
+pub fn show(edit app: App, report: Report) {
+  summary(report)
+  steps = report.request.plan.steps
+  ui.panel("Steps (! is irreversible)", height: :fill, () => {
+    if steps.is_empty() { return ui.text("Press a to add the first step.") }
+    app.selected_step = ui.table_list(
+      "steps",
+      columns,
+      steps.size,
+      app.selected_step,
+      (row, column) => cell(report, row, column),
+    )
+  })
+
+  if app.selected_step < steps.size { step_details(report, app.selected_step) }
+
+  if report.request.status is :draft {
+    draft_keys(edit app, report.request)
+  } else if ui.is_pressed(:char('u'), help: "withdraw") {
+    question = "Withdraw {report.request.name()}? It becomes a draft, and loses any approval."
+    app.ask(question, :act(report.request, :withdraw))
+  }
+}
+
+fn summary(report: Report) {
+  plan = report.request.plan
+  ui.panel("{report.request.name()} {plan.title}", () => {
+    ui.label("By {plan.engineer}, {report.status()}")
+    ui.label(span_text(report.clock.local, plan.window))
+    (word, reason) = report.verdict()
+    ui.text("{word}  {reason.text}", style: style_of(reason.tone))
+  })
+}
+
+fn timing_of(report: Report, at: Size) -> Timing? {
+  if report.schedule is :timed(timings) { timings[at] } else { none }
+}
+
+fn cell(report: Report, at: Size, column: Size) {
+  step = report.request.plan.steps[at]
+  timing = timing_of(report, at)
+  text = match (column, timing) {
+    (0, _) => if step.reversal is :undo(_) { "{at + 1}" } else { "{at + 1}!" }
+    (1, _) => step.title
+    (_, none) => "-"
+    (2, some(known)) => report.clock.show(known.start)
+    (3, some(known)) => report.clock.show(known.last_start())
+    (4, some(known)) => report.clock.show(known.decide_by())
+    (_, some(known)) => duration_text(known.spare())
+  }
+
+  is_at_fault = step.lacks_recovery() or (timing is some(known) and known.spare() < 0)
+  ui.label(text, style: style_of(if is_at_fault { :bad } else { :plain }))
+}
+
+fn step_details(report: Report, at: Size) {
+  step = report.request.plan.steps[at]
+  ui.panel("Step {at + 1}", () => {
+    detail("Work", "{duration_text(step.minutes)} on {step.services.join(", ")}")
+    detail("Check", procedure_text(step.check))
+    detail(way_back_label(step), way_back_text(step))
+    if timing_of(report, at) is some(timing) {
+      (recovered, cutoff) =
+        (report.clock.show(timing.recovered()), report.clock.show(timing.cutoff.at))
+      detail(
+        "Failure",
+        "{duration_text(timing.recovery)} to back out, ending {recovered}. Limit {cutoff}.",
+      )
+    }
+  })
+}
+
+fn detail(label: Str, text: Str) {
+  ui.styled_text(
+    [Run { text: label.pad_end(9), style: ui.theme().muted }, Run { text }],
+    wraps: false,
+  )
+}
+
+fn draft_keys(edit app: App, request: Request) {
+  steps = request.plan.steps
+  at = app.selected_step
+  if ui.is_pressed(:char('a'), help: "add") {
+    app.open_form(:new_step(request, if steps.is_empty() { 0 } else { at + 1 }))
+  }
+
+  if at < steps.size {
+    if ui.is_pressed(:enter, help: "edit") { app.open_form(:step(request, at)) }
+    if ui.is_pressed(:char('d'), help: "delete") {
+      removal = Change.of_steps(request, (edit revised) => revised.remove(at))
+      app.ask("Delete step {at + 1}, {steps[at].title}?", removal)
+    }
+
+    if ui.is_pressed(:char('['), help: "earlier") { move_step(edit app, request, at - 1) }
+    if ui.is_pressed(:char(']'), help: "later") { move_step(edit app, request, at + 1) }
+  }
+
+  if ui.is_pressed(:char('w'), help: "window") { app.open_form(:details(request)) }
+  if ui.is_pressed(:char('s'), help: "submit") { _ = app.save(:act(request, :submit)) }
+}
+
+fn move_step(edit app: App, request: Request, to: Int) {
+  if not (0 <= to < request.plan.steps.size) { return }
+  from = app.selected_step
+  if app.save(Change.of_steps(request, (edit steps) => steps.swap(from, to))) {
+    app.selected_step = to
+  }
+}
