@@ -26,3 +26,4 @@
 - Durations are whole minutes, up to a year. A step takes at least a minute.
 - A time that the clocks skip is refused. One that they repeat needs its offset, as in `2027-10-31 01:30 +0100`.
 - A run sheet says DO NOT RUN unless its request is approved and still passes.
+- Colleagues' changes appear within 5 seconds, except on the review page, which stays as it was opened.

@@ -2,12 +2,15 @@
 import io
 import zone { Zone }
 import ./forms { Field, Form, Subject }
-import ./page { Line }
+import ./page { Line, Page }
 import ./register { Change, ChangedMeanwhile, Register }
-import ./request { Number, Refusal }
+import ./report { Document, Report }
+import ./request { Number, Refusal, Request }
 import ./storage
 
-pub type Screen = requests | request(Number)
+const changed_meanwhile = "Someone else has just changed this. Go back and look at it again."
+
+pub type Screen = requests | request(Number) | document(Number, Document)
 
 pub data Question { text: Text, change: Change }
 
@@ -48,7 +51,7 @@ pub fn App.save(edit self, change: Change) -> Bool {
     _ = @reload()
     @warn(match e {
       Refusal(refusal) => refusal.message
-      ChangedMeanwhile(_) => "Someone else has just changed this. Go back and look at it again."
+      ChangedMeanwhile(_) => changed_meanwhile
       io.Error(_) | storage.Damaged(_) => "Can't save: {e}"
     })
 
@@ -63,6 +66,29 @@ pub fn App.open_request(edit self, row: Size) {
   @screen = :request(@register.requests[row].number)
   @selected_request = row
   @selected_step = 0
+}
+
+pub fn App.open_document(edit self, number: Number, document: Document) {
+  if @reload() { @screen = :document(number, document) }
+}
+
+pub fn App.go_back(edit self) {
+  @screen = if @screen is :document(number, _) { :request(number) } else { :requests }
+}
+
+fn App.page(self, number: Number, document: Document) -> Page? {
+  Report.new(@register, try @register.find(number), @local).page(document)
+}
+
+// Saves the page that's on the screen, unless it's out of date.
+pub fn App.export(edit self, request: Request, document: Document) {
+  shown = @page(request.number, document) else panic("the page is on the screen")
+  if not @reload() { return }
+  if @page(request.number, document) != shown { return @warn(changed_meanwhile) }
+
+  file: Path = "{@folder}/{request.name()}-{document.file_suffix}"
+  io.save(file, shown.text()) catch e { return @warn("Can't export: {e}") }
+  @notice = Line { text: "Saved {file.display()}", tone: :good }
 }
 
 pub fn App.open_form(edit self, subject: Subject) { @dialog = :form(Form.new(subject, @local)) }

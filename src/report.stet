@@ -7,6 +7,11 @@ import ./request { Request }
 import ./schedule { Limit, Schedule, Timing }
 import ./times { WindowClock, duration_text, span_text }
 
+pub table Document | title: Str    | file_suffix: Str {
+  review           | "Review page" | "review.txt"
+  run_sheet        | "Run sheet"   | "run-sheet.txt"
+}
+
 pub type Report {
   pub readonly request: read Request,
   pub readonly schedule: Schedule,
@@ -60,7 +65,7 @@ fn Report.shortfall(self, at: Size, timing: Timing) -> Text {
   "{need}, but {@cutoff_reason(timing.cutoff)}."
 }
 
-pub fn Report.cutoff_reason(self, cutoff: Limit) -> Text {
+fn Report.cutoff_reason(self, cutoff: Limit) -> Text {
   booking = cutoff.booking else return "the window closes {@clock.show(cutoff.at)}"
   "{booking_name(booking)} runs from {@clock.show(cutoff.at)} to {@clock.show(booking.span.end)}"
 }
@@ -76,6 +81,13 @@ pub fn Report.status(self) -> Text {
   "approved by {approval.approver}"
 }
 
+pub fn Report.page(self, document: Document) -> Page {
+  match document {
+    :review => @review()
+    :run_sheet => @run_sheet()
+  }
+}
+
 fn Report.cover(self, title: Str) -> Page {
   var page = Page {}
   page.heading("{title}: {@request.name()} {@request.plan.title}")
@@ -87,7 +99,7 @@ fn Report.cover(self, title: Str) -> Page {
   page
 }
 
-pub fn Report.review(self) -> Page {
+fn Report.review(self) -> Page {
   var page = @cover("REVIEW")
   if @schedule is :timed(timings) {
     page.heading("If a step fails at the end of its check")
@@ -141,7 +153,7 @@ fn Report.failure_rows(self, timings: [Timing]) -> List<List<Text>> {
   rows
 }
 
-pub fn Report.run_sheet(self) -> Page {
+fn Report.run_sheet(self) -> Page {
   var page = @cover("RUN SHEET")
   if not @schedule.passes() {
     page.field("DO NOT RUN", "Only a plan that passes is given deadlines.", :bad)

@@ -2,8 +2,9 @@
 import extra/term_ui as ui
 import ./app { App }
 import ./dialogs
-import ./report { Report }
+import ./report { Document, Report }
 import ./request { Number }
+import ./screens/documents
 import ./screens/requests
 import ./screens/steps
 import ./widgets { show_line }
@@ -16,14 +17,18 @@ pub fn show(edit app: App) {
     false
   })
 
-  if ui.every("reload", reload_interval) { _ = app.reload() }
+  // The review page stays as it is, so that nobody approves a plan that changed as they read it.
+  if app.screen is not :document(_, :review) and ui.every("reload", reload_interval) {
+    _ = app.reload()
+  }
 
   match app.screen {
     :requests => requests.show(edit app)
-    :request(number) => show_request(edit app, number)
+    :request(number) => show_request(edit app, number, none)
+    :document(number, document) => show_request(edit app, number, document)
   }
 
-  if app.screen is not :requests and ui.is_pressed(:escape, help: "back") { app.screen = :requests }
+  if app.screen is not :requests and ui.is_pressed(:escape, help: "back") { app.go_back() }
   if ui.is_pressed(:char('q'), help: "quit") { ui.quit() }
 
   if app.dialog is none {
@@ -34,7 +39,7 @@ pub fn show(edit app: App) {
   dialogs.show(edit app)
 }
 
-fn show_request(edit app: App, number: Number) {
+fn show_request(edit app: App, number: Number, document: Document?) {
   (register, local) = (copy app.register, copy app.local)
   request = register.find(number) else return ui.panel(
     "CR-{number}",
@@ -42,5 +47,9 @@ fn show_request(edit app: App, number: Number) {
     () => ui.text("Someone has deleted this request."),
   )
 
-  steps.show(edit app, Report.new(register, request, local))
+  report = Report.new(register, request, local)
+  match document {
+    some(chosen) => documents.show(edit app, report, chosen)
+    none => steps.show(edit app, report)
+  }
 }

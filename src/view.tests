@@ -1,8 +1,9 @@
 // These tests type into the view, with a fake disk and no terminal.
+import io
 import system { FakeDisk }
 import zone { Zone }
 import ./register { Change }
-import ./samples { overnight, release }
+import ./samples { at, freeze, overnight, release }
 import ./storage
 
 with Fs, Disk, FileInfo, FileControl = FakeDisk.new()
@@ -132,4 +133,39 @@ test "of two people editing one request, the second doesn't overwrite the first"
 
   _ = bo.press("{escape}dy")
   expect ann.press("{escape}]").contains("Someone has deleted this request")
+}
+
+test "a submitted request is approved from its review page, and both pages are exported" {
+  var user = user_with_release()
+  expect not user.press("v").contains("a approve")
+  expect user.press("{escape}svaBo\rx").contains("Saved team/CR-1-review.txt")
+  expect io.read_text("team/CR-1-review.txt").contains("approved by Bo")
+
+  expect not user.press("{escape}rx").contains("DO NOT RUN")
+  expect io.read_text("team/CR-1-run-sheet.txt").contains("Last start  Sun 00:25.")
+}
+
+test "a plan that's swapped while it's being reviewed isn't approved" {
+  var ann = user_with_release(), bo = User.new()
+  _ = ann.press("s")
+  _ = bo.press("\rv")
+  _ = ann.press("uydys")
+  bo.session.advance(1m)
+  _ = bo.press("")
+  expect bo.press("aBo\r").contains("Someone else has just changed this")
+  expect saved_request().status is :submitted
+}
+
+test "a run sheet that a freeze has just outdated isn't exported" {
+  var user = user_with_release()
+  _ = user.press("svaBo\r{escape}r")
+  colleague_saves(:add_booking(freeze(at(1), at(5))))
+  expect user.press("x").contains("DO NOT RUN")
+  expect not io.exists("team/CR-1-run-sheet.txt")
+}
+
+test "an export that fails says so" {
+  var user = user_with_release()
+  Fs.free_bytes = 0
+  expect user.press("rx").contains("Can't export")
 }

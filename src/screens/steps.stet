@@ -40,6 +40,10 @@ pub fn show(edit app: App, report: Report) {
     question = "Withdraw {report.request.name()}? It becomes a draft, and loses any approval."
     app.ask(question, :act(report.request, :withdraw))
   }
+
+  number = report.request.number
+  if ui.is_pressed(:char('v'), help: "review") { app.open_document(number, :review) }
+  if ui.is_pressed(:char('r'), help: "run sheet") { app.open_document(number, :run_sheet) }
 }
 
 fn summary(report: Report) {

@@ -1,0 +1,20 @@
+// The review page and the run sheet.
+import extra/term_ui as ui
+import ../app { App }
+import ../report { Document, Report }
+import ../widgets { show_line }
+
+pub fn show(edit app: App, report: Report, document: Document) {
+  request = report.request
+  lines = report.page(document).lines
+  ui.panel(document.title, height: :fill, () => {
+    ui.scroll_list(document.name, lines.size, at => show_line(lines[at]))
+  })
+
+  can_approve = document is :review and request.status is :submitted
+  if can_approve and ui.is_pressed(:char('a'), help: "approve") {
+    app.open_form(:approval(request))
+  }
+
+  if ui.is_pressed(:char('x'), help: "export") { app.export(request, document) }
+}
