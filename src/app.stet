@@ -10,7 +10,7 @@ import ./storage
 
 const changed_meanwhile = "Someone else has just changed this. Go back and look at it again."
 
-pub type Screen = requests | request(Number) | document(Number, Document)
+pub type Screen = requests | calendar | request(Number) | document(Number, Document)
 
 pub data Question { text: Text, change: Change }
 
@@ -24,6 +24,7 @@ pub data App {
   screen: Screen = :requests,
   selected_request: Size = 0,
   selected_step: Size = 0,
+  selected_booking: Size = 0,
   dialog: Dialog? = none,
   // It's shown until the next key.
   notice: Line? = none,
@@ -59,6 +60,7 @@ pub fn App.save(edit self, change: Change) -> Bool {
   }
 
   if change is :add_request(_) { @open_request(@register.requests.size - 1) }
+  if change is :add_booking(_) { @selected_booking = @register.calendar.size - 1 }
   true
 }
 

@@ -4,6 +4,7 @@ import ./app { App }
 import ./dialogs
 import ./report { Document, Report }
 import ./request { Number }
+import ./screens/calendar
 import ./screens/documents
 import ./screens/requests
 import ./screens/steps
@@ -24,6 +25,7 @@ pub fn show(edit app: App) {
 
   match app.screen {
     :requests => requests.show(edit app)
+    :calendar => calendar.show(edit app)
     :request(number) => show_request(edit app, number, none)
     :document(number, document) => show_request(edit app, number, document)
   }

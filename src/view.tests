@@ -169,3 +169,38 @@ test "an export that fails says so" {
   Fs.free_bytes = 0
   expect user.press("rx").contains("Can't export")
 }
+
+test "a freeze is added, moved and lifted, and the verdict follows it" {
+  var user = user_with_release()
+  _ = user.press("{escape}cnSettlement\r\r2027-01-10 01:00\r2027-01-10 05:00\rLedger\r")
+  expect storage.load("team").calendar == [freeze(at(1), at(5), ["ledger"])]
+  expect user.press(escape).contains("FAILS")
+  expect user.press("c\r\r\r{erase}2027-01-10 01:05{save}{escape}").contains("PASSES")
+  expect user.press("cdy").contains("nothing here yet")
+}
+
+test "work that was approved elsewhere is named when it's in the way" {
+  var user = user_with_release()
+  expect user.press("{escape}cnPower test\r \r2027-01-10 01:00\r2027-01-10 05:00\r\r")
+    .contains("Covers every service")
+  expect user.press("{escape}\r").contains("but the approved work \"Power")
+}
+
+test "no keys or clicks break a screen of any size, whatever a colleague is doing" (
+  choices: List<(Bool, u8)>,
+  columns: u8,
+  rows: u8,
+) {
+  colleague_saves(:add_booking(freeze(at(1, 30), at(5))))
+  var users = [user_with_release(), User.new((Int(columns), Int(rows) % 50))]
+  for (is_first, choice) in choices {
+    edit user = users[if is_first { 0 } else { 1 }]
+    _ = user.press("")
+    events = user.session.active_events()
+    user.session.send_event(events[choice % events.size])
+    user.session.advance(2s)
+    _ = user.press("")
+  }
+
+  expect storage.load("team").inconsistency() is none
+}
