@@ -30,7 +30,8 @@ pub fn Page.columns(edit self, rows: [List<Text>]) {
 }
 
 fn Page.wrap(edit self, prefix: Str, text: Str, tone: Tone) {
-  run = tui.Run { text: printf.replace_control_chars(text) }
+  safe_lines = text.lines().map(line => printf.replace_control_chars(line.replace("\t", "  ")))
+  run = tui.Run { text: safe_lines.join("\n") }
   for at, row in tui.wrap([run], width - prefix.size) {
     margin = if at == 0 { prefix } else { " ".repeat(prefix.size) }
     @lines.push(Line { text: margin + row.map(part => part.text).join("").trim_end(), tone })
@@ -46,4 +47,10 @@ test "a long field wraps under itself, and control characters are left out" {
 
   page.paragraph("\x1b[2J")
   expect not page.text().contains("\x1b")
+}
+
+test "a procedure of several lines keeps them" {
+  var page = Page {}
+  page.field("Undo", "stop\n\trestore")
+  expect page.text() == "  Undo        stop\n                restore\n"
 }

@@ -204,3 +204,9 @@ test "no keys or clicks break a screen of any size, whatever a colleague is doin
 
   expect storage.load("team").inconsistency() is none
 }
+
+test "a pasted procedure keeps its lines" {
+  var user = user_with_release()
+  expect user.press("\r\t\t\t{erase}\x1b[200~ping\rlog in\x1b[201~{save}").contains("ping / log in")
+  expect saved_request().plan.steps[0].check.text == "ping\nlog in"
+}

@@ -96,7 +96,10 @@ fn step_details(report: Report, at: Size) {
 
 fn detail(label: Str, text: Str) {
   ui.styled_text(
-    [Run { text: label.pad_end(9), style: ui.theme().muted }, Run { text }],
+    [
+      Run { text: label.pad_end(9), style: ui.theme().muted },
+      Run { text: text.lines().join(" / ") },
+    ],
     wraps: false,
   )
 }
