@@ -106,17 +106,15 @@ fn Report.review(self) -> Page {
     page.columns(@failure_rows(timings))
   }
 
+  bookings = Set.of(@register.bookings_for(@request))
+    .keys()
+    .filter(booking => booking.span.overlaps(@request.plan.window))
   page.heading("Freezes and approved work on these services, in this window")
-  bookings =
-    Set.of(@register.bookings_for(@request).filter(booking => booking.bears_on(@request.plan)))
-  if bookings.is_empty() { page.paragraph("  None") }
-  for booking in bookings {
-    when = "{@clock.show(booking.span.start)} to {@clock.show(booking.span.end)}"
-    page.field(
-      if booking.kind is :freeze { "Freeze" } else { "Work" },
-      "{booking.title}: {when}, on {services_text(booking)}",
-    )
-  }
+  @add_bookings(edit page, bookings.filter(booking => booking.bears_on(@request.plan)))
+
+  // A service that's misspelled would slip past its freeze, and only a person can notice that.
+  page.heading("On other services, and so not counted")
+  @add_bookings(edit page, bookings.filter(booking => not booking.bears_on(@request.plan)))
 
   for at, step in @request.plan.steps {
     page.heading(step_heading(at, step))
@@ -131,6 +129,15 @@ fn Report.review(self) -> Page {
   }
 
   page
+}
+
+fn Report.add_bookings(self, edit page: Page, bookings: [Booking]) {
+  if bookings.is_empty() { page.paragraph("  None") }
+  for booking in bookings {
+    label = if booking.kind is :freeze { "Freeze" } else { "Work" }
+    when = "{@clock.show(booking.span.start)} to {@clock.show(booking.span.end)}"
+    page.field(label, "{booking.title}: {when}, on {services_text(booking)}")
+  }
 }
 
 fn Report.failure_rows(self, timings: [Timing]) -> List<List<Text>> {

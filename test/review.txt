@@ -14,6 +14,9 @@ Freezes and approved work on these services, in this window
   Freeze      Settlement: Sat 20:00 to Sat 23:00, on cards
   Freeze      Settlement: Sun 01:30 to Sun 05:00, on ledger
 
+On other services, and so not counted
+  Freeze      Settlement: Sat 22:00 to Sun 05:00, on atm
+
 Step 1: Upgrade gateway
   Services    gateway
   Duration    25m
