@@ -6,6 +6,7 @@ import ../register { Change }
 import ../report { Report, procedure_text, way_back_label, way_back_text }
 import ../request { Request }
 import ../schedule { Timing }
+import ../timeline
 import ../times { duration_text, span_text }
 import ../widgets { style_of }
 
@@ -90,6 +91,11 @@ fn step_details(report: Report, at: Size) {
         "Failure",
         "{duration_text(timing.recovery)} to back out, ending {recovered}. Limit {cutoff}.",
       )
+
+      ui.with_size(height: :fixed(2), (width, _) => {
+        ui.styled_text(timeline.bar(report.request.plan.window, timing, width), wraps: false)
+        ui.styled_text(timeline.legend(), wraps: false)
+      })
     }
   })
 }
