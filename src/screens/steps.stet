@@ -118,7 +118,7 @@ fn draft_keys(edit app: App, request: Request) {
   }
 
   if at < steps.size {
-    if ui.is_pressed(:enter, help: "edit") { app.open_form(:step(request, at)) }
+    if ui.is_pressed(:enter, help: "revise") { app.open_form(:step(request, at)) }
     if ui.is_pressed(:char('d'), help: "delete") {
       removal = Change.of_steps(request, (edit revised) => revised.remove(at))
       app.ask("Delete step {at + 1}, {steps[at].title}?", removal)
