@@ -20,7 +20,8 @@
 - A service is in use from the start of the first step that affects it until the whole change has finished or been backed out. Work can't pause for a freeze and carry on after it.
 - Service names are compared without regard to case or extra spaces, and are shown in lower case.
 - An approved request reserves each of its services for all the time that its deadlines allow, and not only until its planned finish.
-- An approved request's deadlines never move later, even if a booking that it was fitted around is lifted.
+- An approved request's deadlines are never later than they were at approval. If a booking that it was fitted around is lifted, its pages still name that booking until it's withdrawn.
+- A calendar entry that lists no services covers them all.
 - A calendar entry is never refused for clashing with an approved request. That request keeps its status, and is flagged.
 - Only a draft can be deleted, and its number isn't used again.
 - Durations are whole minutes, up to a year. A step takes at least a minute.

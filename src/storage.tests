@@ -63,3 +63,10 @@ test "a power cut keeps all that was saved, and never half of a change" {
   Disk.restart(each(0..10))
   expect load("team") == after or (not was_saved and load("team") == before)
 }
+
+const demo: [u8] = embed "../demo/register.json"
+
+test "the demo can be read, and its plan passes" {
+  register = decode(demo)
+  expect register.schedule_for(register.requests[0]).passes()
+}
