@@ -45,6 +45,7 @@ src/rules.stet says what "fit" means.
 ## What's only tested
 
 - Finding the time that other approved requests have reserved, and so that one approval never takes time from another.
+- That the register accepts a fair change, and makes the one that was asked for.
 - The screens and forms, the wording of the pages, and the "to finish" times.
 - Reading and showing times, including when the clocks change, and matching service names.
 - Saving, through power cuts, a full disk and several users at once. The file is checked each time that it's read, and a damaged one is refused and left as it is.

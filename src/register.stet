@@ -86,6 +86,12 @@ pub fn Register.apply(edit self, change: Change) {
   claim if succeeds and change is :act(seen, _) { (old @requests).has(seen) }
   claim if succeeds and change is :act(seen, :submit | :approve(_)) { fits(seen.plan, @calendar) }
 
+  // No change alters or loses a plan that has been submitted or approved.
+  claim every was in old @requests {
+    was.status is :draft
+      or any now in @requests { now.number == was.number and now.plan == was.plan }
+  }
+
   match change {
     :add_request(plan) => {
       @requests.push(Request.new(@next_number, plan))

@@ -25,6 +25,7 @@ pub type Request {
   pub readonly plan: Plan,
   pub readonly status: Status,
 }
+  // Only a draft's plan can change.
   claim every method { old @status is :draft or @plan == old @plan }
 
 pub Request is Json

@@ -95,6 +95,8 @@ pub fn work_out(plan: Plan, bookings: [Booking]) -> Schedule {
     invariant may_run_until(plan, bookings, at, cutoff.at)
     invariant not may_run_until(plan, bookings, at, cutoff.at + 1)
     invariant timings.size == at
+
+    // A later step never changes an earlier one's timing.
     invariant every done, timing in timings { is_right(timing, plan, bookings, done) }
 
     way_back = step.way_back() else return :needs_recovery(at)
