@@ -19,6 +19,7 @@
 - Ending on the very minute that the window closes, or that a freeze begins, fits.
 - A service is in use from the start of the first step that affects it until the whole change has finished or been backed out. Work can't pause for a freeze and carry on after it.
 - Service names are compared without regard to case or extra spaces, and are shown in lower case.
+- An approval is refused if a freeze or approved work on the plan's services, in its window, was added, changed or lifted after the review page was drawn. The page then shows the new limits, and can be approved afresh. Other services and other nights don't hold it up.
 - An approved request reserves each of its services for all the time that its deadlines allow, and not only until its planned finish.
 - An approved request's deadlines are never later than they were at approval. If a booking that it was fitted around is lifted, its pages still name that booking until it's withdrawn.
 - A calendar entry that lists no services covers them all.
@@ -27,4 +28,4 @@
 - Durations are whole minutes, up to a year. A step takes at least a minute.
 - A time that the clocks skip is refused. One that they repeat needs its offset, as in `2027-10-31 01:30 +0100`.
 - A run sheet says DO NOT RUN unless its request is approved and still passes.
-- Colleagues' changes appear within 5 seconds, except on the review page, which stays as it was opened.
+- Colleagues' changes appear within 5 seconds, except on the review page, which stays as it was opened until you approve or export from it.

@@ -6,7 +6,7 @@ import ./plan {
   Words, service_key,
 }
 import ./register { Change }
-import ./request { Request }
+import ./request { Approval, Request }
 import ./times { duration_text, parse_duration, parse_time, typed_time }
 
 pub table Field   | label: Str       | hint: Str {
@@ -36,7 +36,7 @@ pub type Subject =
   | new_step(Request, Size)
   | step(Request, Size)
   | booking(Booking?)
-  | approval(Request)
+  | approval(Request, around: List<Booking>)
 
 // A form has one checkbox at most.
 pub data Form { subject: Subject, typed: Map<Field, Text> = Map(), is_checked: Bool = false }
@@ -59,7 +59,7 @@ pub fn Form.new(take subject: Subject, local: Zone) -> Form {
       form.fill_span(booking.span, local)
       form.is_checked = booking.kind is :approved_work
     }
-    :details(none) | :new_step(_, _) | :booking(none) | :approval(_) => {}
+    :details(none) | :new_step(_, _) | :booking(none) | :approval(_, _) => {}
   }
 
   form
@@ -95,7 +95,7 @@ pub fn Form.title(self) -> Text {
     :new_step(_, at) => "New step {at + 1}"
     :step(_, at) => "Step {at + 1}"
     :booking(_) => if @is_checked { "Approved work" } else { "Freeze" }
-    :approval(request) => "Approve {request.name()}"
+    :approval(request, _) => "Approve {request.name()}"
   }
 }
 
@@ -114,7 +114,7 @@ pub fn Form.fields(self) -> List<Field> {
       [:title, :duration, :services, :check, :check_time, :irreversible, text, time]
     }
     :booking(_) => [:title, :outside_work, :start, :end, :booked_services]
-    :approval(_) => [:approver]
+    :approval(_, _) => [:approver]
   }
 }
 
@@ -133,7 +133,8 @@ pub fn Form.change(self, local: Zone) -> Change {
     }
     :booking(none) => :add_booking(@booking(local))
     :booking(some(seen)) => :replace_booking(seen, @booking(local))
-    :approval(seen) => :act(seen, :approve(@words(:approver)))
+    :approval(seen, around) =>
+      :act(seen, :approve(Approval { approver: @words(:approver), around }))
   }
 }
 

@@ -64,4 +64,8 @@ pub fn Booking.bears_on(self, plan: Plan) -> Bool {
   @span.overlaps(plan.window) and plan.steps.any(step => @covers(step))
 }
 
+pub fn Plan.bookings_around(self, bookings: [Booking]) -> List<Booking> {
+  bookings.filter(booking => booking.bears_on(self))
+}
+
 expect service_key("  Card   Payments ") == "card payments"

@@ -1,5 +1,5 @@
 import ./plan { Span }
-import ./samples { at, freeze, overnight, release, step }
+import ./samples { approval, at, freeze, overnight, release, step }
 
 fn Register.act(edit self, number: Number, action: Action) {
   seen = @find(number) else panic("there's no such request")
@@ -10,7 +10,7 @@ fn Register.approve_new(edit self, plan: Plan) {
   number = @next_number
   @apply(:add_request(plan))
   @act(number, :submit)
-  @act(number, :approve("Bo"))
+  @apply(approval(self, number))
 }
 
 fn late_ledger_work() -> Plan {
@@ -34,8 +34,8 @@ test "of two submitted requests that clash, only one can be approved" {
     register.act(number, :submit)
   }
 
-  register.act(2, :approve("Bo"))
-  expect register.act(1, :approve("Bo")) fails Refusal.does_not_fit
+  register.apply(approval(register, 2))
+  expect register.apply(approval(register, 1)) fails Refusal.does_not_fit
 }
 
 test "a plan is fitted around approved work, and keeps those deadlines if that's withdrawn" {
@@ -59,9 +59,22 @@ test "a request that was revised after the approver read it isn't approved" {
   var register = Register.new()
   register.apply(:add_request(release()))
   register.act(1, :submit)
-  seen = register.requests[0]
+  stale = approval(register, 1)
   for action in [Action.withdraw, :revise(late_ledger_work()), :submit] { register.act(1, action) }
-  expect register.apply(:act(seen, :approve("Bo"))) fails ChangedMeanwhile {}
+  expect register.apply(stale) fails ChangedMeanwhile {}
+}
+
+test "an approval is refused if other work was approved or withdrawn as the approver read" {
+  var register = Register.new()
+  register.apply(:add_request(release()))
+  register.act(1, :submit)
+  alone = approval(register, 1)
+  register.approve_new(late_ledger_work())
+  expect register.apply(alone) fails Refusal.bookings_changed
+
+  beside = approval(register, 1)
+  register.act(2, :withdraw)
+  expect register.apply(beside) fails Refusal.bookings_changed
 }
 
 test "a booking that someone else has changed isn't removed" {

@@ -81,6 +81,11 @@ pub fn Report.status(self) -> Text {
   "approved by {approval.approver}"
 }
 
+// The bookings that the review page counts, and that an approval from it therefore rests on.
+pub fn Report.bookings_around(self) -> List<Booking> {
+  @request.plan.bookings_around(@register.bookings_for(@request))
+}
+
 pub fn Report.page(self, document: Document) -> Page {
   match document {
     :review => @review()
@@ -110,7 +115,7 @@ fn Report.review(self) -> Page {
     .keys()
     .filter(booking => booking.span.overlaps(@request.plan.window))
   page.heading("Freezes and approved work on these services, in this window")
-  @add_bookings(edit page, bookings.filter(booking => booking.bears_on(@request.plan)))
+  @add_bookings(edit page, @request.plan.bookings_around(bookings))
 
   // A service that's misspelled would slip past its freeze, and only a person can notice that.
   page.heading("On other services, and so not counted")

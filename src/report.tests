@@ -1,5 +1,5 @@
 import ./plan { Plan }
-import ./samples { at, freeze, irreversible, overnight, release, step }
+import ./samples { approval, at, freeze, irreversible, overnight, release, step }
 
 fn register_of(plan: Plan, bookings: [Booking] = []) -> Register {
   var register = Register.new()
@@ -10,7 +10,7 @@ fn register_of(plan: Plan, bookings: [Booking] = []) -> Register {
 
 fn approved(take register: Register) -> Register {
   register.apply(:act(register.requests[0], :submit))
-  register.apply(:act(register.requests[0], :approve("Bo")))
+  register.apply(approval(register, 1))
   register
 }
 

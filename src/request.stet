@@ -6,8 +6,8 @@ import ./schedule { work_out }
 
 pub type Number = Int where it >= 1
 
-// `around` keeps the bookings that the plan was fitted around. If one is later lifted, the request
-// doesn't spread into time that nobody approved it for.
+// `around` keeps the bookings that the approver saw the plan fitted around. If one is later lifted,
+// the request doesn't spread into time that nobody approved it for.
 pub data Approval { approver: Words, around: List<Booking> }
 
 pub type Status = draft | submitted | approved(Approval)
@@ -30,14 +30,15 @@ pub type Request {
 
 pub Request is Json
 
-pub type Action = revise(Plan) | submit | approve(approver: Words) | withdraw
+pub type Action = revise(Plan) | submit | approve(Approval) | withdraw
 
-pub table Refusal | message: Str {
-  not_draft       | "This request is no longer a draft. Withdraw it first."
-  not_submitted   | "Only a submitted request can be approved."
-  no_steps        | "The plan has no steps."
-  needs_recovery  | "Every irreversible step needs its own recovery plan first."
-  does_not_fit    | "The plan doesn't leave time to back out. See the review page."
+pub table Refusal  | message: Str {
+  not_draft        | "This request is no longer a draft. Withdraw it first."
+  not_submitted    | "Only a submitted request can be approved."
+  no_steps         | "The plan has no steps."
+  needs_recovery   | "Every irreversible step needs its own recovery plan first."
+  does_not_fit     | "The plan doesn't leave time to back out. See the review page."
+  bookings_changed | "Freezes or other work have just changed. Go back and review it again."
 }
 
 pub fn Request.new(number: Number, take plan: Plan) -> Request {
@@ -50,7 +51,9 @@ pub fn Request.apply(edit self, action: Action, bookings: [Booking]) {
   claim succeeds == match action {
     :revise(_) => old @status is :draft
     :submit => old @status is :draft and fits(old @plan, bookings)
-    :approve(_) => old @status is :submitted and fits(old @plan, bookings)
+    :approve(approval) => old @status is :submitted
+      and fits(old @plan, bookings)
+      and approval.around == (old @plan).bookings_around(bookings)
     :withdraw => true
   }
 
@@ -66,12 +69,12 @@ pub fn Request.apply(edit self, action: Action, bookings: [Booking]) {
       refuse_unless_it_passes(@plan, bookings)
       @status = :submitted
     }
-    :approve(approver) => {
-      // The calendar may have changed since it was submitted.
+    :approve(approval) => {
+      // The bookings may have changed since it was submitted, or while the approver was reading.
       if @status is not :submitted { fail Refusal.not_submitted }
       refuse_unless_it_passes(@plan, bookings)
-      around = bookings.filter(booking => booking.bears_on(@plan))
-      @status = :approved(Approval { approver, around })
+      if approval.around != @plan.bookings_around(bookings) { fail Refusal.bookings_changed }
+      @status = :approved(approval)
     }
     :withdraw => @status = :draft
   }

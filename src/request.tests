@@ -1,5 +1,9 @@
 import ./samples { at, freeze, irreversible, overnight, release, step }
 
+fn approve(take around: List<Booking> = []) -> Action {
+  :approve(Approval { approver: "Bo", around })
+}
+
 fn after(take first: Plan, actions: [Action], bookings: [Booking] = []) -> Request {
   var request = Request.new(1, first)
   for action in actions { request.apply(action, bookings) }
@@ -13,27 +17,33 @@ test "a plan that doesn't pass can't be submitted" {
 }
 
 test "approval comes after submission, and checks the plan again" {
-  expect after(release(), [:approve("Bo")]) fails :not_submitted
+  expect after(release(), [approve()]) fails :not_submitted
 
   var request = after(release(), [:submit])
-  expect request.apply(:approve("Bo"), [freeze(at(1), at(5))]) fails :does_not_fit
-  request.apply(:approve("Bo"), [])
+  expect request.apply(approve(), [freeze(at(1), at(5))]) fails :does_not_fit
+  request.apply(approve(), [])
   expect request.status == :approved(Approval { approver: "Bo", around: [] })
+}
+
+test "an approval is refused unless it lists the bookings that are around the plan now" {
+  (near, far) = (freeze(at(1, 10), at(1, 20)), freeze(at(1, 40), at(5)))
+  (seen, now): (List<Booking>, List<Booking>) =
+    each(([], [near]), ([near], []), ([near], [far]), ([near], [near, far]))
+  expect after(release(), [:submit, approve(seen)], now) fails :bookings_changed
 }
 
 test "a request has to be withdrawn before it's revised, which ends its approval" {
   revise = Action.revise(overnight([]))
   expect after(release(), [:submit, revise]) fails :not_draft
-  expect after(release(), [:submit, :approve("Bo"), revise]) fails :not_draft
-  expect after(release(), [:submit, :approve("Bo"), :withdraw, revise])
-    == Request.new(1, overnight([]))
+  expect after(release(), [:submit, approve(), revise]) fails :not_draft
+  expect after(release(), [:submit, approve(), :withdraw, revise]) == Request.new(1, overnight([]))
 }
 
 test "an approved request reserves each service for as long as its deadlines allow" {
   bookings = [freeze(at(20), at(23), ["cards"]), freeze(at(1, 30), at(5), ["ledger"])]
   expect after(release(), [:submit], bookings).reservations().is_empty()
 
-  reserved = after(release(), [:submit, :approve("Bo")], bookings).reservations()
+  reserved = after(release(), [:submit, approve(bookings)], bookings).reservations()
   expect reserved.map(booking => (booking.services.join(","), booking.span.start, booking.span.end))
     == [("gateway", at(22), at(2)), ("ledger", at(22), at(1, 30)), ("cards", at(23), at(1, 30))]
 }

@@ -1,5 +1,7 @@
 // Plans that several modules' tests share.
 import ./plan { Booking, Instant, Minutes, Plan, Procedure, Service, Span, Step, StepMinutes }
+import ./register { Change, Register }
+import ./request { Approval, Number }
 
 // A time in UTC on the night of Saturday 9 January 2027. Hours before noon are on the Sunday.
 pub fn at(hour: Int, minute: Int = 0) -> Instant {
@@ -35,4 +37,11 @@ pub fn release() -> Plan {
 
 pub fn freeze(start: Instant, end: Instant, take services: List<Service> = []) -> Booking {
   Booking { kind: :freeze, title: "Settlement", span: Span { start, end }, services }
+}
+
+// Bo's approval of a request, from its review page as this register would show it.
+pub fn approval(register: Register, number: Number) -> Change {
+  seen = register.find(number) else panic("there's no such request")
+  around = seen.plan.bookings_around(register.bookings_for(seen))
+  :act(seen, :approve(Approval { approver: "Bo", around }))
 }

@@ -1,7 +1,7 @@
 import system { FakeDisk }
 import tasks
 import ./request
-import ./samples { at, freeze, irreversible, overnight, release }
+import ./samples { approval, at, freeze, irreversible, overnight, release }
 
 with Fs, Disk, FileInfo, FileControl = FakeDisk.new()
 
@@ -10,9 +10,7 @@ fn submit_release() -> Register {
   save("team", :act(added.requests[added.requests.size - 1], :submit))
 }
 
-fn approve_release() -> Register {
-  save("team", :act(submit_release().requests[0], :approve("Bo")))
-}
+fn approve_release() -> Register { save("team", approval(submit_release(), 1)) }
 
 test "a new folder has an empty register" { expect load("team") == Register.new() }
 
@@ -42,9 +40,9 @@ test "a damaged file is reported, and left as it is" {
 
 test "when three clashing requests are approved at once, exactly one succeeds" {
   for _ in 0..3 { _ = submit_release() }
-  seen = load("team").requests
+  seen = load("team")
   outcomes = simulate(only: [], () => tasks.map_index(3, index => {
-    _ = save("team", :act(seen[index], :approve("Bo"))) catch request.Refusal(_) { return false }
+    _ = save("team", approval(seen, index + 1)) catch request.Refusal(_) { return false }
     true
   }))
 

@@ -156,6 +156,33 @@ test "a plan that's swapped while it's being reviewed isn't approved" {
   expect saved_request().status is :submitted
 }
 
+test "a plan whose limits move while it's being reviewed isn't approved until it's read again" {
+  settlement = freeze(at(1, 30), at(5), ["ledger"])
+  colleague_saves(:add_booking(settlement))
+  var user = user_with_release()
+  expect user.press("sv").contains("with 25m to spare")
+
+  (change, spare) = each(
+    (Change.remove_booking(settlement), "55m"),
+    (:replace_booking(settlement, freeze(at(1, 31), at(5), ["ledger"])), "26m"),
+    (:add_booking(freeze(at(1, 5), at(3))), "0m"),
+  )
+  colleague_saves(change)
+  expect user.press("aBo\r").contains("Go back and review it again")
+  expect user.press("\r").contains("Go back and review it again")
+  expect saved_request().status is :submitted
+
+  expect user.press(escape).contains("with {spare} to spare")
+  expect user.press("aBo\r").contains("approved by Bo")
+}
+
+test "a freeze on another service or another night doesn't hold up an approval" {
+  var user = user_with_release()
+  _ = user.press("sv")
+  colleague_saves(:add_booking(each(freeze(at(22), at(2), ["atm"]), freeze(at(2), at(5)))))
+  expect user.press("aBo\r").contains("approved by Bo")
+}
+
 test "a run sheet that a freeze has just outdated isn't exported" {
   var user = user_with_release()
   _ = user.press("svaBo\r{escape}r")

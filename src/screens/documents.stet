@@ -13,7 +13,7 @@ pub fn show(edit app: App, report: Report, document: Document) {
 
   can_approve = document is :review and request.status is :submitted
   if can_approve and ui.is_pressed(:char('a'), help: "approve") {
-    app.open_form(:approval(request))
+    app.open_form(:approval(request, report.bookings_around()))
   }
 
   if ui.is_pressed(:char('x'), help: "export") { app.export(request, document) }
