@@ -81,8 +81,38 @@ pub fn Register.has_squeezed(self, request: Request) -> Bool {
   @schedule_for(request).limits() != work_out(request.plan, approval.around).limits()
 }
 
+// Whether this is the register that was there, with the change made and nothing else.
+spec fn Register.is_result_of(self, was: Register, change: Change) -> Bool {
+  requests_are_right = match change {
+    :add_request(plan) => @requests.last() is some(added)
+      and @requests == was.requests + [added]
+      and added.number == was.next_number
+      and added.plan == plan
+      and added.status is :draft
+    :act(seen, action) => was.requests.find(seen) is some(at)
+      and @requests.get(at) is some(changed)
+      and @requests == was.requests.with_item_at(at, changed)
+      and changed.is_result_of(seen, action)
+    :remove_request(seen) =>
+      was.requests.find(seen) is some(at) and @requests == was.requests.without(at)
+    else => @requests == was.requests
+  }
+
+  calendar_is_right = match change {
+    :add_booking(booking) => @calendar == was.calendar + [booking]
+    :replace_booking(seen, replacement) => was.calendar.find(seen) is some(at)
+      and @calendar == was.calendar.with_item_at(at, replacement)
+    :remove_booking(seen) =>
+      was.calendar.find(seen) is some(at) and @calendar == was.calendar.without(at)
+    else => @calendar == was.calendar
+  }
+
+  numbers_used = if change is :add_request(_) { 1 } else { 0 }
+  requests_are_right and calendar_is_right and @next_number == was.next_number + numbers_used
+}
+
 pub fn Register.apply(edit self, change: Change) {
-  claim if fails { self == old self }
+  claim if succeeds { @is_result_of(old self, change) } else { self == old self }
   claim if succeeds and change is :act(seen, _) { (old @requests).has(seen) }
   claim if succeeds and change is :act(seen, :submit | :approve(_)) { fits(seen.plan, @calendar) }
 
@@ -90,6 +120,16 @@ pub fn Register.apply(edit self, change: Change) {
   claim every was in old @requests {
     was.status is :draft
       or any now in @requests { now.number == was.number and now.plan == was.plan }
+  }
+
+  // Nobody's work is lost or overwritten, except by someone who had it in front of them.
+  claim every was in old @requests {
+    @requests.has(was) or (change is :act(seen, _) | :remove_request(seen) and seen == was)
+  }
+
+  claim every was in old @calendar {
+    @calendar.has(was)
+      or (change is :replace_booking(seen, _) | :remove_booking(seen) and seen == was)
   }
 
   match change {

@@ -47,6 +47,16 @@ pub fn Request.new(number: Number, take plan: Plan) -> Request {
 
 pub fn Request.name(self) -> Text { "CR-{@number}" }
 
+// Whether this is what the action should make of the request that was there.
+pub spec fn Request.is_result_of(self, was: Request, action: Action) -> Bool {
+  @number == was.number and match action {
+    :revise(plan) => @plan == plan and @status is :draft
+    :submit => @plan == was.plan and @status is :submitted
+    :approve(approval) => @plan == was.plan and @status is :approved(kept) and kept == approval
+    :withdraw => @plan == was.plan and @status is :draft
+  }
+}
+
 pub fn Request.apply(edit self, action: Action, bookings: [Booking]) {
   claim succeeds == match action {
     :revise(_) => old @status is :draft
@@ -58,6 +68,7 @@ pub fn Request.apply(edit self, action: Action, bookings: [Booking]) {
   }
 
   claim if succeeds { @status is :draft or fits(@plan, bookings) } else { self == old self }
+  claim if succeeds { @is_result_of(old self, action) }
 
   match action {
     :revise(plan) => {
