@@ -4,7 +4,9 @@ import ./page { Line, Page }
 import ./plan { Booking, Procedure, Step }
 import ./register { Register }
 import ./request { Request }
-import ./schedule { Limit, Schedule, Timing }
+import ./schedule {
+  Limit, Schedule, Timing, decide_by_if_missed, last_start_to_finish, least_spare,
+}
 import ./times { WindowClock, duration_text, span_text }
 
 pub table Document | title: Str    | file_suffix: Str {
@@ -49,10 +51,6 @@ pub fn Report.verdict(self) -> (Str, Line) {
     "PASSES",
     Line { text: "Any one failed step can be recovered, with {spare} to spare.", tone: :good },
   )
-}
-
-fn least_spare(timings: [Timing]) -> Int {
-  timings.map(timing => timing.spare()).min() else panic("a timed plan has a step")
 }
 
 fn Report.shortfall(self, at: Size, timing: Timing) -> Text {
@@ -203,15 +201,14 @@ fn Report.add_instructions(self, edit page: Page, timings: [Timing], at: Size) {
     )
   }
 
-  on_track = timing.start + least_spare(timings[at..])
+  on_track = last_start_to_finish(timings, at)
   if on_track < timing.last_start() {
     page.field("To finish", "Begin by {@clock.show(on_track)}, or the later steps won't all fit.")
   }
 
-  instead = if at == 0 {
-    "call the change off"
-  } else {
-    "back out, starting by {@clock.show(timings[at - 1].decide_by())}"
+  instead = match decide_by_if_missed(timings, at) {
+    some(deadline) => "back out, starting by {@clock.show(deadline)}"
+    none => "call the change off"
   }
 
   page.field(

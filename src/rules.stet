@@ -37,6 +37,21 @@ pub spec fn may_run_until(plan: Plan, bookings: [Booking], count: Size, until: I
   }
 }
 
+// Whether a step that's ahead of plan may begin at this time, which is no later than was planned.
+pub spec fn may_begin_early(plan: Plan, bookings: [Booking], at: Size, begin: Int) -> Bool {
+  at < plan.steps.size
+    and plan.window.start <= begin
+    and is_clear(plan.steps[at], bookings, begin, time_after(plan, at))
+}
+
+// Whether this step and each later one can run this many minutes late, fail, and be backed out.
+pub spec fn may_run_late(plan: Plan, bookings: [Booking], at: Size, delay: Int) -> Bool {
+  every failed in at..plan.steps.size {
+    recovered = time_after(plan, failed + 1) + delay + undo_time(plan, failed + 1)
+    may_run_until(plan, bookings, failed + 1, recovered)
+  }
+}
+
 // Finishing fits, and so does recovering from a failure of any one step.
 pub spec fn fits(plan: Plan, bookings: [Booking]) -> Bool {
   is_complete(plan)

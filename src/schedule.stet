@@ -1,7 +1,10 @@
 // Considers a failure at each step of a plan, and works out its deadlines. Times are counted as an
 // Instant's are, but those of a plan that doesn't fit may lie anywhere.
 import ./plan { Booking, Instant, Plan, Span, Step }
-import ./rules { applies_to, fits, is_clear, is_complete, may_run_until, time_after, undo_time }
+import ./rules {
+  applies_to, fits, is_clear, is_complete, may_begin_early, may_run_late, may_run_until, time_after,
+  undo_time,
+}
 
 // An edge of the time that's free. It's the window's own unless a booking sets it.
 pub data Limit { at: Instant, booking: Booking? = none }
@@ -30,6 +33,27 @@ pub fn Timing.last_start(self) -> Int { @start + @spare() }
 // It's negative if recovery would end too late.
 pub fn Timing.spare(self) -> Int { @cutoff.at - @recovered() }
 
+// The least time to spare at this step or at any after it.
+pub fn least_spare(timings: [Timing], from: Size = 0) -> Int {
+  claim every at in from..timings.size { result <= timings[at].spare() }
+  claim any at in from..timings.size { result == timings[at].spare() }
+
+  var least = timings[from].spare()
+  for at in from + 1..timings.size { least = min(least, timings[at].spare()) }
+  least
+}
+
+// The last moment at which this step can begin, and still leave room for the steps after it.
+pub fn last_start_to_finish(timings: [Timing], at: Size) -> Int {
+  timings[at].start + least_spare(timings, at)
+}
+
+// The last moment to begin backing out if this step is never begun. Before the first step, there's
+// nothing to back out of.
+pub fn decide_by_if_missed(timings: [Timing], at: Size) -> Int? {
+  if at == 0 { none } else { timings[at - 1].decide_by() }
+}
+
 pub type Schedule =
   | no_steps
   // Without this step's recovery plan, nobody knows how long backing out would take.
@@ -52,6 +76,8 @@ fn free_time(window: Span, step: Step, start: Int, bookings: [Booking]) -> (Limi
   claim window.start <= result.0.at <= max(start, window.start) and result.1.at <= window.end
   claim is_clear(step, bookings, result.0.at, result.1.at)
   claim result.1.at == window.end or not is_clear(step, bookings, start, result.1.at + 1)
+  claim result.0.at == window.start or not is_clear(step, bookings, result.0.at - 1, result.0.at)
+  claim (result.0.booking is none) == (result.0.at == window.start)
 
   var from = Limit { at: window.start }, until = Limit { at: window.end }
   for booking in bookings {
@@ -77,6 +103,8 @@ pub spec fn is_right(timing: Timing, plan: Plan, bookings: [Booking], at: Size) 
     and not may_run_until(plan, bookings, at + 1, timing.cutoff.at + 1)
     and plan.window.start <= timing.earliest.at <= timing.start
     and is_clear(plan.steps[at], bookings, timing.earliest.at, timing.cutoff.at)
+    and not may_begin_early(plan, bookings, at, timing.earliest.at - 1)
+    and (timing.earliest.booking is none) == (timing.earliest.at == plan.window.start)
 }
 
 pub fn work_out(plan: Plan, bookings: [Booking]) -> Schedule {
@@ -130,6 +158,42 @@ pub proof fn deadlines_are_exact(plan: Plan, bookings: [Booking], at: Size, now:
     failed = now + plan.steps[at].minutes + plan.steps[at].check.minutes
     (now <= timings[at].last_start())
       == may_run_until(plan, bookings, at + 1, failed + undo_time(plan, at + 1))
+  }
+}
+
+// A step can begin early from its "not before", and no sooner. The run sheet leaves that time out
+// if no booking sets it, and then it's the start of the window.
+pub proof fn not_before_is_exact(plan: Plan, bookings: [Booking], at: Size, now: Instant) {
+  require fits(plan, bookings), at < plan.steps.size, now <= time_after(plan, at)
+
+  claim if work_out(plan, bookings) is :timed(timings) {
+    earliest = timings[at].earliest
+    not_before = if earliest.booking is none { plan.window.start } else { earliest.at }
+    (not_before <= now) == may_begin_early(plan, bookings, at, now)
+  }
+}
+
+// A step that begins by its "to finish" leaves room for all the rest, and a later one doesn't.
+pub proof fn to_finish_is_exact(plan: Plan, bookings: [Booking], at: Size, now: Instant) {
+  require at < plan.steps.size
+
+  claim if work_out(plan, bookings) is :timed(timings)
+      and last_start_to_finish(timings, at) returns deadline {
+    (now <= deadline) == may_run_late(plan, bookings, at, now - time_after(plan, at))
+  }
+}
+
+// After a missed start, the time to back out by is exact for the steps that were begun, and it
+// hasn't already gone by.
+pub proof fn missed_start_is_exact(plan: Plan, bookings: [Booking], at: Size, now: Instant) {
+  require at < plan.steps.size
+
+  claim if work_out(plan, bookings) is :timed(timings) {
+    match decide_by_if_missed(timings, at) {
+      some(deadline) => timings[at].last_start() < deadline
+        and (now <= deadline) == may_run_until(plan, bookings, at, now + undo_time(plan, at))
+      none => at == 0
+    }
   }
 }
 
