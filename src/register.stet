@@ -59,6 +59,9 @@ pub fn Register.inconsistency(self) -> Text? {
 // All that this request has to keep clear of.
 pub fn Register.bookings_for(self, request: Request) -> List<Booking> {
   claim every booking in @calendar { result.has(booking) }
+  claim if request.status is :approved(approval) {
+    every booking in approval.around { result.has(booking) }
+  }
 
   var bookings = copy @calendar
   for other in @requests {
@@ -115,6 +118,10 @@ pub fn Register.apply(edit self, change: Change) {
   claim if succeeds { @is_result_of(old self, change) } else { self == old self }
   claim if succeeds and change is :act(seen, _) { (old @requests).has(seen) }
   claim if succeeds and change is :act(seen, :submit | :approve(_)) { fits(seen.plan, @calendar) }
+  claim if succeeds and change is :act(seen, :approve(approval)) {
+    bookings = (old self).bookings_for(seen)
+    fits(seen.plan, bookings) and approval.around == seen.plan.bookings_around(bookings)
+  }
 
   // No change alters or loses a plan that has been submitted or approved.
   claim every was in old @requests {

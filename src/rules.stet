@@ -30,6 +30,13 @@ pub spec fn is_clear(step: Step, bookings: [Booking], from: Int, until: Int) -> 
   }
 }
 
+// Whether each booking that ends by a step's planned start is also over by this earlier time.
+pub spec fn waits_for_bookings(step: Step, bookings: [Booking], planned: Int, early: Int) -> Bool {
+  every booking in bookings {
+    if applies_to(booking, step) and booking.span.end <= planned { booking.span.end <= early }
+  }
+}
+
 // Whether a change that has begun this many steps may still be under way up to this time.
 pub spec fn may_run_until(plan: Plan, bookings: [Booking], count: Size, until: Int) -> Bool {
   until <= plan.window.end and every at, step in plan.steps {

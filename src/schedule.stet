@@ -3,7 +3,7 @@
 import ./plan { Booking, Instant, Plan, Span, Step }
 import ./rules {
   applies_to, fits, is_clear, is_complete, may_begin_early, may_run_late, may_run_until, time_after,
-  undo_time,
+  undo_time, waits_for_bookings,
 }
 
 // An edge of the time that's free. It's the window's own unless a booking sets it.
@@ -77,6 +77,7 @@ fn free_time(window: Span, step: Step, start: Int, bookings: [Booking]) -> (Limi
   claim is_clear(step, bookings, result.0.at, result.1.at)
   claim result.1.at == window.end or not is_clear(step, bookings, start, result.1.at + 1)
   claim result.0.at == window.start or not is_clear(step, bookings, result.0.at - 1, result.0.at)
+  claim waits_for_bookings(step, bookings, start, result.0.at)
   claim (result.0.booking is none) == (result.0.at == window.start)
 
   var from = Limit { at: window.start }, until = Limit { at: window.end }
@@ -104,6 +105,7 @@ pub spec fn is_right(timing: Timing, plan: Plan, bookings: [Booking], at: Size) 
     and plan.window.start <= timing.earliest.at <= timing.start
     and is_clear(plan.steps[at], bookings, timing.earliest.at, timing.cutoff.at)
     and not may_begin_early(plan, bookings, at, timing.earliest.at - 1)
+    and waits_for_bookings(plan.steps[at], bookings, timing.start, timing.earliest.at)
     and (timing.earliest.booking is none) == (timing.earliest.at == plan.window.start)
 }
 
