@@ -2,7 +2,7 @@
 import json { Json }
 import ./plan { Booking, Plan, Step }
 import ./request { Action, Number, Refusal, Request }
-import ./rules { fits }
+import ./rules { fits, is_booked }
 import ./schedule { Schedule, work_out }
 
 pub type Register {
@@ -56,6 +56,13 @@ pub fn Register.inconsistency(self) -> Text? {
   none
 }
 
+// Whether a step of this request has to keep off its services during this minute.
+pub spec fn Register.is_taken(self, request: Request, step: Step, minute: Int) -> Bool {
+  is_booked(step, @calendar, minute)
+    or @requests.any(other => other.number != request.number and other.holds(step, minute))
+    or (request.status is :approved(approval) and is_booked(step, approval.around, minute))
+}
+
 // All that this request has to keep clear of.
 pub fn Register.bookings_for(self, request: Request) -> List<Booking> {
   claim every booking in @calendar { result.has(booking) }
@@ -63,8 +70,23 @@ pub fn Register.bookings_for(self, request: Request) -> List<Booking> {
     every booking in approval.around { result.has(booking) }
   }
 
+  claim every step: Step {
+    every minute in request.plan.window.start..request.plan.window.end {
+      is_booked(step, result, minute) == @is_taken(request, step, minute)
+    }
+  }
+
   var bookings = copy @calendar
-  for other in @requests {
+  for at, other in @requests {
+    invariant every step: Step {
+      every minute in request.plan.window.start..request.plan.window.end {
+        is_booked(step, bookings, minute)
+          == (is_booked(step, @calendar, minute) or any done in 0..at {
+            @requests[done].number != request.number and @requests[done].holds(step, minute)
+          })
+      }
+    }
+
     if other.number != request.number and other.plan.window.overlaps(request.plan.window) {
       bookings.append(other.reservations())
     }

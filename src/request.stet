@@ -1,8 +1,8 @@
 // A change request, on its way from draft to approval.
 import json { Json }
-import ./plan { Booking, Plan, Words }
-import ./rules { fits }
-import ./schedule { work_out }
+import ./plan { Booking, Plan, Step, Words }
+import ./rules { applies_to, fits, is_booked, may_use, share_a_service }
+import ./schedule { limits_are_exact, work_out }
 
 pub type Number = Int where it >= 1
 
@@ -102,15 +102,42 @@ fn refuse_unless_it_passes(plan: Plan, bookings: [Booking]) {
   }
 }
 
+// Whether this request is approved to use any of a step's services during this minute.
+pub spec fn Request.holds(self, step: Step, minute: Int) -> Bool {
+  @status is :approved(approval) and any at, own in @plan.steps {
+    share_a_service(step, own) and may_use(@plan, approval.around, at, minute)
+  }
+}
+
 // The time that other plans have to keep clear of: all that an approved request's run sheet lets
 // it use, and not only what it expects to.
 pub fn Request.reservations(self) -> List<Booking> {
+  claim every step: Step, minute: Int { is_booked(step, result, minute) == @holds(step, minute) }
+
   :approved(approval) = @status else return []
-  :timed(timings) = work_out(@plan, approval.around) else panic("an approved plan has passed")
-  List.filled_by(timings.size, at => Booking {
+  outcome = work_out(@plan, approval.around)
+  if not outcome.passes() { panic("an approved plan has passed") }
+  :timed(timings) = outcome else panic("a plan that passes is timed")
+  prove fits(@plan, approval.around)
+  reserved = List.filled_by(timings.size, at => Booking {
     kind: :approved_work,
     title: "{@name()} {@plan.title}",
     span: plan.Span { start: timings[at].earliest.at, end: timings[at].cutoff.at },
     services: @plan.steps[at].services,
   })
+
+  prove every at in 0..timings.size {
+    every minute: Int {
+      may_use(@plan, approval.around, at, minute)
+        == (reserved[at].span.start <= minute < reserved[at].span.end)
+    }
+  } by {
+    limits_are_exact(timings[at], @plan, approval.around, at)
+  }
+
+  prove every at, own in @plan.steps {
+    every step: Step { applies_to(reserved[at], step) == share_a_service(step, own) }
+  }
+
+  reserved
 }

@@ -72,3 +72,21 @@ pub spec fn fits(plan: Plan, bookings: [Booking]) -> Bool {
       )
     }
 }
+
+// The rest says the same a minute at a time, which is how one request is compared with another.
+
+pub spec fn is_booked(step: Step, bookings: [Booking], minute: Int) -> Bool {
+  any booking in bookings {
+    applies_to(booking, step) and booking.span.start <= minute < booking.span.end
+  }
+}
+
+pub spec fn share_a_service(one: Step, other: Step) -> Bool {
+  any service in one.services { other.services.has(service) }
+}
+
+// Whether the deadlines of a plan that fits let it use this step's services during this minute.
+pub spec fn may_use(plan: Plan, bookings: [Booking], at: Size, minute: Int) -> Bool {
+  may_begin_early(plan, bookings, at, min(minute, time_after(plan, at)))
+    and may_run_until(plan, bookings, at + 1, minute + 1)
+}

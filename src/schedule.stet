@@ -3,7 +3,7 @@
 import ./plan { Booking, Instant, Plan, Span, Step }
 import ./rules {
   applies_to, fits, is_clear, is_complete, may_begin_early, may_run_late, may_run_until, time_after,
-  undo_time, waits_for_bookings,
+  may_use, undo_time, waits_for_bookings,
 }
 
 // An edge of the time that's free. It's the window's own unless a booking sets it.
@@ -197,6 +197,17 @@ pub proof fn missed_start_is_exact(plan: Plan, bookings: [Booking], at: Size, no
       none => at == 0
     }
   }
+}
+
+// A step may use its services for each minute between its two limits, and for no other.
+pub proof fn limits_are_exact(timing: Timing, plan: Plan, bookings: [Booking], at: Size) {
+  require fits(plan, bookings), is_right(timing, plan, bookings, at)
+
+  claim every minute: Int {
+    may_use(plan, bookings, at, minute) == (timing.earliest.at <= minute < timing.cutoff.at)
+  }
+
+  prove timing.start < timing.cutoff.at
 }
 
 // The harm to rule out: an engineer backs out by the deadline, and yet there's a minute when a
