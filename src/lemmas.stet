@@ -1,7 +1,8 @@
-// Facts that the proofs about the register rest on. They compare one plan under two lists of
-// bookings.
-import ./plan { Booking, Plan }
-import ./rules { applies_to, fits, time_after }
+// Facts about a plan and its bookings, which the proofs about the register rest on.
+import ./plan { Booking, Plan, Step }
+import ./rules {
+  applies_to, fits, is_booked, is_clear, is_complete, may_run_until, needs, time_after, undo_time,
+}
 import ./schedule { Timing, is_right, work_out }
 
 // Whether these timings leave no step more room than those do, and so no deadline is later.
@@ -70,4 +71,84 @@ proof fn step_only_tightens(
 
   prove that.checked <= that.cutoff.at <= plan.window.end
   prove every earlier in 0..=at { plan.window.start <= time_after(plan, earlier) <= that.start }
+}
+
+proof fn clear_means_no_booked_minute(step: Step, bookings: [Booking], from: Int, until: Int) {
+  require from < until
+
+  claim is_clear(step, bookings, from, until)
+    == every minute in from..until { not is_booked(step, bookings, minute) }
+
+  prove every booking in bookings {
+    if applies_to(booking, step) and from < booking.span.end and booking.span.start < until {
+      is_booked(step, bookings, max(from, booking.span.start))
+    }
+  }
+}
+
+proof fn steps_take_time(plan: Plan, at: Size, failed: Size) {
+  require at <= failed < plan.steps.size
+
+  claim plan.window.start <= time_after(plan, at) < time_after(plan, failed + 1)
+  claim undo_time(plan, failed + 1) >= 0
+}
+
+pub spec fn needs_only_free_minutes(plan: Plan, bookings: [Booking]) -> Bool {
+  every at, step in plan.steps {
+    every minute: Int {
+      if needs(plan, at, minute) {
+        plan.window.start <= minute < plan.window.end and not is_booked(step, bookings, minute)
+      }
+    }
+  }
+}
+
+pub proof fn fits_minute_by_minute(plan: Plan, bookings: [Booking]) {
+  claim fits(plan, bookings) == (is_complete(plan) and needs_only_free_minutes(plan, bookings))
+
+  if fits(plan, bookings) {
+    prove every at in 0..plan.steps.size { plan.window.start <= time_after(plan, at) }
+    prove needs_only_free_minutes(plan, bookings)
+  } else if is_complete(plan) and needs_only_free_minutes(plan, bookings) {
+    prove every failed in 0..plan.steps.size {
+      may_run_until(
+        plan,
+        bookings,
+        failed + 1,
+        time_after(plan, failed + 1) + undo_time(plan, failed + 1),
+      )
+    } by {
+      recovery_fits(plan, bookings, failed)
+    }
+
+    steps_take_time(plan, 0, plan.steps.size - 1)
+  }
+}
+
+proof fn recovery_fits(plan: Plan, bookings: [Booking], failed: Size) {
+  require failed < plan.steps.size, needs_only_free_minutes(plan, bookings)
+
+  claim may_run_until(
+    plan,
+    bookings,
+    failed + 1,
+    time_after(plan, failed + 1) + undo_time(plan, failed + 1),
+  )
+
+  recovered = time_after(plan, failed + 1) + undo_time(plan, failed + 1)
+  steps_take_time(plan, failed, failed)
+  prove needs(plan, failed, min(recovered - 1, plan.window.end))
+    or plan.window.end < time_after(plan, failed)
+  prove recovered <= plan.window.end by {
+    steps_take_time(plan, 0, failed)
+    prove needs(plan, 0, min(recovered - 1, plan.window.end))
+  }
+
+  prove every at in 0..=failed {
+    is_clear(plan.steps[at], bookings, time_after(plan, at), recovered)
+  } by {
+    steps_take_time(plan, at, failed)
+    prove every minute in time_after(plan, at)..recovered { needs(plan, at, minute) }
+    clear_means_no_booked_minute(plan.steps[at], bookings, time_after(plan, at), recovered)
+  }
 }

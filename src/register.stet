@@ -1,8 +1,9 @@
 // Every request, and the calendar of freezes and outside work, which a team shares.
 import json { Json }
+import ./lemmas { fits_minute_by_minute }
 import ./plan { Booking, Plan, Step }
 import ./request { Action, Number, Refusal, Request }
-import ./rules { fits, is_booked }
+import ./rules { fits, is_booked, is_complete, needs }
 import ./schedule { Schedule, work_out }
 
 pub type Register {
@@ -63,6 +64,18 @@ pub spec fn Register.is_taken(self, request: Request, step: Step, minute: Int) -
     or (request.status is :approved(approval) and is_booked(step, approval.around, minute))
 }
 
+// Whether each minute that the request needs, to finish or to recover, is in its window and free.
+pub spec fn Register.has_room_for(self, request: Request) -> Bool {
+  plan = request.plan
+  is_complete(plan) and every at, step in plan.steps {
+    every minute: Int {
+      if needs(plan, at, minute) {
+        plan.window.start <= minute < plan.window.end and not @is_taken(request, step, minute)
+      }
+    }
+  }
+}
+
 // All that this request has to keep clear of.
 pub fn Register.bookings_for(self, request: Request) -> List<Booking> {
   claim every booking in @calendar { result.has(booking) }
@@ -74,6 +87,10 @@ pub fn Register.bookings_for(self, request: Request) -> List<Booking> {
     every minute in request.plan.window.start..request.plan.window.end {
       is_booked(step, result, minute) == @is_taken(request, step, minute)
     }
+  }
+
+  claim fits(request.plan, result) == @has_room_for(request) by {
+    fits_minute_by_minute(request.plan, result)
   }
 
   var bookings = copy @calendar
@@ -97,6 +114,8 @@ pub fn Register.bookings_for(self, request: Request) -> List<Booking> {
 }
 
 pub fn Register.schedule_for(self, request: Request) -> Schedule {
+  claim if result.passes() returns passes { passes == @has_room_for(request) }
+
   work_out(request.plan, @bookings_for(request))
 }
 
@@ -104,6 +123,23 @@ pub fn Register.schedule_for(self, request: Request) -> Schedule {
 pub fn Register.has_squeezed(self, request: Request) -> Bool {
   :approved(approval) = request.status else return false
   @schedule_for(request).limits() != work_out(request.plan, approval.around).limits()
+}
+
+// Whether a change is fair, and so has to be accepted.
+pub spec fn Register.allows(self, change: Change) -> Bool {
+  match change {
+    :add_request(_) | :add_booking(_) => true
+    :act(seen, action) => @requests.has(seen) and match action {
+      :revise(_) => seen.status is :draft
+      :submit => seen.status is :draft and @has_room_for(seen)
+      :approve(approval) => seen.status is :submitted
+        and @has_room_for(seen)
+        and approval.around == seen.plan.bookings_around(@bookings_for(seen))
+      :withdraw => true
+    }
+    :remove_request(seen) => @requests.has(seen) and seen.status is :draft
+    :replace_booking(seen, _) | :remove_booking(seen) => @calendar.has(seen)
+  }
 }
 
 // Whether this is the register that was there, with the change made and nothing else.
@@ -137,6 +173,7 @@ spec fn Register.is_result_of(self, was: Register, change: Change) -> Bool {
 }
 
 pub fn Register.apply(edit self, change: Change) {
+  claim succeeds == (old self).allows(change)
   claim if succeeds { @is_result_of(old self, change) } else { self == old self }
   claim if succeeds and change is :act(seen, _) { (old @requests).has(seen) }
   claim if succeeds and change is :act(seen, :submit | :approve(_)) { fits(seen.plan, @calendar) }

@@ -85,6 +85,14 @@ pub spec fn share_a_service(one: Step, other: Step) -> Bool {
   any service in one.services { other.services.has(service) }
 }
 
+// Whether a plan that runs to time needs this step's services during this minute, either to go on
+// or to back out of a failure.
+pub spec fn needs(plan: Plan, at: Size, minute: Int) -> Bool {
+  any failed in at..plan.steps.size {
+    time_after(plan, at) <= minute < time_after(plan, failed + 1) + undo_time(plan, failed + 1)
+  }
+}
+
 // Whether the deadlines of a plan that fits let it use this step's services during this minute.
 pub spec fn may_use(plan: Plan, bookings: [Booking], at: Size, minute: Int) -> Bool {
   may_begin_early(plan, bookings, at, min(minute, time_after(plan, at)))
