@@ -1,9 +1,10 @@
 // Facts about a plan and its bookings, which the proofs about the register rest on.
 import ./plan { Booking, Plan, Step }
 import ./rules {
-  applies_to, fits, is_booked, is_clear, is_complete, may_run_until, needs, time_after, undo_time,
+  applies_to, fits, is_booked, is_clear, is_complete, may_begin_early, may_run_until, may_use,
+  needs, time_after, undo_time,
 }
-import ./schedule { Timing, is_right, work_out }
+import ./schedule { Timing, is_right, limits_are_exact, work_out }
 
 // Whether these timings leave no step more room than those do, and so no deadline is later.
 pub spec fn is_within(these: [Timing], those: [Timing]) -> Bool {
@@ -151,4 +152,133 @@ proof fn recovery_fits(plan: Plan, bookings: [Booking], failed: Size) {
     prove every minute in time_after(plan, at)..recovered { needs(plan, at, minute) }
     clear_means_no_booked_minute(plan.steps[at], bookings, time_after(plan, at), recovered)
   }
+}
+
+// Whether these bookings leave free each minute that the plan may use beside those.
+pub spec fn leave_its_time_free(plan: Plan, these: [Booking], those: [Booking]) -> Bool {
+  every at, step in plan.steps {
+    every minute: Int {
+      if may_use(plan, those, at, minute) {
+        plan.window.start <= minute < plan.window.end and not is_booked(step, these, minute)
+      }
+    }
+  }
+}
+
+pub proof fn uses_only_free_minutes(plan: Plan, bookings: [Booking]) {
+  claim leave_its_time_free(plan, bookings, bookings)
+}
+
+proof fn free_time_still_fits(plan: Plan, then: [Booking], now: [Booking]) {
+  require fits(plan, then), leave_its_time_free(plan, now, then)
+
+  claim fits(plan, now)
+
+  fits_minute_by_minute(plan, now)
+  prove every at in 0..plan.steps.size {
+    every minute: Int {
+      if needs(plan, at, minute) { may_use(plan, then, at, minute) }
+    }
+  } by {
+    may_use_what_it_needs(plan, then, at)
+  }
+}
+
+proof fn may_use_what_it_needs(plan: Plan, bookings: [Booking], at: Size) {
+  require fits(plan, bookings), at < plan.steps.size
+
+  claim every minute: Int {
+    if needs(plan, at, minute) { may_use(plan, bookings, at, minute) }
+  }
+
+  steps_take_time(plan, at, at)
+  prove may_begin_early(plan, bookings, at, time_after(plan, at))
+}
+
+proof fn free_time_is_kept(plan: Plan, then: [Booking], now: [Booking]) {
+  require fits(plan, then), fits(plan, now), leave_its_time_free(plan, now, then)
+
+  claim if work_out(plan, now) is :timed(these) and work_out(plan, then) is :timed(those) {
+    is_within(those, these)
+  }
+
+  if work_out(plan, now) is :timed(these) and work_out(plan, then) is :timed(those) {
+    prove every at in 0..plan.steps.size {
+      those[at].cutoff.at <= these[at].cutoff.at and those[at].earliest.at >= these[at].earliest.at
+    } by {
+      step_keeps_its_time(plan, then, now, at, those[at], these[at])
+    }
+  }
+}
+
+proof fn step_keeps_its_time(
+  plan: Plan,
+  then: [Booking],
+  now: [Booking],
+  at: Size,
+  that: Timing,
+  this: Timing,
+) {
+  require fits(plan, then), fits(plan, now), leave_its_time_free(plan, now, then)
+  require is_right(that, plan, then, at), is_right(this, plan, now, at)
+
+  claim that.cutoff.at <= this.cutoff.at and that.earliest.at >= this.earliest.at
+
+  prove that.start < that.cutoff.at and this.start < this.cutoff.at
+
+  limits_are_exact(that, plan, then, at)
+  if that.earliest.at < this.earliest.at {
+    prove may_use(plan, then, at, this.earliest.at - 1)
+    prove is_booked(plan.steps[at], now, this.earliest.at - 1)
+  }
+
+  if this.cutoff.at < that.cutoff.at {
+    prove every earlier in 0..=at { may_use(plan, then, earlier, this.cutoff.at) } by {
+      steps_take_time(plan, earlier, at)
+      may_use_what_it_needs(plan, then, earlier)
+      prove time_after(plan, earlier) <= this.cutoff.at
+      prove may_begin_early(plan, then, earlier, time_after(plan, earlier))
+    }
+
+    prove every earlier in 0..=at { not is_booked(plan.steps[earlier], now, this.cutoff.at) }
+    prove may_run_until(plan, now, at + 1, this.cutoff.at + 1)
+  }
+}
+
+// Adding bookings changes no deadline, if they keep off the minutes that the plan was given when it
+// had only the bookings `around` it.
+pub proof fn clear_bookings_move_no_deadline(
+  plan: Plan,
+  around: [Booking],
+  then: [Booking],
+  now: [Booking],
+) {
+  require fits(plan, then), every booking in around { then.has(booking) }
+  require every at, step in plan.steps {
+    every minute in plan.window.start..plan.window.end {
+      (if is_booked(step, then, minute) { is_booked(step, now, minute) })
+        and (if may_use(plan, around, at, minute) {
+          is_booked(step, now, minute) == is_booked(step, then, minute)
+        })
+    }
+  }
+
+  claim fits(plan, now)
+  claim if work_out(plan, now) is :timed(these) and work_out(plan, then) is :timed(those) {
+    is_within(those, these) and is_within(these, those)
+  }
+
+  prove every at in 0..plan.steps.size {
+    every minute: Int {
+      if may_use(plan, then, at, minute) { may_use(plan, around, at, minute) }
+    }
+  }
+
+  uses_only_free_minutes(plan, then)
+  uses_only_free_minutes(plan, now)
+  prove leave_its_time_free(plan, now, then)
+  prove leave_its_time_free(plan, then, now)
+  free_time_still_fits(plan, then, now)
+  free_time_is_kept(plan, then, now)
+  free_time_is_kept(plan, now, then)
 }

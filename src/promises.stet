@@ -1,10 +1,12 @@
 // What engineers and approvers can count on, from one state of the register to another.
 import ./lemmas {
   around_keeps_bookings, fewer_bookings_still_fit, is_within, more_bookings_only_tighten,
+  clear_bookings_move_no_deadline, uses_only_free_minutes,
 }
-import ./register { Register }
+import ./plan { Step }
+import ./register { Change, Register }
 import ./request { Request }
-import ./rules { fits }
+import ./rules { fits, may_use }
 
 // The review page was drawn from `drawn`, and the approval was accepted by `current`. Whatever
 // happened in between, the page passed and had the very limits that were approved.
@@ -47,4 +49,68 @@ pub proof fn deadlines_never_get_later(
   (then, now) = (current.bookings_for(seen), later.bookings_for(approved))
   around_keeps_bookings(seen.plan, then, now)
   more_bookings_only_tighten(seen.plan, then, now)
+}
+
+// The harm to rule out: two run sheets let two engineers change one service in the same minute.
+// This holds even while a freeze keeps my own plan from passing. Register.apply claims of each
+// approval what this lemma and the next require of it.
+pub proof fn no_minute_is_given_twice(
+  before: Register,
+  seen: Request,
+  theirs: Request,
+  mine: Request,
+) {
+  require before.requests.has(mine) and mine.number != seen.number and theirs.plan == seen.plan
+  require theirs.status is :approved(approval) and before.is_summed_up_by(seen, approval.around)
+
+  claim if mine.status is :approved(kept) {
+    every at, step in mine.plan.steps {
+      every minute: Int {
+        not (may_use(mine.plan, kept.around, at, minute) and theirs.holds(step, minute))
+      }
+    }
+  }
+
+  if theirs.status is :approved(approval) {
+    uses_only_free_minutes(seen.plan, approval.around)
+    prove every at, step in seen.plan.steps {
+      every minute: Int {
+        if may_use(seen.plan, approval.around, at, minute) { not mine.holds(step, minute) }
+      }
+    }
+  }
+}
+
+// If my approved plan passed before someone else's was approved, it passes afterward, with the
+// same deadlines.
+pub proof fn approval_takes_no_time(
+  before: Register,
+  change: Change,
+  after: Register,
+  mine: Request,
+) {
+  require after.is_result_of(before, change)
+  require change is :act(seen, :approve(approval))
+    and seen.status is :submitted
+    and seen.number != mine.number
+    and before.is_summed_up_by(seen, approval.around)
+  require before.requests.has(mine) and mine.status is :approved(_) and before.has_room_for(mine)
+
+  claim if before.schedule_for(mine) is :timed(those)
+      and after.schedule_for(mine) is :timed(these) {
+    after.has_room_for(mine) and is_within(those, these) and is_within(these, those)
+  }
+
+  :act(seen, _) = change else return
+  :approved(kept) = mine.status else return
+  position = before.requests.find(seen) else return
+  theirs = after.requests[position]
+  no_minute_is_given_twice(before, seen, theirs, mine)
+  prove every step: Step, minute: Int {
+    after.is_taken(mine, step, minute)
+      == (before.is_taken(mine, step, minute) or theirs.holds(step, minute))
+  }
+
+  (then, now) = (before.bookings_for(mine), after.bookings_for(mine))
+  clear_bookings_move_no_deadline(mine.plan, kept.around, then, now)
 }

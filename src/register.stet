@@ -1,6 +1,6 @@
 // Every request, and the calendar of freezes and outside work, which a team shares.
 import json { Json }
-import ./lemmas { fits_minute_by_minute }
+import ./lemmas { around_keeps_bookings, fits_minute_by_minute }
 import ./plan { Booking, Plan, Step }
 import ./request { Action, Number, Refusal, Request }
 import ./rules { fits, is_booked, is_complete, needs }
@@ -125,6 +125,16 @@ pub fn Register.has_squeezed(self, request: Request) -> Bool {
   @schedule_for(request).limits() != work_out(request.plan, approval.around).limits()
 }
 
+// Whether these bookings cover just the minutes that are taken, on the request's services and in
+// its window.
+pub spec fn Register.is_summed_up_by(self, request: Request, around: [Booking]) -> Bool {
+  every step in request.plan.steps {
+    every minute in request.plan.window.start..request.plan.window.end {
+      is_booked(step, around, minute) == @is_taken(request, step, minute)
+    }
+  }
+}
+
 // Whether a change is fair, and so has to be accepted.
 pub spec fn Register.allows(self, change: Change) -> Bool {
   match change {
@@ -143,7 +153,7 @@ pub spec fn Register.allows(self, change: Change) -> Bool {
 }
 
 // Whether this is the register that was there, with the change made and nothing else.
-spec fn Register.is_result_of(self, was: Register, change: Change) -> Bool {
+pub spec fn Register.is_result_of(self, was: Register, change: Change) -> Bool {
   requests_are_right = match change {
     :add_request(plan) => @requests.last() is some(added)
       and @requests == was.requests + [added]
@@ -182,6 +192,10 @@ pub fn Register.apply(edit self, change: Change) {
     fits(seen.plan, bookings) and approval.around == seen.plan.bookings_around(bookings)
   }
 
+  claim if succeeds and change is :act(seen, :approve(approval)) {
+    (old self).is_summed_up_by(seen, approval.around)
+  }
+
   // No change alters or loses a plan that has been submitted or approved.
   claim every was in old @requests {
     was.status is :draft
@@ -206,6 +220,15 @@ pub fn Register.apply(edit self, change: Change) {
     :act(seen, action) => {
       at = position_of(seen, @requests)
       bookings = @bookings_for(seen)
+      prove if action is :approve(approval)
+          and approval.around == seen.plan.bookings_around(bookings) {
+        @is_summed_up_by(seen, approval.around)
+      } by {
+        if action is :approve(approval) {
+          around_keeps_bookings(seen.plan, bookings, approval.around)
+        }
+      }
+
       @requests[at].apply(action, bookings)
     }
     :remove_request(seen) => {
