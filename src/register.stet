@@ -1,4 +1,6 @@
 // Every request, and the calendar of freezes and outside work, which a team shares.
+part register_rules
+
 import json { Json }
 import ./lemmas { around_keeps_bookings, fits_minute_by_minute }
 import ./plan { Booking, Plan, Step }
@@ -57,25 +59,6 @@ pub fn Register.inconsistency(self) -> Text? {
   none
 }
 
-// Whether a step of this request has to keep off its services during this minute.
-pub spec fn Register.is_taken(self, request: Request, step: Step, minute: Int) -> Bool {
-  is_booked(step, @calendar, minute)
-    or @requests.any(other => other.number != request.number and other.holds(step, minute))
-    or (request.status is :approved(approval) and is_booked(step, approval.around, minute))
-}
-
-// Whether each minute that the request needs, to finish or to recover, is in its window and free.
-pub spec fn Register.has_room_for(self, request: Request) -> Bool {
-  plan = request.plan
-  is_complete(plan) and every at, step in plan.steps {
-    every minute: Int {
-      if needs(plan, at, minute) {
-        plan.window.start <= minute < plan.window.end and not @is_taken(request, step, minute)
-      }
-    }
-  }
-}
-
 // All that this request has to keep clear of.
 pub fn Register.bookings_for(self, request: Request) -> List<Booking> {
   claim every booking in @calendar { result.has(booking) }
@@ -123,63 +106,6 @@ pub fn Register.schedule_for(self, request: Request) -> Schedule {
 pub fn Register.has_squeezed(self, request: Request) -> Bool {
   :approved(approval) = request.status else return false
   @schedule_for(request).limits() != work_out(request.plan, approval.around).limits()
-}
-
-// Whether these bookings cover just the minutes that are taken, on the request's services and in
-// its window.
-pub spec fn Register.is_summed_up_by(self, request: Request, around: [Booking]) -> Bool {
-  every step in request.plan.steps {
-    every minute in request.plan.window.start..request.plan.window.end {
-      is_booked(step, around, minute) == @is_taken(request, step, minute)
-    }
-  }
-}
-
-// Whether a change is fair, and so has to be accepted.
-pub spec fn Register.allows(self, change: Change) -> Bool {
-  match change {
-    :add_request(_) | :add_booking(_) => true
-    :act(seen, action) => @requests.has(seen) and match action {
-      :revise(_) => seen.status is :draft
-      :submit => seen.status is :draft and @has_room_for(seen)
-      :approve(approval) => seen.status is :submitted
-        and @has_room_for(seen)
-        and approval.around == seen.plan.bookings_around(@bookings_for(seen))
-      :withdraw => true
-    }
-    :remove_request(seen) => @requests.has(seen) and seen.status is :draft
-    :replace_booking(seen, _) | :remove_booking(seen) => @calendar.has(seen)
-  }
-}
-
-// Whether this is the register that was there, with the change made and nothing else.
-pub spec fn Register.is_result_of(self, was: Register, change: Change) -> Bool {
-  requests_are_right = match change {
-    :add_request(plan) => @requests.last() is some(added)
-      and @requests == was.requests + [added]
-      and added.number == was.next_number
-      and added.plan == plan
-      and added.status is :draft
-    :act(seen, action) => was.requests.find(seen) is some(at)
-      and @requests.get(at) is some(changed)
-      and @requests == was.requests.with_item_at(at, changed)
-      and changed.is_result_of(seen, action)
-    :remove_request(seen) =>
-      was.requests.find(seen) is some(at) and @requests == was.requests.without(at)
-    else => @requests == was.requests
-  }
-
-  calendar_is_right = match change {
-    :add_booking(booking) => @calendar == was.calendar + [booking]
-    :replace_booking(seen, replacement) => was.calendar.find(seen) is some(at)
-      and @calendar == was.calendar.with_item_at(at, replacement)
-    :remove_booking(seen) =>
-      was.calendar.find(seen) is some(at) and @calendar == was.calendar.without(at)
-    else => @calendar == was.calendar
-  }
-
-  numbers_used = if change is :add_request(_) { 1 } else { 0 }
-  requests_are_right and calendar_is_right and @next_number == was.next_number + numbers_used
 }
 
 pub fn Register.apply(edit self, change: Change) {
