@@ -42,8 +42,16 @@ pub fn Register.find(self, number: Number) -> read Request? {
 
 // Says what's wrong with a register that no changes could have led to, as after an edit by hand.
 pub fn Register.inconsistency(self) -> Text? {
+  claim (result is none) == @is_consistent()
+
   var previous = 0
-  for request in @requests {
+  for at, request in @requests {
+    invariant previous == if at == 0 { 0 } else { @requests[at - 1].number }
+    invariant every done in 0..at { @requests[done].number <= previous }
+    invariant every done in 0..at {
+      every earlier in 0..done { @requests[earlier].number < @requests[done].number }
+    }
+
     if not (previous < request.number < @next_number) {
       return "{request.name()} is out of sequence"
     }
@@ -122,6 +130,9 @@ pub fn Register.apply(edit self, change: Change) {
     (old self).is_summed_up_by(seen, approval.around)
   }
 
+  // No change leaves a register that would be refused as damaged when it's next read.
+  claim if (old self).is_consistent() { @is_consistent() }
+
   // No change alters or loses a plan that has been submitted or approved.
   claim every was in old @requests {
     was.status is :draft
@@ -149,6 +160,7 @@ pub fn Register.apply(edit self, change: Change) {
       prove if action is :approve(approval)
           and approval.around == seen.plan.bookings_around(bookings) {
         @is_summed_up_by(seen, approval.around)
+          and (if fits(seen.plan, bookings) { fits(seen.plan, approval.around) })
       } by {
         if action is :approve(approval) {
           around_keeps_bookings(seen.plan, bookings, approval.around)

@@ -1,6 +1,16 @@
 // The terms in which the register's claims are stated. Only claims use these.
 part of register
 
+// Whether each request has a number of its own that won't be given out again, and each approved
+// one fits the bookings that it was approved around. Only such a register is read from a file.
+pub spec fn Register.is_consistent(self) -> Bool {
+  every at, request in @requests {
+    request.number < @next_number
+      and (every earlier in 0..at { @requests[earlier].number < request.number })
+      and (if request.status is :approved(approval) { fits(request.plan, approval.around) })
+  }
+}
+
 // Whether a step of this request has to keep off its services during this minute.
 pub spec fn Register.is_taken(self, request: Request, step: Step, minute: Int) -> Bool {
   is_booked(step, @calendar, minute)

@@ -10,12 +10,16 @@ pub Damaged is Shown {
 }
 
 fn decode(saved: [u8]) -> Register {
+  claim if succeeds { result.is_consistent() }
+
   register = json.decode_saved<Register>(saved) catch e { fail Damaged { reason: "{e}" } }
   if register.inconsistency() is some(reason) { fail Damaged { reason } }
   register
 }
 
 pub fn load(folder: Path) -> Register {
+  claim if succeeds { result.is_consistent() }
+
   saved = io.read("{folder}/register.json") catch io.Error { reason: :missing, .. } {
     return Register.new()
   }
@@ -28,6 +32,8 @@ const longest_wait = 10s
 
 // Applies the change to what the file holds now, and returns the register as it was saved.
 pub fn save(folder: Path, change: Change) -> Register {
+  claim if succeeds { result.is_consistent() }
+
   var register = Register.new()
   io.make_folders(folder)
   io.update("{folder}/register.json", wait: longest_wait, contents => {
