@@ -48,6 +48,8 @@ pub fn App.reload(edit self) -> Bool {
 
 // Returns whether the change was saved, and otherwise tells the user why not.
 pub fn App.save(edit self, change: Change) -> Bool {
+  claim if result { storage.save(change: change) returned _ }
+
   @register = Frozen.of(storage.save(@folder, change)) catch e {
     _ = @reload()
     @warn(match e {

@@ -9,7 +9,11 @@ import terminal
 import zone
 import extra/term_ui as ui
 import ./app { App }
+import ./storage
 import ./view
+
+// Nothing is written except by saving a change or exporting a page.
+claim never uses files except [files.read, storage.save, App.export]
 
 // Plans changes that can be backed out within their window. Requests, freezes and exported pages
 // are kept in FOLDER. Times are in this computer's zone, or the one that TZ names.

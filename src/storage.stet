@@ -32,7 +32,10 @@ const longest_wait = 10s
 
 // Applies the change to what the file holds now, and returns the register as it was saved.
 pub fn save(folder: Path, change: Change) -> Register {
-  claim if succeeds { result.is_consistent() }
+  claim if succeeds { result.is_consistent() and io.update returned _ }
+
+  // `io.update` takes turns with colleagues, and replaces the file whole or not at all.
+  claim never uses files except [io.make_folders, io.update]
 
   var register = Register.new()
   io.make_folders(folder)

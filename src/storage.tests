@@ -1,5 +1,7 @@
+import sim
 import system { FakeDisk }
 import tasks
+import ./plan { Booking, Plan }
 import ./request
 import ./samples { approval, at, freeze, irreversible, overnight, release }
 
@@ -60,6 +62,46 @@ test "a power cut keeps all that was saved, and never half of a change" {
   was_saved = (save("team", change) == after) catch io.Error(_) { false }
   Disk.restart(each(0..10))
   expect load("team") == after or (not was_saved and load("team") == before)
+}
+
+test "whatever fails while colleagues save at once, what each was told is saved is kept" {
+  before = approve_release()
+  entries = [freeze(at(3), at(4)), freeze(at(4), at(5)), freeze(at(5), at(6))]
+  were_saved = simulate(() => tasks.map_index(3, index => {
+    _ = save("team", :add_booking(entries[index])) catch io.Error(_) { return false }
+    true
+  }))
+
+  Disk.restart(Sim.below(10))
+  after = load("team")
+  expect after.requests == before.requests
+  for index, entry in entries {
+    // A save that reported a failure may still have reached the disk.
+    expect after.calendar.count(kept => kept == entry) == 1
+      or (not were_saved[index] and not after.calendar.has(entry))
+  }
+}
+
+test "when three people revise one draft at once, one succeeds and the others are told" {
+  seen = save("team", :add_request(release())).requests[0]
+  plans = ["Ann", "Bo", "Cy"].map(name => Plan { ..release(), title: "{name}'s release" })
+  were_saved = simulate(only: [], () => tasks.map_index(3, index => {
+    _ = save("team", :act(seen, :revise(plans[index]))) catch register.ChangedMeanwhile(_) {
+      return false
+    }
+
+    true
+  }))
+
+  expect were_saved.count(was_saved => was_saved) == 1
+  expect plans.map(revised => revised == load("team").requests[0].plan) == were_saved
+}
+
+test "any plan or calendar entry is read back as it was saved" (any_plan: Plan, entry: Booking) {
+  _ = save("team", :add_request(any_plan))
+  _ = save("team", :add_booking(entry))
+  saved = load("team")
+  expect saved.requests[0].plan == any_plan and saved.calendar == [entry]
 }
 
 const demo: [u8] = embed "../demo/register.json"

@@ -191,6 +191,16 @@ test "a run sheet that a freeze has just outdated isn't exported" {
   expect not io.exists("team/CR-1-run-sheet.txt")
 }
 
+test "a register that's damaged while it's open is reported, and nothing is exported or saved" {
+  var user = user_with_release()
+  _ = user.press("r")
+  io.save("team/register.json", "shopping list")
+  expect user.press("x").contains("Can't read the register")
+  expect user.press("{escape}s").contains("Can't save")
+  expect io.list_names("team") == ["register.json"]
+  expect io.read_text("team/register.json") == "shopping list"
+}
+
 test "an export that fails says so" {
   var user = user_with_release()
   Fs.free_bytes = 0
