@@ -1,4 +1,5 @@
-import ./plan { Span }
+import ./model { history }
+import ./plan { Instant, Span }
 import ./samples { approval, at, freeze, overnight, release, step }
 
 fn Register.act(edit self, number: Number, action: Action) {
@@ -122,4 +123,66 @@ test "no approval takes time from another, or shares a service with it" (events:
       }
     }
   }
+}
+
+test "the register agrees with a model, as requests and freezes come and go" (seed: u64) {
+  for turn in history(seed, at(23, 30)) {
+    (register, model) = (turn.register, turn.model)
+    expect turn.is_accepted == turn.is_fair and register.inconsistency() is none
+    expect register.calendar == model.calendar
+    expect register.requests.map(request => request.plan) == model.entries.map(entry => entry.plan)
+    for index, request in register.requests {
+      (schedule, verdict) = (register.schedule_for(request), model.verdict(index))
+      expect schedule.passes() == (verdict is "PASSES" | "CHANGED")
+      if not schedule.passes() { continue }
+      expect schedule.limits() == model.room(index).map(span => (span.start, span.end))
+      expect register.has_squeezed(request) == (verdict == "CHANGED")
+    }
+  }
+}
+
+test "an approved request is never given more time later, nor less by another's approval" (
+  seed: u64,
+) {
+  var at_approval = Map<Number, List<(Instant, Instant)>>(), before = Register.new()
+  for turn in history(seed, at(23, 30)) {
+    approved = if turn.is_accepted and turn.change is :act(seen, :approve(_)) {
+      seen.number
+    } else {
+      0
+    }
+
+    for request in turn.register.requests.filter(request => request.status is :approved(_)) {
+      limits = turn.register.schedule_for(request).limits()
+      earlier = before.schedule_for(before.requests[request.number - 1]).limits()
+      if approved > 0 { expect limits == earlier }
+      if request.number == approved { at_approval[approved] = earlier }
+      for position, (earliest, cutoff) in at_approval[request.number] {
+        expect limits[position].0 >= earliest and limits[position].1 <= cutoff
+      }
+    }
+
+    before = turn.register
+  }
+}
+
+test "drawn histories have squeezed requests, and ones fitted around others or a lifted freeze" {
+  var squeezed = 0, around_work = 0, around_lifted = 0
+  for seed in 0..20 {
+    for turn in history(u64(seed), at(23, 30)) {
+      for request in turn.register.requests {
+        :approved(kept) = request.status else continue
+        if turn.register.has_squeezed(request) { squeezed += 1 }
+        for booking in kept.around {
+          if booking.kind is :approved_work {
+            around_work += 1
+          } else if not turn.register.calendar.has(booking) {
+            around_lifted += 1
+          }
+        }
+      }
+    }
+  }
+
+  expect squeezed >= 20 and around_work >= 20 and around_lifted >= 20
 }

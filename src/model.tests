@@ -1,0 +1,224 @@
+// A slow model of the rules, which looks at one minute at a time. It shares no logic with the
+// program or its claims, and keeps its own record of the time that each approval granted.
+import random { Rng }
+import ./plan { Booking, Instant, Plan, Procedure, Reversal, Service, Span, Step }
+import ./register { Change, Register }
+import ./request { Action, Refusal }
+import ./samples { approval, freeze, overnight }
+
+// An approval grants each step a span of time.
+pub type Stage = draft | submitted | approved(granted: List<Span>)
+
+pub data Entry { plan: Plan, stage: Stage = :draft }
+
+// Requests are known by their positions, and none is deleted.
+pub data Model { calendar: List<Booking> = [], entries: List<Entry> = [] }
+
+pub fn minutes_to_run(steps: [Step]) -> Int { steps.sum(step => step.minutes + step.check.minutes) }
+
+pub fn minutes_to_undo(steps: [Step]) -> Int {
+  steps.sum(step => match step.reversal {
+    :undo(procedure) | :irreversible(some(procedure)) => procedure.minutes
+    :irreversible(none) => panic("only a complete plan is timed")
+  })
+}
+
+pub fn planned_start(plan: Plan, at: Size) -> Int {
+  plan.window.start + minutes_to_run(plan.steps[..at])
+}
+
+fn includes(span: Span, minute: Int) -> Bool { span.start <= minute < span.end }
+
+fn Entry.was_granted(self, service: Str, minute: Int) -> Bool {
+  :approved(granted) = @stage else return false
+  for at, step in @plan.steps {
+    if includes(granted[at], minute) and step.services.has(service) { return true }
+  }
+
+  false
+}
+
+// Whether this request may use the services of one of its steps during this minute.
+pub fn Model.is_open(self, index: Size, at: Size, minute: Int) -> Bool {
+  entry = @entries[index]
+  if not includes(entry.plan.window, minute) { return false }
+  if entry.stage is :approved(granted) and not includes(granted[at], minute) { return false }
+  for service in entry.plan.steps[at].services {
+    for booking in @calendar {
+      is_covered = booking.services.is_empty() or booking.services.has(service)
+      if is_covered and includes(booking.span, minute) { return false }
+    }
+
+    for position, other in @entries {
+      if position != index and other.was_granted(service, minute) { return false }
+    }
+  }
+
+  true
+}
+
+// Whether there's time to back out of this many steps, starting now.
+pub fn Model.can_back_out(self, index: Size, count: Size, now: Int) -> Bool {
+  plan = @entries[index].plan
+  for at in 0..count {
+    for minute in planned_start(plan, at)..now + minutes_to_undo(plan.steps[..count]) {
+      if not @is_open(index, at, minute) { return false }
+    }
+  }
+
+  true
+}
+
+// Whether this step can begin now and the rest follow it, with time to back out of any of them.
+pub fn Model.can_finish(self, index: Size, at: Size, now: Int) -> Bool {
+  steps = @entries[index].plan.steps
+  for failed in at..steps.size {
+    if not @can_back_out(index, failed + 1, now + minutes_to_run(steps[at..failed + 1])) {
+      return false
+    }
+  }
+
+  true
+}
+
+// The time that each step of a plan that passes may use.
+pub fn Model.room(self, index: Size) -> List<Span> {
+  plan = @entries[index].plan
+  var room = List<Span>(), limit: Int = plan.window.end
+  for at in 0..plan.steps.size {
+    var start = planned_start(plan, at), end = planned_start(plan, at)
+    while @is_open(index, at, start - 1) { start -= 1 }
+    while end < limit and @is_open(index, at, end) { end += 1 }
+    room.push(Span { start, end })
+    limit = end
+  }
+
+  room
+}
+
+pub fn Model.verdict(self, index: Size) -> Str {
+  Entry { plan, stage } = @entries[index]
+  if plan.steps.is_empty() or plan.steps.any(step => step.reversal is :irreversible(none)) {
+    return "INCOMPLETE"
+  }
+
+  if not @can_finish(index, 0, plan.window.start) { return "FAILS" }
+  if stage is :approved(granted) and granted != @room(index) { "CHANGED" } else { "PASSES" }
+}
+
+// Returns whether the change is accepted.
+fn Model.apply(edit self, change: Change) -> Bool {
+  match change {
+    :add_request(plan) => @entries.push(Entry { plan })
+    :act(seen, action) => return @act(seen.number - 1, action)
+    :remove_request(_) => panic("a history deletes no request")
+    :add_booking(booking) => @calendar.push(booking)
+    :replace_booking(seen, replacement) => @calendar[@position(seen)] = replacement
+    :remove_booking(seen) => @calendar.remove(@position(seen))
+  }
+
+  true
+}
+
+fn Model.position(self, booking: Booking) -> Size {
+  @calendar.find(booking) else panic("it's on the calendar")
+}
+
+fn Model.act(edit self, index: Size, action: Action) -> Bool {
+  passes = @verdict(index) == "PASSES"
+  match (action, copy @entries[index].stage) {
+    (:revise(plan), :draft) => @entries[index].plan = plan
+    (:submit, :draft) if passes => @entries[index].stage = :submitted
+    (:approve(_), :submitted) if passes => @entries[index].stage = :approved(@room(index))
+    (:withdraw, _) => @entries[index].stage = :draft
+    else => return false
+  }
+
+  true
+}
+
+// There are few services and minutes, so that plans and freezes often meet, and often only just.
+const services: List<Service> = ["atm", "cards", "ledger", "payments"]
+const most_requests = 5
+
+fn draw_services(edit rng: Rng, count: Size) -> List<Service> {
+  var shuffled = copy services
+  rng.shuffle(edit shuffled)
+  shuffled.truncate(count)
+  shuffled
+}
+
+fn draw_step(edit rng: Rng) -> Step {
+  way_back = Procedure { text: "Put it back", minutes: rng.below(3) }
+  reversal: Reversal = match rng.below(20) {
+    0 => :irreversible(none)
+    1..=5 => :irreversible(way_back)
+    else => :undo(way_back)
+  }
+
+  Step {
+    title: "Patch",
+    minutes: 1 + rng.below(3),
+    services: draw_services(edit rng, 1 + rng.below(2)),
+    check: Procedure { text: "Probe", minutes: rng.below(2) },
+    reversal,
+  }
+}
+
+fn draw_plan(edit rng: Rng, from: Instant) -> Plan {
+  start = from + rng.below(30)
+  window = Span { start, end: start + 6 + rng.below(20) }
+  step_count = if rng.below(20) == 0 { 0 } else { 1 + rng.below(4) }
+  Plan { ..overnight(List.filled_by(step_count, _ => draw_step(edit rng))), window }
+}
+
+fn draw_freeze(edit rng: Rng, from: Instant) -> Booking {
+  start = from - 3 + rng.below(55)
+  freeze(start, start + 1 + rng.below(6), draw_services(edit rng, rng.below(3)))
+}
+
+fn draw_change(edit rng: Rng, from: Instant, register: Register) -> Change {
+  choice = rng.below(10)
+  if choice < 3 {
+    seen = rng.choice(register.calendar) else return :add_booking(draw_freeze(edit rng, from))
+    return match rng.below(4) {
+      0 => :remove_booking(seen)
+      1 => :replace_booking(seen, draw_freeze(edit rng, from))
+      else => :add_booking(draw_freeze(edit rng, from))
+    }
+  }
+
+  count = register.requests.size
+  if count == 0 or (choice == 3 and count < most_requests) {
+    return :add_request(draw_plan(edit rng, from))
+  }
+
+  // Mostly move a request along, but sometimes try any action on it.
+  seen = register.requests[rng.below(count)]
+  match (rng.below(10), seen.status) {
+    (0, _) => :act(seen, :withdraw)
+    (1, _) | (4..=5, :draft) => :act(seen, :revise(draw_plan(edit rng, from)))
+    (2, _) | (6..=9, :draft) => :act(seen, :submit)
+    else => approval(register, seen.number)
+  }
+}
+
+// A change that was tried, and the state after it.
+pub data Turn { change: Change, is_accepted: Bool, is_fair: Bool, register: Register, model: Model }
+
+// Tries the same drawn changes on a register and on the model, in the hour after `from`.
+pub fn history(seed: u64, from: Instant) -> List<Turn> {
+  var rng = random.new(seed), register = Register.new(), model = Model {}
+  List.filled_by(60, _ => {
+    change = draw_change(edit rng, from, register)
+    is_accepted = {
+      register.apply(change)
+      true
+    } catch Refusal(_) {
+      false
+    }
+
+    is_fair = model.apply(change)
+    Turn { change, is_accepted, is_fair, register, model }
+  })
+}
