@@ -1,5 +1,6 @@
-import ./plan { Plan }
-import ./samples { approval, at, freeze, irreversible, overnight, release, step }
+import ./model { Model, history, minutes_to_undo, planned_start }
+import ./plan { Instant, Plan }
+import ./samples { approval, at, freeze, irreversible, london, overnight, release, step }
 
 fn register_of(plan: Plan, bookings: [Booking] = []) -> Register {
   var register = Register.new()
@@ -74,4 +75,113 @@ test "an approved plan that no longer passes has no deadlines" {
   register.apply(:add_booking(freeze(at(1), at(5))))
   sheet = run_sheet_of(register)
   expect sheet.contains("DO NOT RUN") and not sheet.contains("Last start")
+}
+
+// Nights in London, from a little before midnight or before the clocks change. Each has its
+// Saturday as a count of days since 1970, and the minutes after that day began in UTC.
+table Night      | saturday: Int | opens: Int {
+  midwinter      | 20_827        | 23 * 60 + 30
+  clocks_forward | 20_904        | 24 * 60 + 30
+  clocks_back    | 21_121        | 24 * 60 + 30
+}
+
+fn Night.from(self) -> Instant { @saturday * 24 * 60 + @opens }
+
+fn number_in(text: Str) -> Int { text.to_int() else panic("{text} isn't a number") }
+
+// Reads the time that comes after a phrase, as an engineer would on that night.
+fn Night.time_after(self, text: Str, phrase: Str) -> Int? {
+  words = (try text.cut_text(phrase).1).words().list().map(word => word.trim_chars(ascii_set(".,")))
+  day = @saturday + (["Sat", "Sun"].find(words[0]) else panic("{words[0]} is another night"))
+  hour = number_in(words[1][..2]) - if words.get(2) == "BST" { 1 } else { 0 }
+  (day * 24 + hour) * 60 + number_in(words[1][3..])
+}
+
+fn on_one_line(text: Str) -> Text { text.words().list().join(" ") }
+
+// Holds each time that's printed for one step against the model.
+fn check_instructions(night: Night, printed: Str, model: Model, index: Size, position: Size) {
+  plan = model.entries[index].plan
+  (planned, checked) = (planned_start(plan, position), planned_start(plan, position + 1))
+  expect night.time_after(printed, "Planned ") == planned
+  expect night.time_after(printed, " to ") == checked
+
+  not_before = night.time_after(printed, "Not before ") else plan.window.start
+  expect not_before <= planned and not model.is_open(index, position, not_before - 1)
+  for minute in not_before..planned { expect model.is_open(index, position, minute) }
+
+  last_start = night.time_after(printed, "Last start ") else panic("there's no last start")
+  expect model.can_back_out(index, position + 1, last_start + checked - planned)
+  expect not model.can_back_out(index, position + 1, last_start + 1 + checked - planned)
+
+  to_finish = night.time_after(printed, "Begin by ") else last_start
+  expect model.can_finish(index, position, to_finish)
+  expect not model.can_finish(index, position, to_finish + 1)
+
+  decide_by = night.time_after(printed, "Decide by ") else panic("there's no time to decide by")
+  expect model.can_back_out(index, position + 1, decide_by)
+  expect not model.can_back_out(index, position + 1, decide_by + 1)
+  expect printed.contains("Takes {minutes_to_undo(plan.steps[..position + 1])}m,")
+
+  if_missed = night.time_after(printed, "back out, starting by ") else {
+    expect position == 0 and printed.contains("call the change off")
+    return
+  }
+
+  expect position > 0 and if_missed > last_start
+  expect model.can_back_out(index, position, if_missed)
+  expect not model.can_back_out(index, position, if_missed + 1)
+}
+
+// Calls `check` with each request's report, every few changes of a drawn history.
+fn for_each_report(night: Night, seed: u64, check: fn(Report, Model, Size)) {
+  local = london()
+  for turns in history(seed, night.from()).chunks(10) {
+    turn = turns[turns.size - 1]
+    for index, request in turn.register.requests {
+      check(Report.new(turn.register, request, local), turn.model, index)
+    }
+  }
+}
+
+test "each time on a run sheet can be kept to, and a minute beyond it can't" (
+  night: Night,
+  seed: u64,
+) {
+  for_each_report(night, seed, (report, model, index) => {
+    (entry, verdict) = (model.entries[index], model.verdict(index))
+    passes = verdict is "PASSES" | "CHANGED"
+    sections = report.run_sheet().text().split_text("\nStep ").map(section => on_one_line(section))
+    expect sections[0].contains(verdict)
+    expect sections[0].contains("DO NOT RUN") == not (passes and entry.stage is :approved(_))
+    expect sections.size - 1 == if passes { entry.plan.steps.size } else { 0 }
+    for position, printed in sections[1..] {
+      check_instructions(night, printed, model, index, position)
+    }
+  })
+}
+
+test "the review page has each failure's recovery, limit and time to spare" (
+  night: Night,
+  seed: u64,
+) {
+  for_each_report(night, seed, (report, model, index) => {
+    (plan, verdict) = (model.entries[index].plan, model.verdict(index))
+    page = on_one_line(report.review().text())
+    expect page.contains(verdict) and page.contains("OVER") == (verdict == "FAILS")
+    if verdict is "FAILS" | "INCOMPLETE" { return }
+
+    var spares = List<Int>()
+    for position, room in model.room(index) {
+      failed = planned_start(plan, position + 1)
+      recovery = minutes_to_undo(plan.steps[..position + 1])
+      spare = room.end - failed - recovery
+      shown = [failed, failed + recovery, room.end].map(minute => report.clock.show(minute))
+      expect page.contains(" {position + 1} {shown[0]} {recovery}m {shown[1]} {shown[2]} {spare}m ")
+      spares.push(spare)
+    }
+
+    least = spares.min() else panic("a plan that passes has a step")
+    if verdict == "PASSES" { expect page.contains("with {least}m to spare") }
+  })
 }

@@ -1,4 +1,5 @@
 // Plans that several modules' tests share.
+import zone { Zone }
 import ./plan { Booking, Instant, Minutes, Plan, Procedure, Service, Span, Step, StepMinutes }
 import ./register { Change, Register }
 import ./request { Approval, Number }
@@ -7,6 +8,10 @@ import ./request { Approval, Number }
 pub fn at(hour: Int, minute: Int = 0) -> Instant {
   day = if hour < 12 { 20_828 } else { 20_827 }
   (day * 24 + hour) * 60 + minute
+}
+
+pub fn london() -> Zone {
+  zone.parse_posix("GMT0BST,M3.5.0/1,M10.5.0") else panic("it's a valid rule")
 }
 
 // Its check takes 5 minutes more.

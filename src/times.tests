@@ -1,8 +1,4 @@
-import ./samples { at }
-
-fn london() -> Zone {
-  zone.parse_posix("GMT0BST,M3.5.0/1,M10.5.0") else panic("it's a valid rule")
-}
+import ./samples { at, london }
 
 fn night(start: Str, end: Str) -> Span {
   Span { start: parse_time(london(), start), end: parse_time(london(), end) }
