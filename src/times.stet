@@ -35,10 +35,13 @@ pub fn parse_time(local: Zone, text: Str) -> Instant {
   fail Unreadable { message: "that date is out of range" }
 }
 
+fn is_repeated(local: Zone, at: Instant) -> Bool {
+  local.to_moment(local.to_local(moment(at))) is :ambiguous(_, _)
+}
+
 // Writes a time as `parse_time` reads it.
 pub fn typed_time(local: Zone, at: Instant) -> Text {
-  is_repeated = local.to_moment(local.to_local(moment(at))) is :ambiguous(_, _)
-  local.format(if is_repeated { "%F %R %z" } else { "%F %R" }, moment(at))
+  local.format(if is_repeated(local, at) { "%F %R %z" } else { "%F %R" }, moment(at))
 }
 
 pub fn span_text(local: Zone, span: Span) -> Text {
@@ -58,7 +61,8 @@ pub fn WindowClock.show(self, minutes: Int) -> Text {
   offsets = [moment(@window.start) - 2h, moment(@window.end) + 2h, moment(at)].map(
     near => @local.offset_at(near).seconds
   )
-  zone_name = if offsets.all(offset => offset == offsets[0]) { "" } else { " %Z" }
+  is_plain = offsets.all(offset => offset == offsets[0]) and not is_repeated(@local, at)
+  zone_name = if is_plain { "" } else { " %Z" }
   @local.format("{day} %R{zone_name}", moment(at))
 }
 

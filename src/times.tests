@@ -52,6 +52,14 @@ test "a deadline names the zone only on a night when the clocks change" {
   expect typed_time(local, window.start + 270) == "2027-10-31 01:30 +0000"
 }
 
+test "a repeated hour names the zone even if the window starts and ends in winter" {
+  local = london()
+  clock = WindowClock { local, window: night("2027-03-01 22:00", "2027-11-01 04:00") }
+  repeated = night("2027-10-31 01:30 +0100", "2027-10-31 01:30 +0000")
+  expect clock.show(repeated.start) == "2027-10-31 01:30 BST"
+  expect clock.show(repeated.end) == "2027-10-31 01:30 GMT"
+}
+
 test "a time that's far from the window has its date" {
   local = london()
   clock = WindowClock { local, window: Span { start: at(22), end: at(2) } }
