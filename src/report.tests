@@ -1,5 +1,5 @@
 import ./model { Model, history, minutes_to_undo, planned_start }
-import ./plan { Instant, Plan }
+import ./plan { Instant, Plan, Span }
 import ./samples { approval, at, freeze, irreversible, london, overnight, release, step }
 
 fn register_of(plan: Plan, bookings: [Booking] = []) -> Register {
@@ -56,6 +56,28 @@ test "the review page" {
     == expected_review.utf8_lossy()
 }
 
+test "the review page lists another request's time, and still does once that's withdrawn" {
+  var register = register_of(release())
+  late = Span { start: at(1, 30), end: at(4) }
+  register.apply(:add_request(Plan {
+    ..overnight([step("ledger", 10, 10), step("atm", 10, 10)]),
+    window: late,
+  }))
+
+  register.apply(:act(register.requests[1], :submit))
+  register.apply(approval(register, 2))
+
+  counted = "in this window Work CR-2 Release 7: Sun 01:30 to Sun 04:00, on ledger On other"
+  uncounted = "not counted Work CR-2 Release 7: Sun 01:30 to Sun 04:00, on atm Step 1"
+  before = worded(register, report => on_one_line(report.review().text()))
+  expect before.contains(counted) and before.contains(uncounted)
+
+  register = approved(register)
+  register.apply(:act(register.requests[1], :withdraw))
+  after = worded(register, report => on_one_line(report.review().text()))
+  expect after.contains(counted) and after.contains("not counted None")
+}
+
 const expected_run_sheet: [u8] = embed "../test/run-sheet.txt"
 
 fn run_sheet_of(register: Register) -> Text {
@@ -103,6 +125,7 @@ fn on_one_line(text: Str) -> Text { text.words().list().join(" ") }
 fn check_instructions(night: Night, printed: Str, model: Model, index: Size, position: Size) {
   plan = model.entries[index].plan
   (planned, checked) = (planned_start(plan, position), planned_start(plan, position + 1))
+  expect printed.contains("Services {plan.steps[position].services.join(", ")} Planned")
   expect night.time_after(printed, "Planned ") == planned
   expect night.time_after(printed, " to ") == checked
 
@@ -169,6 +192,10 @@ test "the review page has each failure's recovery, limit and time to spare" (
     (plan, verdict) = (model.entries[index].plan, model.verdict(index))
     page = on_one_line(report.review().text())
     expect page.contains(verdict) and page.contains("OVER") == (verdict == "FAILS")
+    for listed in plan.steps {
+      expect page.contains("Services {listed.services.join(", ")} Duration")
+    }
+
     if verdict is "FAILS" | "INCOMPLETE" { return }
 
     var spares = List<Int>()

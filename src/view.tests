@@ -10,6 +10,7 @@ with Fs, Disk, FileInfo, FileControl = FakeDisk.new()
 
 const escape = "\x1b"
 const up = "\x1b[A"
+const down = "\x1b[B"
 const save = "\x13"
 const erase = "\x15"
 
@@ -63,7 +64,7 @@ test "a colleague's request appears by itself" {
   var user = User.new()
   _ = user.press("")
   colleague_saves(:add_request(release()))
-  user.session.advance(reload_interval)
+  user.session.advance(5s)
   expect user.press("").contains("Release 7")
 }
 
@@ -99,6 +100,13 @@ test "a plan is entered, and can be submitted once its irreversible step has a r
 test "each step shows its planned start, last start and decision deadline" {
   var user = user_with_release()
   expect words_of(user.press("")).contains("2! Upgrade ledger Sat 22:30 Sun 00:05 Sun 01:05 1h35m")
+}
+
+test "the selected step shows when its recovery would end, and its limit" {
+  colleague_saves(:add_booking(freeze(at(1, 30), at(5), ["ledger"])))
+  var user = user_with_release()
+  expect user.press("").contains("10m to back out, ending Sat 22:40. Limit Sun 02:00.")
+  expect user.press(down).contains("55m to back out, ending Sun 00:25. Limit Sun 01:30.")
 }
 
 test "steps are moved, deleted and inserted at the selection" {
@@ -181,6 +189,14 @@ test "a freeze on another service or another night doesn't hold up an approval" 
   _ = user.press("sv")
   colleague_saves(:add_booking(each(freeze(at(22), at(2), ["atm"]), freeze(at(2), at(5)))))
   expect user.press("aBo\r").contains("approved by Bo")
+}
+
+test "a run sheet that's left open follows a new freeze within 5 seconds" {
+  var user = user_with_release()
+  expect not user.press("svaBo\r{escape}r").contains("DO NOT RUN")
+  colleague_saves(:add_booking(freeze(at(1), at(5))))
+  user.session.advance(5s)
+  expect user.press("").contains("DO NOT RUN")
 }
 
 test "a run sheet that a freeze has just outdated isn't exported" {
