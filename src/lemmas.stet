@@ -1,8 +1,8 @@
 // Facts about a plan and its bookings, which the proofs about the register rest on.
 import ./plan { Booking, Plan, Step }
 import ./rules {
-  applies_to, fits, is_booked, is_clear, is_complete, may_begin_early, may_run_until, may_use,
-  needs, time_after, undo_time,
+  applies_to, fits, is_booked, is_clear, is_complete, may_run_until, may_use, needs, time_after,
+  undo_time,
 }
 import ./schedule { Timing, is_right, limits_are_exact, work_out }
 
@@ -37,8 +37,6 @@ pub proof fn fewer_bookings_still_fit(plan: Plan, then: [Booking], now: [Booking
   require fits(plan, now), keeps_bookings(plan, then, now)
 
   claim fits(plan, then)
-
-  prove every at in 0..plan.steps.size { plan.window.start <= time_after(plan, at) }
 }
 
 pub proof fn more_bookings_only_tighten(plan: Plan, then: [Booking], now: [Booking]) {
@@ -107,10 +105,7 @@ pub spec fn needs_only_free_minutes(plan: Plan, bookings: [Booking]) -> Bool {
 pub proof fn fits_minute_by_minute(plan: Plan, bookings: [Booking]) {
   claim fits(plan, bookings) == (is_complete(plan) and needs_only_free_minutes(plan, bookings))
 
-  if fits(plan, bookings) {
-    prove every at in 0..plan.steps.size { plan.window.start <= time_after(plan, at) }
-    prove needs_only_free_minutes(plan, bookings)
-  } else if is_complete(plan) and needs_only_free_minutes(plan, bookings) {
+  if is_complete(plan) and needs_only_free_minutes(plan, bookings) {
     prove every failed in 0..plan.steps.size {
       may_run_until(
         plan,
@@ -121,8 +116,6 @@ pub proof fn fits_minute_by_minute(plan: Plan, bookings: [Booking]) {
     } by {
       recovery_fits(plan, bookings, failed)
     }
-
-    steps_take_time(plan, 0, plan.steps.size - 1)
   }
 }
 
@@ -137,19 +130,13 @@ proof fn recovery_fits(plan: Plan, bookings: [Booking], failed: Size) {
   )
 
   recovered = time_after(plan, failed + 1) + undo_time(plan, failed + 1)
-  steps_take_time(plan, failed, failed)
-  prove needs(plan, failed, min(recovered - 1, plan.window.end))
-    or plan.window.end < time_after(plan, failed)
   prove recovered <= plan.window.end by {
-    steps_take_time(plan, 0, failed)
     prove needs(plan, 0, min(recovered - 1, plan.window.end))
   }
 
   prove every at in 0..=failed {
     is_clear(plan.steps[at], bookings, time_after(plan, at), recovered)
   } by {
-    steps_take_time(plan, at, failed)
-    prove every minute in time_after(plan, at)..recovered { needs(plan, at, minute) }
     clear_means_no_booked_minute(plan.steps[at], bookings, time_after(plan, at), recovered)
   }
 }
@@ -163,10 +150,6 @@ pub spec fn leave_its_time_free(plan: Plan, these: [Booking], those: [Booking]) 
       }
     }
   }
-}
-
-pub proof fn uses_only_free_minutes(plan: Plan, bookings: [Booking]) {
-  claim leave_its_time_free(plan, bookings, bookings)
 }
 
 proof fn free_time_still_fits(plan: Plan, then: [Booking], now: [Booking]) {
@@ -190,9 +173,6 @@ proof fn may_use_what_it_needs(plan: Plan, bookings: [Booking], at: Size) {
   claim every minute: Int {
     if needs(plan, at, minute) { may_use(plan, bookings, at, minute) }
   }
-
-  steps_take_time(plan, at, at)
-  prove may_begin_early(plan, bookings, at, time_after(plan, at))
 }
 
 proof fn free_time_is_kept(plan: Plan, then: [Booking], now: [Booking]) {
@@ -228,7 +208,6 @@ proof fn step_keeps_its_time(
 
   limits_are_exact(that, plan, then, at)
   if that.earliest.at < this.earliest.at {
-    prove may_use(plan, then, at, this.earliest.at - 1)
     prove is_booked(plan.steps[at], now, this.earliest.at - 1)
   }
 
@@ -237,11 +216,9 @@ proof fn step_keeps_its_time(
       steps_take_time(plan, earlier, at)
       may_use_what_it_needs(plan, then, earlier)
       prove time_after(plan, earlier) <= this.cutoff.at
-      prove may_begin_early(plan, then, earlier, time_after(plan, earlier))
     }
 
     prove every earlier in 0..=at { not is_booked(plan.steps[earlier], now, this.cutoff.at) }
-    prove may_run_until(plan, now, at + 1, this.cutoff.at + 1)
   }
 }
 
@@ -274,11 +251,9 @@ pub proof fn clear_bookings_move_no_deadline(
     }
   }
 
-  uses_only_free_minutes(plan, then)
-  uses_only_free_minutes(plan, now)
-  prove leave_its_time_free(plan, now, then)
   prove leave_its_time_free(plan, then, now)
+
   free_time_still_fits(plan, then, now)
-  free_time_is_kept(plan, then, now)
-  free_time_is_kept(plan, now, then)
+  free_time_is_kept(plan, then, now)  // No time is lost,
+  free_time_is_kept(plan, now, then)  // and none is gained.
 }

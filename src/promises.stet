@@ -1,9 +1,8 @@
 // What engineers and approvers can count on, from one state of the register to another.
 import ./lemmas {
   around_keeps_bookings, fewer_bookings_still_fit, is_within, more_bookings_only_tighten,
-  clear_bookings_move_no_deadline, uses_only_free_minutes,
+  clear_bookings_move_no_deadline,
 }
-import ./plan { Step }
 import ./register { Change, Register }
 import ./request { Request }
 import ./rules { fits, may_use }
@@ -22,11 +21,11 @@ pub proof fn approver_saw_the_limits(drawn: Register, current: Register, seen: R
   }
 
   (then, now) = (drawn.bookings_for(seen), current.bookings_for(seen))
-  around_keeps_bookings(seen.plan, then, now)
-  around_keeps_bookings(seen.plan, now, then)
+  around_keeps_bookings(seen.plan, then, now)  // No booking that counts was lifted,
+  around_keeps_bookings(seen.plan, now, then)  // and none was added.
   fewer_bookings_still_fit(seen.plan, then, now)
-  more_bookings_only_tighten(seen.plan, then, now)
-  more_bookings_only_tighten(seen.plan, now, then)
+  more_bookings_only_tighten(seen.plan, then, now)  // So no limit is later than was shown,
+  more_bookings_only_tighten(seen.plan, now, then)  // and none is earlier.
 }
 
 // Whatever the register holds later, an approved request has no deadline that's later than it was
@@ -72,7 +71,6 @@ pub proof fn no_minute_is_given_twice(
   }
 
   if theirs.status is :approved(approval) {
-    uses_only_free_minutes(seen.plan, approval.around)
     prove every at, step in seen.plan.steps {
       every minute: Int {
         if may_use(seen.plan, approval.around, at, minute) { not mine.holds(step, minute) }
@@ -106,10 +104,6 @@ pub proof fn approval_takes_no_time(
   position = before.requests.find(seen) else return
   theirs = after.requests[position]
   no_minute_is_given_twice(before, seen, theirs, mine)
-  prove every step: Step, minute: Int {
-    after.is_taken(mine, step, minute)
-      == (before.is_taken(mine, step, minute) or theirs.holds(step, minute))
-  }
 
   (then, now) = (before.bookings_for(mine), after.bookings_for(mine))
   clear_bookings_move_no_deadline(mine.plan, kept.around, then, now)

@@ -206,8 +206,6 @@ pub proof fn limits_are_exact(timing: Timing, plan: Plan, bookings: [Booking], a
   claim every minute: Int {
     may_use(plan, bookings, at, minute) == (timing.earliest.at <= minute < timing.cutoff.at)
   }
-
-  prove timing.start < timing.cutoff.at
 }
 
 // The harm to rule out: an engineer backs out by the deadline, and yet there's a minute when a
