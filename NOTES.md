@@ -3,6 +3,7 @@
 ## Open questions
 - **Does a recovery plan also restore the steps before it?** The spec doesn't say. We take the safer reading: it stands in for its own step's undo only, and every earlier step is still reversed. A step that needs no reversing, such as a backup, is given an undo time of 0.
 - **Who may approve?** The spec names no roles. Anyone who can write to the folder may, and the name that they type isn't verified.
+- **Should any change in the window hold up an approval?** We refuse only for a change on the plan's own services, since no other can move a limit. So the approver may not have seen a last-minute freeze whose service is misspelled.
 - **May a window be in the past?** It may. Nothing is compared with today's date.
 
 ## Rules that must always hold
@@ -21,6 +22,7 @@
 - Service names are compared without regard to case or extra spaces, and are shown in lower case.
 - An approval is refused if a freeze or approved work on the plan's services, in its window, was added, changed or lifted after the review page was drawn. The page then shows the new limits, and can be approved afresh. Other services and other nights don't hold it up.
 - An approved request reserves each of its services for all the time that its deadlines allow, and not only until its planned finish.
+- Only approval reserves time. A draft or a submitted request can lose its time to one that's approved first.
 - An approved request's deadlines are never later than they were at approval. If a booking that it was fitted around is lifted, its pages still name that booking until it's withdrawn.
 - A calendar entry that lists no services covers them all.
 - A calendar entry is never refused for clashing with an approved request. That request keeps its status, and is flagged.

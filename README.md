@@ -33,19 +33,42 @@ The arrows move, Esc goes back and `q` quits. [NOTES.md](NOTES.md) has the open 
 
 ## What's proved
 
-For any plan, and the freezes and approved work that were found for it:
-- It passes exactly when it has steps, each irreversible one has a recovery plan, and both finishing and recovering from any one failed step fit.
+**The verdict**
+- A plan passes exactly when it has steps, each irreversible one has a recovery plan, and both finishing and recovering from any one failed step fit the window and keep clear of the calendar and of every other approved request. An approved request also has to keep clear of what it was approved around.
 - Recovery time counts the failed step and every earlier one.
-- Any time up to a "last start" or a "decide by" leaves room to back out, and no later time does.
-- If you keep to those and to "not before", and the estimates hold, no service is being changed outside the window or while it's booked.
-- A request is submitted or approved only if it passes, with every calendar entry counted, and only if it's the same as the copy that the screen handed over. Its plan can't change until it's a draft again.
+- The time that's kept for an approved request is just what its deadlines allowed at approval.
 
-src/rules.stet says what "fit" means.
+**The deadlines**
+- Any time up to a "last start", a "decide by" or the time to back out after a missed start leaves room to back out, and no later time does.
+- Any time up to a "to finish" leaves that room for each later step too, and no later time does.
+- In a plan that passes, a step can begin early from its "not before", and no sooner.
+- If you keep to the deadlines, and the estimates hold, no service is being changed outside the window or while it's booked.
+- An approved request's deadlines are never later than they were at approval, whatever is added, moved or lifted.
+
+**Approval**
+- A request is submitted or approved only if it passes. Its plan can't change until it's a draft again.
+- An approval is accepted only if the request, and the bookings around it, are the same as the copies that the screen handed over. The limits that are approved are then the ones that those copies give.
+- An approval never gives a service to two requests for the same minute. Another approved request that passed still passes, with the same deadlines.
+
+**Changes to the register**
+- A change is accepted exactly when it's fair. It then does what was asked and nothing else, and a refused one does nothing.
+- No request, approval or calendar entry is lost or altered, except by a change that holds a copy of it as it now stands.
+- No change gives out a number twice, or leaves a register that would be refused as inconsistent.
+- A change counts as saved only once the file's update has succeeded, and nothing is written except by saving a change or exporting a page.
+
+[src/rules.stet](src/rules.stet) says what "fit" means, and [src/register_rules.stet](src/register_rules.stet) what "fair" means. [src/promises.stet](src/promises.stet) has the claims that compare the register before and after an approval.
+
+The proofs stop at the numbers and the register in memory. They don't cover what's typed, printed or drawn, or the bytes in the file. They're about calls that return, so they don't rule out a panic.
 
 ## What's only tested
 
-- Finding the time that other approved requests have reserved, and so that one approval never takes time from another.
-- That the register accepts a fair change, and makes the one that was asked for.
-- The screens and forms, the wording of the pages, and the "to finish" times.
+- That the pages print the right times. Drawn run sheets and review pages are held against a [model](src/model.tests) that goes a minute at a time, while freezes and other requests come and go.
+- That an approved request is flagged as CHANGED, and that a run sheet says DO NOT RUN, just when they should.
+- The screens and forms, including that they hand over the request and the bookings that the user was looking at.
+- That a booking on another service or another night doesn't hold up an approval.
 - Reading and showing times, including when the clocks change, and matching service names.
-- Saving, through power cuts, a full disk and several users at once. The file is checked each time that it's read, and a damaged one is refused and left as it is.
+- That what's saved reads back, through power cuts, a failing or full disk, and several users at once.
+
+## What's checked as it runs
+
+The file is checked each time that it's read, and a damaged one is refused and left as it is. That check doesn't compare one request with another. If an edit by hand makes two approved requests clash, they're shown as FAILS or CHANGED.

@@ -3,7 +3,7 @@ import system { FakeDisk }
 import tasks
 import ./plan { Booking, Plan }
 import ./request
-import ./samples { approval, at, freeze, irreversible, overnight, release }
+import ./samples { approval, at, freeze, irreversible, overnight, release, step }
 
 with Fs, Disk, FileInfo, FileControl = FakeDisk.new()
 
@@ -38,6 +38,17 @@ test "a damaged file is reported, and left as it is" {
   expect load("team") fails Damaged { .. }
   expect save("team", :add_request(release())) fails Damaged { .. }
   expect io.read_text("team/register.json") == damaged
+}
+
+test "two approved requests that an edit by hand has made clash no longer pass" {
+  _ = approve_release()
+  _ = save("team", :add_request(overnight([step("atm", 10, 10)])))
+  _ = save("team", :act(load("team").requests[1], :submit))
+  _ = save("team", approval(load("team"), 2))
+  io.save("team/register.json", io.read_text("team/register.json").replace(`"atm"`, `"ledger"`))
+
+  edited = load("team")
+  expect edited.requests.all(clashing => not edited.schedule_for(clashing).passes())
 }
 
 test "when three clashing requests are approved at once, exactly one succeeds" {
