@@ -151,6 +151,7 @@ pub fn Register.apply(edit self, change: Change) {
 
   match change {
     :add_request(plan) => {
+      if @next_number == Int.max_value() { fail Refusal.out_of_numbers }
       @requests.push(Request.new(@next_number, plan))
       @next_number += 1
     }

@@ -43,7 +43,8 @@ pub spec fn Register.is_summed_up_by(self, request: Request, around: [Booking]) 
 // Whether a change is fair, and so has to be accepted.
 pub spec fn Register.allows(self, change: Change) -> Bool {
   match change {
-    :add_request(_) | :add_booking(_) => true
+    :add_request(_) => @next_number < Int.max_value()
+    :add_booking(_) => true
     :act(seen, action) => @requests.has(seen) and match action {
       :revise(_) => seen.status is :draft
       :submit => seen.status is :draft and @has_room_for(seen)

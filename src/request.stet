@@ -39,6 +39,7 @@ pub table Refusal  | message: Str {
   needs_recovery   | "Every irreversible step needs its own recovery plan first."
   does_not_fit     | "The plan doesn't leave time to back out. See the review page."
   bookings_changed | "Freezes or other work have just changed. Go back and review it again."
+  out_of_numbers   | "This register has no request numbers left."
 }
 
 pub fn Request.new(number: Number, take plan: Plan) -> Request {

@@ -40,6 +40,12 @@ test "a damaged file is reported, and left as it is" {
   expect io.read_text("team/register.json") == damaged
 }
 
+test "a register whose numbers have run out refuses a new request" {
+  io.make_folders("team")
+  io.save("team/register.json", `{"calendar":[],"requests":[],"next_number":9223372036854775807}`)
+  expect save("team", :add_request(release())) fails request.Refusal.out_of_numbers
+}
+
 test "two approved requests that an edit by hand has made clash no longer pass" {
   _ = approve_release()
   _ = save("team", :add_request(overnight([step("atm", 10, 10)])))
