@@ -184,6 +184,18 @@ test "a plan whose limits move while it's being reviewed isn't approved until it
   expect user.press("aBo\r").contains("approved by Bo")
 }
 
+test "a save that fails doesn't slip a swapped plan onto the review page" {
+  var ann = user_with_release(), bo = User.new()
+  _ = ann.press("s")
+  _ = bo.press("\rv")
+  _ = ann.press("uy{down}\r\t\t\t\t\t\t{erase}Hope for the best{save}s")
+
+  Disk.failing_calls = [0]
+  expect bo.press("aBo\r").contains("Can't save")
+  _ = bo.press("{escape}aBo\r")
+  expect saved_request().status is :submitted
+}
+
 test "a freeze on another service or another night doesn't hold up an approval" {
   var user = user_with_release()
   _ = user.press("sv")
