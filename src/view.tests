@@ -196,6 +196,22 @@ test "a save that fails doesn't slip a swapped plan onto the review page" {
   expect saved_request().status is :submitted
 }
 
+test "wherever the disk fails, nothing that changed is approved before the approver is told" {
+  var ann = user_with_release(), bo = User.new()
+  _ = ann.press("s")
+  _ = bo.press("\rv")
+  _ = ann.press(each("uydys", "{escape}cnAudit\r\r2027-01-10 01:30\r2027-01-10 05:00\r\r"))
+
+  Disk.failing_calls = [each(0..12)]
+  bo.session.advance(1m)
+  was_told = bo.press(each("aBo\r", "x", down)).contains("just changed")
+  Disk.failing_calls = []
+
+  if bo.app.dialog is not none { _ = bo.press(escape) }
+  _ = bo.press("aBo\r")
+  expect (saved_request().status is :approved(_)) == was_told
+}
+
 test "a freeze on another service or another night doesn't hold up an approval" {
   var user = user_with_release()
   _ = user.press("sv")
