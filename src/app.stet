@@ -51,7 +51,8 @@ pub fn App.save(edit self, change: Change) -> Bool {
   claim if result { storage.save(change: change) returned _ }
 
   @register = Frozen.of(storage.save(@folder, change)) catch e {
-    _ = @reload()
+    // The review page mustn't change unless the message sends the approver back to read it.
+    if e is Refusal(_) | ChangedMeanwhile(_) { _ = @reload() }
     @warn(match e {
       Refusal(refusal) => refusal.message
       ChangedMeanwhile(_) => changed_meanwhile
