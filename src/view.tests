@@ -26,6 +26,11 @@ fn User.press(edit self, keys: Str) -> Text {
   @session.render((edit provider) => with ui.View = edit provider { show(edit @app) }).text()
 }
 
+fn User.wait_for_refresh(edit self) {
+  @session.advance(5s)
+  _ = @press("")
+}
+
 fn colleague_saves(change: Change) { _ = storage.save("team", change) }
 
 const new_request = "nRelease 7\rAnn\r2027-01-09 22:00\r2027-01-10 02:00\r"
@@ -265,6 +270,23 @@ test "work that was approved elsewhere is named when it's in the way" {
   expect user.press("{escape}cnPower test\r \r2027-01-10 01:00\r2027-01-10 05:00\r\r")
     .contains("Covers every service")
   expect user.press("{escape}\r").contains("but the approved work \"Power")
+}
+
+test "the freeze that I selected is the one that's lifted, though a colleague lifts another" {
+  nightly = [0, 1, 2].map(day => freeze(at(1) + day * 24 * 60, at(5) + day * 24 * 60))
+  for booking in nightly { colleague_saves(:add_booking(booking)) }
+  var user = User.new()
+  _ = user.press("c{down}")
+  colleague_saves(:remove_booking(nightly[0]))
+  user.wait_for_refresh()
+  _ = user.press("dy")
+  expect storage.load("team").calendar == [nightly[2]]
+}
+
+test "the question tells a freeze from another of the same title" {
+  colleague_saves(:add_booking(freeze(at(1), at(5))))
+  var user = User.new()
+  expect user.press("cd").contains("Sun 10 Jan 2027 01:00")
 }
 
 test "no keys or clicks break a screen of any size, whatever a colleague is doing" (
