@@ -2,8 +2,9 @@
 import io
 import system { FakeDisk }
 import zone { Zone }
+import ./plan { Plan }
 import ./register { Change }
-import ./samples { at, freeze, overnight, release }
+import ./samples { at, freeze, overnight, release, step }
 import ./storage
 
 with Fs, Disk, FileInfo, FileControl = FakeDisk.new()
@@ -287,6 +288,55 @@ test "the question tells a freeze from another of the same title" {
   colleague_saves(:add_booking(freeze(at(1), at(5))))
   var user = User.new()
   expect user.press("cd").contains("Sun 10 Jan 2027 01:00")
+}
+
+// The keys that open each list.
+table Listing | keys: Str {
+  requests    | ""
+  calendar    | "c"
+  steps       | "\r"
+}
+
+fn Listing.saved_names(self) -> List<Text> {
+  saved = storage.load("team")
+  match self {
+    :requests => saved.requests.map(request => request.plan.title)
+    :calendar => saved.calendar.map(booking => "{booking.services[0]}")
+    :steps => saved.requests[0].plan.steps.map(listed => "{listed.services[0]}")
+  }
+}
+
+test "in every list, I delete what I selected, whichever other row a colleague deletes" {
+  steps = [step("atm", 5, 5), step("cards", 5, 5), step("ledger", 5, 5), step("payments", 5, 5)]
+  for listed in steps {
+    colleague_saves(:add_request(Plan { ..overnight(steps), title: listed.title }))
+    colleague_saves(:add_booking(freeze(at(3), at(5), listed.services)))
+  }
+
+  (listing, mine) = (each(Listing.all), each(0..4))
+  theirs = (mine + each(1..4)) % 4
+  names = listing.saved_names()
+  var ann = User.new(), bo = User.new()
+  _ = ann.press("{listing.keys}{down.repeat(mine)}")
+  _ = bo.press("{listing.keys}{down.repeat(theirs)}dy")
+  ann.wait_for_refresh()
+  _ = ann.press("dy")
+  expect listing.saved_names()
+    == names.filter(name => name != names[mine] and name != names[theirs])
+}
+
+test "what I save stays selected, though the save picks up a colleague's deletion" {
+  for hour in 1..=3 {
+    colleague_saves(:add_request(Plan { ..release(), title: "{hour}" }))
+    colleague_saves(:add_booking(freeze(at(hour), at(5), [["atm", "cards", "ledger"][hour - 1]])))
+  }
+
+  (listing, revision) = each((Listing.requests, "\r]{escape}"), (:calendar, "\r run{save}"))
+  last = listing.saved_names()[2]
+  var ann = User.new(), bo = User.new()
+  _ = bo.press("{listing.keys}dy")
+  _ = ann.press("{listing.keys}{down}{revision}dy")
+  expect listing.saved_names() == [last]
 }
 
 test "no keys or clicks break a screen of any size, whatever a colleague is doing" (
