@@ -38,19 +38,43 @@ fn App.warn(edit self, text: Str) { @notice = Line { text, tone: :bad } }
 
 // Picks up what colleagues have saved. Returns false if the register can't be read.
 pub fn App.reload(edit self) -> Bool {
-  @register = Frozen.of(storage.load(@folder)) catch e {
+  loaded = storage.load(@folder) catch e {
     @warn("Can't read the register: {e}")
     return false
   }
 
+  if @screen is :request(number) | :document(number, _)
+      and @register.find(number) is some(was)
+      and loaded.find(number) is some(now) {
+    @selected_step = follow(@selected_step, was.plan.steps, now.plan.steps)
+  }
+
+  @adopt(loaded)
   true
+}
+
+// Shows a newer register, with the same request and calendar entry selected.
+fn App.adopt(edit self, take newer: Register) {
+  @selected_request = follow(
+    @selected_request,
+    @register.requests.map(request => request.number),
+    newer.requests.map(request => request.number),
+  )
+  @selected_booking = follow(@selected_booking, @register.calendar, newer.calendar)
+  @register = Frozen.of(newer)
+}
+
+// The row that a selected record has moved to. If it's gone, the selection stays where it was.
+fn follow<T: Equal>(row: Size, was: [T], now: [T]) -> Size {
+  if row >= was.size or (row < now.size and now[row] == was[row]) { return row }
+  now.find(was[row]) else row
 }
 
 // Returns whether the change was saved, and otherwise tells the user why not.
 pub fn App.save(edit self, change: Change) -> Bool {
   claim if result { storage.save(change: change) returned _ }
 
-  @register = Frozen.of(storage.save(@folder, change)) catch e {
+  saved = storage.save(@folder, change) catch e {
     // The review page mustn't change unless the message sends the approver back to read it.
     if e is Refusal(_) | ChangedMeanwhile(_) { _ = @reload() }
     @warn(match e {
@@ -62,8 +86,13 @@ pub fn App.save(edit self, change: Change) -> Bool {
     return false
   }
 
+  @adopt(saved)
   if change is :add_request(_) { @open_request(@register.requests.size - 1) }
   if change is :add_booking(_) { @selected_booking = @register.calendar.size - 1 }
+  if change is :replace_booking(_, replacement) {
+    @selected_booking = @register.calendar.find(replacement) else panic("it has just been saved")
+  }
+
   true
 }
 

@@ -4,7 +4,7 @@ import extra/term_ui as ui
 import ../app { App }
 import ../plan { Booking }
 import ../report { services_text }
-import ../times { typed_time }
+import ../times { span_text, typed_time }
 
 const columns = [
   ui.TableColumn { title: "Kind", width: :fit },
@@ -36,7 +36,8 @@ pub fn show(edit app: App) {
   booking = app.register.calendar.get(app.selected_booking) else return
   if ui.is_pressed(:enter, help: "edit") { app.open_form(:booking(booking)) }
   if ui.is_pressed(:char('d'), help: "delete") {
-    app.ask("Delete {booking.title}? Plans will no longer avoid it.", :remove_booking(booking))
+    entry = "{booking.title}, {span_text(app.local, booking.span)}, on {services_text(booking)}"
+    app.ask("Delete {entry}? Plans will no longer avoid it.", :remove_booking(booking))
   }
 }
 
