@@ -273,6 +273,18 @@ test "work that was approved elsewhere is named when it's in the way" {
   expect user.press("{escape}\r").contains("but the approved work \"Power")
 }
 
+// The keys that add a freeze for the whole night, from the list of requests.
+fn add_freeze_on(services: Str) -> Text {
+  "cnYear end\r\r2027-01-09 20:00\r2027-01-10 05:00\r\x1b[200~{services}\x1b[201~\r"
+}
+
+test "a freeze isn't said to cover every service while plans pass through it" {
+  colleague_saves(:add_request(release()))
+  var user = User.new()
+  is_said_to = user.press(add_freeze_on("Every service")).contains("Covers every service")
+  expect is_said_to == user.press(escape).contains("FAILS")
+}
+
 test "the freeze that I selected is the one that's lifted, though a colleague lifts another" {
   nightly = [0, 1, 2].map(day => freeze(at(1) + day * 24 * 60, at(5) + day * 24 * 60))
   for booking in nightly { colleague_saves(:add_booking(booking)) }
