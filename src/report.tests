@@ -1,5 +1,5 @@
 import ./model { Model, history, minutes_to_undo, planned_start }
-import ./plan { Instant, Plan, Span }
+import ./plan { Instant, Plan, Service, Span, service_key }
 import ./samples { approval, at, freeze, irreversible, london, overnight, release, step }
 
 fn register_of(plan: Plan, bookings: [Booking] = []) -> Register {
@@ -211,4 +211,9 @@ test "the review page has each failure's recovery, limit and time to spare" (
     least = spares.min() else panic("a plan that passes has a step")
     if verdict == "PASSES" { expect page.contains("with {least}m to spare") }
   })
+}
+
+test "no name can pass for the description of other services" (services: List<Service>) {
+  described = services_text(freeze(at(1), at(5), services))
+  expect services_text(freeze(at(1), at(5), [service_key(described)])) != described
 }
