@@ -70,8 +70,14 @@ fn Report.cutoff_reason(self, cutoff: Limit) -> Text {
 
 fn booking_name(booking: Booking) -> Text { "the {booking.kind.label} \"{booking.title}\"" }
 
+// The names are quoted, so that "all" or "ledger cards" is seen to be the name of one service.
 pub fn services_text(booking: Booking) -> Text {
-  if booking.services.is_empty() { "every service" } else { booking.services.join(", ") }
+  names = booking.services.map(service => "\"{service}\"").join(", ")
+  match booking.services.size {
+    0 => "every service"
+    1 => "the service {names}"
+    else => "the services {names}"
+  }
 }
 
 pub fn Report.status(self) -> Text {

@@ -67,8 +67,9 @@ test "the review page lists another request's time, and still does once that's w
   register.apply(:act(register.requests[1], :submit))
   register.apply(approval(register, 2))
 
-  counted = "in this window Work CR-2 Release 7: Sun 01:30 to Sun 04:00, on ledger On other"
-  uncounted = "not counted Work CR-2 Release 7: Sun 01:30 to Sun 04:00, on atm Step 1"
+  counted =
+    `in this window Work CR-2 Release 7: Sun 01:30 to Sun 04:00, on the service "ledger" On other`
+  uncounted = `not counted Work CR-2 Release 7: Sun 01:30 to Sun 04:00, on the service "atm" Step 1`
   before = worded(register, report => on_one_line(report.review().text()))
   expect before.contains(counted) and before.contains(uncounted)
 

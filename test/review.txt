@@ -11,11 +11,11 @@ If a step fails at the end of its check
   3     Sat 23:50  1h15m     Sun 01:05  Sun 01:30  25m
 
 Freezes and approved work on these services, in this window
-  Freeze      Settlement: Sat 20:00 to Sat 23:00, on cards
-  Freeze      Settlement: Sun 01:30 to Sun 05:00, on ledger
+  Freeze      Settlement: Sat 20:00 to Sat 23:00, on the service "cards"
+  Freeze      Settlement: Sun 01:30 to Sun 05:00, on the service "ledger"
 
 On other services, and so not counted
-  Freeze      Settlement: Sat 22:00 to Sun 05:00, on atm
+  Freeze      Settlement: Sat 22:00 to Sun 05:00, on the service "atm"
 
 Step 1: Upgrade gateway
   Services    gateway
