@@ -40,6 +40,14 @@ test "a damaged file is reported, and left as it is" {
   expect io.read_text("team/register.json") == damaged
 }
 
+test "a name that was saved with an invisible character is read as the one that it looks like" {
+  _ = save("team", :add_booking(freeze(at(3), at(5), ["ledger"])))
+  saved = approve_release()
+  pasted = io.read_text("team/register.json").replace(`"ledger"`, "\"ledger\u{200b}\"")
+  io.save("team/register.json", pasted)
+  expect load("team") == saved
+}
+
 test "a register whose numbers have run out refuses a new request" {
   io.make_folders("team")
   io.save("team/register.json", `{"calendar":[],"requests":[],"next_number":9223372036854775807}`)

@@ -285,6 +285,12 @@ test "a freeze isn't said to cover every service while plans pass through it" {
   expect is_said_to == user.press(escape).contains("FAILS")
 }
 
+test "a freeze whose service was pasted with an invisible character still stops a plan" {
+  colleague_saves(:add_request(release()))
+  var user = User.new()
+  expect user.press("{add_freeze_on("ledger\u{200b}")}{escape}").contains("FAILS")
+}
+
 test "the freeze that I selected is the one that's lifted, though a colleague lifts another" {
   nightly = [0, 1, 2].map(day => freeze(at(1) + day * 24 * 60, at(5) + day * 24 * 60))
   for booking in nightly { colleague_saves(:add_booking(booking)) }
