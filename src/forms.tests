@@ -50,6 +50,34 @@ test "services are given one spelling, and listed once" {
   expect form.step().services == ["cards", "online banking"]
 }
 
+// The first and last character of each run that has this Unicode property.
+fn samples_of(property: Str) -> List<Char> {
+  bounds = unicode.property_ranges(property) else panic("it's a property")
+  bounds.filter_map(code => Char.of(u32(code)))
+}
+
+fn services_from(typed: Str) -> List<Service> {
+  var form = Form.new(:booking(freeze(at(1), at(5))), utc())
+  form.typed[:booked_services] = typed
+  form.booking(utc()).services
+}
+
+test "no invisible character makes a service another one, or fills in a field" {
+  unseen = each(samples_of("Default_Ignorable_Code_Point"))
+  (name, position) = ("ATM net, cards", each(0..=14))
+  expect services_from("{name[..position]}{unseen}{name[position..]}") == ["atm net", "cards"]
+  expect services_from("{unseen}").is_empty()
+
+  var form = step_form(irreversible("cards", 10, 10))
+  form.typed[:recovery] = "{unseen} {unseen}"
+  expect form.step() fails Mistake { field: :recovery, .. }
+}
+
+test "every kind of space in a service's name is the same" {
+  space = each(samples_of("White_Space"))
+  expect services_from("{space}ATM{space}net{space}") == ["atm net"]
+}
+
 test "a window has to end after it starts" {
   var form = Form.new(:details(Request.new(1, release())), utc())
   form.typed[:end] = each("2027-01-09 22:00", "2027-01-09 02:00")
