@@ -3,7 +3,7 @@ import unicode
 import zone { Zone }
 import ./plan {
   Booking, Instant, Minutes, Plan, Procedure, Reversal, Service, Services, Span, Step, StepMinutes,
-  Words, service_key,
+  Words, comma_list, service_key, visible_words,
 }
 import ./register { Change }
 import ./request { Approval, Request }
@@ -55,7 +55,7 @@ pub fn Form.new(take subject: Subject, local: Zone) -> Form {
     :step(request, at) => form.fill_step(request.plan.steps[at])
     :booking(some(booking)) => {
       form.typed[:title] = booking.title
-      form.typed[:booked_services] = booking.services.join(", ")
+      form.typed[:booked_services] = comma_list(booking.services)
       form.fill_span(booking.span, local)
       form.is_checked = booking.kind is :approved_work
     }
@@ -73,7 +73,7 @@ fn Form.fill_span(edit self, span: Span, local: Zone) {
 fn Form.fill_step(edit self, step: Step) {
   @typed[:title] = step.title
   @typed[:duration] = duration_text(step.minutes)
-  @typed[:services] = step.services.join(", ")
+  @typed[:services] = comma_list(step.services)
   @fill_procedure(:check, :check_time, step.check)
   @is_checked = step.reversal is :irreversible(_)
   match step.reversal {
@@ -206,4 +206,7 @@ fn Form.words(self, field: Field) -> Words {
   Words.of(@text(field)) else fail Mistake { field, message: "it can't be blank" }
 }
 
-fn Form.text(self, field: Field) -> Str { unicode.trim(@typed.get(field) else "") }
+fn Form.text(self, field: Field) -> Str {
+  typed = @typed.get(field) else return ""
+  if visible_words(typed).is_empty() { "" } else { unicode.trim(typed) }
+}

@@ -29,7 +29,7 @@ pub fn planned_start(plan: Plan, at: Size) -> Int {
 
 fn includes(span: Span, minute: Int) -> Bool { span.start <= minute < span.end }
 
-fn Entry.was_granted(self, service: Str, minute: Int) -> Bool {
+fn Entry.was_granted(self, service: Service, minute: Int) -> Bool {
   :approved(granted) = @stage else return false
   for at, step in @plan.steps {
     if includes(granted[at], minute) and step.services.has(service) { return true }

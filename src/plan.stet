@@ -17,11 +17,34 @@ pub type StepMinutes = Int where 1 <= it <= max_minutes
 pub type Words = Text where not unicode.trim(it).is_empty(), "can't be blank"
 
 // A service has one spelling, so that a freeze on "Payments" also stops work on "payments".
-pub type Service = Text where not it.is_empty() and it == service_key(it), "must be in lower case"
+pub type Service = distinct Text where it != "" and Str(it) == service_key(Str(it))
+
+pub Service is Shown {
+  fn text(self) -> Text { Text(self) }
+}
+
+// A register may hold names with odd spaces or invisible characters, or with nothing else.
+pub Service is FromText {
+  misfit = "must be in lower case"
+
+  fn read(text: Str) -> Service? {
+    if text.is_empty() or text != unicode.name_key(text) { return none }
+    key = service_key(text)
+    Service.of(if key.is_empty() { "(blank)" } else { key })
+  }
+}
 
 pub type Services = List<Service> where not it.is_empty(), "can't be empty"
 
-pub fn service_key(name: Str) -> Text { unicode.name_key(name).words().list().join(" ") }
+pub fn comma_list(services: [Service]) -> Text { services.map(service => Text(service)).join(", ") }
+
+pub fn service_key(name: Str) -> Text { unicode.name_key(visible_words(name)) }
+
+// Pasted text may have no-break spaces, and characters that can't be seen at all.
+pub fn visible_words(text: Str) -> Text {
+  visible = unicode.split_where(text, char => unicode.is_default_ignorable(char)).join("")
+  unicode.words(visible).join(" ")
+}
 
 pub data Procedure { text: Words, minutes: Minutes }
 
@@ -69,3 +92,8 @@ pub fn Plan.bookings_around(self, bookings: [Booking]) -> List<Booking> {
 }
 
 expect service_key("  Card   Payments ") == "card payments"
+
+test "any name that a register may hold can be read" (typed: Text) {
+  saved = unicode.name_key(each(typed, "\u{200b}")).words().list().join(" ")
+  expect (Service.read(saved) is none) == saved.is_empty()
+}

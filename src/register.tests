@@ -1,5 +1,5 @@
 import ./model { history }
-import ./plan { Instant, Span }
+import ./plan { Instant, Service, Span }
 import ./samples { approval, at, freeze, overnight, release, step }
 
 fn Register.act(edit self, number: Number, action: Action) {
@@ -108,7 +108,10 @@ test "no approval takes time from another, or shares a service with it" (events:
     match event {
       :propose(opens, first, second) => {
         window = Span { start: at(22) + 60 * opens, end: at(1) + 60 * opens }
-        steps = overnight([step("s{first}", 25 + 30 * second, 5), step("s{second}", 10, 5)])
+        steps = overnight([
+          step(Service("s{first}"), 25 + 30 * second, 5),
+          step(Service("s{second}"), 10, 5),
+        ])
         register.approve_new(Plan { ..steps, window }) catch Refusal(:does_not_fit) {}
       }
       :withdraw(index) => if index < register.requests.size { register.act(index + 1, :withdraw) }

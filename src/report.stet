@@ -1,7 +1,7 @@
 // Puts a request's schedule into words.
 import zone { Zone }
 import ./page { Line, Page }
-import ./plan { Booking, Procedure, Step }
+import ./plan { Booking, Procedure, Step, comma_list }
 import ./register { Register }
 import ./request { Request }
 import ./schedule {
@@ -127,7 +127,7 @@ fn Report.review(self) -> Page {
 
   for at, step in @request.plan.steps {
     page.heading(step_heading(at, step))
-    page.field("Services", step.services.join(", "))
+    page.field("Services", comma_list(step.services))
     page.field("Duration", duration_text(step.minutes))
     page.field("Check", procedure_text(step.check))
     page.field(
@@ -194,7 +194,7 @@ fn Report.run_sheet(self) -> Page {
 fn Report.add_instructions(self, edit page: Page, timings: [Timing], at: Size) {
   (step, timing) = (@request.plan.steps[at], timings[at])
   page.heading(step_heading(at, step))
-  page.field("Services", step.services.join(", "))
+  page.field("Services", comma_list(step.services))
   page.field(
     "Planned",
     "{@clock.show(timing.start)} to {@clock.show(timing.checked)}, including the check",

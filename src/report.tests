@@ -126,7 +126,9 @@ fn on_one_line(text: Str) -> Text { text.words().list().join(" ") }
 fn check_instructions(night: Night, printed: Str, model: Model, index: Size, position: Size) {
   plan = model.entries[index].plan
   (planned, checked) = (planned_start(plan, position), planned_start(plan, position + 1))
-  expect printed.contains("Services {plan.steps[position].services.join(", ")} Planned")
+  expect printed.contains(
+    "Services {plan.steps[position].services.map(name => Text(name)).join(", ")} Planned"
+  )
   expect night.time_after(printed, "Planned ") == planned
   expect night.time_after(printed, " to ") == checked
 
@@ -194,7 +196,7 @@ test "the review page has each failure's recovery, limit and time to spare" (
     page = on_one_line(report.review().text())
     expect page.contains(verdict) and page.contains("OVER") == (verdict == "FAILS")
     for listed in plan.steps {
-      expect page.contains("Services {listed.services.join(", ")} Duration")
+      expect page.contains("Services {listed.services.map(name => Text(name)).join(", ")} Duration")
     }
 
     if verdict is "FAILS" | "INCOMPLETE" { return }
@@ -216,5 +218,5 @@ test "the review page has each failure's recovery, limit and time to spare" (
 
 test "no name can pass for the description of other services" (services: List<Service>) {
   described = services_text(freeze(at(1), at(5), services))
-  expect services_text(freeze(at(1), at(5), [service_key(described)])) != described
+  expect services_text(freeze(at(1), at(5), [Service(service_key(described))])) != described
 }

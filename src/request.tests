@@ -44,6 +44,11 @@ test "an approved request reserves each service for as long as its deadlines all
   expect after(release(), [:submit], bookings).reservations().is_empty()
 
   reserved = after(release(), [:submit, approve(bookings)], bookings).reservations()
-  expect reserved.map(booking => (booking.services.join(","), booking.span.start, booking.span.end))
-    == [("gateway", at(22), at(2)), ("ledger", at(22), at(1, 30)), ("cards", at(23), at(1, 30))]
+  expect reserved.map(
+    booking => (
+      booking.services.map(name => Text(name)).join(","),
+      booking.span.start,
+      booking.span.end,
+    )
+  ) == [("gateway", at(22), at(2)), ("ledger", at(22), at(1, 30)), ("cards", at(23), at(1, 30))]
 }

@@ -2,7 +2,7 @@
 import io
 import system { FakeDisk }
 import zone { Zone }
-import ./plan { Plan }
+import ./plan { Plan, Service }
 import ./register { Change }
 import ./samples { at, freeze, overnight, release, step }
 import ./storage
@@ -88,7 +88,7 @@ fn user_with_release() -> User {
 fn saved_request() -> request.Request { storage.load("team").requests[0] }
 
 fn saved_services() -> Text {
-  saved_request().plan.steps.map(step => step.services[0]).join(" ")
+  saved_request().plan.steps.map(step => Text(step.services[0])).join(" ")
 }
 
 fn words_of(screen: Str) -> Text { screen.words().list().join(" ") }
@@ -319,8 +319,8 @@ fn Listing.saved_names(self) -> List<Text> {
   saved = storage.load("team")
   match self {
     :requests => saved.requests.map(request => request.plan.title)
-    :calendar => saved.calendar.map(booking => "{booking.services[0]}")
-    :steps => saved.requests[0].plan.steps.map(listed => "{listed.services[0]}")
+    :calendar => saved.calendar.map(booking => Text(booking.services[0]))
+    :steps => saved.requests[0].plan.steps.map(listed => Text(listed.services[0]))
   }
 }
 
@@ -346,7 +346,7 @@ test "in every list, I delete what I selected, whichever other row a colleague d
 test "what I save stays selected, though the save picks up a colleague's deletion" {
   for hour in 1..=3 {
     colleague_saves(:add_request(Plan { ..release(), title: "{hour}" }))
-    colleague_saves(:add_booking(freeze(at(hour), at(5), [["atm", "cards", "ledger"][hour - 1]])))
+    colleague_saves(:add_booking(freeze(at(hour), at(5), [Service("{hour}")])))
   }
 
   (listing, revision) = each((Listing.requests, "\r]{escape}"), (:calendar, "\r run{save}"))

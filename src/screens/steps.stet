@@ -2,6 +2,7 @@
 import extra/term_ui as ui
 import extra/tui { Run }
 import ../app { App }
+import ../plan { comma_list }
 import ../register { Change }
 import ../report { Report, procedure_text, way_back_label, way_back_text }
 import ../request { Request }
@@ -81,7 +82,7 @@ fn cell(report: Report, at: Size, column: Size) {
 fn step_details(report: Report, at: Size) {
   step = report.request.plan.steps[at]
   ui.panel("Step {at + 1}", () => {
-    detail("Work", "{duration_text(step.minutes)} on {step.services.join(", ")}")
+    detail("Work", "{duration_text(step.minutes)} on {comma_list(step.services)}")
     detail("Check", procedure_text(step.check))
     detail(way_back_label(step), way_back_text(step))
     if timing_of(report, at) is some(timing) {
