@@ -72,7 +72,7 @@ fn follow<T: Equal>(row: Size, was: [T], now: [T]) -> Size {
 
 // Returns whether the change was saved, and otherwise tells the user why not.
 pub fn App.save(edit self, change: Change) -> Bool {
-  claim if result { storage.save(change: change) returned _ }
+  claim result == (storage.save(change: change) returned _)
 
   saved = storage.save(@folder, change) catch e {
     // The review page mustn't change unless the message sends the approver back to read it.

@@ -42,3 +42,19 @@ test "it won't start on a damaged register" {
   Fs.files["team/register.json"] = copy "shopping list".bytes
   expect main() == 1 and Log.lines.any(line => line.contains("register.json is damaged"))
 }
+
+const demo: [u8] = embed "../demo/register.json"
+
+test "times are in the zone that TZ names" {
+  run_as_written()
+  Env.vars["TZ"] = "JST-9"
+  Fs.files["team/register.json"] = copy demo
+  Stdin.after(1s, "q")
+  expect main() == 0 and Stdout.out.contains("2027-02-07 07:00")
+}
+
+test "it won't start in a zone that it doesn't know" {
+  run_as_written()
+  Env.vars["TZ"] = "Europe/Londn"
+  expect main() == 1 and Log.lines.any(line => line.contains("Europe/Londn"))
+}

@@ -89,6 +89,25 @@ test "a power cut keeps all that was saved, and never half of a change" {
   expect load("team") == after or (not was_saved and load("team") == before)
 }
 
+test "whichever one disk call fails, a change is whole or absent, and the next one is saved" {
+  before = approve_release()
+  (first, next) = (freeze(at(3), at(4)), freeze(at(4), at(5)))
+  most_calls = 60
+  failing = each(0..=most_calls)
+  Disk.failing_calls = [failing]
+  was_saved = (save("team", :add_booking(first)).calendar == [first]) catch io.Error(_) { false }
+
+  // The last fault is never reached, and so every call has had its turn.
+  if failing == most_calls { expect was_saved and not Disk.failing_calls.is_empty() }
+  Disk.failing_calls = []
+
+  _ = save("team", :add_booking(next))
+  Disk.restart(0)
+  after = load("team")
+  expect after.requests == before.requests
+  expect after.calendar == [first, next] or (not was_saved and after.calendar == [next])
+}
+
 test "whatever fails while colleagues save at once, what each was told is saved is kept" {
   before = approve_release()
   entries = [freeze(at(3), at(4)), freeze(at(4), at(5)), freeze(at(5), at(6))]

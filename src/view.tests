@@ -4,7 +4,7 @@ import system { FakeDisk }
 import zone { Zone }
 import ./plan { Plan, Service }
 import ./register { Change }
-import ./samples { at, freeze, overnight, release, step }
+import ./samples { at, freeze, london, overnight, release, step }
 import ./storage
 
 with Fs, Disk, FileInfo, FileControl = FakeDisk.new()
@@ -17,8 +17,8 @@ const erase = "\x15"
 
 type User { app: App, session: ui.Session }
 
-fn User.new(size: (Int, Int) = (80, 24)) -> User {
-  User { app: App.new("team", Zone.new_utc()), session: ui.Session.new(size) }
+fn User.new(size: (Int, Int) = (80, 24), take local: Zone = Zone.new_utc()) -> User {
+  User { app: App.new("team", local), session: ui.Session.new(size) }
 }
 
 // Returns the text that's on the screen afterward.
@@ -355,6 +355,41 @@ test "what I save stays selected, though the save picks up a colleague's deletio
   _ = bo.press("{listing.keys}dy")
   _ = ann.press("{listing.keys}{down}{revision}dy")
   expect listing.saved_names() == [last]
+}
+
+test "in summer time, each form, screen and export goes by the user's own clock" {
+  var user = User.new(local: london())
+  window = "Sat 3 Jul 2027 22:00 BST to Sun 4 Jul 2027 02:00 BST"
+  screen = user.press("nRelease 7\rAnn\r2027-07-03 22:00\r2027-07-04 02:00\r{add_gateway}w{save}")
+  expect screen.contains(window) and words_of(screen).contains("Sat 22:00 Sun 01:20 Sun 01:50")
+
+  expect user.press("rx").contains(window)
+  expect io.read_text("team/CR-1-run-sheet.txt").contains("Last start  Sun 01:20.")
+  expect user.press("{escape}{escape}").contains("2027-07-03 22:00")
+  expect user.press("cnAudit\r\r2027-07-04 03:00\r2027-07-04 05:00\r\r")
+    .contains("2027-07-04 03:00 2027-07-04 05:00")
+
+  var abroad = User.new()
+  expect abroad.press("").contains("2027-07-03 21:00")
+  expect abroad.press("c").contains("2027-07-04 02:00 2027-07-04 04:00")
+}
+
+test "a request is opened and exported by its own number, once an earlier one is deleted" {
+  for number in 1..=3 {
+    colleague_saves(:add_request(Plan { ..release(), title: "Job {number}" }))
+  }
+
+  var user = User.new()
+  expect user.press("dy\rrx").contains("CR-2 Job 2")
+  expect io.list_names("team") == ["CR-2-run-sheet.txt", "register.json"]
+  expect io.read_text("team/CR-2-run-sheet.txt").contains("CR-2 Job 2")
+}
+
+test "a step that doesn't fit shows how far over it is" {
+  colleague_saves(:add_booking(freeze(at(0, 58), at(5))))
+  var user = user_with_release()
+  expect words_of(user.press("")).contains("Upgrade cards Sat 23:30 Sat 23:23 Sat 23:43 -7m")
+  expect words_of(user.press("v")).contains("Sun 01:05 Sun 00:58 7m OVER")
 }
 
 test "no keys or clicks break a screen of any size, whatever a colleague is doing" (
