@@ -64,9 +64,10 @@ The proofs stop at the numbers and the register in memory. They don't cover what
 
 - That the pages print the right times. Drawn run sheets and review pages are held against a [model](src/model.tests) that goes a minute at a time, while freezes and other requests come and go.
 - That an approved request is flagged as CHANGED, and that a run sheet says DO NOT RUN, just when they should.
-- The screens and forms, including that they hand over the request and the bookings that the user was looking at.
+- The screens and forms, including that they hand over the request and the bookings that the user was looking at, even after a failed save or a colleague's deletion.
 - That a booking on another service or another night doesn't hold up an approval.
-- Reading and showing times, including when the clocks change, and matching service names.
+- Reading and showing times in the user's zone and when the clocks change.
+- Giving a service one spelling. The proofs take names that differ to be different services.
 - That what's saved reads back, through power cuts, a failing or full disk, and several users at once.
 
 ## What's checked as it runs
