@@ -1,15 +1,5 @@
 # Notes
 
-## Open questions
-- **Should services come from a list?** They're free text, split at commas. So a freeze on "ledgr", "ledger; cards" or "all" stops nothing, and only the review page's "not counted" list shows it. A list of the bank's services would let the forms refuse such names.
-- **Should an exported page be recalled?** It's an undated copy, which still says "approved" and "PASSES" after a new freeze, a withdrawal or a deletion. Each change could rewrite or remove the files that it outdates, though not a printout.
-- **Should a missing register be an error?** It's taken for a new, empty one, even if it vanishes while the program is open. So a mistyped folder has no freezes, and numbers its requests from CR-1. The alternative is to start a register only when asked.
-- **Does a recovery plan also restore the steps before it?** The spec doesn't say. We take the safer reading: it stands in for its own step's undo only, and every earlier step is still reversed. A step that needs no reversing, such as a backup, is given an undo time of 0.
-- **Who may approve?** The spec names no roles. Anyone who can write to the folder may, and the name that they type isn't verified.
-- **Should any change in the window hold up an approval?** We refuse only for a change on the plan's own services, since no other can move a limit. So the approver may not have seen a last-minute freeze whose service is misspelled.
-- **May a window be in the past, or longer than a night?** It may. So a wrong month in "Until" passes, and once approved it reserves its services for all that time.
-- **Should submitting reserve time?** Only approval does, so a draft or a submitted request can lose its time to one that's approved first.
-
 ## Rules that must always hold
 1. My plan passes exactly when finishing, and recovering from any one failed step, both fit the window and keep clear of freezes and other approved work.
 2. The time to recover counts the failed step and every step before it.
@@ -18,15 +8,23 @@
 5. What was approved is what the approver saw, and it doesn't change while it's approved.
 6. Approving someone else's change never takes time away from my approved one.
 7. What I've saved isn't lost to a crash, or overwritten by a colleague who hadn't seen it.
+8. A register is started only when I've said yes to that, and never replaces one that exists.
+9. A service name that the register doesn't know is never saved unless I've confirmed that very name.
+10. No new approval carries the name of the request's own engineer.
 
 ## Other rules
 - A failure is assumed to show at the worst time, which is the end of the step's check.
+- A recovery plan stands in for its own step's undo only, and every earlier step is still reversed. A step that needs no reversing, such as a backup, is given an undo time of 0.
+- A window lasts 24 hours at most, in elapsed time, and may be in the past. A calendar entry may be any length.
+- A longer window that's already saved keeps its status and verdict, and can still be submitted and approved. Its window form, which also has the title and the engineer, can't be saved until it's shortened.
 - Ending on the very minute that the window closes, or that a freeze begins, fits.
 - A service is in use from the start of the first step that affects it until the whole change has finished or been backed out. Work can't pause for a freeze and carry on after it.
 - Service names are compared without regard to case, invisible characters or the kind and number of spaces, and are shown in lower case. That goes for names in the file too.
 - A register is refused if an approved request doesn't fit the bookings that are kept in its approval, as when an earlier build took two spellings for two services. The message names the request. Set its `"status"` to `"draft"` in register.json.
 - A field with nothing visible in it is blank.
+- There are no roles, and names aren't verified. The approver's name is compared with the engineer's as service names are. An approval that's already saved stands, whoever gave it.
 - An approval is refused if a freeze or approved work on the plan's services, in its window, was added, changed or lifted after the review page was drawn. The page then shows the new limits, and can be approved afresh. Other services and other nights don't hold it up.
+- Submitting reserves no time, so a request can lose its time to one that's approved first.
 - An approved request reserves each of its services for all the time that its deadlines allow, and not only until its planned finish.
 - An approved request's deadlines are never later than they were at approval. If a booking that it was fitted around is lifted, its pages still name that booking until it's withdrawn.
 - A calendar entry that lists no services covers them all.
@@ -35,6 +33,7 @@
 - Durations are whole minutes, up to a year. A step takes at least a minute.
 - A time that the clocks skip is refused. One that they repeat needs its offset, as in `2027-10-31 01:30 +0100`.
 - A run sheet says DO NOT RUN unless its request is approved and still passes when it's drawn or exported.
+- An exported page has the date, time and zone of the export under its title, and a warning that it isn't updated. It's never recalled. Pages on the screen have neither line.
 - Colleagues' changes appear within 5 seconds, except on the review page, which stays as it was opened until you approve it, or an approval or an export is refused because something changed.
 - The selection stays on its request, step or calendar entry when a colleague changes the others.
 - After "Can't save", the change may still have reached the disk. Saving a new request or calendar entry again then makes a second one.
