@@ -416,3 +416,33 @@ test "a pasted procedure keeps its lines" {
   expect user.press("\r\t\t\t{erase}\x1b[200~ping\rlog in\x1b[201~{save}").contains("ping / log in")
   expect saved_request().plan.steps[0].check.text == "ping\nlog in"
 }
+
+const demo: [u8] = embed "../demo/register.json"
+
+fn copy_demo() {
+  io.make_folders("team")
+  io.save("team/register.json", demo)
+}
+
+fn user_with_demo(size: (Int, Int) = (80, 24)) -> User {
+  copy_demo()
+  User.new(size, london())
+}
+
+test "a form can't be saved while the register is away, and can once it's back" {
+  var user = user_with_demo()
+  _ = user.press(new_request.trim_suffix("\r"))
+  io.rename("team/register.json", "away.json")
+  refused = user.press(save)
+  expect refused.contains("Can't save: the register is missing")
+  expect refused.contains("Release 7") and refused.contains("2027-01-10 02:00")
+  expect io.list_names("team").is_empty()
+
+  user.session.advance(10s)
+  expect user.press("").contains("CR-1")
+
+  io.rename("away.json", "team/register.json")
+  saved = user.press(save)
+  expect saved.contains("CR-2 Release 7") and not saved.contains("missing")
+  expect storage.load("team").calendar.size == 2
+}
