@@ -18,7 +18,9 @@ fn decode(saved: [u8]) -> Register {
 }
 
 pub fn load(folder: Path) -> Register {
-  claim if succeeds { result.is_consistent() }
+  claim if succeeds {
+    result.is_consistent() and io.read returned _ and decode returned result
+  }
 
   saved = io.read("{folder}/register.json") catch io.Error { reason: :missing, .. } {
     return Register.new()
@@ -33,6 +35,9 @@ const longest_wait = 10s
 // Applies the change to what the file holds now, and returns the register as it was saved.
 pub fn save(folder: Path, change: Change) -> Register {
   claim if succeeds { result.is_consistent() and io.update returned _ }
+
+  // A change is only ever made to a register that was read from the file.
+  claim if succeeds { decode returned _ }
 
   // `io.update` takes turns with colleagues, and replaces the file whole or not at all.
   claim never uses files except [io.make_folders, io.update]

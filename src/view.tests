@@ -446,3 +446,18 @@ test "a form can't be saved while the register is away, and can once it's back" 
   expect saved.contains("CR-2 Release 7") and not saved.contains("missing")
   expect storage.load("team").calendar.size == 2
 }
+
+test "whatever I press while the register is away, I keep what I had and nothing is written" (
+  choices: List<u8>,
+) {
+  var user = user_with_demo()
+  _ = user.press(each("", "c", "\r", "\rsv", "\rr"))
+  had = copy user.app.register
+  io.rename("team/register.json", "away.json")
+  for choice in choices {
+    events = user.session.active_events()
+    user.session.send_event(events[choice % events.size])
+    user.wait_for_refresh()
+    expect user.app.register == had and io.list_names("team").is_empty()
+  }
+}
