@@ -18,10 +18,11 @@ A change request form for the terminal. Enter a window and each step's duration,
     cp -r demo tmp/demo
     TZ=Europe/London tmp/main tmp/demo
 
-Name any folder in place of the demo. Each change is saved there as it's made, and several people on one machine can use it at once. Times are in the computer's zone, or the one that TZ names.
+Name any folder in place of the demo. If it has no register, the program asks whether to start one. Each change is saved there as it's made, and several people on one machine can use it at once. Times are in the computer's zone, or the one that TZ names.
 
 | Screen | Keys |
 |-|-|
+| No register | `y` start one, `n` or Esc quit |
 | Requests | `n` new, Enter open, `d` delete, `c` calendar |
 | Calendar of freezes and outside work | `n` new, Enter edit, `d` delete |
 | A request | `a` add a step, Enter revise it, `d` delete it, `[` `]` move it, `w` window and title, `s` submit, `u` withdraw, `v` review page, `r` run sheet |
@@ -54,7 +55,8 @@ The arrows move, Esc goes back and `q` quits. [NOTES.md](NOTES.md) has the open 
 - A change is accepted exactly when it's fair. It then does what was asked and nothing else, and a refused one does nothing.
 - No request, approval or calendar entry is lost or altered, except by a change that holds a copy of it as it now stands.
 - No change gives out a number twice, or leaves a register that would be refused as inconsistent.
-- A change counts as saved only once the file's update has succeeded, and nothing is written except by saving a change or exporting a page.
+- A change counts as saved only once the file's update has succeeded, and nothing is written except by starting a register, saving a change or exporting a page.
+- A register is started only by `y` on the screen that asks, with a call that never replaces a file. A change is saved only to a register that was read from the file.
 
 [src/rules.stet](src/rules.stet) says what "fit" means, and [src/register_rules.stet](src/register_rules.stet) what "fair" means. [src/promises.stet](src/promises.stet) has the claims that compare the register before and after an approval.
 
@@ -65,6 +67,7 @@ The proofs stop at the numbers and the register in memory. They don't cover what
 - That the pages print the right times. Drawn run sheets and review pages are held against a [model](src/model.tests) that goes a minute at a time, while freezes and other requests come and go.
 - That an approved request is flagged as CHANGED, and that a run sheet says DO NOT RUN, just when they should.
 - The screens and forms, including that they hand over the request and the bookings that the user was looking at, even after a failed save or a colleague's deletion.
+- That the screens keep what they had while the register is missing, say so, and export nothing.
 - That a booking on another service or another night doesn't hold up an approval.
 - Reading and showing times in the user's zone and when the clocks change.
 - Giving a service one spelling. The proofs take names that differ to be different services.

@@ -9,8 +9,9 @@ import ./request { Number, Refusal, Request }
 import ./storage
 
 const changed_meanwhile = "Someone else has just changed this. Go back and look at it again."
+const missing = "The register is missing. Nothing can be saved or exported until it's back."
 
-pub type Screen = requests | calendar | request(Number) | document(Number, Document)
+pub type Screen = no_register | requests | calendar | request(Number) | document(Number, Document)
 
 pub data Question { text: Text, change: Change }
 
@@ -28,21 +29,62 @@ pub data App {
   dialog: Dialog? = none,
   // It's shown until the next key.
   notice: Line? = none,
+  // Whether the file has gone since `register` was read from it.
+  is_missing: Bool = false,
 }
 
 pub fn App.new(folder: Path, take local: Zone) -> App {
-  App { folder, local: Frozen.of(local), register: Frozen.of(storage.load(folder)) }
+  (screen, register) = (Screen.requests, storage.load(folder)) catch storage.Missing(_) {
+    (Screen.no_register, Register.new())
+  }
+
+  App { folder, local: Frozen.of(local), register: Frozen.of(register), screen }
+}
+
+pub fn App.start_register(edit self) {
+  started = storage.start(@folder) catch e { return @warn("Can't start a register: {e}") }
+  @adopt(started)
+  @screen = :requests
 }
 
 fn App.warn(edit self, text: Str) { @notice = Line { text, tone: :bad } }
 
-// Picks up what colleagues have saved. Returns false if the register can't be read.
-pub fn App.reload(edit self) -> Bool {
+// What there is to tell the user, under the screen or the open form.
+pub fn App.message(self) -> Line? {
+  if @notice is none and @is_missing { Line { text: missing, tone: :bad } } else { @notice }
+}
+
+fn App.set_missing(edit self, is_missing: Bool) {
+  // A notice from before the register went, or came back, would hide that it has.
+  if is_missing != @is_missing { @notice = none }
+  @is_missing = is_missing
+}
+
+// Tells the user if the register can't be read, and leaves the one on the screen as it is.
+fn App.read(edit self) -> Register? {
   loaded = storage.load(@folder) catch e {
-    @warn("Can't read the register: {e}")
-    return false
+    @set_missing(e is storage.Missing(_))
+    if not @is_missing { @warn("Can't read the register: {e}") }
+    return none
   }
 
+  @set_missing(false)
+  loaded
+}
+
+// This is called every few seconds.
+pub fn App.refresh(edit self) {
+  match @screen {
+    :no_register => {}
+    // The review page stays as it is, so that nobody approves a plan that changed as they read it.
+    :document(_, :review) => _ = @read()
+    else => _ = @reload()
+  }
+}
+
+// Picks up what colleagues have saved. Returns false if the register can't be read.
+fn App.reload(edit self) -> Bool {
+  loaded = @read() else return false
   if @screen is :request(number) | :document(number, _)
       and @register.find(number) is some(was)
       and loaded.find(number) is some(now) {
@@ -76,16 +118,18 @@ pub fn App.save(edit self, change: Change) -> Bool {
 
   saved = storage.save(@folder, change) catch e {
     // The review page mustn't change unless the message sends the approver back to read it.
-    if e is Refusal(_) | ChangedMeanwhile(_) { _ = @reload() }
+    if e is Refusal(_) | ChangedMeanwhile(_) and not @reload() { return false }
+    if e is storage.Missing(_) { @set_missing(true) }
     @warn(match e {
       Refusal(refusal) => refusal.message
       ChangedMeanwhile(_) => changed_meanwhile
-      io.Error(_) | storage.Damaged(_) => "Can't save: {e}"
+      io.Error(_) | storage.Damaged(_) | storage.Missing(_) => "Can't save: {e}"
     })
 
     return false
   }
 
+  @set_missing(false)
   @adopt(saved)
   if change is :add_request(_) { @open_request(@register.requests.size - 1) }
   if change is :add_booking(_) { @selected_booking = @register.calendar.size - 1 }

@@ -17,7 +17,7 @@ fn form_dialog(edit app: App, title: Str) {
   ui.dialog("form", title, width: :fixed(74), () => {
     is_finished = edit app.dialog is some(:form(form)) and form_fields(edit form)
     ui.separator()
-    if app.notice is some(notice) { show_line(notice) }
+    if app.message() is some(message) { show_line(message) }
 
     if ui.is_pressed(:char('s'), mods: :ctrl, help: "save") or is_finished {
       if app.save_form() is some(wrong) { ui.focus(wrong.name) }

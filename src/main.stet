@@ -9,11 +9,15 @@ import terminal
 import zone
 import extra/term_ui as ui
 import ./app { App }
+import ./screens/no_register
 import ./storage
 import ./view
 
-// Nothing is written except by saving a change or exporting a page.
-claim never uses files except [files.read, storage.save, App.export]
+// Nothing is written except by starting a register, saving a change or exporting a page.
+claim never uses files except [files.read, storage.start, storage.save, App.export]
+
+// Only the screen that asks whether to start a register can start one.
+claim never uses storage.start except [no_register.show]
 
 // Plans changes that can be backed out within their window. Requests, freezes and exported pages
 // are kept in FOLDER. Times are in this computer's zone, or the one that TZ names.

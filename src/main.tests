@@ -1,10 +1,11 @@
 // These tests run the real main on a fake terminal. Time is simulated, so waiting takes no time.
 import sockets { FakeSignals }
-import system { FakeDisk, FakeEnv, FakeLog, FakeStdin, FakeStdout }
+import system { FakeEnv, FakeLog, FakeStdin, FakeStdout }
 import unix { FakeTerminal }
+import ./samples { team_disk }
 
 with Env = FakeEnv { vars: Map(), arguments: ["team"] },
-  Fs, Disk, FileInfo, FileControl = FakeDisk.new(),
+  Fs, Disk, FileInfo, FileControl = team_disk(),
   Log = FakeLog.new(),
   Signals = FakeSignals.new(),
   Stdin = FakeStdin { input: [], stays_open: true },
@@ -17,6 +18,13 @@ test "q quits, and the terminal is put back" {
   Stdin.after(2s, "q")
   expect main() == 0 and Terminal.mode is :normal
   expect Stdout.out.contains("requests")
+}
+
+test "no to starting a register ends the program, whatever is typed after it" {
+  run_as_written()
+  Env.arguments = ["taem"]
+  Stdin.after(1s, each("n", "ny", "\x1by"))
+  expect main() == 0 and Stdout.out.contains("taem") and not io.exists("taem")
 }
 
 test "Ctrl-C isn't a success" {

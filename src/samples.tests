@@ -1,4 +1,5 @@
 // Plans that several modules' tests share.
+import system { FakeDisk }
 import zone { Zone }
 import ./plan { Booking, Instant, Minutes, Plan, Procedure, Service, Span, Step, StepMinutes }
 import ./register { Change, Register }
@@ -49,4 +50,11 @@ pub fn approval(register: Register, number: Number) -> Change {
   seen = register.find(number) else panic("there's no such request")
   around = seen.plan.bookings_around(register.bookings_for(seen))
   :act(seen, :approve(Approval { approver: "Bo", around }))
+}
+
+// Its folder "team" has an empty register.
+pub fn team_disk() -> FakeDisk {
+  var disk = FakeDisk.new()
+  disk.write_file("team/register.json", `{"calendar":[],"requests":[],"next_number":1}`)
+  disk
 }

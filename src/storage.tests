@@ -1,11 +1,10 @@
 import sim
-import system { FakeDisk }
 import tasks
 import ./plan { Booking, Plan }
 import ./request
-import ./samples { approval, at, freeze, irreversible, overnight, release, step }
+import ./samples { approval, at, freeze, irreversible, overnight, release, step, team_disk }
 
-with Fs, Disk, FileInfo, FileControl = FakeDisk.new()
+with Fs, Disk, FileInfo, FileControl = team_disk()
 
 fn submit_release() -> Register {
   added = save("team", :add_request(release()))
@@ -14,7 +13,38 @@ fn submit_release() -> Register {
 
 fn approve_release() -> Register { save("team", approval(submit_release(), 1)) }
 
-test "a new folder has an empty register" { expect load("team") == Register.new() }
+test "a new folder has no register until one is started, and then it's empty" {
+  expect load("new") fails Missing {}
+  expect save("new", :add_request(release())) fails Missing {}
+  expect not io.exists("new")
+  expect start("new") == Register.new() and load("new") == Register.new()
+}
+
+test "starting a register leaves one that's there as it is, even if it's damaged" {
+  saved = approve_release()
+  expect start("team") == saved and load("team") == saved
+
+  io.save("team/register.json", each("", "shopping list"))
+  damaged = io.read_text("team/register.json")
+  expect start("team") fails Damaged { .. }
+  expect io.read_text("team/register.json") == damaged
+}
+
+test "when three people start a register at once, none loses what they save in it" {
+  _ = simulate(only: [], () => tasks.map_index(3, index => {
+    _ = start("new")
+    save("new", :add_booking(freeze(at(index), at(5))))
+  }))
+
+  expect load("new").calendar.size == 3
+}
+
+test "a power cut leaves a new register whole or absent" {
+  Disk.power_loss_after = each(0..14)
+  was_started = (start("new") == Register.new()) catch io.Error(_) { false }
+  Disk.restart(each(0..10))
+  expect (load("new") == Register.new()) catch Missing(_) { not was_started }
+}
 
 test "what's saved is read back" {
   _ = save("team", :add_booking(freeze(at(1, 30), at(5))))

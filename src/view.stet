@@ -6,6 +6,7 @@ import ./report { Document, Report }
 import ./request { Number }
 import ./screens/calendar
 import ./screens/documents
+import ./screens/no_register
 import ./screens/requests
 import ./screens/steps
 import ./widgets { show_line }
@@ -18,12 +19,10 @@ pub fn show(edit app: App) {
     false
   })
 
-  // The review page stays as it is, so that nobody approves a plan that changed as they read it.
-  if app.screen is not :document(_, :review) and ui.every("reload", reload_interval) {
-    _ = app.reload()
-  }
+  if ui.every("reload", reload_interval) { app.refresh() }
 
   match app.screen {
+    :no_register => return no_register.show(edit app)
     :requests => requests.show(edit app)
     :calendar => calendar.show(edit app)
     :request(number) => show_request(edit app, number, none)
@@ -34,7 +33,7 @@ pub fn show(edit app: App) {
   if ui.is_pressed(:char('q'), help: "quit") { ui.quit() }
 
   if app.dialog is none {
-    if app.notice is some(notice) { show_line(notice) }
+    if app.message() is some(message) { show_line(message) }
     ui.key_help()
   }
 

@@ -1,13 +1,12 @@
 // These tests type into the view, with a fake disk and no terminal.
 import io
-import system { FakeDisk }
 import zone { Zone }
 import ./plan { Plan, Service }
 import ./register { Change }
-import ./samples { at, freeze, london, overnight, release, step }
+import ./samples { at, freeze, london, overnight, release, step, team_disk }
 import ./storage
 
-with Fs, Disk, FileInfo, FileControl = FakeDisk.new()
+with Fs, Disk, FileInfo, FileControl = team_disk()
 
 const escape = "\x1b"
 const up = "\x1b[A"
@@ -196,7 +195,7 @@ test "a save that fails doesn't slip a swapped plan onto the review page" {
   _ = bo.press("\rv")
   _ = ann.press("uy{down}\r\t\t\t\t\t\t{erase}Hope for the best{save}s")
 
-  Disk.failing_calls = [0]
+  Disk.failing_calls = [1]  // A save gets by without its first call.
   expect bo.press("aBo\r").contains("Can't save")
   _ = bo.press("{escape}aBo\r")
   expect saved_request().status is :submitted
@@ -208,7 +207,7 @@ test "wherever the disk fails, nothing that changed is approved before the appro
   _ = bo.press("\rv")
   _ = ann.press(each("uydys", "{escape}cnAudit\r\r2027-01-10 01:30\r2027-01-10 05:00\r\r"))
 
-  Disk.failing_calls = [each(0..12)]
+  Disk.failing_calls = [each(0..40)]
   bo.session.advance(1m)
   was_told = bo.press(each("aBo\r", "x", down)).contains("just changed")
   Disk.failing_calls = []
@@ -460,4 +459,69 @@ test "whatever I press while the register is away, I keep what I had and nothing
     user.wait_for_refresh()
     expect user.app.register == had and io.list_names("team").is_empty()
   }
+}
+
+test "every screen stays as it was, and says that the register is missing until it's back" {
+  var user = user_with_demo()
+  heading = copy user.press(each("", "c", "n", "\r", "\rv", "\rrx")).lines()[0]
+  gone: Path = each("team", "team/register.json")
+  io.rename(gone, "away")
+  user.wait_for_refresh()
+  for keys in ["", down] {
+    screen = user.press(keys)
+    expect screen.starts_with(heading) and screen.contains("The register is missing")
+  }
+
+  io.rename("away", gone)
+  user.wait_for_refresh()
+  expect not user.press("").contains("missing")
+}
+
+test "a page isn't exported until the register is back" {
+  var user = user_with_demo()
+  _ = user.press(each("\rv", "\rr"))
+  io.rename("team/register.json", "away.json")
+  expect user.press("x").contains("The register is missing") and io.list_names("team").is_empty()
+  io.rename("away.json", "team/register.json")
+  expect user.press("x").contains("Saved team/CR-1")
+}
+
+fn user_without_folder() -> User {
+  io.remove_tree("team")
+  User.new()
+}
+
+test "without a register it names the folder and asks, and no creates nothing" {
+  var user = user_without_folder()
+  user.wait_for_refresh()
+  screen = user.press("\r c")
+  expect screen.contains("team") and screen.contains("Start one?") and not user.session.has_quit()
+  _ = user.press(each("n", escape))
+  expect user.session.has_quit() and not io.exists("team")
+}
+
+test "yes saves an empty register at once" {
+  var first = user_without_folder()
+  expect first.press("y").contains("no requests yet")
+  var next = User.new()
+  expect next.press("").contains("no requests yet")
+}
+
+test "yes opens the register that a colleague has made meanwhile" {
+  var user = user_without_folder()
+  _ = user.press("")
+  copy_demo()
+  user.wait_for_refresh()
+  expect user.press("y").contains("CR-1")
+  entries = user.press("c")
+  expect entries.contains("Overnight settlement") and entries.contains("Card switch patching")
+  expect io.read("team/register.json") == demo
+}
+
+test "if a register can't be started, it says why and asks again" {
+  var user = user_without_folder()
+  Fs.free_bytes = 0
+  expect user.press("y").contains("Can't start a register")
+  Fs.free_bytes = 1 << 20
+  expect user.press("y").contains("no requests yet")
 }

@@ -28,6 +28,8 @@ fn main() {
   :started(child) = exec.start("{program} team", options) else panic("it didn't start")
   terminal = Exec.stream(child, :input) else panic("it has no terminal")
   var screen = tui.Pane.new(80, 24, 0)
+  wait_for(terminal, edit screen, "Start one?")
+  terminal.add("y".bytes)
   wait_for(terminal, edit screen, "no requests yet")
   terminal.add("nRelease 7\rAnn\r2027-01-09 22:00\r2027-01-10 02:00\r".bytes)
   wait_for(terminal, edit screen, "CR-1")
