@@ -525,3 +525,19 @@ test "if a register can't be started, it says why and asks again" {
   Fs.free_bytes = 1 << 20
   expect user.press("y").contains("no requests yet")
 }
+
+// The keys that fill in a freeze for the demo's whole window, from the list of requests.
+const demo_freeze = "cnAudit\r\r2027-02-06 22:00\r2027-02-07 04:00\r"
+
+test "a misspelled freeze is asked about, and stops the plan once it's corrected" {
+  var user = user_with_demo()
+  form = user.press("{demo_freeze}payment")
+  question = user.press(each("\r", save))
+  expect io.read("team/register.json") == demo
+  expect question.contains(`"payment" (nearest known: "payments")`)
+  expect question.contains("Leaving Services blank covers every service.")
+
+  expect user.press(each("n", escape)) == form and io.read("team/register.json") == demo
+  expect user.press("{erase}Payments{save}").contains(`Covers the service "payments"`)
+  expect user.press(escape).contains("FAILS")
+}
