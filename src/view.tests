@@ -541,3 +541,45 @@ test "a misspelled freeze is asked about, and stops the plan once it's corrected
   expect user.press("{erase}Payments{save}").contains(`Covers the service "payments"`)
   expect user.press(escape).contains("FAILS")
 }
+
+// Every name that a saved step or calendar entry has.
+fn names_in_file() -> List<Service> {
+  saved = storage.load("team")
+  steps = saved.requests.flat_map(request => request.plan.steps)
+  saved.calendar.flat_map(booking => booking.services) + steps.flat_map(listed => listed.services)
+}
+
+// The keys that fill in each of the demo's forms that has services, and end in that empty field.
+table ServicesForm | keys: Str {
+  new_entry        | demo_freeze
+  revised_entry    | "c\r\t\t\t\t\x15"
+  new_step         | "\raPatch\r5\r\rProbe\r0\r\rUnpatch\r0\t\t\t"
+  revised_step     | "\r\r\t\t\x15"
+}
+
+test "on every form, a service that's new to the register is saved only once I've confirmed it" (
+  choices: List<u8>,
+  form: ServicesForm,
+  says_yes: Bool,
+) {
+  names: List<Service> = ["payments", "ledger", "cards", "payment", "ledgers", "atm", "all"]
+  typed = [names[0]] + choices.first_items(4).map(choice => names[choice % names.size])
+  var user = user_with_demo()
+  known = names_in_file()
+  screen = user.press("{form.keys}{plan.comma_list(typed)}{save}")
+  for name in names {
+    expect screen.contains("\"{name}\" (nearest") == (typed.has(name) and not known.has(name))
+  }
+
+  if typed.any(name => not known.has(name)) {
+    _ = user.press("\r{save} ")
+    expect io.read("team/register.json") == demo
+    _ = user.press(if says_yes { "y" } else { "n" })
+    if not says_yes {
+      expect user.press(save) == screen and io.read("team/register.json") == demo
+      return
+    }
+  }
+
+  expect user.app.dialog is none and typed.all(name => names_in_file().has(name))
+}
