@@ -20,6 +20,8 @@
 - Ending on the very minute that the window closes, or that a freeze begins, fits.
 - A service is in use from the start of the first step that affects it until the whole change has finished or been backed out. Work can't pause for a freeze and carry on after it.
 - Service names are compared without regard to case, invisible characters or the kind and number of spaces, and are shown in lower case. That goes for names in the file too.
+- A service is known if a step or a calendar entry in the file names it at the moment of saving. One that's only kept in an approval isn't. If a colleague removes a name's last use while the question is showing, `y` asks again with that name too.
+- The nearest known name takes the fewest characters added, removed or replaced, so swapping two counts as two. A tie goes to the first in alphabetical order, where an accented letter sorts with its plain one.
 - A register is refused if an approved request doesn't fit the bookings that are kept in its approval, as when an earlier build took two spellings for two services. The message names the request. Set its `"status"` to `"draft"` in register.json.
 - A field with nothing visible in it is blank.
 - There are no roles, and names aren't verified. The approver's name is compared with the engineer's as service names are. An approval that's already saved stands, whoever gave it.

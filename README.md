@@ -29,8 +29,11 @@ Name any folder in place of the demo. If it has no register, the program asks wh
 | Review page | `a` approve, `x` export to the folder as text |
 | Run sheet | `x` export |
 | A form | Enter next field, or save from the last one. Ctrl-S save, Ctrl-J new line in a procedure, Esc cancel |
+| A question | `y` yes, `n` or Esc no |
 
-The arrows move, Esc goes back and `q` quits. [NOTES.md](NOTES.md) has the open questions and the finer rules.
+The arrows move, Esc goes back and `q` quits. [NOTES.md](NOTES.md) has the finer rules.
+
+Before it saves a service that no saved step or calendar entry names, the program asks, and shows the known name that's nearest in spelling. **A misspelling that's confirmed is a different service.** A freeze on "payment" doesn't stop a change to "payments", and nobody is asked about that name again while the register has it.
 
 ## What's proved
 
@@ -70,9 +73,12 @@ The proofs stop at the numbers and the register in memory. They don't cover what
 - That the screens keep what they had while the register is missing, say so, and export nothing.
 - That a booking on another service or another night doesn't hold up an approval.
 - Reading and showing times in the user's zone and when the clocks change.
+- That the question about unknown services shows each one beside the nearest known name, that `y` confirms just those, and that known ones aren't asked about.
 - Giving a service one spelling. The proofs take names that differ to be different services.
 - That what's saved reads back, through power cuts, a failing or full disk, and several users at once.
 
 ## What's checked as it runs
 
 The file is checked each time that it's read, and a damaged one is refused and left as it is. That check doesn't compare one request with another. If an edit by hand makes two approved requests clash, they're shown as FAILS or CHANGED.
+
+Every save is checked for services that the file didn't name, and is refused unless each one was confirmed. It's proved that no change is written without passing that check.

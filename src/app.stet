@@ -3,9 +3,11 @@ import io
 import zone { Zone }
 import ./forms { Field, Form, Subject }
 import ./page { Line, Page }
+import ./plan { Service }
 import ./register { Change, ChangedMeanwhile, Register }
 import ./report { Document, Report }
 import ./request { Number, Refusal, Request }
+import ./spelling { nearest }
 import ./storage
 
 const changed_meanwhile = "Someone else has just changed this. Go back and look at it again."
@@ -17,6 +19,8 @@ pub data Question { text: Text, change: Change }
 
 pub type Dialog = form(Form) | confirm(Question)
 
+pub data UnknownService { name: Service, nearest: Service? }
+
 pub data App {
   folder: Path,
   // These two are frozen because the whole App is copied at each key.
@@ -27,6 +31,8 @@ pub data App {
   selected_step: Size = 0,
   selected_booking: Size = 0,
   dialog: Dialog? = none,
+  // While there are any, a question about them covers the open form.
+  unknown_services: List<UnknownService> = [],
   // It's shown until the next key.
   notice: Line? = none,
   // Whether the file has gone since `register` was read from it.
@@ -112,19 +118,21 @@ fn follow<T: Equal>(row: Size, was: [T], now: [T]) -> Size {
   now.find(was[row]) else row
 }
 
-// Returns whether the change was saved, and otherwise tells the user why not.
-pub fn App.save(edit self, change: Change) -> Bool {
+// Returns whether the change was saved, and otherwise tells the user why not, or asks about the
+// services that it would add.
+pub fn App.save(edit self, change: Change, confirmed: [Service] = []) -> Bool {
   claim result == (storage.save(change: change) returned _)
 
-  saved = storage.save(@folder, change) catch e {
+  saved = storage.save(@folder, change, confirmed) catch e {
     // The review page mustn't change unless the message sends the approver back to read it.
     if e is Refusal(_) | ChangedMeanwhile(_) and not @reload() { return false }
     if e is storage.Missing(_) { @set_missing(true) }
-    @warn(match e {
-      Refusal(refusal) => refusal.message
-      ChangedMeanwhile(_) => changed_meanwhile
-      io.Error(_) | storage.Damaged(_) | storage.Missing(_) => "Can't save: {e}"
-    })
+    match e {
+      Refusal(refusal) => @warn(refusal.message)
+      ChangedMeanwhile(_) => @warn(changed_meanwhile)
+      io.Error(_) | storage.Damaged(_) | storage.Missing(_) => @warn("Can't save: {e}")
+      storage.Unconfirmed(services) => @ask_about(services.unknown, services.known)
+    }
 
     return false
   }
@@ -138,6 +146,10 @@ pub fn App.save(edit self, change: Change) -> Bool {
   }
 
   true
+}
+
+fn App.ask_about(edit self, unknown: [Service], known: [Service]) {
+  @unknown_services = unknown.map(name => UnknownService { name, nearest: nearest(name, known) })
 }
 
 pub fn App.open_request(edit self, row: Size) {
@@ -172,14 +184,14 @@ pub fn App.export(edit self, request: Request, document: Document) {
 pub fn App.open_form(edit self, subject: Subject) { @dialog = :form(Form.new(subject, @local)) }
 
 // Saves and closes the open form. If it has a mistake, this returns the field to mend.
-pub fn App.save_form(edit self) -> Field? {
+pub fn App.save_form(edit self, confirmed: [Service] = []) -> Field? {
   some(:form(form)) = copy @dialog else panic("a form is open")
   change = form.change(@local) catch mistake {
     @warn("{mistake.field.label}: {mistake.message}.")
     return mistake.field
   }
 
-  if not @save(change) { return none }
+  if not @save(change, confirmed) { return none }
   if form.subject is :new_step(_, at) { @selected_step = at }
   @dialog = none
   none

@@ -11,6 +11,9 @@ pub fn show(edit app: App) {
     some(:confirm(question)) => question_dialog(edit app, question)
     none => {}
   }
+
+  // The form is still drawn under this question, so that it keeps its focus and cursor.
+  if not app.unknown_services.is_empty() { services_dialog(edit app) }
 }
 
 fn form_dialog(edit app: App, title: Str) {
@@ -74,6 +77,34 @@ fn question_dialog(edit app: App, question: Question) {
     }
 
     if ui.is_pressed(:char('n'), help: "no") or ui.is_pressed(:escape) { app.dialog = none }
+    ui.key_help()
+  })
+}
+
+fn services_dialog(edit app: App) {
+  ui.dialog("services", "Unknown services", width: :fixed(74), () => {
+    ui.text("No saved step or calendar entry names:")
+    for unknown in app.unknown_services {
+      beside = if unknown.nearest is some(known) { " (nearest known: \"{known}\")" } else { "" }
+      ui.text("  \"{unknown.name}\"{beside}")
+    }
+
+    if app.dialog is some(:form(form)) and form.subject is :booking(_) {
+      ui.text("Leaving Services blank covers every service.")
+    }
+
+    ui.text("A misspelled name is a different service. Save as typed?")
+    ui.separator()
+
+    if ui.is_pressed(:char('y'), help: "yes") {
+      shown = replace(edit app.unknown_services, [])
+      _ = app.save_form(shown.map(unknown => unknown.name))
+    }
+
+    if ui.is_pressed(:char('n'), help: "no, back to the form") or ui.is_pressed(:escape) {
+      app.unknown_services = []
+    }
+
     ui.key_help()
   })
 }

@@ -71,6 +71,16 @@ pub fn Step.lacks_recovery(self) -> Bool { @reversal is :irreversible(none) }
 
 pub data Plan { title: Words, engineer: Words, window: Span, steps: List<Step> = [] }
 
+pub spec fn Plan.names(self, service: Service) -> Bool {
+  @steps.any(step => step.services.has(service))
+}
+
+pub fn Plan.services(self) -> List<Service> {
+  claim every service: Service { result.has(service) == @names(service) }
+
+  @steps.flat_map(step => step.services)
+}
+
 pub table BookingKind | label: Str {
   freeze              | "freeze"
   approved_work       | "approved work"

@@ -3,7 +3,7 @@ part register_rules
 
 import json { Json }
 import ./lemmas { around_keeps_bookings, fits_minute_by_minute }
-import ./plan { Booking, Plan, Step }
+import ./plan { Booking, Plan, Service, Step }
 import ./request { Action, Number, Refusal, Request }
 import ./rules { fits, is_booked, is_complete, needs }
 import ./schedule { Schedule, work_out }
@@ -38,6 +38,31 @@ pub fn Register.new() -> Register { Register {} }
 
 pub fn Register.find(self, number: Number) -> read Request? {
   @requests.first_where(request => request.number == number)
+}
+
+pub fn Register.services(self) -> Set<Service> {
+  claim every service: Service { result.has(service) == @knows(service) }
+
+  var services = Set<Service>()
+  for at, booking in @calendar {
+    invariant every service: Service {
+      services.has(service) == any done in 0..at { @calendar[done].services.has(service) }
+    }
+
+    services.extend(booking.services)
+  }
+
+  spec booked = services
+  for at, request in @requests {
+    invariant every service: Service {
+      services.has(service)
+        == (booked.has(service) or any done in 0..at { @requests[done].plan.names(service) })
+    }
+
+    services.extend(request.plan.services())
+  }
+
+  services
 }
 
 // Says what's wrong with a register that no changes could have led to, as after an edit by hand.

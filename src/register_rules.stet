@@ -11,6 +11,12 @@ pub spec fn Register.is_consistent(self) -> Bool {
   }
 }
 
+// Whether a calendar entry or a step names this service.
+pub spec fn Register.knows(self, service: Service) -> Bool {
+  @calendar.any(booking => booking.services.has(service))
+    or @requests.any(request => request.plan.names(service))
+}
+
 // Whether a step of this request has to keep off its services during this minute.
 pub spec fn Register.is_taken(self, request: Request, step: Step, minute: Int) -> Bool {
   is_booked(step, @calendar, minute)

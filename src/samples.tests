@@ -58,3 +58,12 @@ pub fn team_disk() -> FakeDisk {
   disk.write_file("team/register.json", `{"calendar":[],"requests":[],"next_number":1}`)
   disk
 }
+
+// Every service that a change names, for a test that confirms them all.
+pub fn services_in(change: Change) -> List<Service> {
+  match change {
+    :add_request(plan) | :act(_, :revise(plan)) => plan.steps.flat_map(listed => listed.services)
+    :add_booking(booking) | :replace_booking(_, booking) => booking.services
+    else => []
+  }
+}

@@ -1,6 +1,7 @@
 // Keeps the register in a folder that several people may use at once.
 import io
 import json
+import ./plan { Service }
 import ./register { Change, Register }
 
 pub data Damaged { reason: Text }
@@ -14,6 +15,9 @@ pub data Missing {}
 pub Missing is Shown {
   fn text(self) -> Text { "the register is missing" }
 }
+
+// `unknown` has all the services that a change would add, whether or not some were confirmed.
+pub data Unconfirmed { unknown: List<Service>, known: List<Service> }
 
 fn file_in(folder: Path) -> Path { "{folder}/register.json" }
 
@@ -50,12 +54,34 @@ pub fn start(folder: Path) -> Register {
   load(folder)
 }
 
-// Applies the change to what the file holds now, and returns the register as it was saved.
-pub fn save(folder: Path, change: Change) -> Register {
+fn apply_if_confirmed(edit register: Register, change: Change, confirmed: [Service]) {
+  claim if succeeds {
+    every service: Service {
+      if register.knows(service) { (old register).knows(service) or confirmed.has(service) }
+    }
+  }
+
+  known = register.services()
+  register.apply(change)
+  unknown = register.services().keys().filter(service => not known.has(service))
+  if not unknown.all(service => confirmed.has(service)) {
+    fail Unconfirmed { unknown, known: known.keys() }
+  }
+}
+
+// Applies the change to what the file holds now, and returns the register as it was saved. Each
+// service that's new to the file has to be among those that the user has `confirmed`.
+pub fn save(folder: Path, change: Change, confirmed: [Service] = []) -> Register {
   claim if succeeds { result.is_consistent() and io.update returned _ }
 
   // A change is only ever made to a register that was read from the file.
   claim if succeeds { decode returned _ }
+
+  claim before encode(written) {
+    last decode returned was and every service: Service {
+      if written.knows(service) { was.knows(service) or confirmed.has(service) }
+    }
+  }
 
   // `io.update` takes turns with colleagues, and replaces the file whole or not at all.
   claim never uses files except [io.update]
@@ -63,7 +89,7 @@ pub fn save(folder: Path, change: Change) -> Register {
   var register = Register.new()
   io.update(file_in(folder), wait: longest_wait, contents => {
     register = decode(contents else fail Missing {})
-    register.apply(change)
+    apply_if_confirmed(edit register, change, confirmed)
     encode(register)
   }) catch io.Error { reason: :missing, .. } {
     fail Missing {}  // Its whole folder has gone.

@@ -2,12 +2,16 @@ import sim
 import tasks
 import ./plan { Booking, Plan }
 import ./request
-import ./samples { approval, at, freeze, irreversible, overnight, release, step, team_disk }
+import ./samples {
+  approval, at, freeze, irreversible, overnight, release, services_in, step, team_disk,
+}
 
 with Fs, Disk, FileInfo, FileControl = team_disk()
 
+fn save_confirmed(change: Change) -> Register { save("team", change, services_in(change)) }
+
 fn submit_release() -> Register {
-  added = save("team", :add_request(release()))
+  added = save_confirmed(:add_request(release()))
   save("team", :act(added.requests[added.requests.size - 1], :submit))
 }
 
@@ -49,7 +53,7 @@ test "a power cut leaves a new register whole or absent" {
 test "what's saved is read back" {
   _ = save("team", :add_booking(freeze(at(1, 30), at(5))))
   _ = approve_release()
-  saved = save("team", :add_request(overnight([irreversible("cards", 5, none)])))
+  saved = save_confirmed(:add_request(overnight([irreversible("cards", 5, none)])))
   expect load("team") == saved and saved.requests.size == 2
 }
 
@@ -71,11 +75,20 @@ test "a damaged file is reported, and left as it is" {
 }
 
 test "a name that was saved with an invisible character is read as the one that it looks like" {
-  _ = save("team", :add_booking(freeze(at(3), at(5), ["ledger"])))
+  _ = save_confirmed(:add_booking(freeze(at(3), at(5), ["ledger"])))
   saved = approve_release()
   pasted = io.read_text("team/register.json").replace(`"ledger"`, "\"ledger\u{200b}\"")
   io.save("team/register.json", pasted)
   expect load("team") == saved
+}
+
+test "a name that's only kept in an approval is no longer known" {
+  lifted = freeze(at(1, 30), at(5), ["ledger", "atm"])
+  _ = save_confirmed(:add_booking(lifted))
+  _ = approve_release()
+  before = save("team", :remove_booking(lifted))
+  expect save("team", :add_booking(lifted), ["atms"]) fails Unconfirmed { .. }
+  expect load("team") == before
 }
 
 test "a register whose numbers have run out refuses a new request" {
@@ -86,7 +99,7 @@ test "a register whose numbers have run out refuses a new request" {
 
 test "two approved requests that an edit by hand has made clash no longer pass" {
   _ = approve_release()
-  _ = save("team", :add_request(overnight([step("atm", 10, 10)])))
+  _ = save_confirmed(:add_request(overnight([step("atm", 10, 10)])))
   _ = save("team", :act(load("team").requests[1], :submit))
   _ = save("team", approval(load("team"), 2))
   io.save("team/register.json", io.read_text("team/register.json").replace(`"atm"`, `"ledger"`))
@@ -157,7 +170,7 @@ test "whatever fails while colleagues save at once, what each was told is saved 
 }
 
 test "when three people revise one draft at once, one succeeds and the others are told" {
-  seen = save("team", :add_request(release())).requests[0]
+  seen = save_confirmed(:add_request(release())).requests[0]
   plans = ["Ann", "Bo", "Cy"].map(name => Plan { ..release(), title: "{name}'s release" })
   were_saved = simulate(only: [], () => tasks.map_index(3, index => {
     _ = save("team", :act(seen, :revise(plans[index]))) catch register.ChangedMeanwhile(_) {
@@ -172,8 +185,8 @@ test "when three people revise one draft at once, one succeeds and the others ar
 }
 
 test "any plan or calendar entry is read back as it was saved" (any_plan: Plan, entry: Booking) {
-  _ = save("team", :add_request(any_plan))
-  _ = save("team", :add_booking(entry))
+  _ = save_confirmed(:add_request(any_plan))
+  _ = save_confirmed(:add_booking(entry))
   saved = load("team")
   expect saved.requests[0].plan == any_plan and saved.calendar == [entry]
 }

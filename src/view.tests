@@ -3,7 +3,7 @@ import io
 import zone { Zone }
 import ./plan { Plan, Service }
 import ./register { Change }
-import ./samples { at, freeze, london, overnight, release, step, team_disk }
+import ./samples { at, freeze, london, overnight, release, services_in, step, team_disk }
 import ./storage
 
 with Fs, Disk, FileInfo, FileControl = team_disk()
@@ -31,7 +31,7 @@ fn User.wait_for_refresh(edit self) {
   _ = @press("")
 }
 
-fn colleague_saves(change: Change) { _ = storage.save("team", change) }
+fn colleague_saves(change: Change) { _ = storage.save("team", change, services_in(change)) }
 
 const new_request = "nRelease 7\rAnn\r2027-01-09 22:00\r2027-01-10 02:00\r"
 
@@ -94,7 +94,7 @@ fn words_of(screen: Str) -> Text { screen.words().list().join(" ") }
 
 test "a plan is entered, and can be submitted once its irreversible step has a recovery plan" {
   var user = User.new()
-  _ = user.press("{new_request}{add_gateway}{add_ledger}{add_cards}")
+  _ = user.press("{new_request}{add_gateway}y{add_ledger}y{add_cards}y")
   expect user.press("s").contains("Every irreversible step needs its own recovery plan")
   expect saved_request().status is :draft
 
@@ -118,7 +118,7 @@ test "steps are moved, deleted and inserted at the selection" {
   var user = user_with_release()
   _ = user.press("[]]]")
   expect saved_services() == "ledger cards gateway"
-  _ = user.press("dy{up}{add_gateway}")
+  _ = user.press("dy{up}{add_gateway}y")
   expect saved_services() == "ledger gateway cards"
 }
 
@@ -258,7 +258,7 @@ test "an export that fails says so" {
 
 test "a freeze is added, moved and lifted, and the verdict follows it" {
   var user = user_with_release()
-  _ = user.press("{escape}cnSettlement\r\r2027-01-10 01:00\r2027-01-10 05:00\rLedger\r")
+  _ = user.press("{escape}cnSettlement\r\r2027-01-10 01:00\r2027-01-10 05:00\rLedger\ry")
   expect storage.load("team").calendar == [freeze(at(1), at(5), ["ledger"])]
   expect user.press(escape).contains("FAILS")
   expect user.press("c\r\r\r{erase}2027-01-10 01:05{save}{escape}").contains("PASSES")
@@ -280,7 +280,7 @@ fn add_freeze_on(services: Str) -> Text {
 test "a freeze isn't said to cover every service while plans pass through it" {
   colleague_saves(:add_request(release()))
   var user = User.new()
-  is_said_to = user.press(add_freeze_on("Every service")).contains("Covers every service")
+  is_said_to = user.press("{add_freeze_on("Every service")}y").contains("Covers every service")
   expect is_said_to == user.press(escape).contains("FAILS")
 }
 
@@ -359,7 +359,7 @@ test "what I save stays selected, though the save picks up a colleague's deletio
 test "in summer time, each form, screen and export goes by the user's own clock" {
   var user = User.new(local: london())
   window = "Sat 3 Jul 2027 22:00 BST to Sun 4 Jul 2027 02:00 BST"
-  screen = user.press("nRelease 7\rAnn\r2027-07-03 22:00\r2027-07-04 02:00\r{add_gateway}w{save}")
+  screen = user.press("nRelease 7\rAnn\r2027-07-03 22:00\r2027-07-04 02:00\r{add_gateway}yw{save}")
   expect screen.contains(window) and words_of(screen).contains("Sat 22:00 Sun 01:20 Sun 01:50")
 
   expect user.press("rx").contains(window)
@@ -582,4 +582,47 @@ test "on every form, a service that's new to the register is saved only once I'v
   }
 
   expect user.app.dialog is none and typed.all(name => names_in_file().has(name))
+}
+
+// The keys that retype the services of the demo's step 4, and save it.
+fn revise_step_4(services: Str) -> Text { "\r{down.repeat(3)}\r\t\t{erase}{services}{save}" }
+
+test "one question covers a step's new services, which are known once they're saved" {
+  var user = user_with_demo()
+  question = user.press(revise_step_4("payments, card, atm"))
+  expect question.contains(`"card" (nearest known: "cards")`)
+  expect question.contains(`"atm" (nearest known: "cards")`) and not question.contains("blank")
+  expect user.press("y").contains("PASSES  Any one failed step can be recovered, with 15m to spare")
+  expect saved_request().plan.steps[3].services == ["payments", "card", "atm"]
+
+  screen = user.press("{escape}cnAudit\r\r2027-02-07 01:00\r2027-02-07 03:00\rATM\r{escape}\r")
+  expect screen.contains("FAILS  If step 4 fails, recovery ends Sun 01:45")
+}
+
+test "a service that a colleague has just taken out of the register needs its own yes" {
+  mortgages = freeze(at(1), at(5), ["mortgages"])
+  var user = user_with_demo()
+  colleague_saves(:add_booking(mortgages))
+  expect not user.press(revise_step_4("mortgages, atm")).contains(`"mortgages" (`)
+
+  colleague_saves(:remove_booking(mortgages))
+  expect user.press("y").contains(`"mortgages" (`) and not names_in_file().has("atm")
+  _ = user.press("y")
+  expect saved_request().plan.steps[3].services == ["mortgages", "atm"]
+}
+
+test "a yes isn't carried over to a name that's typed after the save has failed" {
+  var user = user_with_demo()
+  _ = user.press("{demo_freeze}atm{save}")
+  io.rename("team/register.json", "away.json")
+  expect user.press("y").contains("Can't save")
+  io.rename("away.json", "team/register.json")
+  expect user.press("s{save}").contains(`"atms" (`) and io.read("team/register.json") == demo
+}
+
+test "the first service in a register is asked about, with none beside it" {
+  var user = User.new()
+  question = user.press(add_freeze_on("Ledger"))
+  expect question.contains(`"ledger"`) and not question.contains("nearest")
+  expect storage.load("team").calendar.is_empty()
 }
