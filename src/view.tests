@@ -626,3 +626,9 @@ test "the first service in a register is asked about, with none beside it" {
   expect question.contains(`"ledger"`) and not question.contains("nearest")
   expect storage.load("team").calendar.is_empty()
 }
+
+test "a short terminal shows the verdict and the selected step's deadlines" {
+  var user = user_with_demo((80, each(12, 16, 18)))
+  screen = words_of(user.press("\r{down.repeat(3)}"))
+  expect screen.contains("PASSES") and screen.contains("Sat 23:55 Sun 00:10 Sun 00:35")
+}
