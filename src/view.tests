@@ -1,7 +1,7 @@
 // These tests type into the view, with a fake disk and no terminal.
 import io
 import zone { Zone }
-import ./plan { Plan, Service }
+import ./plan { Booking, Plan, Service }
 import ./register { Change }
 import ./samples { at, freeze, london, overnight, release, services_in, step, team_disk }
 import ./storage
@@ -631,4 +631,36 @@ test "a short terminal shows the verdict and the selected step's deadlines" {
   var user = user_with_demo((80, each(12, 16, 18)))
   screen = words_of(user.press("\r{down.repeat(3)}"))
   expect screen.contains("PASSES") and screen.contains("Sat 23:55 Sun 00:10 Sun 00:35")
+}
+
+test "from 12 rows up, no long plan, verdict or notice hides the verdict or the selected step" (
+  sizes: [(u8, u8); 2],
+  steps: u8,
+  selection: u8,
+  title_words: u8,
+  is_missing: Bool,
+) {
+  count = 1 + Int(steps) % 12
+  selected = selection % count
+  colleague_saves(:add_request(overnight(List.filled(count, step("atm", 5, 5)))))
+  is_frozen = title_words % 2 == 1
+  if is_frozen {
+    title = "year end ".repeat(title_words % 40)
+    colleague_saves(:add_booking(Booking { ..freeze(at(22, 5), at(5)), title }))
+  }
+
+  var user = User.new()
+  _ = user.press("\r")
+  if is_missing { io.remove("team/register.json") }
+  _ = user.press(down.repeat(selected))
+  for (columns, rows) in sizes {
+    user.session.resize((50 + Int(columns) % 70, 12 + Int(rows) % 14))
+    for keys in ["", "s"] {
+      screen = user.press(keys)
+      expect screen.contains(if is_frozen { "FAILS" } else { "PASSES" })
+      planned = "Sat {22 + selected / 6}:{selected % 6}0"
+      expect screen.lines()
+        .any(line => line.starts_with("│{selected + 1} ") and line.contains(planned))
+    }
+  }
 }
