@@ -71,6 +71,7 @@ The proofs stop at the numbers and the register in memory. They don't cover what
 - That an approved request is flagged as CHANGED, and that a run sheet says DO NOT RUN, just when they should.
 - The screens and forms, including that they hand over the request and the bookings that the user was looking at, even after a failed save or a colleague's deletion.
 - That the screens keep what they had while the register is missing, say so, and export nothing.
+- That the verdict and the selected step are visible from 12 rows up.
 - That a booking on another service or another night doesn't hold up an approval.
 - Reading and showing times in the user's zone and when the clocks change.
 - That the question about unknown services shows each one beside the nearest known name, that `y` confirms just those, and that known ones aren't asked about.

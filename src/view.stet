@@ -21,6 +21,11 @@ pub fn show(edit app: App) {
 
   if ui.every("reload", reload_interval) { app.refresh() }
 
+  ui.with_size((_, rows) => show_screen(edit app, rows))
+  dialogs.show(edit app)
+}
+
+fn show_screen(edit app: App, rows: Size) {
   match app.screen {
     :no_register => return no_register.show(edit app)
     :requests => requests.show(edit app)
@@ -32,12 +37,13 @@ pub fn show(edit app: App) {
   if app.screen is not :requests and ui.is_pressed(:escape, help: "back") { app.go_back() }
   if ui.is_pressed(:char('q'), help: "quit") { ui.quit() }
 
-  if app.dialog is none {
+  if app.dialog is not none { return }
+
+  // However long a message is, it leaves room for a request's verdict and its selected step.
+  ui.column(height: :at_most(max(rows - steps.least_rows, 2)), () => {
     if app.message() is some(message) { show_line(message) }
     ui.key_help()
-  }
-
-  dialogs.show(edit app)
+  })
 }
 
 fn show_request(edit app: App, number: Number, document: Document?) {

@@ -1,6 +1,7 @@
 // These tests type into the view, with a fake disk and no terminal.
 import io
 import zone { Zone }
+import ./page
 import ./plan { Booking, Plan, Service }
 import ./register { Change }
 import ./samples { at, freeze, london, overnight, release, services_in, step, team_disk }
@@ -663,4 +664,26 @@ test "from 12 rows up, no long plan, verdict or notice hides the verdict or the 
         .any(line => line.starts_with("│{selected + 1} ") and line.contains(planned))
     }
   }
+}
+
+test "the step's details give way before the other steps or the summary do" {
+  rows = each(12..=24)
+  var user = user_with_demo((80, rows))
+  screen = user.press("\r")
+  expect screen.contains("By Ann Okafor")
+    and screen.contains("22:00 GMT")
+    and screen.contains("quit")
+  expect screen.contains("Deploy and reopen") == (rows >= 14)
+  expect screen.contains("20m on payments") == (rows >= 17)
+  expect screen.contains("overrun") == (rows >= 22)
+}
+
+test "a message of many lines leaves room for the verdict and the selected step" {
+  var user = user_with_demo((80, 12))
+  _ = user.press("\r")
+  user.app.notice = page.Line { text: "Can't save: {"a/long/path/".repeat(60)}" }
+  screen = user.press("")
+  expect screen.contains("Can't save")
+    and screen.contains("PASSES")
+    and screen.contains("Sun 03:25")
 }

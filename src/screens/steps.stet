@@ -20,21 +20,17 @@ const columns = [
   ui.TableColumn { title: "Spare", width: :fit },
 ]
 
-pub fn show(edit app: App, report: Report) {
-  summary(report)
-  steps = report.request.plan.steps
-  ui.panel("Steps (! is irreversible)", height: :fill, () => {
-    if steps.is_empty() { return ui.text("Press a to add the first step.") }
-    app.selected_step = ui.table_list(
-      "steps",
-      columns,
-      steps.size,
-      app.selected_step,
-      (row, column) => cell(report, row, column),
-    )
-  })
+const border = 2
+const table_frame = border + 1  // It has a header too.
 
-  if app.selected_step < steps.size { step_details(report, app.selected_step) }
+// The verdict's first line and the selected step, each in its panel.
+pub const least_rows = border + 1 + table_frame + 1
+
+// The step's details give way to this many steps, which fit beside them on a terminal of 24 rows.
+const steps_before_details = 4
+
+pub fn show(edit app: App, report: Report) {
+  ui.with_size((width, rows) => panels(edit app, report, width, rows))
 
   if report.request.status is :draft {
     draft_keys(edit app, report.request)
@@ -48,13 +44,38 @@ pub fn show(edit app: App, report: Report) {
   if ui.is_pressed(:char('r'), help: "run sheet") { app.open_document(number, :run_sheet) }
 }
 
-fn summary(report: Report) {
+// When rows are short, the step's details give way, then the other steps, and then the summary.
+fn panels(edit app: App, report: Report, width: Size, rows: Size) {
+  summary(report, width, max(rows, least_rows) - table_frame - 1)
+  steps = report.request.plan.steps
+  ui.with_size((_, rows_left) => {
+    ui.panel("Steps (! is irreversible)", height: :fill, () => {
+      if steps.is_empty() { return ui.text("Press a to add the first step.") }
+      app.selected_step = ui.table_list(
+        "steps",
+        columns,
+        steps.size,
+        app.selected_step,
+        (row, column) => cell(report, row, column),
+      )
+    })
+
+    spare_rows = rows_left - table_frame - min(steps.size, steps_before_details)
+    if app.selected_step < steps.size and spare_rows > border {
+      step_details(report, app.selected_step, spare_rows)
+    }
+  })
+}
+
+fn summary(report: Report, width: Size, most_rows: Size) {
   plan = report.request.plan
-  ui.panel("{report.request.name()} {plan.title}", () => {
-    ui.label("By {plan.engineer}, {report.status()}")
-    ui.label(span_text(report.clock.local, plan.window))
-    (word, reason) = report.verdict()
-    ui.text("{word}  {reason.text}", style: style_of(reason.tone))
+  (word, reason) = report.verdict()
+  verdict = [Run { text: "{word}  {reason.text}", style: style_of(reason.tone) }]
+  spare_rows = most_rows - border - tui.wrap(verdict, max(width - border, 1)).size
+  ui.panel("{report.request.name()} {plan.title}", height: :at_most(most_rows), () => {
+    if spare_rows >= 1 { ui.label("By {plan.engineer}, {report.status()}") }
+    if spare_rows >= 2 { ui.label(span_text(report.clock.local, plan.window)) }
+    ui.styled_text(verdict)
   })
 }
 
@@ -79,9 +100,9 @@ fn cell(report: Report, at: Size, column: Size) {
   ui.label(text, style: style_of(if is_at_fault { :bad } else { :plain }))
 }
 
-fn step_details(report: Report, at: Size) {
+fn step_details(report: Report, at: Size, most_rows: Size) {
   step = report.request.plan.steps[at]
-  ui.panel("Step {at + 1}", () => {
+  ui.panel("Step {at + 1}", height: :at_most(most_rows), () => {
     detail("Work", "{duration_text(step.minutes)} on {comma_list(step.services)}")
     detail("Check", procedure_text(step.check))
     detail(way_back_label(step), way_back_text(step))
