@@ -27,7 +27,7 @@ fn form_dialog(edit app: App, title: Str) {
     }
 
     if ui.is_pressed(:escape, help: "cancel") { app.dialog = none }
-    ui.key_help()
+    if app.unknown_services.is_empty() { ui.key_help() }
   })
 }
 

@@ -591,7 +591,7 @@ fn revise_step_4(services: Str) -> Text { "\r{down.repeat(3)}\r\t\t{erase}{servi
 test "one question covers a step's new services, which are known once they're saved" {
   var user = user_with_demo()
   question = user.press(revise_step_4("payments, card, atm"))
-  expect question.contains(`"card" (nearest known: "cards")`)
+  expect question.contains(`"card" (nearest known: "cards")`) and question.count("y yes") == 1
   expect question.contains(`"atm" (nearest known: "cards")`) and not question.contains("blank")
   expect user.press("y").contains("PASSES  Any one failed step can be recovered, with 15m to spare")
   expect saved_request().plan.steps[3].services == ["payments", "card", "atm"]
