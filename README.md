@@ -52,6 +52,7 @@ Before it saves a service that no saved step or calendar entry names, the progra
 **Approval**
 - A request is submitted or approved only if it passes. Its plan can't change until it's a draft again.
 - An approval is accepted only if the request, and the bookings around it, are the same as the copies that the screen handed over. The limits that are approved are then the ones that those copies give.
+- No new approval carries the name of the request's own engineer. Names aren't verified, so an engineer could still type someone else's.
 - An approval never gives a service to two requests for the same minute. Another approved request that passed still passes, with the same deadlines.
 
 **Changes to the register**
@@ -75,7 +76,7 @@ The proofs stop at the numbers and the register in memory. They don't cover what
 - That a booking on another service or another night doesn't hold up an approval.
 - Reading and showing times in the user's zone and when the clocks change.
 - That the question about unknown services shows each one beside the nearest known name, that `y` confirms just those, and that known ones aren't asked about.
-- Giving a service one spelling. The proofs take names that differ to be different services.
+- Giving a service or a person one spelling. The proofs take names that then differ to be different services, or people.
 - That what's saved reads back, through power cuts, a failing or full disk, and several users at once.
 
 ## What's checked as it runs

@@ -125,7 +125,8 @@ pub fn App.save(edit self, change: Change, confirmed: [Service] = []) -> Bool {
 
   saved = storage.save(@folder, change, confirmed) catch e {
     // The review page mustn't change unless the message sends the approver back to read it.
-    if e is Refusal(_) | ChangedMeanwhile(_) and not @reload() { return false }
+    needs_reload = e is Refusal(_) | ChangedMeanwhile(_) and e is not Refusal(:own_request)
+    if needs_reload and not @reload() { return false }
     if e is storage.Missing(_) { @set_missing(true) }
     match e {
       Refusal(refusal) => @warn(refusal.message)

@@ -124,12 +124,18 @@ fn Model.position(self, booking: Booking) -> Size {
   @calendar.find(booking) else panic("it's on the calendar")
 }
 
+fn is_same_person(one: Str, other: Str) -> Bool {
+  one.lower_ascii().words().list() == other.lower_ascii().words().list()
+}
+
 fn Model.act(edit self, index: Size, action: Action) -> Bool {
   passes = @verdict(index) == "PASSES"
+  engineer = @entries[index].plan.engineer
   match (action, copy @entries[index].stage) {
     (:revise(plan), :draft) => @entries[index].plan = plan
     (:submit, :draft) if passes => @entries[index].stage = :submitted
-    (:approve(_), :submitted) if passes => @entries[index].stage = :approved(@room(index))
+    (:approve(given), :submitted) if passes and not is_same_person(given.approver, engineer) =>
+      @entries[index].stage = :approved(@room(index))
     (:withdraw, _) => @entries[index].stage = :draft
     else => return false
   }
@@ -169,7 +175,10 @@ fn draw_plan(edit rng: Rng, from: Instant) -> Plan {
   start = from + rng.below(30)
   window = Span { start, end: start + 6 + rng.below(20) }
   step_count = if rng.below(20) == 0 { 0 } else { 1 + rng.below(4) }
-  Plan { ..overnight(List.filled_by(step_count, _ => draw_step(edit rng))), window }
+  steps = List.filled_by(step_count, _ => draw_step(edit rng))
+
+  // Bo gives every approval.
+  Plan { ..overnight(steps), window, engineer: if rng.below(10) == 0 { "BO " } else { "Ann" } }
 }
 
 fn draw_freeze(edit rng: Rng, from: Instant) -> Booking {

@@ -155,6 +155,13 @@ pub fn Register.apply(edit self, change: Change) {
     (old self).is_summed_up_by(seen, approval.around)
   }
 
+  // No new approval carries the name of the request's own engineer.
+  claim every now in @requests {
+    if now.status is :approved(approval) and approval.is_by_engineer(now.plan) {
+      (old @requests).has(now)
+    }
+  }
+
   // No change leaves a register that would be refused as damaged when it's next read.
   claim if (old self).is_consistent() { @is_consistent() }
 

@@ -55,6 +55,7 @@ pub spec fn Register.allows(self, change: Change) -> Bool {
       :revise(_) => seen.status is :draft
       :submit => seen.status is :draft and @has_room_for(seen)
       :approve(approval) => seen.status is :submitted
+        and not approval.is_by_engineer(seen.plan)
         and @has_room_for(seen)
         and approval.around == seen.plan.bookings_around(@bookings_for(seen))
       :withdraw => true

@@ -1,6 +1,6 @@
 // A change request, on its way from draft to approval.
 import json { Json }
-import ./plan { Booking, Plan, Step, Words }
+import ./plan { Booking, Plan, Step, Words, service_key }
 import ./rules { applies_to, fits, is_booked, may_use, share_a_service }
 import ./schedule { limits_are_exact, work_out }
 
@@ -9,6 +9,11 @@ pub type Number = Int where it >= 1
 // `around` keeps the bookings that the approver saw the plan fitted around. If one is later lifted,
 // the request doesn't spread into time that nobody approved it for.
 pub data Approval { approver: Words, around: List<Booking> }
+
+// People's names are compared as services' are.
+pub fn Approval.is_by_engineer(self, plan: Plan) -> Bool {
+  service_key(@approver) == service_key(plan.engineer)
+}
 
 pub type Status = draft | submitted | approved(Approval)
 
@@ -35,6 +40,7 @@ pub type Action = revise(Plan) | submit | approve(Approval) | withdraw
 pub table Refusal  | message: Str {
   not_draft        | "This request is no longer a draft. Withdraw it first."
   not_submitted    | "Only a submitted request can be approved."
+  own_request      | "Nobody approves their own request, and that's its engineer's name."
   no_steps         | "The plan has no steps."
   needs_recovery   | "Every irreversible step needs its own recovery plan first."
   does_not_fit     | "The plan doesn't leave time to back out. See the review page."
@@ -63,6 +69,7 @@ pub fn Request.apply(edit self, action: Action, bookings: [Booking]) {
     :revise(_) => old @status is :draft
     :submit => old @status is :draft and fits(old @plan, bookings)
     :approve(approval) => old @status is :submitted
+      and not approval.is_by_engineer(old @plan)
       and fits(old @plan, bookings)
       and approval.around == (old @plan).bookings_around(bookings)
     :withdraw => true
@@ -84,6 +91,7 @@ pub fn Request.apply(edit self, action: Action, bookings: [Booking]) {
     :approve(approval) => {
       // The bookings may have changed since it was submitted, or while the approver was reading.
       if @status is not :submitted { fail Refusal.not_submitted }
+      if approval.is_by_engineer(@plan) { fail Refusal.own_request }
       refuse_unless_it_passes(@plan, bookings)
       if approval.around != @plan.bookings_around(bookings) { fail Refusal.bookings_changed }
       @status = :approved(approval)

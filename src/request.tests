@@ -52,3 +52,8 @@ test "an approved request reserves each service for as long as its deadlines all
     )
   ) == [("gateway", at(22), at(2)), ("ledger", at(22), at(1, 30)), ("cards", at(23), at(1, 30))]
 }
+
+test "the engineer can't approve, however the name is spaced or cased" {
+  engineer = each("Bo", "bO", "\u{a0}BO ", "B\u{200b}o")
+  expect after(Plan { ..release(), engineer }, [:submit, approve()]) fails :own_request
+}

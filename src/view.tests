@@ -687,3 +687,27 @@ test "a message of many lines leaves room for the verdict and the selected step"
     and screen.contains("PASSES")
     and screen.contains("Sun 03:25")
 }
+
+test "a request isn't approved in its engineer's name, but is in one that only begins the same" {
+  var user = user_with_demo()
+  expect user.press("\rsvaann  OKAFOR\r").contains("Nobody approves their own request")
+  expect saved_request().status is :submitted
+  expect user.press("{erase}Ann Okafor-Reid\r").contains("approved by Ann Okafor-Reid")
+}
+
+test "refusing the engineer's name doesn't slip new limits onto the review page" {
+  var user = user_with_release()
+  _ = user.press("sv")
+  colleague_saves(:add_booking(freeze(at(1, 30), at(5))))
+  expect user.press("aAnn\r").contains("Nobody approves their own request")
+  expect user.press("{escape}aBo\r").contains("Go back and review it again")
+}
+
+test "a request that its engineer approved earlier keeps its status and verdict" {
+  var earlier = user_with_release()
+  _ = earlier.press("svaBo\r")
+  io.save("team/register.json", io.read_text("team/register.json").replace(`"Bo"`, `"Ann"`))
+  var user = User.new()
+  screen = user.press("{new_request}{escape}{up}\r")
+  expect screen.contains("By Ann, approved by Ann") and screen.contains("PASSES")
+}
