@@ -1,6 +1,6 @@
 # Change Window Request
 
-A change request form for the terminal. Enter a window and each step's duration, services, check and undo procedure. It considers a failure at each step, compares the recovery with the window, freezes and other approved work, and produces a [review page](test/review.txt) and a [run sheet](test/run-sheet.txt) with decision deadlines.
+A change request form for the terminal. Enter a window of up to 24 hours, and each step's duration, services, check and undo procedure. It considers a failure at each step, compares the recovery with the window, freezes and other approved work, and produces a [review page](test/review.txt) and a [run sheet](test/run-sheet.txt) with decision deadlines.
 
     #  Step                         Planned   Last start Decide by Spare
     1  Drain the payment queue      Sat 22:00 Sun 03:25  Sun 03:50 5h25m
@@ -74,6 +74,7 @@ The proofs stop at the numbers and the register in memory. They don't cover what
 - That the screens keep what they had while the register is missing, say so, and export nothing.
 - That the verdict and the selected step are visible from 12 rows up.
 - That a booking on another service or another night doesn't hold up an approval.
+- That the form refuses a window of more than 24 hours.
 - Reading and showing times in the user's zone and when the clocks change.
 - That the question about unknown services shows each one beside the nearest known name, that `y` confirms just those, and that known ones aren't asked about.
 - Giving a service or a person one spelling. The proofs take names that then differ to be different services, or people.

@@ -7,7 +7,7 @@ import ./plan {
 }
 import ./register { Change }
 import ./request { Approval, Request }
-import ./times { duration_text, parse_duration, parse_time, typed_time }
+import ./times { duration_text, hours_in_words, parse_duration, parse_time, typed_time }
 
 pub table Field   | label: Str       | hint: Str {
   title           | "Title"          | ""
@@ -139,7 +139,21 @@ pub fn Form.change(self, local: Zone) -> Change {
 }
 
 fn Form.details(self, local: Zone) -> Plan {
-  Plan { title: @words(:title), engineer: @words(:engineer), window: @span(local) }
+  Plan { title: @words(:title), engineer: @words(:engineer), window: @window(local) }
+}
+
+// It's a rule of the form and not of Plan, since a register may already hold a longer window.
+const longest_window = 24 * 60
+
+fn Form.window(self, local: Zone) -> Span {
+  window = @span(local)
+  minutes = window.end - window.start
+  if minutes > longest_window {
+    (length, limit) = (hours_in_words(minutes), hours_in_words(longest_window))
+    fail Mistake { field: :end, message: "that's {length}, and a window lasts {limit} at most" }
+  }
+
+  window
 }
 
 fn Form.step(self) -> Step {

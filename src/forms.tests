@@ -1,4 +1,4 @@
-import ./samples { at, freeze, irreversible, overnight, release, step }
+import ./samples { at, freeze, irreversible, london, overnight, release, step }
 
 fn utc() -> Zone { Zone.new_utc() }
 
@@ -82,6 +82,29 @@ test "a window has to end after it starts" {
   var form = Form.new(:details(Request.new(1, release())), utc())
   form.typed[:end] = each("2027-01-09 22:00", "2027-01-09 02:00")
   expect form.change(utc()) fails Mistake { field: :end, .. }
+}
+
+fn change_with_times(take subject: Subject, start: Str, end: Str) -> Change {
+  typed: Map<Field, Text> =
+    Map.of_pairs([(:title, "Release 7"), (:engineer, "Ann"), (:start, start), (:end, end)])
+  Form { subject, typed }.change(london())
+}
+
+test "a window lasts 24 hours at most, in elapsed time" {
+  subject = each(Subject.details(none), :details(Request.new(1, release())))
+  expect change_with_times(subject, "2027-02-06 22:00", "2027-02-07 22:00") succeeds
+  expect change_with_times(subject, "2027-03-27 12:00", "2027-03-28 13:00") succeeds
+
+  (start, end, length) = each(
+    ("2027-02-06 22:00", "2027-02-07 22:01", "24 hours 1 minute"),
+    ("2027-10-30 12:00", "2027-10-31 12:00", "25 hours"),
+  )
+  message = "that's {length}, and a window lasts 24 hours at most"
+  expect change_with_times(subject, start, end) fails Mistake { field: :end, message }
+}
+
+test "a calendar entry may be any length" {
+  expect change_with_times(:booking(none), "2027-12-18 00:00", "2028-01-04 00:00") succeeds
 }
 
 test "any text is either accepted or explained" (field: Field, text: Text, is_checked: Bool) {

@@ -90,3 +90,8 @@ pub fn duration_text(minutes: Int) -> Text {
     (hours, rest) => "{hours}h{rest.zero_pad(2)}m"
   }
 }
+
+pub fn hours_in_words(minutes: Int) -> Text {
+  hours = (minutes / 60).with_noun("hour")
+  if minutes % 60 == 0 { hours } else { "{hours} {(minutes % 60).with_noun("minute")}" }
+}

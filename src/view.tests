@@ -2,7 +2,7 @@
 import io
 import zone { Zone }
 import ./page
-import ./plan { Booking, Plan, Service }
+import ./plan { Booking, Plan, Service, Span }
 import ./register { Change }
 import ./samples { at, freeze, london, overnight, release, services_in, step, team_disk }
 import ./storage
@@ -710,4 +710,13 @@ test "a request that its engineer approved earlier keeps its status and verdict"
   var user = User.new()
   screen = user.press("{new_request}{escape}{up}\r")
   expect screen.contains("By Ann, approved by Ann") and screen.contains("PASSES")
+}
+
+test "a longer window that was saved earlier still opens and passes, and only its form refuses it" {
+  window = Span { start: at(22), end: at(22) + 48 * 60 }
+  colleague_saves(:add_request(Plan { ..release(), window }))
+  var user = User.new()
+  expect user.press("").contains("PASSES")
+  expect user.press("\rw{save}").contains("Until: that's 48 hours")
+  expect user.press("{escape}]svaBo\r").contains("approved by Bo")
 }
