@@ -69,6 +69,7 @@ The proofs stop at the numbers and the register in memory. They don't cover what
 ## What's only tested
 
 - That the pages print the right times. Drawn run sheets and review pages are held against a [model](src/model.tests) that goes a minute at a time, while freezes and other requests come and go.
+- That an exported page says when it was exported, and warns that it isn't updated.
 - That an approved request is flagged as CHANGED, and that a run sheet says DO NOT RUN, just when they should.
 - The screens and forms, including that they hand over the request and the bookings that the user was looking at, even after a failed save or a colleague's deletion.
 - That the screens keep what they had while the register is missing, say so, and export nothing.

@@ -167,8 +167,8 @@ pub fn App.go_back(edit self) {
   @screen = if @screen is :document(number, _) { :request(number) } else { :requests }
 }
 
-fn App.page(self, number: Number, document: Document) -> Page? {
-  Report.new(@register, try @register.find(number), @local).page(document)
+fn App.page(self, number: Number, document: Document, exported: Moment? = none) -> Page? {
+  Report.new(@register, try @register.find(number), @local).page(document, exported)
 }
 
 // Saves the page that's on the screen, unless it's out of date.
@@ -177,8 +177,9 @@ pub fn App.export(edit self, request: Request, document: Document) {
   if not @reload() { return }
   if @page(request.number, document) != shown { return @warn(changed_meanwhile) }
 
+  dated = @page(request.number, document, Clock.now()) else panic("it hasn't changed")
   file: Path = "{@folder}/{request.name()}-{document.file_suffix}"
-  io.save(file, shown.text()) catch e { return @warn("Can't export: {e}") }
+  io.save(file, dated.text()) catch e { return @warn("Can't export: {e}") }
   @notice = Line { text: "Saved {file.display()}", tone: :good }
 }
 

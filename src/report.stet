@@ -7,7 +7,7 @@ import ./request { Request }
 import ./schedule {
   Limit, Schedule, Timing, decide_by_if_missed, last_start_to_finish, least_spare,
 }
-import ./times { WindowClock, duration_text, span_text }
+import ./times { WindowClock, duration_text, moment_text, span_text }
 
 pub table Document | title: Str    | file_suffix: Str {
   review           | "Review page" | "review.txt"
@@ -90,16 +90,22 @@ pub fn Report.bookings_around(self) -> List<Booking> {
   @request.plan.bookings_around(@register.bookings_for(@request))
 }
 
-pub fn Report.page(self, document: Document) -> Page {
+// `exported` is none for a page that's on the screen.
+pub fn Report.page(self, document: Document, exported: Moment? = none) -> Page {
   match document {
-    :review => @review()
-    :run_sheet => @run_sheet()
+    :review => @review(exported)
+    :run_sheet => @run_sheet(exported)
   }
 }
 
-fn Report.cover(self, title: Str) -> Page {
+fn Report.cover(self, title: Str, exported: Moment?) -> Page {
   var page = Page {}
   page.heading("{title}: {@request.name()} {@request.plan.title}")
+  if exported is some(at) {
+    page.field("Exported", moment_text(@clock.local, at))
+    page.paragraph("  This copy isn't updated. Check the request before you act on it.")
+  }
+
   page.field("Engineer", @request.plan.engineer)
   page.field("Window", span_text(@clock.local, @request.plan.window))
   page.field("Status", @status())
@@ -108,8 +114,8 @@ fn Report.cover(self, title: Str) -> Page {
   page
 }
 
-fn Report.review(self) -> Page {
-  var page = @cover("REVIEW")
+fn Report.review(self, exported: Moment? = none) -> Page {
+  var page = @cover("REVIEW", exported)
   if @schedule is :timed(timings) {
     page.heading("If a step fails at the end of its check")
     page.columns(@failure_rows(timings))
@@ -169,8 +175,8 @@ fn Report.failure_rows(self, timings: [Timing]) -> List<List<Text>> {
   rows
 }
 
-fn Report.run_sheet(self) -> Page {
-  var page = @cover("RUN SHEET")
+fn Report.run_sheet(self, exported: Moment? = none) -> Page {
+  var page = @cover("RUN SHEET", exported)
   if not @schedule.passes() {
     page.field("DO NOT RUN", "Only a plan that passes is given deadlines.", :bad)
     return page

@@ -44,8 +44,10 @@ pub fn typed_time(local: Zone, at: Instant) -> Text {
   local.format(if is_repeated(local, at) { "%F %R %z" } else { "%F %R" }, moment(at))
 }
 
+pub fn moment_text(local: Zone, at: Moment) -> Text { local.format("%a %-d %b %Y %R %Z", at) }
+
 pub fn span_text(local: Zone, span: Span) -> Text {
-  [span.start, span.end].map(at => local.format("%a %-d %b %Y %R %Z", moment(at))).join(" to ")
+  [span.start, span.end].map(at => moment_text(local, moment(at))).join(" to ")
 }
 
 const week = 7 * 24 * 60

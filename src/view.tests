@@ -1,5 +1,7 @@
 // These tests type into the view, with a fake disk and no terminal.
+import clock { FakeClock }
 import io
+import time
 import zone { Zone }
 import ./page
 import ./plan { Booking, Plan, Service, Span }
@@ -719,4 +721,47 @@ test "a longer window that was saved earlier still opens and passes, and only it
   expect user.press("").contains("PASSES")
   expect user.press("\rw{save}").contains("Until: that's 48 hours")
   expect user.press("{escape}]svaBo\r").contains("approved by Bo")
+}
+
+fn clock_at(utc: Str) -> FakeClock {
+  FakeClock { ms: (time.parse(utc) else panic("it's a time")).ms(), frozen: true }
+}
+
+const copy_warning = "  This copy isn't updated. Check the request before you act on it."
+
+test "an exported page is the one on the screen, with the time and a warning under its title"
+    with Clock = clock_at("2027-02-05T16:05:59Z") {
+  var user = user_with_demo()
+  (key, document) = each(("v", Document.review), ("r", :run_sheet))
+  screen = user.press("\r{key}x")
+  expect not screen.contains("16:05") and not screen.contains("This copy")
+
+  saved = storage.load("team")
+  var lines =
+    Report.new(saved, saved.requests[0], london()).page(document).lines.map(line => line.text)
+  lines.insert(1, "  Exported    Fri 5 Feb 2027 16:05 GMT\n{copy_warning}")
+  expect io.read_text("team/CR-1-{document.file_suffix}") == lines.join("\n") + "\n"
+}
+
+test "an exported page stays as it is until it's exported again"
+    with Clock = clock_at("2027-02-05T16:05:00Z") {
+  var user = user_with_demo()
+  _ = user.press("\rvx{escape}rx")
+  (review, sheet) = (io.read("team/CR-1-review.txt"), io.read("team/CR-1-run-sheet.txt"))
+  expect user.press("{escape}s").contains("submitted")
+  expect io.read("team/CR-1-review.txt") == review and io.read("team/CR-1-run-sheet.txt") == sheet
+
+  Clock.ms += 15m.ms()
+  _ = user.press("rx")
+  again = io.read_text("team/CR-1-run-sheet.txt")
+  expect again.contains("Fri 5 Feb 2027 16:20 GMT") and again.contains("Status      submitted")
+}
+
+test "an export in summer has the summer's zone, under the whole of a long title"
+    with Clock = clock_at("2027-07-02T23:30:00Z") {
+  colleague_saves(:add_request(Plan { ..release(), title: "Release ".repeat(12) }))
+  var user = User.new(local: london())
+  _ = user.press("\rrx")
+  expect io.read_text("team/CR-1-run-sheet.txt")
+    .contains("Release\n  Exported    Sat 3 Jul 2027 00:30 BST\n{copy_warning}\n  Engineer")
 }
