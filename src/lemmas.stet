@@ -251,7 +251,7 @@ pub proof fn clear_bookings_move_no_deadline(
     }
   }
 
-  prove leave_its_time_free(plan, then, now)
+  prove leave_its_time_free(plan, then, now)  // The new bookings keep off the time that it had.
 
   free_time_still_fits(plan, then, now)
   free_time_is_kept(plan, then, now)  // No time is lost,

@@ -71,6 +71,7 @@ pub proof fn no_minute_is_given_twice(
   }
 
   if theirs.status is :approved(approval) {
+    // Their approval lists every minute that I hold as booked.
     prove every at, step in seen.plan.steps {
       every minute: Int {
         if may_use(seen.plan, approval.around, at, minute) { not mine.holds(step, minute) }
