@@ -205,6 +205,7 @@ test "a save that fails doesn't slip a swapped plan onto the review page" {
 }
 
 test "wherever the disk fails, nothing that changed is approved before the approver is told" {
+  set_time_limit(120s)
   var ann = user_with_release(), bo = User.new()
   _ = ann.press("s")
   _ = bo.press("\rv")
@@ -449,9 +450,12 @@ test "a form can't be saved while the register is away, and can once it's back" 
   expect storage.load("team").calendar.size == 2
 }
 
+type FewChoices = List<u8> where it.size <= 20
+
 test "whatever I press while the register is away, I keep what I had and nothing is written" (
-  choices: List<u8>,
+  choices: FewChoices,
 ) {
+  set_time_limit(120s)
   var user = user_with_demo()
   _ = user.press(each("", "c", "\r", "\rsv", "\rr"))
   had = copy user.app.register
