@@ -38,6 +38,7 @@
 - An exported page has the date, time and zone of the export under its title, and a warning that it isn't updated. It's never recalled. Pages on the screen have neither line.
 - Colleagues' changes appear within 5 seconds, except on the review page, which stays as it was opened until you approve it, or an approval or an export is refused because something changed.
 - If the register vanishes, every screen keeps what it had, and says so from within 5 seconds until it's back. Saves and exports are refused, no page can be opened, and an open form keeps its text. Whichever register is next in the folder counts as its return, even one that a colleague has started.
+- A register that's moved away in the very instant that a save replaces it is written back, with all that it held and the change.
 - From 12 rows up, a request's screen shows its verdict and the selected step's row. The step's details give way first, to as many as four step rows. Then the other step rows go, then the window and the engineer, and last the end of a long verdict or message.
 - The selection stays on its request, step or calendar entry when a colleague changes the others.
 - After "Can't save", the change may still have reached the disk. Saving a new request or calendar entry again then makes a second one.

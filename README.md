@@ -56,7 +56,7 @@ Before it saves a service that no saved step or calendar entry names, the progra
 - An approval never gives a service to two requests for the same minute. Another approved request that passed still passes, with the same deadlines.
 
 **Changes to the register**
-- A change is accepted exactly when it's fair. It then does what was asked and nothing else, and a refused one does nothing.
+- Apart from the check on unknown services (below), a change is accepted exactly when it's fair. It then does what was asked and nothing else, and a refused one does nothing.
 - No request, approval or calendar entry is lost or altered, except by a change that holds a copy of it as it now stands.
 - No change gives out a number twice, or leaves a register that would be refused as inconsistent.
 - A change counts as saved only once the file's update has succeeded, and nothing is written except by starting a register, saving a change or exporting a page.
