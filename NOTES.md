@@ -1,5 +1,9 @@
 # Notes
 
+## Open questions
+- A new freeze may cover a later step's planned start, and yet end before that step would have had to begin. Should the engineer be told to wait for it? For now the step holds its services from its planned start, as it does in the verdict, so the instruction is BACK OUT or CALL OFF.
+- A freeze that's added during a run may have started before the work did. Should an overrun count from the freeze's start, or from the work's? For now it's the freeze's, since that's the limit that every page shows.
+
 ## Rules that must always hold
 1. My plan passes exactly when finishing, and recovering from any one failed step, both fit the window and keep clear of freezes and other approved work.
 2. The time to recover counts the failed step and every step before it.
@@ -11,6 +15,9 @@
 8. A register is started only when I've said yes to that, and never replaces one that exists.
 9. A service name that the register doesn't know is never saved unless I've confirmed that very name.
 10. No new approval carries the name of the request's own engineer.
+11. I'm never told GO, or allowed to begin a step, unless it could fail its check and still be backed out in time.
+12. No two running requests have begun steps on the same service.
+13. What's recorded stays in order, and is never changed or lost.
 
 ## Other rules
 - A failure is assumed to show at the worst time, which is the end of the step's check.
@@ -18,27 +25,36 @@
 - A window lasts 24 hours at most, in elapsed time, and may be in the past. A calendar entry may be any length.
 - A longer window that's already saved keeps its status and verdict, and can still be submitted and approved. Its window form, which also has the title and the engineer, can't be saved until it's shortened.
 - Ending on the very minute that the window closes, or that a freeze begins, fits.
-- A service is in use from the start of the first step that affects it until the whole change has finished or been backed out. Work can't pause for a freeze and carry on after it.
+- A service is in use from the start of the first step that affects it until the whole change has finished or been backed out. That's the step's planned start, or its recorded one if that's earlier, for the verdict as well as the deadlines. Work can't pause for a freeze and carry on after it.
 - Service names are compared without regard to case, invisible characters or the kind and number of spaces, and are shown in lower case. That goes for names in the file too.
-- A service is known if a step or a calendar entry in the file names it at the moment of saving. One that's only kept in an approval isn't. If a colleague removes a name's last use while the question is showing, `y` asks again with that name too.
+- A service is known if a step or a calendar entry in the file names it at the moment of saving. One that's only kept in an approval, or among an ended request's bookings, isn't. If a colleague removes a name's last use while the question is showing, `y` asks again with that name too.
 - The nearest known name takes the fewest characters added, removed or replaced, so swapping two counts as two. A tie goes to the first in alphabetical order, where an accented letter sorts with its plain one.
 - A register is refused if an approved request doesn't fit the bookings that are kept in its approval, as when an earlier build took two spellings for two services. The message names the request. Set its `"status"` to `"draft"` in register.json.
 - A field with nothing visible in it is blank.
 - There are no roles, and names aren't verified. The approver's name is compared with the engineer's as service names are. An approval that's already saved stands, whoever gave it.
 - An approval is refused if a freeze or approved work on the plan's services, in its window, was added, changed or lifted after the review page was drawn. The page then shows the new limits, and can be approved afresh. Other services and other nights don't hold it up.
 - Submitting reserves no time, so a request can lose its time to one that's approved first.
-- An approved request reserves each of its services for all the time that its deadlines allow, and not only until its planned finish.
-- An approved request's deadlines are never later than they were at approval. If a booking that it was fitted around is lifted, its pages still name that booking until it's withdrawn.
+- An approved or running request reserves each of its services for all the time that its deadlines allowed at approval, and not only until its planned finish. An ended one keeps just the part before it ended.
+- An approved request's deadlines are never later than they were at approval. If a booking that it was fitted around is lifted or ends early, its pages still name that booking until it's withdrawn.
 - A calendar entry that lists no services covers them all.
 - A calendar entry is never refused for clashing with an approved request. That request keeps its status, and is flagged.
 - Only a draft can be deleted, and its number isn't used again.
 - Durations are whole minutes, up to a year. A step takes at least a minute.
 - A time that the clocks skip is refused. One that they repeat needs its offset, as in `2027-10-31 01:30 +0100`.
-- A run sheet says DO NOT RUN unless its request is approved and still passes when it's drawn or exported.
+- A run sheet says DO NOT RUN unless its request is running, or is approved and still passes, when it's drawn or exported.
 - An exported page has the date, time and zone of the export under its title, and a warning that it isn't updated. It's never recalled. Pages on the screen have neither line.
 - Colleagues' changes appear within 5 seconds, except on the review page, which stays as it was opened until you approve it, or an approval or an export is refused because something changed.
-- If the register vanishes, every screen keeps what it had, and says so from within 5 seconds until it's back. Saves and exports are refused, no page can be opened, and an open form keeps its text. Whichever register is next in the folder counts as its return, even one that a colleague has started.
+- If the register vanishes, every screen keeps what it had, and says so from within 5 seconds until it's back. Saves and exports are refused, no page or run screen can be opened, and an open form keeps its text. An open run screen still follows the clock. Whichever register is next in the folder counts as its return, even one that a colleague has started.
 - A register that's moved away in the very instant that a save replaces it is written back, with all that it held and the change.
 - From 12 rows up, a request's screen shows its verdict and the selected step's row. The step's details give way first, to as many as four step rows. Then the other step rows go, then the window and the engineer, and last the end of a long verdict or message.
 - The selection stays on its request, step or calendar entry when a colleague changes the others.
 - After "Can't save", the change may still have reached the disk. Saving a new request or calendar entry again then makes a second one.
+- `g` is a key of a request's own screen. If a colleague withdraws the request, its open run screen says so, and gives no instruction.
+- A key that can't be recorded is refused at once, without its question.
+- Only a record on the same request refuses an answer, or stands in for a clock that's behind.
+- A request is still "running" while it's being backed out. It keeps others waiting, on the services of every step that it has begun, until it ends, even after its window has closed.
+- If several last starts have passed, the instruction names the one that passed first. A tie goes to the earlier step.
+- From 12 rows up, the run screen shows the time, and the instruction with its deadline. The instruction's details and then the record are under those, and scroll if they don't fit.
+- Backing out doesn't tick "Fail" on the run sheet, since the check may never have been made.
+- An ended request keeps the bookings that bore on it as it ended, so its pages keep the deadlines of that moment. Its review page no longer lists bookings on other services.
+- A register is refused if a record is out of order, doesn't match its plan or status, or has a step that began sooner than its approval allowed.
