@@ -34,13 +34,13 @@ pub proof fn around_keeps_bookings(plan: Plan, then: [Booking], now: [Booking]) 
 }
 
 pub proof fn fewer_bookings_still_fit(plan: Plan, then: [Booking], now: [Booking]) {
-  require fits(plan, now), keeps_bookings(plan, then, now)
+  require fits(plan, now, []), keeps_bookings(plan, then, now)
 
-  claim fits(plan, then)
+  claim fits(plan, then, [])
 }
 
 pub proof fn more_bookings_only_tighten(plan: Plan, then: [Booking], now: [Booking]) {
-  require fits(plan, then), keeps_bookings(plan, then, now)
+  require fits(plan, then, []), keeps_bookings(plan, then, now)
 
   claim if work_out(plan, now) is :timed(these) and work_out(plan, then) is :timed(those) {
     is_within(these, those)
@@ -63,8 +63,8 @@ proof fn step_only_tightens(
   that: Timing,
   this: Timing,
 ) {
-  require fits(plan, then), keeps_bookings(plan, then, now)
-  require is_right(that, plan, then, at), is_right(this, plan, now, at)
+  require fits(plan, then, []), keeps_bookings(plan, then, now)
+  require is_right(that, plan, then, at, []), is_right(this, plan, now, at, [])
 
   claim this.cutoff.at <= that.cutoff.at and this.earliest.at >= that.earliest.at
 
@@ -95,7 +95,7 @@ proof fn steps_take_time(plan: Plan, at: Size, failed: Size) {
 pub spec fn needs_only_free_minutes(plan: Plan, bookings: [Booking]) -> Bool {
   every at, step in plan.steps {
     every minute: Int {
-      if needs(plan, at, minute) {
+      if needs(plan, at, minute, []) {
         plan.window.start <= minute < plan.window.end and not is_booked(step, bookings, minute)
       }
     }
@@ -103,7 +103,7 @@ pub spec fn needs_only_free_minutes(plan: Plan, bookings: [Booking]) -> Bool {
 }
 
 pub proof fn fits_minute_by_minute(plan: Plan, bookings: [Booking]) {
-  claim fits(plan, bookings) == (is_complete(plan) and needs_only_free_minutes(plan, bookings))
+  claim fits(plan, bookings, []) == (is_complete(plan) and needs_only_free_minutes(plan, bookings))
 
   if is_complete(plan) and needs_only_free_minutes(plan, bookings) {
     prove every failed in 0..plan.steps.size {
@@ -112,6 +112,7 @@ pub proof fn fits_minute_by_minute(plan: Plan, bookings: [Booking]) {
         bookings,
         failed + 1,
         time_after(plan, failed + 1) + undo_time(plan, failed + 1),
+        [],
       )
     } by {
       recovery_fits(plan, bookings, failed)
@@ -127,11 +128,12 @@ proof fn recovery_fits(plan: Plan, bookings: [Booking], failed: Size) {
     bookings,
     failed + 1,
     time_after(plan, failed + 1) + undo_time(plan, failed + 1),
+    [],
   )
 
   recovered = time_after(plan, failed + 1) + undo_time(plan, failed + 1)
   prove recovered <= plan.window.end by {
-    prove needs(plan, 0, min(recovered - 1, plan.window.end))
+    prove needs(plan, 0, min(recovered - 1, plan.window.end), [])
   }
 
   prove every at in 0..=failed {
@@ -153,14 +155,14 @@ pub spec fn leave_its_time_free(plan: Plan, these: [Booking], those: [Booking]) 
 }
 
 proof fn free_time_still_fits(plan: Plan, then: [Booking], now: [Booking]) {
-  require fits(plan, then), leave_its_time_free(plan, now, then)
+  require fits(plan, then, []), leave_its_time_free(plan, now, then)
 
-  claim fits(plan, now)
+  claim fits(plan, now, [])
 
   fits_minute_by_minute(plan, now)
   prove every at in 0..plan.steps.size {
     every minute: Int {
-      if needs(plan, at, minute) { may_use(plan, then, at, minute) }
+      if needs(plan, at, minute, []) { may_use(plan, then, at, minute) }
     }
   } by {
     may_use_what_it_needs(plan, then, at)
@@ -168,15 +170,15 @@ proof fn free_time_still_fits(plan: Plan, then: [Booking], now: [Booking]) {
 }
 
 proof fn may_use_what_it_needs(plan: Plan, bookings: [Booking], at: Size) {
-  require fits(plan, bookings), at < plan.steps.size
+  require fits(plan, bookings, []), at < plan.steps.size
 
   claim every minute: Int {
-    if needs(plan, at, minute) { may_use(plan, bookings, at, minute) }
+    if needs(plan, at, minute, []) { may_use(plan, bookings, at, minute) }
   }
 }
 
 proof fn free_time_is_kept(plan: Plan, then: [Booking], now: [Booking]) {
-  require fits(plan, then), fits(plan, now), leave_its_time_free(plan, now, then)
+  require fits(plan, then, []), fits(plan, now, []), leave_its_time_free(plan, now, then)
 
   claim if work_out(plan, now) is :timed(these) and work_out(plan, then) is :timed(those) {
     is_within(those, these)
@@ -199,8 +201,8 @@ proof fn step_keeps_its_time(
   that: Timing,
   this: Timing,
 ) {
-  require fits(plan, then), fits(plan, now), leave_its_time_free(plan, now, then)
-  require is_right(that, plan, then, at), is_right(this, plan, now, at)
+  require fits(plan, then, []), fits(plan, now, []), leave_its_time_free(plan, now, then)
+  require is_right(that, plan, then, at, []), is_right(this, plan, now, at, [])
 
   claim that.cutoff.at <= this.cutoff.at and that.earliest.at >= this.earliest.at
 
@@ -230,7 +232,7 @@ pub proof fn clear_bookings_move_no_deadline(
   then: [Booking],
   now: [Booking],
 ) {
-  require fits(plan, then), every booking in around { then.has(booking) }
+  require fits(plan, then, []), every booking in around { then.has(booking) }
   require every at, step in plan.steps {
     every minute in plan.window.start..plan.window.end {
       (if is_booked(step, then, minute) { is_booked(step, now, minute) })
@@ -240,7 +242,7 @@ pub proof fn clear_bookings_move_no_deadline(
     }
   }
 
-  claim fits(plan, now)
+  claim fits(plan, now, [])
   claim if work_out(plan, now) is :timed(these) and work_out(plan, then) is :timed(those) {
     is_within(those, these) and is_within(these, those)
   }

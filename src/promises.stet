@@ -10,11 +10,11 @@ import ./rules { fits, may_use }
 // The review page was drawn from `drawn`, and the approval was accepted by `current`. Whatever
 // happened in between, the page passed and had the very limits that were approved.
 pub proof fn approver_saw_the_limits(drawn: Register, current: Register, seen: Request) {
-  require fits(seen.plan, current.bookings_for(seen))
+  require fits(seen.plan, current.bookings_for(seen), [])
   require seen.plan.bookings_around(drawn.bookings_for(seen))
     == seen.plan.bookings_around(current.bookings_for(seen))
 
-  claim fits(seen.plan, drawn.bookings_for(seen))
+  claim fits(seen.plan, drawn.bookings_for(seen), [])
   claim if drawn.schedule_for(seen) is :timed(shown)
       and current.schedule_for(seen) is :timed(approved) {
     is_within(shown, approved) and is_within(approved, shown)
@@ -36,7 +36,7 @@ pub proof fn deadlines_never_get_later(
   later: Register,
   approved: Request,
 ) {
-  require approved.plan == seen.plan and fits(seen.plan, current.bookings_for(seen))
+  require approved.plan == seen.plan and fits(seen.plan, current.bookings_for(seen), [])
   require approved.status is :approved(approval)
     and approval.around == seen.plan.bookings_around(current.bookings_for(seen))
 

@@ -105,7 +105,7 @@ pub fn Register.bookings_for(self, request: Request) -> List<Booking> {
     }
   }
 
-  claim fits(request.plan, result) == @has_room_for(request) by {
+  claim fits(request.plan, result, []) == @has_room_for(request) by {
     fits_minute_by_minute(request.plan, result)
   }
 
@@ -145,10 +145,13 @@ pub fn Register.apply(edit self, change: Change) {
   claim succeeds == (old self).allows(change)
   claim if succeeds { @is_result_of(old self, change) } else { self == old self }
   claim if succeeds and change is :act(seen, _) { (old @requests).has(seen) }
-  claim if succeeds and change is :act(seen, :submit | :approve(_)) { fits(seen.plan, @calendar) }
+  claim if succeeds and change is :act(seen, :submit | :approve(_)) {
+    fits(seen.plan, @calendar, [])
+  }
+
   claim if succeeds and change is :act(seen, :approve(approval)) {
     bookings = (old self).bookings_for(seen)
-    fits(seen.plan, bookings) and approval.around == seen.plan.bookings_around(bookings)
+    fits(seen.plan, bookings, []) and approval.around == seen.plan.bookings_around(bookings)
   }
 
   claim if succeeds and change is :act(seen, :approve(approval)) {
@@ -193,7 +196,7 @@ pub fn Register.apply(edit self, change: Change) {
       prove if action is :approve(approval)
           and approval.around == seen.plan.bookings_around(bookings) {
         @is_summed_up_by(seen, approval.around)
-          and (if fits(seen.plan, bookings) { fits(seen.plan, approval.around) })
+          and (if fits(seen.plan, bookings, []) { fits(seen.plan, approval.around, []) })
       } by {
         if action is :approve(approval) {
           around_keeps_bookings(seen.plan, bookings, approval.around)

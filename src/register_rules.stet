@@ -7,7 +7,7 @@ pub spec fn Register.is_consistent(self) -> Bool {
   every at, request in @requests {
     request.number < @next_number
       and (every earlier in 0..at { @requests[earlier].number < request.number })
-      and (if request.status is :approved(approval) { fits(request.plan, approval.around) })
+      and (if request.status is :approved(approval) { fits(request.plan, approval.around, []) })
   }
 }
 
@@ -29,7 +29,7 @@ pub spec fn Register.has_room_for(self, request: Request) -> Bool {
   plan = request.plan
   is_complete(plan) and every at, step in plan.steps {
     every minute: Int {
-      if needs(plan, at, minute) {
+      if needs(plan, at, minute, []) {
         plan.window.start <= minute < plan.window.end and not @is_taken(request, step, minute)
       }
     }

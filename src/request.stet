@@ -67,15 +67,15 @@ pub spec fn Request.is_result_of(self, was: Request, action: Action) -> Bool {
 pub fn Request.apply(edit self, action: Action, bookings: [Booking]) {
   claim succeeds == match action {
     :revise(_) => old @status is :draft
-    :submit => old @status is :draft and fits(old @plan, bookings)
+    :submit => old @status is :draft and fits(old @plan, bookings, [])
     :approve(approval) => old @status is :submitted
       and not approval.is_by_engineer(old @plan)
-      and fits(old @plan, bookings)
+      and fits(old @plan, bookings, [])
       and approval.around == (old @plan).bookings_around(bookings)
     :withdraw => true
   }
 
-  claim if succeeds { @status is :draft or fits(@plan, bookings) } else { self == old self }
+  claim if succeeds { @status is :draft or fits(@plan, bookings, []) } else { self == old self }
   claim if succeeds { @is_result_of(old self, action) }
 
   match action {
@@ -101,7 +101,7 @@ pub fn Request.apply(edit self, action: Action, bookings: [Booking]) {
 }
 
 fn refuse_unless_it_passes(plan: Plan, bookings: [Booking]) {
-  claim succeeds == fits(plan, bookings)
+  claim succeeds == fits(plan, bookings, [])
 
   outcome = work_out(plan, bookings)
   match outcome {
@@ -127,7 +127,7 @@ pub fn Request.reservations(self) -> List<Booking> {
   outcome = work_out(@plan, approval.around)
   if not outcome.passes() { panic("an approved plan has passed") }
   :timed(timings) = outcome else panic("a plan that passes is timed")
-  prove fits(@plan, approval.around)
+  prove fits(@plan, approval.around, [])
   reserved = List.filled_by(timings.size, at => Booking {
     kind: :approved_work,
     title: "{@name()} {@plan.title}",

@@ -1,10 +1,20 @@
 // What it means for a plan to pass, in the spec's own terms. Only claims use these, and they share
-// no helper with the code that they judge.
-import ./plan { Booking, Plan, Step }
+// no helper with the code that they judge. `began` has the recorded start of each step that's
+// begun.
+import ./plan { Booking, Instant, Plan, Step }
 
 // When this many steps and their checks are over, if all goes to plan.
 pub spec fn time_after(plan: Plan, count: Size) -> Int {
   plan.window.start + plan.steps.first_items(count).sum(step => step.minutes + step.check.minutes)
+}
+
+// A step holds its services from its planned start, or from when it began if that's earlier.
+pub spec fn held_from(plan: Plan, at: Size, began: [Instant]) -> Int {
+  if at < began.size and began[at] < time_after(plan, at) {
+    began[at]
+  } else {
+    time_after(plan, at)
+  }
 }
 
 // How long it takes to reverse this many steps.
@@ -38,9 +48,15 @@ pub spec fn waits_for_bookings(step: Step, bookings: [Booking], planned: Int, ea
 }
 
 // Whether a change that has begun this many steps may still be under way up to this time.
-pub spec fn may_run_until(plan: Plan, bookings: [Booking], count: Size, until: Int) -> Bool {
+pub spec fn may_run_until(
+  plan: Plan,
+  bookings: [Booking],
+  count: Size,
+  until: Int,
+  began: [Instant],
+) -> Bool {
   until <= plan.window.end and every at, step in plan.steps {
-    if at < count { is_clear(step, bookings, time_after(plan, at), until) }
+    if at < count { is_clear(step, bookings, held_from(plan, at, began), until) }
   }
 }
 
@@ -52,23 +68,30 @@ pub spec fn may_begin_early(plan: Plan, bookings: [Booking], at: Size, begin: In
 }
 
 // Whether this step and each later one can run this many minutes late, fail, and be backed out.
-pub spec fn may_run_late(plan: Plan, bookings: [Booking], at: Size, delay: Int) -> Bool {
+pub spec fn may_run_late(
+  plan: Plan,
+  bookings: [Booking],
+  at: Size,
+  delay: Int,
+  began: [Instant],
+) -> Bool {
   every failed in at..plan.steps.size {
     recovered = time_after(plan, failed + 1) + delay + undo_time(plan, failed + 1)
-    may_run_until(plan, bookings, failed + 1, recovered)
+    may_run_until(plan, bookings, failed + 1, recovered, began)
   }
 }
 
 // Finishing fits, and so does recovering from a failure of any one step.
-pub spec fn fits(plan: Plan, bookings: [Booking]) -> Bool {
+pub spec fn fits(plan: Plan, bookings: [Booking], began: [Instant]) -> Bool {
   is_complete(plan)
-    and may_run_until(plan, bookings, plan.steps.size, time_after(plan, plan.steps.size))
+    and may_run_until(plan, bookings, plan.steps.size, time_after(plan, plan.steps.size), began)
     and every failed in 0..plan.steps.size {
       may_run_until(
         plan,
         bookings,
         failed + 1,
         time_after(plan, failed + 1) + undo_time(plan, failed + 1),
+        began,
       )
     }
 }
@@ -87,14 +110,16 @@ pub spec fn share_a_service(one: Step, other: Step) -> Bool {
 
 // Whether a plan that runs to time needs this step's services during this minute, either to go on
 // or to back out of a failure.
-pub spec fn needs(plan: Plan, at: Size, minute: Int) -> Bool {
+pub spec fn needs(plan: Plan, at: Size, minute: Int, began: [Instant]) -> Bool {
   any failed in at..plan.steps.size {
-    time_after(plan, at) <= minute < time_after(plan, failed + 1) + undo_time(plan, failed + 1)
+    held_from(plan, at, began)
+      <= minute
+      < time_after(plan, failed + 1) + undo_time(plan, failed + 1)
   }
 }
 
 // Whether the deadlines of a plan that fits let it use this step's services during this minute.
 pub spec fn may_use(plan: Plan, bookings: [Booking], at: Size, minute: Int) -> Bool {
   may_begin_early(plan, bookings, at, min(minute, time_after(plan, at)))
-    and may_run_until(plan, bookings, at + 1, minute + 1)
+    and may_run_until(plan, bookings, at + 1, minute + 1, [])
 }

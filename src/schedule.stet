@@ -3,7 +3,7 @@
 import ./plan { Booking, Instant, Plan, Span, Step }
 import ./rules {
   applies_to, fits, is_clear, is_complete, may_begin_early, may_run_late, may_run_until, time_after,
-  may_use, undo_time, waits_for_bookings,
+  held_from, may_use, undo_time, waits_for_bookings,
 }
 
 // An edge of the time that's free. It's the window's own unless a booking sets it.
@@ -70,8 +70,8 @@ pub fn Schedule.limits(self) -> List<(Instant, Instant)> {
   timings.map(timing => (timing.earliest.at, timing.cutoff.at))
 }
 
-// Finds when a step's services are free, around its planned start. If they're booked at that
-// moment, the second limit is the start of that booking, and so the step doesn't fit.
+// Finds when a step's services are free, around the moment from which it holds them. If they're
+// booked then, the second limit is the start of that booking, and so the step doesn't fit.
 fn free_time(window: Span, step: Step, start: Int, bookings: [Booking]) -> (Limit, Limit) {
   claim window.start <= result.0.at <= max(start, window.start) and result.1.at <= window.end
   claim is_clear(step, bookings, result.0.at, result.1.at)
@@ -94,26 +94,35 @@ fn free_time(window: Span, step: Step, start: Int, bookings: [Booking]) -> (Limi
 }
 
 // Whether this is the right timing for the step at this position.
-pub spec fn is_right(timing: Timing, plan: Plan, bookings: [Booking], at: Size) -> Bool {
+pub spec fn is_right(
+  timing: Timing,
+  plan: Plan,
+  bookings: [Booking],
+  at: Size,
+  began: [Instant],
+) -> Bool {
   at < plan.steps.size
     and timing.start == time_after(plan, at)
     and timing.checked == time_after(plan, at + 1)
     and timing.checked == timing.start + plan.steps[at].minutes + plan.steps[at].check.minutes
     and timing.recovery == undo_time(plan, at + 1)
-    and may_run_until(plan, bookings, at + 1, timing.cutoff.at)
-    and not may_run_until(plan, bookings, at + 1, timing.cutoff.at + 1)
-    and plan.window.start <= timing.earliest.at <= timing.start
+    and may_run_until(plan, bookings, at + 1, timing.cutoff.at, began)
+    and not may_run_until(plan, bookings, at + 1, timing.cutoff.at + 1, began)
+    and plan.window.start
+      <= timing.earliest.at
+      <= max(held_from(plan, at, began), plan.window.start)
     and is_clear(plan.steps[at], bookings, timing.earliest.at, timing.cutoff.at)
     and not may_begin_early(plan, bookings, at, timing.earliest.at - 1)
-    and waits_for_bookings(plan.steps[at], bookings, timing.start, timing.earliest.at)
+    and waits_for_bookings(plan.steps[at], bookings, held_from(plan, at, began), timing.earliest.at)
     and (timing.earliest.booking is none) == (timing.earliest.at == plan.window.start)
 }
 
-pub fn work_out(plan: Plan, bookings: [Booking]) -> Schedule {
+// `began` has the recorded start of each step that has begun.
+pub fn work_out(plan: Plan, bookings: [Booking], began: [Instant] = []) -> Schedule {
   claim (result is :timed(_)) == is_complete(plan)
   claim if result is :timed(timings) {
     timings.size == plan.steps.size
-      and every at, timing in timings { is_right(timing, plan, bookings, at) }
+      and every at, timing in timings { is_right(timing, plan, bookings, at, began) }
   }
 
   if plan.steps.is_empty() { return :no_steps }
@@ -122,19 +131,21 @@ pub fn work_out(plan: Plan, bookings: [Booking]) -> Schedule {
   var cutoff = Limit { at: plan.window.end }
   for at, step in plan.steps {
     invariant start == time_after(plan, at) and recovery == undo_time(plan, at)
-    invariant may_run_until(plan, bookings, at, cutoff.at)
-    invariant not may_run_until(plan, bookings, at, cutoff.at + 1)
+    invariant may_run_until(plan, bookings, at, cutoff.at, began)
+    invariant not may_run_until(plan, bookings, at, cutoff.at + 1, began)
     invariant timings.size == at
 
     // A later step never changes an earlier one's timing.
-    invariant every done, timing in timings { is_right(timing, plan, bookings, done) }
+    invariant every done, timing in timings { is_right(timing, plan, bookings, done, began) }
 
     way_back = step.way_back() else return :needs_recovery(at)
     checked = start + step.minutes + step.check.minutes
     recovery += way_back.minutes
 
+    held = if at < began.size { min(start, began[at]) } else { start }
+    (earliest, until) = free_time(plan.window, step, held, bookings)
+
     // Backing out goes through the earlier steps' services too, so their cutoff still applies.
-    (earliest, until) = free_time(plan.window, step, start, bookings)
     if until.at < cutoff.at { cutoff = until }
     timings.push(Timing { earliest, start, checked, recovery, cutoff })
     start = checked
@@ -143,32 +154,44 @@ pub fn work_out(plan: Plan, bookings: [Booking]) -> Schedule {
   :timed(timings)
 }
 
-pub proof fn passes_exactly_when_it_fits(plan: Plan, bookings: [Booking]) {
-  claim work_out(plan, bookings).passes() == fits(plan, bookings)
+pub proof fn passes_exactly_when_it_fits(plan: Plan, bookings: [Booking], began: [Instant]) {
+  claim work_out(plan, bookings, began).passes() == fits(plan, bookings, began)
 }
 
 // Any time up to a deadline leaves room to back out, and no time after it does.
-pub proof fn deadlines_are_exact(plan: Plan, bookings: [Booking], at: Size, now: Instant) {
+pub proof fn deadlines_are_exact(
+  plan: Plan,
+  bookings: [Booking],
+  began: [Instant],
+  at: Size,
+  now: Instant,
+) {
   require at < plan.steps.size
 
-  claim if work_out(plan, bookings) is :timed(timings) {
+  claim if work_out(plan, bookings, began) is :timed(timings) {
     (now <= timings[at].decide_by())
-      == may_run_until(plan, bookings, at + 1, now + undo_time(plan, at + 1))
+      == may_run_until(plan, bookings, at + 1, now + undo_time(plan, at + 1), began)
   }
 
-  claim if work_out(plan, bookings) is :timed(timings) {
+  claim if work_out(plan, bookings, began) is :timed(timings) {
     failed = now + plan.steps[at].minutes + plan.steps[at].check.minutes
     (now <= timings[at].last_start())
-      == may_run_until(plan, bookings, at + 1, failed + undo_time(plan, at + 1))
+      == may_run_until(plan, bookings, at + 1, failed + undo_time(plan, at + 1), began)
   }
 }
 
 // A step can begin early from its "not before", and no sooner. The run sheet leaves that time out
 // if no booking sets it, and then it's the start of the window.
-pub proof fn not_before_is_exact(plan: Plan, bookings: [Booking], at: Size, now: Instant) {
-  require fits(plan, bookings), at < plan.steps.size, now <= time_after(plan, at)
+pub proof fn not_before_is_exact(
+  plan: Plan,
+  bookings: [Booking],
+  began: [Instant],
+  at: Size,
+  now: Instant,
+) {
+  require fits(plan, bookings, began), at < plan.steps.size, now <= time_after(plan, at)
 
-  claim if work_out(plan, bookings) is :timed(timings) {
+  claim if work_out(plan, bookings, began) is :timed(timings) {
     earliest = timings[at].earliest
     not_before = if earliest.booking is none { plan.window.start } else { earliest.at }
     (not_before <= now) == may_begin_early(plan, bookings, at, now)
@@ -176,24 +199,36 @@ pub proof fn not_before_is_exact(plan: Plan, bookings: [Booking], at: Size, now:
 }
 
 // A step that begins by its "to finish" leaves room for all the rest, and a later one doesn't.
-pub proof fn to_finish_is_exact(plan: Plan, bookings: [Booking], at: Size, now: Instant) {
+pub proof fn to_finish_is_exact(
+  plan: Plan,
+  bookings: [Booking],
+  began: [Instant],
+  at: Size,
+  now: Instant,
+) {
   require at < plan.steps.size
 
-  claim if work_out(plan, bookings) is :timed(timings)
+  claim if work_out(plan, bookings, began) is :timed(timings)
       and last_start_to_finish(timings, at) returns deadline {
-    (now <= deadline) == may_run_late(plan, bookings, at, now - time_after(plan, at))
+    (now <= deadline) == may_run_late(plan, bookings, at, now - time_after(plan, at), began)
   }
 }
 
 // After a missed start, the time to back out by is exact for the steps that were begun, and it
 // hasn't already gone by.
-pub proof fn missed_start_is_exact(plan: Plan, bookings: [Booking], at: Size, now: Instant) {
+pub proof fn missed_start_is_exact(
+  plan: Plan,
+  bookings: [Booking],
+  began: [Instant],
+  at: Size,
+  now: Instant,
+) {
   require at < plan.steps.size
 
-  claim if work_out(plan, bookings) is :timed(timings) {
+  claim if work_out(plan, bookings, began) is :timed(timings) {
     match decide_by_if_missed(timings, at) {
       some(deadline) => timings[at].last_start() < deadline
-        and (now <= deadline) == may_run_until(plan, bookings, at, now + undo_time(plan, at))
+        and (now <= deadline) == may_run_until(plan, bookings, at, now + undo_time(plan, at), began)
       none => at == 0
     }
   }
@@ -201,7 +236,7 @@ pub proof fn missed_start_is_exact(plan: Plan, bookings: [Booking], at: Size, no
 
 // A step may use its services for each minute between its two limits, and for no other.
 pub proof fn limits_are_exact(timing: Timing, plan: Plan, bookings: [Booking], at: Size) {
-  require fits(plan, bookings), is_right(timing, plan, bookings, at)
+  require fits(plan, bookings, []), is_right(timing, plan, bookings, at, [])
 
   claim every minute: Int {
     may_use(plan, bookings, at, minute) == (timing.earliest.at <= minute < timing.cutoff.at)
@@ -213,13 +248,14 @@ pub proof fn limits_are_exact(timing: Timing, plan: Plan, bookings: [Booking], a
 pub proof fn no_minute_trespasses(
   plan: Plan,
   bookings: [Booking],
+  began: [Instant],
   touched: Size,
   failed: Size,
   minute: Int,
 ) {
   require touched <= failed < plan.steps.size
 
-  claim if work_out(plan, bookings) is :timed(timings)
+  claim if work_out(plan, bookings, began) is :timed(timings)
       and timings[touched].earliest.at
         <= minute
         < timings[failed].decide_by() + undo_time(plan, failed + 1) {

@@ -71,3 +71,15 @@ test "the nearest booking counts, in whichever order they're listed" {
   (near, far) = (freeze(at(1, 10), at(1, 20)), freeze(at(1, 40), at(5)))
   expect cutoffs([near, far])[2] == at(1, 10) and cutoffs([far, near])[2] == at(1, 10)
 }
+
+test "a step that began early holds its services from then" {
+  booked = [freeze(at(22, 15), at(22, 20), ["ledger"])]
+  expect work_out(release(), booked, [at(22), at(22, 19)]).limits()
+    == [(at(22), at(2)), (at(22), at(22, 15)), (at(22), at(22, 15))]
+  expect work_out(release(), booked, [at(22), at(22, 20)]) == work_out(release(), booked)
+}
+
+test "a step that began late still holds its services from its planned start" {
+  booked = [freeze(at(22, 35), at(22, 40), ["ledger"])]
+  expect work_out(release(), booked, [at(22), at(22, 45)]) == work_out(release(), booked)
+}
