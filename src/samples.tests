@@ -2,6 +2,7 @@
 import system { FakeDisk }
 import zone { Zone }
 import ./plan { Booking, Instant, Minutes, Plan, Procedure, Service, Span, Step, StepMinutes }
+import ./record { Event, Record }
 import ./register { Change, Register }
 import ./request { Approval, Number }
 
@@ -50,6 +51,12 @@ pub fn approval(register: Register, number: Number) -> Change {
   seen = register.find(number) else panic("there's no such request")
   around = seen.plan.bookings_around(register.bookings_for(seen))
   :act(seen, :approve(Approval { approver: "Bo", around }))
+}
+
+pub fn recorded(events: [(Event, Instant)]) -> Record {
+  var record = Record.new()
+  for (event, clock) in events { record.add(event, clock) }
+  record
 }
 
 // Its folder "team" has an empty register.
