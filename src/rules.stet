@@ -96,6 +96,35 @@ pub spec fn fits(plan: Plan, bookings: [Booking], began: [Instant]) -> Bool {
     }
 }
 
+// When everything is back as it was, if this step begins now and fails its check.
+pub spec fn recovered_from(plan: Plan, at: Size, now: Int) -> Int {
+  now + time_after(plan, at + 1) - time_after(plan, at) + undo_time(plan, at + 1)
+}
+
+// Whether the deadlines let the next step begin now. Only the first needs the plan to fit.
+pub spec fn may_begin(plan: Plan, bookings: [Booking], began: [Instant], now: Int) -> Bool {
+  next = began.size
+  next < plan.steps.size
+    and (next > 0 or fits(plan, bookings, began))
+    and plan.window.start <= now
+    and waits_for_bookings(plan.steps[next], bookings, time_after(plan, next), now)
+    and every at in next..plan.steps.size {
+      may_run_until(plan, bookings, at + 1, recovered_from(plan, at, now), began)
+    }
+}
+
+// Whether the next step could begin now, fail its check and be backed out with all before it,
+// inside the window and with no service booked since the work on it really began. It uses no
+// planned time.
+pub spec fn can_fail_safely(plan: Plan, bookings: [Booking], began: [Instant], now: Int) -> Bool {
+  next = plan.steps.get(began.size) else return false
+  recovered = now + next.minutes + next.check.minutes + undo_time(plan, began.size + 1)
+  plan.window.start <= now
+    and recovered <= plan.window.end
+    and is_clear(next, bookings, now, recovered)
+    and every at, start in began { is_clear(plan.steps[at], bookings, start, recovered) }
+}
+
 // The rest says the same a minute at a time, which is how one request is compared with another.
 
 pub spec fn is_booked(step: Step, bookings: [Booking], minute: Int) -> Bool {

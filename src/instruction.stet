@@ -1,0 +1,81 @@
+// Decides what the engineer should do now: go on, wait or back out.
+import ./plan { Booking, Instant, Plan }
+import ./record { Record }
+import ./rules { can_fail_safely, may_begin }
+import ./schedule { Limit, Timing, last_start_to_finish, least_spare, work_out }
+
+// `missed` is a step whose last start has passed.
+pub type Instruction =
+  | backing_out(limit: Limit)
+  | call_off(missed: Size?)
+  | back_out(missed: Size?, decide_by: Int)
+  | check(decide_by: Int)
+  // It's none if only another request is in the way.
+  | wait(until: Limit?)
+  | behind(to_finish: Int)
+  | go(to_finish: Int)
+
+pub fn Instruction.lets_begin(self) -> Bool { self is :go(_) | :behind(_) }
+
+// `is_held_up` says whether another running request is on the next step's services.
+pub fn instruct(timings: [Timing], record: Record, now: Instant, is_held_up: Bool) -> Instruction {
+  require not record.has_ended(timings.size)
+
+  next = record.began.size
+  if record.backing_out is not none { return :backing_out(timings[next - 1].cutoff) }
+
+  missed = first_missed(timings, next, now)
+  if next == 0 {
+    if least_spare(timings) < 0 or missed is not none { return :call_off(missed) }
+  } else {
+    decide_by = timings[next - 1].decide_by()
+    is_overdue = record.has_step_under_way() and now > decide_by
+    if is_overdue or missed is not none { return :back_out(missed, decide_by) }
+    if record.has_step_under_way() { return :check(decide_by) }
+  }
+
+  earliest = timings[next].earliest
+  if now < earliest.at { return :wait(earliest) }
+  if is_held_up { return :wait(none) }
+
+  to_finish = last_start_to_finish(timings, next)
+  if now > to_finish { :behind(to_finish) } else { :go(to_finish) }
+}
+
+// Of the steps from `next` on, the one whose last start passed first, if any has.
+fn first_missed(timings: [Timing], next: Size, now: Instant) -> Size? {
+  claim (result is none) == every at in next..timings.size { now <= timings[at].last_start() }
+
+  var missed: Size? = none, soonest: Int = now
+  for at in next..timings.size {
+    last_start = timings[at].last_start()
+    if last_start < soonest { (missed, soonest) = (at, last_start) }
+  }
+
+  missed
+}
+
+// GO or BEHIND is given exactly when the next step may begin.
+pub proof fn go_is_exact(
+  plan: Plan,
+  bookings: [Booking],
+  record: Record,
+  now: Instant,
+  is_held_up: Bool,
+) {
+  claim if work_out(plan, bookings, record.began) is :timed(timings)
+      and not record.has_ended(timings.size)
+      and instruct(timings, record, now, is_held_up) returns given {
+    given.lets_begin()
+      == (record.can_add(:begin)
+        and not is_held_up
+        and may_begin(plan, bookings, record.began, now))
+  }
+}
+
+// The harm to rule out: a step begins, fails its check, and can't be backed out in time.
+pub proof fn beginning_is_safe(plan: Plan, bookings: [Booking], began: [Instant], now: Instant) {
+  require may_begin(plan, bookings, began, now)
+
+  claim can_fail_safely(plan, bookings, began, now)
+}

@@ -1,0 +1,62 @@
+import ./record { Event }
+import ./samples { at, freeze, recorded, release }
+
+// The release's last starts are 01:20, 00:05 and 00:25. It's decided by 01:50, 01:05 and 00:45.
+fn told(
+  events: [(Event, Instant)],
+  now: Instant,
+  bookings: [Booking] = [],
+  is_held_up: Bool = false,
+) -> Instruction {
+  record = recorded(events)
+  :timed(timings) = work_out(release(), bookings, record.began) else panic("it's complete")
+  instruct(timings, record, now, is_held_up)
+}
+
+const on_time: List<(Event, Instant)> = [
+  (:begin, at(22)),
+  (:pass, at(22, 30)),
+  (:begin, at(22, 30)),
+  (:pass, at(23, 30)),
+  (:begin, at(23, 30)),
+]
+
+test "before the first step, each deadline's own minute is in time" {
+  expect told([], at(21, 59)) == :wait(Limit { at: at(22) })
+  expect told([], each(at(22), at(22, 55))) == :go(at(22, 55))
+  expect told([], each(at(22, 56), at(0, 5))) == :behind(at(22, 55))
+  expect told([], each(at(0, 6), at(3))) == :call_off(1)
+}
+
+test "a plan that fails is called off even before its window, but goes on once it's running" {
+  bookings = [freeze(at(1), at(5))]
+  expect told([], each(at(21), at(22)), bookings) == :call_off(none)
+  expect told(on_time[..2], at(22, 30), bookings) == :behind(at(22, 25))
+}
+
+test "a step under way is backed out once it's overdue, or a later one can no longer begin" {
+  expect told(on_time[..1], at(0, 5)) == :check(at(1, 50))
+  expect told(on_time[..1], at(0, 6)) == :back_out(1, at(1, 50))
+  expect told(on_time, at(0, 45)) == :check(at(0, 45))
+  expect told(on_time, at(0, 46)) == :back_out(none, at(0, 45))
+}
+
+test "between steps, the time to back out by is the last begun step's" {
+  expect told(on_time[..4], at(0, 25)) == :go(at(0, 25))
+  expect told(on_time[..4], at(0, 26)) == :back_out(2, at(1, 5))
+}
+
+test "waiting for another request comes before going on, and after every other instruction" {
+  expect told([], each(at(22), at(23)), is_held_up: true) == :wait(none)
+  expect told([], at(0, 6), is_held_up: true) is :call_off(_)
+  expect told(on_time[..1], at(22), is_held_up: true) is :check(_)
+  expect told(on_time[..2], at(0, 6), is_held_up: true) is :back_out(_, _)
+}
+
+test "backing out has the last begun step's limit, however late it is" {
+  ledger = freeze(at(1, 30), at(5), ["ledger"])
+  (count, limit) = each((2, Limit { at: at(2) }), (3, Limit { at: at(1, 30), booking: ledger }))
+  var events = copy on_time[..count]
+  events.push((:back_out("Balance is out"), at(23)))
+  expect told(events, each(at(23), at(9)), [ledger]) == :backing_out(limit)
+}
