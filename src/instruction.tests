@@ -1,5 +1,5 @@
 import ./record { Event }
-import ./samples { at, freeze, recorded, release }
+import ./samples { at, freeze, on_time, recorded, release }
 
 // The release's last starts are 01:20, 00:05 and 00:25. It's decided by 01:50, 01:05 and 00:45.
 fn told(
@@ -12,14 +12,6 @@ fn told(
   :timed(timings) = work_out(release(), bookings, record.began) else panic("it's complete")
   instruct(timings, record, now, is_held_up)
 }
-
-const on_time: List<(Event, Instant)> = [
-  (:begin, at(22)),
-  (:pass, at(22, 30)),
-  (:begin, at(22, 30)),
-  (:pass, at(23, 30)),
-  (:begin, at(23, 30)),
-]
 
 test "before the first step, each deadline's own minute is in time" {
   expect told([], at(21, 59)) == :wait(Limit { at: at(22) })
@@ -37,8 +29,8 @@ test "a plan that fails is called off even before its window, but goes on once i
 test "a step under way is backed out once it's overdue, or a later one can no longer begin" {
   expect told(on_time[..1], at(0, 5)) == :check(at(1, 50))
   expect told(on_time[..1], at(0, 6)) == :back_out(1, at(1, 50))
-  expect told(on_time, at(0, 45)) == :check(at(0, 45))
-  expect told(on_time, at(0, 46)) == :back_out(none, at(0, 45))
+  expect told(on_time[..5], at(0, 45)) == :check(at(0, 45))
+  expect told(on_time[..5], at(0, 46)) == :back_out(none, at(0, 45))
 }
 
 test "between steps, the time to back out by is the last begun step's" {

@@ -1,4 +1,4 @@
-import ./samples { at, freeze, irreversible, overnight, release, step }
+import ./samples { at, freeze, irreversible, on_time, overnight, release, step }
 
 fn approve(take around: List<Booking> = []) -> Action {
   :approve(Approval { approver: "Bo", around })
@@ -56,4 +56,57 @@ test "an approved request reserves each service for as long as its deadlines all
 test "the engineer can't approve, however the name is spaced or cased" {
   engineer = each("Bo", "bO", "\u{a0}BO ", "B\u{200b}o")
   expect after(Plan { ..release(), engineer }, [:submit, approve()]) fails :own_request
+}
+
+fn run(events: [(Event, Instant)]) -> Request {
+  bookings = [freeze(at(20), at(23), ["cards"])]
+  var request = after(release(), [:submit, approve(bookings)], bookings)
+  for (event, clock) in events { request.record_event(event, clock, bookings, false) }
+  request
+}
+
+fn backed_out_at(end: Instant) -> Request {
+  run([(:begin, at(22)), (:back_out("Balance is out"), at(22)), (:end, end)])
+}
+
+test "a request is running from its first step, until its last passes or it's backed out" {
+  count = each(0..=6)
+  expect run(on_time[..count]).status.word() == match count {
+    0 => "approved"
+    6 => "done"
+    else => "running"
+  }
+
+  expect run([(:begin, at(22)), (:back_out("Balance is out"), at(22))]).status.word() == "running"
+  expect backed_out_at(at(23)).status.word() == "backed out"
+}
+
+test "only an approved request is run, and only once" {
+  var waiting = after(release(), [each(Action.submit, :withdraw)])
+  var ended = each(run(on_time), backed_out_at(at(22)))
+  event = each(Event.begin, :pass, :back_out("Balance is out"), :end)
+  expect waiting.record_event(event, at(22), [], false) fails :not_approved
+  expect ended.record_event(event, at(22), [], false) fails :has_ended
+}
+
+test "a step can't begin too soon or too late, but passes however late" {
+  expect run([(:begin, each(at(21, 59), at(0, 6)))]) fails :cannot_begin
+  expect run([(:begin, at(0, 5)), (:pass, at(9))]).status.record().passed == [at(9)]
+}
+
+test "a request that has begun can't be withdrawn, revised, submitted or approved" {
+  var request = each(run(on_time[..1]), run(on_time), backed_out_at(at(23)))
+  expect request.apply(:withdraw, []) fails :has_begun
+  expect request.apply(each(Action.revise(release()), :submit), []) fails :not_draft
+  expect request.apply(approve(), []) fails :not_submitted
+}
+
+test "a running request reserves what it did, and an ended one only what's before its end" {
+  expect run(on_time[..each(1..6)]).reservations() == run([]).reservations()
+
+  (end, starts): (Instant, List<Instant>) =
+    each((at(22), []), (at(23), [at(22), at(22)]), (at(23, 1), [at(22), at(22), at(23)]))
+  expect backed_out_at(end).reservations().map(booking => booking.span)
+    == starts.map(start => Span { start, end })
+  expect backed_out_at(at(3)).reservations() == run([]).reservations()
 }

@@ -42,6 +42,16 @@ pub fn release() -> Plan {
   overnight([step("gateway", 25, 10), irreversible("ledger", 55, 45), step("cards", 15, 20)])
 }
 
+// The release, run to its planned times.
+pub const on_time: List<(Event, Instant)> = [
+  (:begin, at(22)),
+  (:pass, at(22, 30)),
+  (:begin, at(22, 30)),
+  (:pass, at(23, 30)),
+  (:begin, at(23, 30)),
+  (:pass, at(23, 50)),
+]
+
 pub fn freeze(start: Instant, end: Instant, take services: List<Service> = []) -> Booking {
   Booking { kind: :freeze, title: "Settlement", span: Span { start, end }, services }
 }
