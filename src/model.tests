@@ -111,6 +111,7 @@ fn Model.apply(edit self, change: Change) -> Bool {
   match change {
     :add_request(plan) => @entries.push(Entry { plan })
     :act(seen, action) => return @act(seen.number - 1, action)
+    :record(_, _, _) => panic("a history runs no request")
     :remove_request(_) => panic("a history deletes no request")
     :add_booking(booking) => @calendar.push(booking)
     :replace_booking(seen, replacement) => @calendar[@position(seen)] = replacement

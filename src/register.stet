@@ -2,10 +2,12 @@
 part register_rules
 
 import json { Json }
+import ./instruction { Instruction }
 import ./lemmas { around_keeps_bookings, fits_minute_by_minute }
-import ./plan { Booking, Plan, Service, Step }
+import ./plan { Booking, Instant, Plan, Service, Step }
+import ./record { Event }
 import ./request { Action, Number, Refusal, Request }
-import ./rules { fits, is_booked, is_complete, needs }
+import ./rules { fits, is_booked, is_complete, needs, share_a_service }
 import ./schedule { Schedule, work_out }
 
 pub type Register {
@@ -21,6 +23,7 @@ pub Register is Json { is_saved = true }
 pub type Change =
   | add_request(Plan)
   | act(seen: Request, action: Action)
+  | record(seen: Request, event: Event, clock: Instant)
   | remove_request(seen: Request)
   | add_booking(Booking)
   | replace_booking(seen: Booking, replacement: Booking)
@@ -81,9 +84,15 @@ pub fn Register.inconsistency(self) -> Text? {
       return "{request.name()} is out of sequence"
     }
 
-    if request.status is :approved(approval)
-        and not work_out(request.plan, approval.around).passes() {
-      return "{request.name()} couldn't have been approved"
+    if request.status.approval() is some(approval) {
+      if not work_out(request.plan, approval.around).passes() {
+        return "{request.name()} couldn't have been approved"
+      }
+
+      if request.status.has_begun()
+          and not work_out(request.plan, approval.around, request.status.record().began).passes() {
+        return "{request.name()} began a step sooner than it was approved to"
+      }
     }
 
     previous = request.number
@@ -92,10 +101,15 @@ pub fn Register.inconsistency(self) -> Text? {
   none
 }
 
-// All that this request has to keep clear of.
+// All that this request has to keep clear of, or had to as it ended.
 pub fn Register.bookings_for(self, request: Request) -> List<Booking> {
-  claim every booking in @calendar { result.has(booking) }
-  claim if request.status is :approved(approval) {
+  claim if request.status is :ended(_, _, around) {
+    result == around
+  } else {
+    every booking in @calendar { result.has(booking) }
+  }
+
+  claim if request.status is :approved(approval) | :running(approval, _) {
     every booking in approval.around { result.has(booking) }
   }
 
@@ -105,9 +119,11 @@ pub fn Register.bookings_for(self, request: Request) -> List<Booking> {
     }
   }
 
-  claim fits(request.plan, result, []) == @has_room_for(request) by {
+  claim fits(request.plan, result, request.status.record().began) == @has_room_for(request) by {
     fits_minute_by_minute(request.plan, result)
   }
+
+  if request.status is :ended(_, _, around) { return around }
 
   var bookings = copy @calendar
   for at, other in @requests {
@@ -125,19 +141,33 @@ pub fn Register.bookings_for(self, request: Request) -> List<Booking> {
     }
   }
 
-  if request.status is :approved(approval) { bookings.extend(approval.around) }
+  if request.status.approval() is some(approval) { bookings.extend(approval.around) }
   bookings
 }
 
 pub fn Register.schedule_for(self, request: Request) -> Schedule {
   claim if result.passes() returns passes { passes == @has_room_for(request) }
 
-  work_out(request.plan, @bookings_for(request))
+  work_out(request.plan, @bookings_for(request), request.status.record().began)
+}
+
+// The other running requests that have begun a step on any of the next step's services.
+pub fn Register.holding_up(self, request: Request) -> List<Request> {
+  claim result.is_empty() == not @holds_up(request)
+
+  next = request.plan.steps.get(request.status.record().began.size) else return []
+  @requests.filter(other => other.number != request.number and other.is_working_on(next))
+}
+
+pub fn Register.instruction_for(self, request: Request, clock: Instant) -> Instruction? {
+  claim (result is some(given) and given.lets_begin()) == @accepts(request, :begin, clock)
+
+  request.instruction(clock, @bookings_for(request), not @holding_up(request).is_empty())
 }
 
 // Whether the calendar has cut into an approved request's time, which outdates its run sheet.
 pub fn Register.has_squeezed(self, request: Request) -> Bool {
-  :approved(approval) = request.status else return false
+  approval = request.status.approval() else return false
   @schedule_for(request).limits() != work_out(request.plan, approval.around).limits()
 }
 
@@ -176,13 +206,29 @@ pub fn Register.apply(edit self, change: Change) {
 
   // Nobody's work is lost or overwritten, except by someone who had it in front of them.
   claim every was in old @requests {
-    @requests.has(was) or (change is :act(seen, _) | :remove_request(seen) and seen == was)
+    @requests.has(was)
+      or (change is :act(seen, _) | :record(seen, _, _) | :remove_request(seen) and seen == was)
   }
 
   claim every was in old @calendar {
     @calendar.has(was)
       or (change is :replace_booking(seen, _) | :remove_booking(seen) and seen == was)
   }
+
+  // Nothing that's recorded is changed or lost, and an ended request stays just as it is.
+  claim every was in old @requests {
+    if was.status.has_begun() {
+      any now in @requests {
+        now.number == was.number and now.status.record().keeps(was.status.record())
+      }
+    }
+  }
+
+  claim every was in old @requests {
+    if was.status is :ended(_, _, _) { @requests.has(was) }
+  }
+
+  claim if (old self).is_consistent() and (old self).keeps_runs_apart() { @keeps_runs_apart() }
 
   match change {
     :add_request(plan) => {
@@ -204,6 +250,11 @@ pub fn Register.apply(edit self, change: Change) {
       }
 
       @requests[at].apply(action, bookings)
+    }
+    :record(seen, event, clock) => {
+      at = position_of(seen, @requests)
+      (bookings, is_held_up) = (@bookings_for(seen), not @holding_up(seen).is_empty())
+      @requests[at].record_event(event, clock, bookings, is_held_up)
     }
     :remove_request(seen) => {
       at = position_of(seen, @requests)

@@ -1,6 +1,6 @@
 import ./model { history }
 import ./plan { Instant, Service, Span }
-import ./samples { approval, at, freeze, overnight, release, step }
+import ./samples { approval, at, freeze, on_time, overnight, release, step }
 
 fn Register.act(edit self, number: Number, action: Action) {
   seen = @find(number) else panic("there's no such request")
@@ -98,14 +98,69 @@ test "only a draft can be deleted, and its number isn't used again" {
   expect register.requests.map(request => request.number) == [2]
 }
 
+fn Register.run(edit self, number: Number, events: [(Event, Instant)]) {
+  for (event, clock) in events {
+    @apply(:record(@find(number) else panic("there's no such request"), event, clock))
+  }
+}
+
+fn Register.limits_of(self, number: Number) -> List<(Instant, Instant)> {
+  @schedule_for(@find(number) else panic("there's no such request")).limits()
+}
+
+test "a request that was approved around another keeps its deadlines when that ends early" {
+  var register = Register.new()
+  early = Span { start: at(20), end: at(23) }
+  register.approve_new(Plan { ..overnight([step("cards", 10, 10)]), window: early })
+  register.approve_new(release())
+  register.run(1, [(:begin, at(20)), (:pass, each(at(20, 15), at(22, 15)))])
+  expect register.limits_of(2)[2] == (at(23), at(2))
+  expect not register.has_squeezed(register.requests[1])
+}
+
+test "an ended request keeps the deadlines that it ended with" {
+  var register = Register.new()
+  register.approve_new(release())
+  settlement = freeze(at(1, 30), at(5), ["cards"])
+  register.apply(:add_booking(settlement))
+  register.run(1, on_time)
+
+  register.apply(:remove_booking(settlement))
+  register.approve_new(late_ledger_work())
+  register.apply(:add_booking(freeze(at(20), at(5))))
+  expect register.limits_of(1) == [(at(22), at(2)), (at(22), at(2)), (at(22), at(1, 30))]
+}
+
+test "a request that overruns holds up the services that it began, and no others, until it ends" {
+  var register = Register.new()
+  register.approve_new(release())
+  steps = [step("ledger", 10, 10), step("gateway", 10, 10)]
+  register.approve_new(Plan { ..overnight(steps), window: Span { start: at(2), end: at(4) } })
+  register.run(1, on_time[..2])
+  register.run(2, [(:begin, at(2)), (:pass, at(2, 15))])
+  for event in [Event.back_out("Too late"), :end] {
+    expect register.run(2, [(:begin, at(2, 15))]) fails Refusal.cannot_begin
+    register.run(1, [(event, at(2, 15))])
+  }
+
+  register.run(2, [(:begin, at(2, 15))])
+}
+
+test "a request that has begun can't be deleted" {
+  var register = Register.new()
+  register.approve_new(release())
+  register.run(1, on_time[..each(1, 6)])
+  expect register.apply(:remove_request(register.requests[0])) fails Refusal.not_draft
+}
+
 // There are few services and times, so that plans often meet.
 type Few = Int where 0 <= it <= 2
-type Event = propose(opens: Few, first: Few, second: Few) | withdraw(Few)
+type Move = propose(opens: Few, first: Few, second: Few) | withdraw(Few)
 
-test "no approval takes time from another, or shares a service with it" (events: List<Event>) {
+test "no approval takes time from another, or shares a service with it" (moves: List<Move>) {
   var register = Register.new()
-  for event in events {
-    match event {
+  for move in moves {
+    match move {
       :propose(opens, first, second) => {
         window = Span { start: at(22) + 60 * opens, end: at(1) + 60 * opens }
         steps = overnight([

@@ -2,12 +2,16 @@
 part of register
 
 // Whether each request has a number of its own that won't be given out again, and each approved
-// one fits the bookings that it was approved around. Only such a register is read from a file.
+// one fits the bookings that it was approved around, even with the steps that it began early. Only
+// such a register is read from a file.
 pub spec fn Register.is_consistent(self) -> Bool {
   every at, request in @requests {
     request.number < @next_number
       and (every earlier in 0..at { @requests[earlier].number < request.number })
-      and (if request.status is :approved(approval) { fits(request.plan, approval.around, []) })
+      and if request.status.approval() is some(approval) {
+        fits(request.plan, approval.around, [])
+          and fits(request.plan, approval.around, request.status.record().began)
+      }
   }
 }
 
@@ -19,9 +23,10 @@ pub spec fn Register.knows(self, service: Service) -> Bool {
 
 // Whether a step of this request has to keep off its services during this minute.
 pub spec fn Register.is_taken(self, request: Request, step: Step, minute: Int) -> Bool {
+  if request.status is :ended(_, _, around) { return is_booked(step, around, minute) }
   is_booked(step, @calendar, minute)
     or @requests.any(other => other.number != request.number and other.holds(step, minute))
-    or (request.status is :approved(approval) and is_booked(step, approval.around, minute))
+    or (request.status.approval() is some(approval) and is_booked(step, approval.around, minute))
 }
 
 // Whether each minute that the request needs, to finish or to recover, is in its window and free.
@@ -29,7 +34,7 @@ pub spec fn Register.has_room_for(self, request: Request) -> Bool {
   plan = request.plan
   is_complete(plan) and every at, step in plan.steps {
     every minute: Int {
-      if needs(plan, at, minute, []) {
+      if needs(plan, at, minute, request.status.record().began) {
         plan.window.start <= minute < plan.window.end and not @is_taken(request, step, minute)
       }
     }
@@ -46,6 +51,33 @@ pub spec fn Register.is_summed_up_by(self, request: Request, around: [Booking]) 
   }
 }
 
+// Whether another running request has begun a step on any of this one's next step's services.
+pub spec fn Register.holds_up(self, request: Request) -> Bool {
+  request.plan.steps.get(request.status.record().began.size) is some(next)
+    and any other in @requests { other.number != request.number and other.is_working_on(next) }
+}
+
+pub spec fn Register.accepts(self, request: Request, event: Event, clock: Instant) -> Bool {
+  request.accepts(event, clock, @bookings_for(request), @holds_up(request))
+}
+
+// Whether no two running requests have begun steps on the same service.
+pub spec fn Register.keeps_runs_apart(self) -> Bool {
+  every one in @requests {
+    every other in @requests {
+      if one.number != other.number
+          and one.status is :running(_, ours)
+          and other.status is :running(_, theirs) {
+        every this in 0..ours.began.size {
+          every that in 0..theirs.began.size {
+            not share_a_service(one.plan.steps[this], other.plan.steps[that])
+          }
+        }
+      }
+    }
+  }
+}
+
 // Whether a change is fair, and so has to be accepted.
 pub spec fn Register.allows(self, change: Change) -> Bool {
   match change {
@@ -58,8 +90,9 @@ pub spec fn Register.allows(self, change: Change) -> Bool {
         and not approval.is_by_engineer(seen.plan)
         and @has_room_for(seen)
         and approval.around == seen.plan.bookings_around(@bookings_for(seen))
-      :withdraw => true
+      :withdraw => not seen.status.has_begun()
     }
+    :record(seen, event, clock) => @requests.has(seen) and @accepts(seen, event, clock)
     :remove_request(seen) => @requests.has(seen) and seen.status is :draft
     :replace_booking(seen, _) | :remove_booking(seen) => @calendar.has(seen)
   }
@@ -77,6 +110,10 @@ pub spec fn Register.is_result_of(self, was: Register, change: Change) -> Bool {
       and @requests.get(at) is some(changed)
       and @requests == was.requests.with_item_at(at, changed)
       and changed.is_result_of(seen, action)
+    :record(seen, event, clock) => was.requests.find(seen) is some(at)
+      and @requests.get(at) is some(changed)
+      and @requests == was.requests.with_item_at(at, changed)
+      and changed.has_recorded(seen, event, clock, was.bookings_for(seen))
     :remove_request(seen) =>
       was.requests.find(seen) is some(at) and @requests == was.requests.without(at)
     else => @requests == was.requests

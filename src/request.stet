@@ -239,6 +239,18 @@ pub fn Request.record_event(
   }
 }
 
+// Whether this request is running, and has begun a step on any of that step's services.
+pub fn Request.is_working_on(self, step: Step) -> Bool {
+  claim result
+    == (@status is :running(_, record)
+      and any at in 0..record.began.size { share_a_service(step, @plan.steps[at]) })
+
+  :running(_, record) = @status else return false
+  @plan.steps[..record.began.size].any(
+    own => step.services.any(service => own.services.has(service))
+  )
+}
+
 // Whether this request was approved to use any of a step's services during this minute.
 pub spec fn Request.was_given(self, step: Step, minute: Int) -> Bool {
   @status.approval() is some(approval) and any at, own in @plan.steps {

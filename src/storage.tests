@@ -1,9 +1,10 @@
 import sim
 import tasks
-import ./plan { Booking, Plan }
+import ./plan { Booking, Instant, Plan, Span }
+import ./record { Event }
 import ./request
 import ./samples {
-  approval, at, freeze, irreversible, overnight, release, services_in, step, team_disk,
+  approval, at, freeze, irreversible, on_time, overnight, release, services_in, step, team_disk,
 }
 
 with Fs, Disk, FileInfo, FileControl = team_disk()
@@ -182,6 +183,74 @@ test "when three people revise one draft at once, one succeeds and the others ar
 
   expect were_saved.count(was_saved => was_saved) == 1
   expect plans.map(revised => revised == load("team").requests[0].plan) == were_saved
+}
+
+fn run_release(events: [(Event, Instant)]) -> Register {
+  var saved = approve_release()
+  for (event, clock) in events {
+    saved = save("team", :record(saved.requests[0], event, clock))
+    expect load("team") == saved
+  }
+
+  saved
+}
+
+test "a record that doesn't match its plan, status or approval is reported as damage" {
+  _ = save_confirmed(:add_booking(freeze(at(20), at(22, 20), ["ledger"])))
+  _ = run_release([
+    (:begin, at(22, 1)),
+    (:pass, at(22, 10)),
+    (:begin, at(22, 21)),
+    (:back_out("Late"), at(23)),
+    (:end, at(23, 5)),
+  ])
+
+  (good, bad): (Text, Text) =
+    each(("{at(22, 1)}", "{at(21, 59)}"), ("{at(22, 21)}", "{at(22, 19)}"), ("{at(23, 5)}", "null"))
+  io.save("team/register.json", io.read_text("team/register.json").replace(good, bad))
+  expect load("team") fails Damaged { .. }
+}
+
+test "a power cut keeps the record, with or without its newest event" {
+  count = each(0, 5)
+  before = run_release(on_time[..count])
+  change = Change.record(before.requests[0], on_time[count].0, on_time[count].1)
+  var after = copy before
+  after.apply(change)
+
+  Disk.power_loss_after = each(0..14)
+  was_saved = (save("team", change) == after) catch io.Error(_) { false }
+  Disk.restart(each(0..10))
+  expect load("team") == after or (not was_saved and load("team") == before)
+}
+
+test "when three people record at once, one succeeds and the others are told" {
+  seen = run_release(on_time[..1]).requests[0]
+  were_saved = simulate(only: [], () => tasks.map_index(3, index => {
+    _ = save("team", :record(seen, :pass, at(23, index))) catch register.ChangedMeanwhile(_) {
+      return false
+    }
+
+    true
+  }))
+
+  passed = load("team").requests[0].status.record().passed
+  expect passed.size == 1 and [0, 1, 2].map(index => passed[0] == at(23, index)) == were_saved
+}
+
+test "when two requests begin on one service at once, by clocks that differ, only one does" {
+  _ = approve_release()
+  later = Plan { ..release(), window: Span { start: at(2), end: at(6) } }
+  added = save("team", :add_request(later))
+  seen = save("team", approval(save("team", :act(added.requests[1], :submit)), 2)).requests
+  were_saved = simulate(only: [], () => tasks.map_index(2, index => {
+    change = Change.record(seen[index], :begin, seen[index].plan.window.start)
+    _ = save("team", change) catch request.Refusal(:cannot_begin) { return false }
+    true
+  }))
+
+  expect were_saved.count(was_saved => was_saved) == 1
+  expect load("team").requests.map(saved => saved.status.has_begun()) == were_saved
 }
 
 test "any plan or calendar entry is read back as it was saved" (any_plan: Plan, entry: Booking) {
