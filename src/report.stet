@@ -1,7 +1,8 @@
 // Puts a request's schedule into words.
 import zone { Zone }
 import ./page { Line, Page }
-import ./plan { Booking, Procedure, Step, comma_list }
+import ./plan { Booking, Instant, Procedure, Step, comma_list }
+import ./record { Record }
 import ./register { Register }
 import ./request { Request }
 import ./schedule {
@@ -16,6 +17,7 @@ pub table Document | title: Str    | file_suffix: Str {
 
 pub type Report {
   pub readonly request: read Request,
+  pub readonly record: Record,
   pub readonly schedule: Schedule,
   pub readonly clock: WindowClock,
   register: read Register,
@@ -23,10 +25,11 @@ pub type Report {
 
 pub fn Report.new(register: Register, request: Request, local: Zone) -> Report {
   clock = WindowClock { local, window: request.plan.window }
-  Report { request, schedule: register.schedule_for(request), clock, register }
+  record = request.status.record()
+  Report { request, record, schedule: register.schedule_for(request), clock, register }
 }
 
-// The verdict in a word, and the reason for it.
+// The verdict in a word, and the reason for it. An ended request has its outcome instead.
 pub fn Report.verdict(self) -> (Str, Line) {
   timings = match @schedule {
     :no_steps => return ("INCOMPLETE", Line { text: "The plan has no steps.", tone: :caution })
@@ -36,6 +39,8 @@ pub fn Report.verdict(self) -> (Str, Line) {
     }
     :timed(timings) => timings
   }
+
+  if @request.status.ended_at() is some(ended) { return @outcome(timings, ended) }
 
   if timings.find_where(timing => timing.spare() < 0) is some(at) {
     return ("FAILS", Line { text: @shortfall(at, timings[at]), tone: :bad })
@@ -53,9 +58,17 @@ pub fn Report.verdict(self) -> (Str, Line) {
   )
 }
 
+fn Report.outcome(self, timings: [Timing], ended: Instant) -> (Str, Line) {
+  limit = timings[@record.began.size - 1].cutoff.at
+  text = "It ended {@clock.show(ended)}, and its limit was {@clock.show(limit)}."
+  if ended <= limit { return ("ON TIME", Line { text, tone: :good }) }
+  ("OVERRAN", Line { text: "by {duration_text(ended - limit)}. {text}", tone: :bad })
+}
+
 fn Report.shortfall(self, at: Size, timing: Timing) -> Text {
   need = if timing.checked > timing.cutoff.at {
-    "Step {at + 1} runs from {@clock.show(timing.start)} to {@clock.show(timing.checked)}"
+    start = min(timing.start, @record.began.get(at) else timing.start)
+    "Step {at + 1} runs from {@clock.show(start)} to {@clock.show(timing.checked)}"
   } else {
     "If step {at + 1} fails, recovery ends {@clock.show(timing.recovered())}"
   }
@@ -81,8 +94,10 @@ pub fn services_text(booking: Booking) -> Text {
 }
 
 pub fn Report.status(self) -> Text {
-  :approved(approval) = @request.status else return @request.status.word()
-  "approved by {approval.approver}"
+  word = @request.status.word()
+  approval = @request.status.approval() else return word
+  approved = "approved by {approval.approver}"
+  if @request.status.has_begun() { "{word}, {approved}" } else { approved }
 }
 
 // The bookings that the review page counts, and that an approval from it therefore rests on.
@@ -128,8 +143,11 @@ fn Report.review(self, exported: Moment? = none) -> Page {
   @add_bookings(edit page, @request.plan.bookings_around(bookings))
 
   // A service that's misspelled would slip past its freeze, and only a person can notice that.
-  page.heading("On other services, and so not counted")
-  @add_bookings(edit page, bookings.filter(booking => not booking.bears_on(@request.plan)))
+  // An ended request has kept only the bookings that counted.
+  if @request.status is not :ended(_, _, _) {
+    page.heading("On other services, and so not counted")
+    @add_bookings(edit page, bookings.filter(booking => not booking.bears_on(@request.plan)))
+  }
 
   for at, step in @request.plan.steps {
     page.heading(step_heading(at, step))
@@ -177,16 +195,20 @@ fn Report.failure_rows(self, timings: [Timing]) -> List<List<Text>> {
 
 fn Report.run_sheet(self, exported: Moment? = none) -> Page {
   var page = @cover("RUN SHEET", exported)
-  if not @schedule.passes() {
+  if not @request.status.has_begun() and not @schedule.passes() {
     page.field("DO NOT RUN", "Only a plan that passes is given deadlines.", :bad)
     return page
   }
 
-  if @request.status is not :approved(_) {
-    page.field("DO NOT RUN", "This request hasn't been approved.", :bad)
+  match @request.status {
+    :draft | :submitted => page.field("DO NOT RUN", "This request hasn't been approved.", :bad)
+    :ended(_, _, _) => page.field("DO NOT RUN", "This request has ended.", :bad)
+    :approved(_) | :running(_, _) => {}
   }
 
-  :timed(timings) = @schedule else panic("a plan that passes is timed")
+  @add_backing_out(edit page)
+
+  :timed(timings) = @schedule else panic("a plan that has passed is timed")
   for at in 0..timings.size { @add_instructions(edit page, timings, at) }
 
   page.heading("Backing out: start at the last step that was begun, and work down")
@@ -238,7 +260,21 @@ fn Report.add_instructions(self, edit page: Page, timings: [Timing], at: Size) {
     "Backing out",
     "Takes {duration_text(timing.recovery)}, and {@cutoff_reason(timing.cutoff)}.",
   )
-  page.field("Record", "Began ____:____   Checked ____:____   [ ] Pass   [ ] Fail")
+
+  (began, passed) = (@record.began.get(at), @record.passed.get(at))
+  boxes = "[{if passed is none { " " } else { "x" }}] Pass   [ ] Fail"
+  page.field("Record", "Began {@time_or_blank(began)}   Checked {@time_or_blank(passed)}   {boxes}")
+}
+
+fn Report.time_or_blank(self, recorded: Instant?) -> Text {
+  @clock.show(recorded else return "____:____")
+}
+
+pub fn Report.add_backing_out(self, edit page: Page) {
+  out = @record.backing_out else return
+  ended = if out.ended is some(time) { "   Ended {@clock.show(time)}" } else { "" }
+  page.field("Backing out", "Began {@clock.show(out.began)}{ended}")
+  page.field("Reason", out.reason)
 }
 
 fn step_heading(at: Size, step: Step) -> Text {

@@ -1,6 +1,8 @@
 import ./model { Model, history, minutes_to_undo, planned_start }
 import ./plan { Instant, Plan, Service, Span, service_key }
-import ./samples { approval, at, freeze, irreversible, london, overnight, release, step }
+import ./record { Event }
+import ./register { Change }
+import ./samples { approval, at, freeze, irreversible, london, on_time, overnight, release, step }
 
 fn register_of(plan: Plan, bookings: [Booking] = []) -> Register {
   var register = Register.new()
@@ -98,6 +100,45 @@ test "an approved plan that no longer passes has no deadlines" {
   register.apply(:add_booking(freeze(at(1), at(5))))
   sheet = run_sheet_of(register)
   expect sheet.contains("DO NOT RUN") and not sheet.contains("Last start")
+}
+
+fn ran(events: [(Event, Instant)]) -> Register {
+  var register = approved(register_of(release(), calendar))
+  for (event, clock) in events { register.apply(:record(register.requests[0], event, clock)) }
+  register
+}
+
+fn backed_out_at(end: Instant) -> Register {
+  var events = copy on_time[..3]
+  events.extend([(:back_out("Balance is out"), at(0, 40)), (:end, end)])
+  ran(events)
+}
+
+test "an ended request has its outcome for a verdict, whatever the calendar does later" {
+  (end, expected) = each(
+    (at(1, 30), "ON TIME: It ended Sun 01:30, and its limit was Sun 01:30."),
+    (at(1, 31), "OVERRAN: by 1m. It ended Sun 01:31, and its limit was Sun 01:30."),
+  )
+  var register = backed_out_at(end)
+  pages = Document.all.map(document => worded(register, report => report.page(document).text()))
+  register.apply(each(Change.remove_booking(calendar[1]), :add_booking(freeze(at(20), at(5)))))
+  expect verdict_of(register) == expected
+  expect Document.all.map(document => worded(register, report => report.page(document).text()))
+    == pages
+}
+
+const expected_record: [u8] = embed "../test/run-sheet-backed-out.txt"
+
+test "the run sheet of a request that was backed out" {
+  expect run_sheet_of(backed_out_at(at(1, 35))) == expected_record.utf8_lossy()
+}
+
+test "a running plan that fails keeps its run sheet, with deadlines from its early start" {
+  var register = ran([(:begin, at(22)), (:pass, at(22, 10)), (:begin, at(22, 10))])
+  register.apply(:add_booking(freeze(at(22, 20), at(22, 30), ["ledger"])))
+  sheet = on_one_line(run_sheet_of(register))
+  expect sheet.contains("FAILS Step 2 runs from Sat 22:10") and not sheet.contains("DO NOT RUN")
+  expect sheet.contains("Decide by Sat 21:25.")
 }
 
 // Nights in London, from a little before midnight or before the clocks change. Each has its

@@ -10,7 +10,7 @@ const columns = [
   ui.TableColumn { title: "Request", width: :fit },
   ui.TableColumn { title: "Title" },
   ui.TableColumn { title: "Window opens", width: :fit },
-  ui.TableColumn { title: "Status", width: :fixed(9) },
+  ui.TableColumn { title: "Status", width: :fixed(10) },
   ui.TableColumn { title: "Plan", width: :fixed(10) },
 ]
 
