@@ -2,39 +2,17 @@
 import clock { FakeClock }
 import io
 import time
-import zone { Zone }
 import ./page
 import ./plan { Booking, Plan, Service, Span }
 import ./register { Change }
-import ./samples { at, freeze, london, overnight, release, services_in, step, team_disk }
+import ./samples { at, freeze, london, overnight, release, step, team_disk }
 import ./storage
+import ./users {
+  User, colleague_saves, copy_demo, demo, down, erase, escape, save, saved_request, up,
+  user_with_demo, words_of,
+}
 
 with Fs, Disk, FileInfo, FileControl = team_disk()
-
-const escape = "\x1b"
-const up = "\x1b[A"
-const down = "\x1b[B"
-const save = "\x13"
-const erase = "\x15"
-
-type User { app: App, session: ui.Session }
-
-fn User.new(size: (Int, Int) = (80, 24), take local: Zone = Zone.new_utc()) -> User {
-  User { app: App.new("team", local), session: ui.Session.new(size) }
-}
-
-// Returns the text that's on the screen afterward.
-fn User.press(edit self, keys: Str) -> Text {
-  @session.send_keys(keys, uses_alt: false)
-  @session.render((edit provider) => with ui.View = edit provider { show(edit @app) }).text()
-}
-
-fn User.wait_for_refresh(edit self) {
-  @session.advance(5s)
-  _ = @press("")
-}
-
-fn colleague_saves(change: Change) { _ = storage.save("team", change, services_in(change)) }
 
 const new_request = "nRelease 7\rAnn\r2027-01-09 22:00\r2027-01-10 02:00\r"
 
@@ -87,13 +65,9 @@ fn user_with_release() -> User {
   user
 }
 
-fn saved_request() -> request.Request { storage.load("team").requests[0] }
-
 fn saved_services() -> Text {
   saved_request().plan.steps.map(step => Text(step.services[0])).join(" ")
 }
-
-fn words_of(screen: Str) -> Text { screen.words().list().join(" ") }
 
 test "a plan is entered, and can be submitted once its irreversible step has a recovery plan" {
   var user = User.new()
@@ -418,18 +392,6 @@ test "a pasted procedure keeps its lines" {
   var user = user_with_release()
   expect user.press("\r\t\t\t{erase}\x1b[200~ping\rlog in\x1b[201~{save}").contains("ping / log in")
   expect saved_request().plan.steps[0].check.text == "ping\nlog in"
-}
-
-const demo: [u8] = embed "../demo/register.json"
-
-fn copy_demo() {
-  io.make_folders("team")
-  io.save("team/register.json", demo)
-}
-
-fn user_with_demo(size: (Int, Int) = (80, 24)) -> User {
-  copy_demo()
-  User.new(size, london())
 }
 
 test "a form can't be saved while the register is away, and can once it's back" {

@@ -1,0 +1,51 @@
+// A person at a keyboard, for the tests that type into the view.
+import io
+import zone { Zone }
+import extra/term_ui as ui
+import ./app { App }
+import ./register { Change }
+import ./request
+import ./samples { london, services_in }
+import ./storage
+import ./view
+
+pub const escape = "\x1b"
+pub const up = "\x1b[A"
+pub const down = "\x1b[B"
+pub const save = "\x13"
+pub const erase = "\x15"
+
+pub data User { app: App, session: ui.Session }
+
+pub fn User.new(size: (Int, Int) = (80, 24), take local: Zone = Zone.new_utc()) -> User {
+  User { app: App.new("team", local), session: ui.Session.new(size) }
+}
+
+// Returns the text that's on the screen afterward.
+pub fn User.press(edit self, keys: Str) -> Text {
+  @session.send_keys(keys, uses_alt: false)
+  @session.render((edit provider) => with ui.View = edit provider { view.show(edit @app) }).text()
+}
+
+pub fn User.wait_for_refresh(edit self) {
+  @session.advance(5s)
+  _ = @press("")
+}
+
+pub fn colleague_saves(change: Change) { _ = storage.save("team", change, services_in(change)) }
+
+pub fn saved_request() -> request.Request { storage.load("team").requests[0] }
+
+pub fn words_of(screen: Str) -> Text { screen.words().list().join(" ") }
+
+pub const demo: [u8] = embed "../demo/register.json"
+
+pub fn copy_demo() {
+  io.make_folders("team")
+  io.save("team/register.json", demo)
+}
+
+pub fn user_with_demo(size: (Int, Int) = (80, 24)) -> User {
+  copy_demo()
+  User.new(size, london())
+}
