@@ -13,7 +13,13 @@ import ./storage
 const changed_meanwhile = "Someone else has just changed this. Go back and look at it again."
 const missing = "The register is missing. Nothing can be saved or exported until it's back."
 
-pub type Screen = no_register | requests | calendar | request(Number) | document(Number, Document)
+pub type Screen =
+  | no_register
+  | requests
+  | calendar
+  | request(Number)
+  | run(Number)
+  | document(Number, Document)
 
 pub data Question { text: Text, change: Change }
 
@@ -53,7 +59,7 @@ pub fn App.start_register(edit self) {
   @screen = :requests
 }
 
-fn App.warn(edit self, text: Str) { @notice = Line { text, tone: :bad } }
+pub fn App.warn(edit self, text: Str) { @notice = Line { text, tone: :bad } }
 
 // What there is to tell the user, under the screen or the open form.
 pub fn App.message(self) -> Line? {
@@ -91,7 +97,7 @@ pub fn App.refresh(edit self) {
 // Picks up what colleagues have saved. Returns false if the register can't be read.
 fn App.reload(edit self) -> Bool {
   loaded = @read() else return false
-  if @screen is :request(number) | :document(number, _)
+  if @screen is :request(number) | :run(number) | :document(number, _)
       and @register.find(number) is some(was)
       and loaded.find(number) is some(now) {
     @selected_step = follow(@selected_step, was.plan.steps, now.plan.steps)
@@ -163,8 +169,19 @@ pub fn App.open_document(edit self, number: Number, document: Document) {
   if @reload() { @screen = :document(number, document) }
 }
 
+pub fn App.open_run(edit self, number: Number) {
+  if not @reload() { return }
+  request = @register.find(number) else return
+  if request.status.approval() is none { return @warn(Refusal.not_approved.message) }
+  @screen = :run(number)
+}
+
 pub fn App.go_back(edit self) {
-  @screen = if @screen is :document(number, _) { :request(number) } else { :requests }
+  @screen = if @screen is :run(number) | :document(number, _) {
+    :request(number)
+  } else {
+    :requests
+  }
 }
 
 fn App.page(self, number: Number, document: Document, exported: Moment? = none) -> Page? {

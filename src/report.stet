@@ -20,7 +20,7 @@ pub type Report {
   pub readonly record: Record,
   pub readonly schedule: Schedule,
   pub readonly clock: WindowClock,
-  register: read Register,
+  pub readonly register: read Register,
 }
 
 pub fn Report.new(register: Register, request: Request, local: Zone) -> Report {
@@ -76,12 +76,12 @@ fn Report.shortfall(self, at: Size, timing: Timing) -> Text {
   "{need}, but {@cutoff_reason(timing.cutoff)}."
 }
 
-fn Report.cutoff_reason(self, cutoff: Limit) -> Text {
+pub fn Report.cutoff_reason(self, cutoff: Limit) -> Text {
   booking = cutoff.booking else return "the window closes {@clock.show(cutoff.at)}"
   "{booking_name(booking)} runs from {@clock.show(cutoff.at)} to {@clock.show(booking.span.end)}"
 }
 
-fn booking_name(booking: Booking) -> Text { "the {booking.kind.label} \"{booking.title}\"" }
+pub fn booking_name(booking: Booking) -> Text { "the {booking.kind.label} \"{booking.title}\"" }
 
 // The names are quoted, so that "all" or "ledger cards" is seen to be the name of one service.
 pub fn services_text(booking: Booking) -> Text {
@@ -277,7 +277,7 @@ pub fn Report.add_backing_out(self, edit page: Page) {
   page.field("Reason", out.reason)
 }
 
-fn step_heading(at: Size, step: Step) -> Text {
+pub fn step_heading(at: Size, step: Step) -> Text {
   "Step {at + 1}: {step.title}{if step.reversal is :undo(_) { "" } else { " (IRREVERSIBLE)" }}"
 }
 

@@ -5,7 +5,10 @@ import ./plan { Instant, Minutes, Span }
 
 pub data Unreadable { message: Text }
 
-fn moment(at: Instant) -> Moment { Moment.from_seconds(at * 60) }
+pub fn moment(at: Instant) -> Moment { Moment.from_seconds(at * 60) }
+
+// Seconds are dropped.
+pub fn read_clock() -> Instant { Clock.now().seconds() / 60 }
 
 // Reads "2027-01-09 22:00". A time that the clocks show twice needs its offset too, as in "+0100".
 pub fn parse_time(local: Zone, text: Str) -> Instant {

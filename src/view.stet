@@ -2,12 +2,13 @@
 import extra/term_ui as ui
 import ./app { App }
 import ./dialogs
-import ./report { Document, Report }
+import ./report { Report }
 import ./request { Number }
 import ./screens/calendar
 import ./screens/documents
 import ./screens/no_register
 import ./screens/requests
+import ./screens/run
 import ./screens/steps
 import ./widgets { show_line }
 
@@ -30,8 +31,13 @@ fn show_screen(edit app: App, rows: Size) {
     :no_register => return no_register.show(edit app)
     :requests => requests.show(edit app)
     :calendar => calendar.show(edit app)
-    :request(number) => show_request(edit app, number, none)
-    :document(number, document) => show_request(edit app, number, document)
+    :request(number) => show_request(edit app, number, steps.show)
+    :run(number) => show_request(edit app, number, run.show)
+    :document(number, document) => show_request(
+      edit app,
+      number,
+      (edit shown, report) => documents.show(edit shown, report, document),
+    )
   }
 
   if app.screen is not :requests and ui.is_pressed(:escape, help: "back") { app.go_back() }
@@ -46,7 +52,7 @@ fn show_screen(edit app: App, rows: Size) {
   })
 }
 
-fn show_request(edit app: App, number: Number, document: Document?) {
+fn show_request(edit app: App, number: Number, screen: fn(edit App, Report)) {
   (register, local) = (copy app.register, copy app.local)
   request = register.find(number) else return ui.panel(
     "CR-{number}",
@@ -54,9 +60,5 @@ fn show_request(edit app: App, number: Number, document: Document?) {
     () => ui.text("Someone has deleted this request."),
   )
 
-  report = Report.new(register, request, local)
-  match document {
-    some(chosen) => documents.show(edit app, report, chosen)
-    none => steps.show(edit app, report)
-  }
+  screen(edit app, Report.new(register, request, local))
 }

@@ -698,7 +698,7 @@ const copy_warning = "  This copy isn't updated. Check the request before you ac
 test "an exported page is the one on the screen, with the time and a warning under its title"
     with Clock = clock_at("2027-02-05T16:05:59Z") {
   var user = user_with_demo()
-  (key, document) = each(("v", Document.review), ("r", :run_sheet))
+  (key, document) = each(("v", report.Document.review), ("r", :run_sheet))
   screen = user.press("\r{key}x")
   expect not screen.contains("16:05") and not screen.contains("This copy")
 

@@ -5,7 +5,7 @@ import ../app { App }
 import ../plan { comma_list }
 import ../register { Change }
 import ../report { Report, procedure_text, way_back_label, way_back_text }
-import ../request { Request }
+import ../request { Refusal, Request }
 import ../schedule { Timing }
 import ../timeline
 import ../times { duration_text, span_text }
@@ -34,6 +34,8 @@ pub fn show(edit app: App, report: Report) {
 
   if report.request.status is :draft {
     draft_keys(edit app, report.request)
+  } else if report.request.status.has_begun() {
+    if ui.is_pressed(:char('u')) { app.warn(Refusal.has_begun.message) }
   } else if ui.is_pressed(:char('u'), help: "withdraw") {
     question = "Withdraw {report.request.name()}? It becomes a draft, and loses any approval."
     app.ask(question, :act(report.request, :withdraw))
@@ -42,6 +44,9 @@ pub fn show(edit app: App, report: Report) {
   number = report.request.number
   if ui.is_pressed(:char('v'), help: "review") { app.open_document(number, :review) }
   if ui.is_pressed(:char('r'), help: "run sheet") { app.open_document(number, :run_sheet) }
+
+  help = if report.request.status.approval() is none { "" } else { "run" }
+  if ui.is_pressed(:char('g'), help: help) { app.open_run(number) }
 }
 
 // When rows are short, the step's details give way, then the other steps, and then the summary.

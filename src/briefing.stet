@@ -1,0 +1,136 @@
+// Puts the instruction and the record into words, for the run screen.
+import ./page { Line, Page, Tone }
+import ./plan { Instant, comma_list }
+import ./report {
+  Report, booking_name, procedure_text, step_heading, way_back_label, way_back_text,
+}
+import ./schedule { Limit, Timing }
+import ./times { duration_text }
+
+// The headline is short, so that the instruction and its deadline show on any terminal.
+pub data Briefing { headline: Line, details: Page }
+
+fn briefing(text: Str, tone: Tone, take details: Page) -> Briefing {
+  Briefing { headline: Line { text, tone }, details }
+}
+
+// An ended request has its outcome in place of an instruction.
+pub fn brief(report: Report, clock: Instant) -> Briefing {
+  given = report.register.instruction_for(report.request, clock) else {
+    (word, reason) = report.verdict()
+    return briefing("{word}  {reason.text}", reason.tone, Page {})
+  }
+
+  :timed(timings) = report.schedule else panic("an approved plan is timed")
+  now = report.record.now(clock)
+  match given {
+    :backing_out(limit) => backing_out(report, limit)
+    :call_off(missed) => call_off(report, timings, missed)
+    :back_out(missed, decide_by) => back_out(report, timings, missed, decide_by, now)
+    :check(decide_by) => check(report, decide_by)
+    :wait(until) => wait(report, until)
+    :behind(to_finish) => {
+      text = "BEHIND by {duration_text(now - to_finish)}, which has to be made up to finish."
+      briefing(text, :caution, next_step(report))
+    }
+    :go(to_finish) => {
+      text = "GO by {report.clock.show(to_finish)}, to finish."
+      briefing(text, :good, next_step(report))
+    }
+  }
+}
+
+fn backing_out(report: Report, limit: Limit) -> Briefing {
+  var details = Page {}
+  for at, step in reverse report.request.plan.steps[..report.record.began.size] {
+    details.field("Step {at + 1}", "{way_back_label(step)}: {way_back_text(step)}")
+  }
+
+  briefing("BACKING OUT must be over by the limit, {report.clock.show(limit.at)}.", :bad, details)
+}
+
+fn call_off(report: Report, timings: [Timing], missed: Size?) -> Briefing {
+  var details = Page {}
+  if not report.schedule.passes() {
+    details.field("Why", "The plan fails. {report.verdict().1.text}")
+  } else if missed is some(at) {
+    details.field("Why", missed_text(report, at, timings[at]))
+  }
+
+  briefing("CALL OFF the change.", :bad, details)
+}
+
+fn back_out(
+  report: Report,
+  timings: [Timing],
+  missed: Size?,
+  decide_by: Int,
+  now: Instant,
+) -> Briefing {
+  var details = Page {}
+  if missed is some(at) { details.field("Why", missed_text(report, at, timings[at])) }
+  if report.record.has_step_under_way() and now > decide_by {
+    last = report.record.began.size - 1
+    cause = report.cutoff_reason(timings[last].cutoff)
+    details.field("Why", "Step {last + 1} is past its \"decide by\", and {cause}.")
+  }
+
+  lateness = if now > decide_by { " We're {duration_text(now - decide_by)} late." } else { "" }
+  briefing("BACK OUT by {report.clock.show(decide_by)}.{lateness}", :bad, details)
+}
+
+fn missed_text(report: Report, at: Size, timing: Timing) -> Text {
+  (last_start, cause) =
+    (report.clock.show(timing.last_start()), report.cutoff_reason(timing.cutoff))
+  "Step {at + 1}'s last start has passed. It was {last_start}, since {cause}."
+}
+
+fn check(report: Report, decide_by: Int) -> Briefing {
+  at = report.record.began.size - 1
+  step = report.request.plan.steps[at]
+  var details = Page {}
+  details.field("Check", procedure_text(step.check))
+  details.field("Under way", step_heading(at, step))
+
+  text = "CHECK by {report.clock.show(decide_by)}. If it hasn't passed by then, back out."
+  briefing(text, :heading, details)
+}
+
+fn wait(report: Report, until: Limit?) -> Briefing {
+  var awaited = List<Text>(), details = Page {}
+  if until is some(limit) {
+    awaited.push("until {report.clock.show(limit.at)}")
+    details.field("For", match limit.booking {
+      some(booking) => "{booking_name(booking)} to end"
+      none => "the window to open"
+    })
+  }
+
+  for other in report.register.holding_up(report.request) {
+    awaited.push("for {other.name()}")
+    details.field("For", "{other.name()} {other.plan.title} to end, as it shares a service")
+  }
+
+  details.lines.append(next_step(report).lines)
+  briefing("WAIT {awaited.join(", and ")}.", :caution, details)
+}
+
+fn next_step(report: Report) -> Page {
+  at = report.record.began.size
+  step = report.request.plan.steps[at]
+  var page = Page {}
+  page.field("Next", step_heading(at, step))
+  page.field("Services", comma_list(step.services))
+  page
+}
+
+pub fn add_record(edit page: Page, report: Report) {
+  page.heading("Record")
+  if report.record.began.is_empty() { page.paragraph("  Nothing has begun.") }
+  for at, began in report.record.began {
+    passed = report.record.passed.get(at).map(time => "   Passed {report.clock.show(time)}")
+    page.field("Step {at + 1}", "Began {report.clock.show(began)}{passed else ""}")
+  }
+
+  report.add_backing_out(edit page)
+}
