@@ -4,11 +4,13 @@ import zone { Zone }
 import ./forms { Field, Form, Subject }
 import ./page { Line, Page }
 import ./plan { Service }
+import ./record { Event }
 import ./register { Change, ChangedMeanwhile, Register }
 import ./report { Document, Report }
 import ./request { Number, Refusal, Request }
 import ./spelling { nearest }
 import ./storage
+import ./times { read_clock }
 
 const changed_meanwhile = "Someone else has just changed this. Go back and look at it again."
 const missing = "The register is missing. Nothing can be saved or exported until it's back."
@@ -21,7 +23,10 @@ pub type Screen =
   | run(Number)
   | document(Number, Document)
 
-pub data Question { text: Text, change: Change }
+// An event isn't a change until the answer gives it its time.
+pub type Proposal = change(Change) | event(seen: Request, Event)
+
+pub data Question { text: Text, proposal: Proposal }
 
 pub type Dialog = form(Form) | confirm(Question)
 
@@ -217,5 +222,17 @@ pub fn App.save_form(edit self, confirmed: [Service] = []) -> Field? {
 }
 
 pub fn App.ask(edit self, text: Str, take change: Change) {
-  @dialog = :confirm(Question { text, change })
+  @dialog = :confirm(Question { text, proposal: :change(change) })
+}
+
+pub fn App.ask_to_record(edit self, text: Str, seen: Request, take event: Event) {
+  @dialog = :confirm(Question { text, proposal: :event(seen, event) })
+}
+
+pub fn App.agree_to(edit self, proposal: Proposal) {
+  @dialog = none
+  _ = match proposal {
+    :change(change) => @save(change)
+    :event(seen, event) => @save(:record(seen, event, read_clock()))
+  }
 }

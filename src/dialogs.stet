@@ -71,11 +71,7 @@ fn input(edit form: Form, field: Field) -> Bool {
 fn question_dialog(edit app: App, question: Question) {
   ui.dialog("question", "Are you sure?", width: :fixed(60), gap: 1, () => {
     ui.text(question.text)
-    if ui.is_pressed(:char('y'), help: "yes") {
-      app.dialog = none
-      _ = app.save(question.change)
-    }
-
+    if ui.is_pressed(:char('y'), help: "yes") { app.agree_to(question.proposal) }
     if ui.is_pressed(:char('n'), help: "no") or ui.is_pressed(:escape) { app.dialog = none }
     ui.key_help()
   })

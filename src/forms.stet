@@ -7,7 +7,7 @@ import ./plan {
 }
 import ./register { Change }
 import ./request { Approval, Request }
-import ./times { duration_text, hours_in_words, parse_duration, parse_time, typed_time }
+import ./times { duration_text, hours_in_words, parse_duration, parse_time, read_clock, typed_time }
 
 pub table Field   | label: Str       | hint: Str {
   title           | "Title"          | ""
@@ -26,6 +26,7 @@ pub table Field   | label: Str       | hint: Str {
   outside_work    | "Approved work"  | "it's approved work, not a freeze"
   booked_services | "Services"       | "leave blank for every service"
   approver        | "Approved by"    | "your name"
+  reason          | "Reason"         | "why you're backing out"
 }
 
 pub fn Field.is_checkbox(self) -> Bool { self is :irreversible | :outside_work }
@@ -37,6 +38,7 @@ pub type Subject =
   | step(Request, Size)
   | booking(Booking?)
   | approval(Request, around: List<Booking>)
+  | backing_out(Request)
 
 // A form has one checkbox at most.
 pub data Form { subject: Subject, typed: Map<Field, Text> = Map(), is_checked: Bool = false }
@@ -59,7 +61,7 @@ pub fn Form.new(take subject: Subject, local: Zone) -> Form {
       form.fill_span(booking.span, local)
       form.is_checked = booking.kind is :approved_work
     }
-    :details(none) | :new_step(_, _) | :booking(none) | :approval(_, _) => {}
+    :details(none) | :new_step(_, _) | :booking(none) | :approval(_, _) | :backing_out(_) => {}
   }
 
   form
@@ -96,6 +98,7 @@ pub fn Form.title(self) -> Text {
     :step(_, at) => "Step {at + 1}"
     :booking(_) => if @is_checked { "Approved work" } else { "Freeze" }
     :approval(request, _) => "Approve {request.name()}"
+    :backing_out(request) => "Start backing out of {request.name()}"
   }
 }
 
@@ -115,6 +118,7 @@ pub fn Form.fields(self) -> List<Field> {
     }
     :booking(_) => [:title, :outside_work, :start, :end, :booked_services]
     :approval(_, _) => [:approver]
+    :backing_out(_) => [:reason]
   }
 }
 
@@ -135,6 +139,7 @@ pub fn Form.change(self, local: Zone) -> Change {
     :booking(some(seen)) => :replace_booking(seen, @booking(local))
     :approval(seen, around) =>
       :act(seen, :approve(Approval { approver: @words(:approver), around }))
+    :backing_out(seen) => :record(seen, :back_out(@words(:reason)), read_clock())
   }
 }
 

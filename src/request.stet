@@ -85,10 +85,10 @@ pub table Refusal  | message: Str {
   has_begun        | "A request that's running or has ended can't be withdrawn."
   not_approved     | "Only an approved request can be run."
   has_ended        | "This request has ended, and nothing more can be recorded."
-  cannot_begin     | "No step can begin now. Follow the instruction."
+  cannot_begin     | "No step can begin now."
   cannot_pass      | "No step is waiting for its check."
   cannot_back_out  | "Only a running request can start backing out, and only once."
-  cannot_end       | "Backing out hasn't started."
+  cannot_end       | "This request isn't being backed out."
 }
 
 pub table refusal_of(event: Event) -> Refusal {

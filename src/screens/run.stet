@@ -5,10 +5,11 @@ import ../briefing { add_record, brief }
 import ../page { Line }
 import ../plan { Instant }
 import ../report { Report }
+import ../request { Refusal }
 import ../times { moment, moment_text, read_clock }
 import ../widgets { show_line }
 
-pub fn show(edit _app: App, report: Report) {
+pub fn show(edit app: App, report: Report) {
   _ = ui.every("clock", 1s)
   (request, clock) = (report.request, read_clock())
   ui.panel("Run {request.name()} {request.plan.title}", height: :fill, () => {
@@ -16,6 +17,8 @@ pub fn show(edit _app: App, report: Report) {
     ui.label(time_and_status(report, clock))
     instruction_and_record(report, clock)
   })
+
+  if request.status.approval() is not none { recording_keys(edit app, report, clock) }
 }
 
 fn time_and_status(report: Report, clock: Instant) -> Text {
@@ -33,4 +36,36 @@ fn instruction_and_record(report: Report, clock: Instant) {
   name = "{briefing.headline.text.cut(' ').0} {report.record.began.size}"
   lines = briefing.details.lines
   ui.scroll_list(name, lines.size, at => show_line(lines[at]))
+}
+
+// These only ask. The event is judged again at the answer, against the file.
+fn recording_keys(edit app: App, report: Report, clock: Instant) {
+  (request, record) = (report.request, report.record)
+  (steps, begun) = (request.plan.steps, record.began.size)
+
+  can_begin = report.register.instruction_for(request, clock) is some(given) and given.lets_begin()
+  if is_chosen(edit app, 'b', "begin", can_begin, :cannot_begin) {
+    app.ask_to_record("Begin step {begun + 1}, {steps[begun].title}?", request, :begin)
+  }
+
+  if is_chosen(edit app, 'p', "passed", record.can_add(:pass), :cannot_pass) {
+    question = "Has step {begun}, {steps[begun - 1].title}, passed its check?"
+    app.ask_to_record(question, request, :pass)
+  }
+
+  can_back_out = request.status.can_run() and record.can_back_out()
+  if is_chosen(edit app, 'o', "back out", can_back_out, :cannot_back_out) {
+    app.open_form(:backing_out(request))
+  }
+
+  if is_chosen(edit app, 'e', "end backing out", record.can_add(:end), :cannot_end) {
+    app.ask_to_record("Has every begun step of {request.name()} been backed out?", request, :end)
+  }
+}
+
+// A key that isn't allowed is left out of the help, and says why if it's pressed.
+fn is_chosen(edit app: App, key: Char, help: Str, is_allowed: Bool, refusal: Refusal) -> Bool {
+  if not ui.is_pressed(:char(key), help: if is_allowed { help } else { "" }) { return false }
+  if not is_allowed { app.warn(refusal.message) }
+  is_allowed
 }

@@ -1,8 +1,9 @@
 // These tests run the demo's change, on the night of Saturday 6 February 2027.
 import clock { FakeClock }
 import io
+import ../plan { Plan, Span }
 import ../record { Event }
-import ../samples { at, freeze, team_disk }
+import ../samples { at, freeze, step, team_disk }
 import ../users { User, colleague_saves, down, escape, saved_request, user_with_demo, words_of }
 
 with Fs, Disk, FileInfo, FileControl = team_disk(), Clock = FakeClock { ms: 0, frozen: true }
@@ -95,4 +96,189 @@ test "a new instruction shows from its top, though the last one was scrolled" {
   for expected in ["limit, Sun 02:00", "Step 4 Undo: Redeploy release 6", "Step 1 Undo: Reopen"] {
     expect screen.contains(expected)
   }
+}
+
+const refused = "No step can begin now."
+
+test "left open, it says WAIT, GO, BEHIND and CALL OFF, and b is judged at its answer" {
+  var user = on_run_screen()
+  early = user.at(21, 59, "b")
+  expect early.contains("WAIT until Sat 22:00") and early.contains(refused)
+  for minute in [0, 15] { expect user.at(22, minute).contains("GO by Sat 22:15") }
+  expect user.at(22, 16).contains("BEHIND by 1m")
+  expect user.at(23, 50).contains("BEHIND by 1h35m")
+
+  expect user.sees("b").contains("Begin step 1, Drain the payment queue?")
+  late = user.at(23, 51, "y")
+  expect late.contains("CALL OFF the change. Why Step 3's last start has passed.")
+  expect late.contains(refused) and saved_request().status is :approved(_)
+
+  expect user.sees("{escape}uyg").contains("Only an approved request can be run.")
+  expect saved_request().status is :draft
+}
+
+fn add_small_plan(start: Instant, end: Instant) {
+  steps: List<plan.Step> = [step("payments", 10, 5)]
+  colleague_saves(:add_request(Plan {
+    title: "Patch",
+    engineer: "Bo",
+    window: Span { start, end },
+    steps,
+  }))
+}
+
+fn approve_small_plan() {
+  expect newcomer_sees("{down}\rsvaCy\r").contains("approved by Cy")
+}
+
+// What someone who has just started the program sees after these keys.
+fn newcomer_sees(keys: Str = "") -> Text {
+  var newcomer = User.new()
+  newcomer.sees(keys)
+}
+
+test "a change that's done frees its services from that minute, and stays ON TIME" {
+  var user = on_run_screen()
+  add_small_plan(night(0, 20), night(1))
+  add_small_plan(night(0, 19), night(1))
+  expect user.at(22, 0, "by").contains("running, approved by Cy CHECK by Sun 03:50")
+  expect user.sees("{escape}u").contains("can't be withdrawn")
+  _ = user.press("yg")
+  for (hour, minute) in [(22, 25), (22, 55), (23, 55)] { _ = user.at(hour, minute, "pyby") }
+  expect newcomer_sees().contains("00:20 draft FAILS")
+
+  expect user.at(0, 20, "py").contains("done, approved by Cy ON TIME")
+  expect newcomer_sees().contains("done ON TIME") and newcomer_sees().contains("00:19 draft FAILS")
+  expect newcomer_sees("{down}\r").contains("PASSES Any one failed step can be recovered, with 20m")
+
+  _ = user.press("{escape}rx")
+  sheet = io.read_text("team/CR-1-run-sheet.txt")
+  expect sheet.contains("DO NOT RUN")
+  times = ["Sat 22:00", "Sat 22:25", "Sat 22:55", "Sat 23:55", "Sun 00:20"]
+  for done in 0..4 {
+    expect sheet.contains("Began {times[done]}   Checked {times[done + 1]}   [x] Pass")
+  }
+
+  approve_small_plan()
+  colleague_saves(:add_booking(freeze(night(18), night(8))))
+  expect newcomer_sees().contains("done ON TIME")
+}
+
+const audit = freeze(night(1, 30), night(2), ["ledger"])
+
+test "work that's ahead waits for a booking, and goes by its deadlines though the plan fails" {
+  var user = on_run_screen()
+  _ = user.at(22, 0, "by")
+  for minute in [10, 20] { _ = user.at(22, minute, "pyby") }
+  expect user.at(22, 50, "py")
+    .contains(`WAIT until Sat 23:00. For the approved work "Card switch patching"`)
+  expect user.at(23, 0).contains("GO by Sun 00:10")
+
+  colleague_saves(:add_booking(audit))
+  expect newcomer_sees().contains("running FAILS")
+  expect user.at(23, 0).contains("GO by Sat 23:40")
+  expect user.at(23, 41).contains("BACK OUT by Sun 00:20")
+}
+
+test "a freeze that fails the plan before it begins calls it off, even under the question" {
+  var user = on_run_screen()
+  _ = user.at(22, 0, "b")
+  colleague_saves(:add_booking(audit))
+  screen = user.sees("y")
+  expect screen.contains("CALL OFF the change. Why The plan fails.") and screen.contains(refused)
+}
+
+test "backing out needs a reason, lists the steps last first, and is judged by its limit" {
+  var user = on_run_screen()
+  colleague_records(as_planned[..5])
+  expect user.at(0, 10).contains("CHECK by Sun 00:50")
+  expect user.at(0, 11).contains("BACK OUT by Sun 00:50. Why Step 4's last start has passed.")
+  expect user.at(0, 55).contains("BACK OUT by Sun 00:50. We're 5m late. Why Step 4's last start")
+
+  expect user.sees("o \u{200b}\r").contains("Reason: it can't be blank.")
+  expect user.sees("\x15Balance is out\r").contains(
+    "BACKING OUT must be over by the limit, Sun 02:00. "
+      + "Step 3 Recover: Restore the snapshot, and reconcile (1h) "
+      + "Step 2 Undo: Nothing to undo (0m) Step 1 Undo: Reopen the queue (10m) Record"
+  )
+  expect user.sees("p").contains("No step is waiting") and user.sees("b").contains(refused)
+
+  (minute, outcome) = each((0, "ON TIME"), (5, "OVERRAN by 5m"))
+  expect user.at(2, minute, "ey").contains("backed out, approved by Cy {outcome}")
+  expect newcomer_sees().contains("backed out {outcome[..7]}")
+  for keys in ["\r", "\rv", "\rr"] { expect newcomer_sees(keys).contains(outcome) }
+  expect newcomer_sees("\rg")
+    .contains("Began Sun 00:55 Ended Sun 02:0{minute} Reason Balance is out")
+}
+
+test "a freeze between a step's early start and its planned one brings its deadline forward" {
+  var user = on_run_screen()
+  _ = user.at(22, 0, "by")
+  _ = user.at(22, 10, "pyby")
+  colleague_saves(:add_booking(freeze(night(22, 22), night(22, 25), ["ledger"])))
+  expect user.at(22, 11).contains("BACK OUT by Sat 22:12. Why")
+  expect user.sees(escape).contains("Snapshot the ledger Sat 22:25 Sat 21:42 Sat 22:12")
+}
+
+test "a request waits for one that's still running after its window" {
+  var ann = on_run_screen()
+  add_small_plan(night(4), night(5))
+  approve_small_plan()
+  _ = ann.at(22, 0, "by")
+
+  var bo = User.new()
+  expect bo.at(4, 0, "{down}\r").contains("PASSES")
+  screen = bo.sees("gb")
+  expect screen.contains("WAIT for CR-1") and screen.contains(refused)
+
+  _ = ann.at(4, 0, "oOut of time\r")
+  expect ann.at(4, 5, "ey").contains("OVERRAN by 5m")
+  expect bo.at(4, 5).contains("GO by Sun 04:40")
+}
+
+test "the second of two answers is refused, and a clock that's set back doesn't reorder the record" {
+  var ann = on_run_screen(), bo = User.new()
+  _ = ann.at(22, 0, "byp")
+  _ = bo.at(22, 0, "\rgp")
+  _ = ann.at(22, 25, "yby")
+  expect bo.at(22, 25, "y").contains("Someone else has just changed this.")
+  expect bo.sees().contains("Under way Step 2")
+
+  expect bo.at(22, 20, "py").contains("22:25 UTC (the clock says Sat 22:20)")
+  expect saved_request().status.record().passed == [night(22, 25), night(22, 25)]
+}
+
+test "a check that passes after its time to decide is ON TIME if it's within the limit" {
+  var user = on_run_screen()
+  colleague_records(as_planned)
+  expect user.at(0, 35).contains("CHECK by Sun 00:35")
+  expect user.at(0, 36).contains("BACK OUT by Sun 00:35. We're 1m late.")
+  expect user.at(0, 40, "py")
+    .contains("done, approved by Cy ON TIME It ended Sun 00:40, and its limit was Sun 02:00.")
+
+  ended = saved_request()
+  _ = user.press("bypyoAgain\rey")
+  expect saved_request() == ended
+}
+
+test "backing out is timed when its reason is given, and refused if a colleague recorded first" {
+  var user = on_run_screen()
+  _ = user.at(22, 0, "byoQueue is stuck")
+  colleague_records([(:pass, night(22, 5))])
+  for _ in 0..2 {
+    expect user.at(22, 6, "\r").contains("Someone else has just changed this.")
+  }
+
+  _ = user.press("{escape}oQueue is stuck")
+  expect user.at(22, 8, "\r").contains("Backing out Began Sat 22:08 Reason Queue is stuck")
+}
+
+test "nothing is recorded on a no, or when the save fails" {
+  var user = on_run_screen()
+  expect user.at(22, 0, "bnb{escape}").contains("Nothing has begun.")
+  Fs.free_bytes = 0
+  screen = user.sees("by")
+  expect screen.contains("Can't save") and screen.contains("Nothing has begun.")
+  Fs.free_bytes = 1 << 20
+  expect user.at(22, 1, "by").contains("Step 1 Began Sat 22:01")
 }
