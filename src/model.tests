@@ -2,6 +2,7 @@
 // program or its claims, and keeps its own record of the time that each approval granted.
 import random { Rng }
 import ./plan { Booking, Instant, Plan, Procedure, Reversal, Service, Span, Step }
+import ./record { Event }
 import ./register { Change, Register }
 import ./request { Action, Refusal }
 import ./samples { approval, freeze, overnight }
@@ -9,7 +10,30 @@ import ./samples { approval, freeze, overnight }
 // An approval grants each step a span of time.
 pub type Stage = draft | submitted | approved(granted: List<Span>)
 
-pub data Entry { plan: Plan, stage: Stage = :draft }
+// A request stays at the approved stage as it's run. `outcome` is set when it ends.
+pub data Entry {
+  plan: Plan,
+  stage: Stage = :draft,
+  log: List<(Event, Int)> = [],
+  outcome: Text? = none,
+}
+
+pub fn Entry.times_of(self, event: Event) -> List<Int> {
+  @log.filter(line => line.0 == event).map(line => line.1)
+}
+
+fn Entry.now(self, clock: Int) -> Int { max(clock, @log.map(line => line.1).max() else clock) }
+
+// The services of each step that it has begun, until it ends.
+fn Entry.services_in_hand(self) -> List<Service> {
+  if @outcome is not none { return [] }
+  @plan.steps[..@times_of(:begin).size].flat_map(step => step.services)
+}
+
+fn Entry.in_use_from(self, at: Size) -> Int {
+  planned = planned_start(@plan, at)
+  min(planned, @times_of(:begin).get(at) else planned)
+}
 
 // Requests are known by their positions, and none is deleted.
 pub data Model { calendar: List<Booking> = [], entries: List<Entry> = [] }
@@ -31,6 +55,7 @@ fn includes(span: Span, minute: Int) -> Bool { span.start <= minute < span.end }
 
 fn Entry.was_granted(self, service: Service, minute: Int) -> Bool {
   :approved(granted) = @stage else return false
+  if @outcome is not none and minute >= @now(0) { return false }
   for at, step in @plan.steps {
     if includes(granted[at], minute) and step.services.has(service) { return true }
   }
@@ -61,7 +86,7 @@ pub fn Model.is_open(self, index: Size, at: Size, minute: Int) -> Bool {
 pub fn Model.can_back_out(self, index: Size, count: Size, now: Int) -> Bool {
   plan = @entries[index].plan
   for at in 0..count {
-    for minute in planned_start(plan, at)..now + minutes_to_undo(plan.steps[..count]) {
+    for minute in @entries[index].in_use_from(at)..now + minutes_to_undo(plan.steps[..count]) {
       if not @is_open(index, at, minute) { return false }
     }
   }
@@ -97,7 +122,8 @@ pub fn Model.room(self, index: Size) -> List<Span> {
 }
 
 pub fn Model.verdict(self, index: Size) -> Str {
-  Entry { plan, stage } = @entries[index]
+  Entry { plan, stage, outcome, .. } = @entries[index]
+  if outcome is some(word) { return word }
   if plan.steps.is_empty() or plan.steps.any(step => step.reversal is :irreversible(none)) {
     return "INCOMPLETE"
   }
@@ -106,12 +132,65 @@ pub fn Model.verdict(self, index: Size) -> Str {
   if stage is :approved(granted) and granted != @room(index) { "CHANGED" } else { "PASSES" }
 }
 
+// The first of the ticket's instructions that applies, to a request that's approved or running.
+pub fn Model.instruction(self, index: Size, clock: Int) -> Str {
+  entry = @entries[index]
+  (steps, now) = (entry.plan.steps, entry.now(clock))
+  begun = entry.times_of(:begin).size
+  is_under_way = begun > entry.times_of(:pass).size
+  if entry.log.any(line => line.0 is :back_out(_)) { return "BACKING OUT" }
+
+  if begun == 0 and @verdict(index) == "FAILS" { return "CALL OFF" }
+  for at in begun..steps.size {
+    if not @can_back_out(index, at + 1, now + minutes_to_run(steps[at..at + 1])) {
+      return if begun == 0 { "CALL OFF" } else { "BACK OUT" }
+    }
+  }
+
+  if is_under_way {
+    return if @can_back_out(index, begun, now) { "CHECK" } else { "BACK OUT" }
+  }
+
+  for minute in now..planned_start(entry.plan, begun) {
+    if not @is_open(index, begun, minute) { return "WAIT" }
+  }
+
+  for position, other in @entries {
+    is_shared = other.services_in_hand().any(service => steps[begun].services.has(service))
+    if position != index and is_shared { return "WAIT" }
+  }
+
+  if @can_finish(index, begun, now) { "GO" } else { "BEHIND" }
+}
+
+fn Model.record(edit self, index: Size, event: Event, clock: Int) -> Bool {
+  entry = copy @entries[index]
+  if entry.stage is not :approved(_) or entry.outcome is not none { return false }
+  told = copy @instruction(index, clock)
+  (begun, now) = (entry.times_of(:begin).size, entry.now(clock))
+  is_fair = match event {
+    :begin => told is "GO" | "BEHIND"
+    :pass => entry.log.last() is some((:begin, _))
+    :back_out(_) => begun > 0 and told != "BACKING OUT"
+    :end => told == "BACKING OUT"
+  }
+
+  if not is_fair { return false }
+  @entries[index].log.push((event, now))
+  if event is :end or (event is :pass and begun == entry.plan.steps.size) {
+    is_in_time = @can_back_out(index, begun, now - minutes_to_undo(entry.plan.steps[..begun]))
+    @entries[index].outcome = if is_in_time { "ON TIME" } else { "OVERRAN" }
+  }
+
+  true
+}
+
 // Returns whether the change is accepted.
 fn Model.apply(edit self, change: Change) -> Bool {
   match change {
     :add_request(plan) => @entries.push(Entry { plan })
     :act(seen, action) => return @act(seen.number - 1, action)
-    :record(_, _, _) => panic("a history runs no request")
+    :record(seen, event, clock) => return @record(seen.number - 1, event, clock)
     :remove_request(_) => panic("a history deletes no request")
     :add_booking(booking) => @calendar.push(booking)
     :replace_booking(seen, replacement) => @calendar[@position(seen)] = replacement
@@ -137,7 +216,7 @@ fn Model.act(edit self, index: Size, action: Action) -> Bool {
     (:submit, :draft) if passes => @entries[index].stage = :submitted
     (:approve(given), :submitted) if passes and not is_same_person(given.approver, engineer) =>
       @entries[index].stage = :approved(@room(index))
-    (:withdraw, _) => @entries[index].stage = :draft
+    (:withdraw, _) if @entries[index].log.is_empty() => @entries[index].stage = :draft
     else => return false
   }
 
@@ -219,16 +298,56 @@ pub data Turn { change: Change, is_accepted: Bool, is_fair: Bool, register: Regi
 // Tries the same drawn changes on a register and on the model, in the hour after `from`.
 pub fn history(seed: u64, from: Instant) -> List<Turn> {
   var rng = random.new(seed), register = Register.new(), model = Model {}
-  List.filled_by(60, _ => {
-    change = draw_change(edit rng, from, register)
-    is_accepted = {
-      register.apply(change)
-      true
-    } catch Refusal(_) {
-      false
+  List.filled_by(
+    60,
+    _ => take_turn(edit register, edit model, draw_change(edit rng, from, register)),
+  )
+}
+
+fn take_turn(edit register: Register, edit model: Model, take change: Change) -> Turn {
+  is_accepted = {
+    register.apply(change)
+    true
+  } catch Refusal(_) {
+    false
+  }
+
+  is_fair = model.apply(change)
+  Turn { change, is_accepted, is_fair, register, model }
+}
+
+// Goes on from a history through that hour, running its requests by a clock that's sometimes set
+// back. Each turn comes with the clock's time.
+pub fn night_of(seed: u64, from: Instant) -> List<(Turn, Instant)> {
+  evening = history(seed, from).last() else panic("a history has turns")
+  var rng = random.new(~seed), register = copy evening.register, model = copy evening.model
+
+  // A history leaves few requests approved, and so they would seldom meet.
+  for index in 0..register.requests.size {
+    for _ in 0..8 {
+      if register.requests[index].status is :approved(_) { break }
+      for action in [Action.withdraw, :revise(draw_plan(edit rng, from)), :submit] {
+        _ = take_turn(edit register, edit model, :act(register.requests[index], action))
+      }
+
+      _ = take_turn(edit register, edit model, approval(register, index + 1))
+    }
+  }
+
+  List.filled_by(150, count => {
+    clock = Instant(from + count / 3 - if rng.below(8) == 0 { rng.below(9) } else { 0 })
+    event: Event = match rng.below(12) {
+      0..=5 => :begin
+      6..=9 => :pass
+      10 => :back_out("It broke")
+      else => :end
     }
 
-    is_fair = model.apply(change)
-    Turn { change, is_accepted, is_fair, register, model }
+    change: Change = match rng.choice(register.requests) {
+      some(seen) if rng.below(4) > 0 => :record(seen, event, clock)
+      else => draw_change(edit rng, from, register)
+    }
+
+    (take_turn(edit register, edit model, change), clock)
   })
 }

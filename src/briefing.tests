@@ -1,0 +1,54 @@
+// These tests hold drawn nights against the model.
+import zone { Zone }
+import ./model { Turn, minutes_to_run, minutes_to_undo, night_of }
+import ./samples { at }
+
+fn headline(turn: Turn, index: Size, clock: Instant) -> Text {
+  register = turn.register
+  brief(Report.new(register, register.requests[index], Zone.new_utc()), clock).headline.text
+}
+
+test "each instruction, record and outcome is the model's" (seed: u64) {
+  set_time_limit(120s)
+  for (turn, clock) in night_of(seed, at(23, 30)) {
+    expect turn.is_accepted == turn.is_fair and turn.register.inconsistency() is none
+    for index, entry in turn.model.entries {
+      request = turn.register.requests[index]
+      utc = Zone.new_utc()
+      report = Report.new(turn.register, request, utc)
+      expect report.verdict().0 == turn.model.verdict(index)
+      if entry.stage is not :approved(_) { continue }
+
+      expected: Text = entry.outcome else turn.model.instruction(index, clock)
+      expect headline(turn, index, clock).starts_with("{expected} ")
+      expect report.record.began.map(time => Int(time)) == entry.times_of(:begin)
+      expect report.record.passed.map(time => Int(time)) == entry.times_of(:pass)
+    }
+  }
+}
+
+test "a step that begins could fail, and be backed out with every minute free" (seed: u64) {
+  for (turn, _) in night_of(seed, at(23, 30)) {
+    :record(seen, :begin, _) = turn.change else continue
+    if not turn.is_accepted { continue }
+    began = turn.register.requests[seen.number - 1].status.record().began
+    (last, steps) = (began.size - 1, seen.plan.steps[..began.size])
+    recovered = began[last] + minutes_to_run(steps[last..]) + minutes_to_undo(steps)
+    for step, start in began {
+      for minute in start..recovered { expect turn.model.is_open(seen.number - 1, step, minute) }
+    }
+  }
+}
+
+test "drawn nights have every instruction and outcome" {
+  set_time_limit(120s)
+  var headlines = List<Text>()
+  for seed in 0..60 {
+    for (turn, clock) in night_of(u64(seed), at(23, 30)) {
+      for index in 0..turn.register.requests.size { headlines.push(headline(turn, index, clock)) }
+    }
+  }
+
+  kinds = "BACKING OUT,CALL OFF,BACK OUT,CHECK,WAIT until,WAIT for,BEHIND,GO,ON TIME,OVERRAN"
+  for kind in kinds.split(',') { expect headlines.count(text => text.starts_with(kind)) >= 20 }
+}
