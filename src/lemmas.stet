@@ -1,8 +1,8 @@
 // Facts about a plan and its bookings, which the proofs about the register rest on.
-import ./plan { Booking, Plan, Step }
+import ./plan { Booking, Instant, Plan, Step }
 import ./rules {
-  applies_to, fits, is_booked, is_clear, is_complete, may_run_until, may_use, needs, time_after,
-  undo_time,
+  applies_to, fits, held_from, is_booked, is_clear, is_complete, may_run_until, may_use, needs,
+  time_after, undo_time, waits_for_bookings,
 }
 import ./schedule { Timing, is_right, limits_are_exact, work_out }
 
@@ -92,54 +92,57 @@ proof fn steps_take_time(plan: Plan, at: Size, failed: Size) {
   claim undo_time(plan, failed + 1) >= 0
 }
 
-pub spec fn needs_only_free_minutes(plan: Plan, bookings: [Booking]) -> Bool {
+pub spec fn needs_only_free_minutes(plan: Plan, bookings: [Booking], began: [Instant]) -> Bool {
   every at, step in plan.steps {
     every minute: Int {
-      if needs(plan, at, minute, []) {
+      if needs(plan, at, minute, began) {
         plan.window.start <= minute < plan.window.end and not is_booked(step, bookings, minute)
       }
     }
   }
 }
 
-pub proof fn fits_minute_by_minute(plan: Plan, bookings: [Booking]) {
-  claim fits(plan, bookings, []) == (is_complete(plan) and needs_only_free_minutes(plan, bookings))
+pub proof fn fits_minute_by_minute(plan: Plan, bookings: [Booking], began: [Instant]) {
+  require every start in began { plan.window.start <= start }
 
-  if is_complete(plan) and needs_only_free_minutes(plan, bookings) {
+  claim fits(plan, bookings, began)
+    == (is_complete(plan) and needs_only_free_minutes(plan, bookings, began))
+
+  if is_complete(plan) and needs_only_free_minutes(plan, bookings, began) {
     prove every failed in 0..plan.steps.size {
       may_run_until(
         plan,
         bookings,
         failed + 1,
         time_after(plan, failed + 1) + undo_time(plan, failed + 1),
-        [],
+        began,
       )
     } by {
-      recovery_fits(plan, bookings, failed)
+      recovery_fits(plan, bookings, began, failed)
     }
   }
 }
 
-proof fn recovery_fits(plan: Plan, bookings: [Booking], failed: Size) {
-  require failed < plan.steps.size, needs_only_free_minutes(plan, bookings)
+proof fn recovery_fits(plan: Plan, bookings: [Booking], began: [Instant], failed: Size) {
+  require failed < plan.steps.size, needs_only_free_minutes(plan, bookings, began)
 
   claim may_run_until(
     plan,
     bookings,
     failed + 1,
     time_after(plan, failed + 1) + undo_time(plan, failed + 1),
-    [],
+    began,
   )
 
   recovered = time_after(plan, failed + 1) + undo_time(plan, failed + 1)
   prove recovered <= plan.window.end by {
-    prove needs(plan, 0, min(recovered - 1, plan.window.end), [])
+    prove needs(plan, 0, min(recovered - 1, plan.window.end), began)
   }
 
   prove every at in 0..=failed {
-    is_clear(plan.steps[at], bookings, time_after(plan, at), recovered)
+    is_clear(plan.steps[at], bookings, held_from(plan, at, began), recovered)
   } by {
-    clear_means_no_booked_minute(plan.steps[at], bookings, time_after(plan, at), recovered)
+    clear_means_no_booked_minute(plan.steps[at], bookings, held_from(plan, at, began), recovered)
   }
 }
 
@@ -159,7 +162,7 @@ proof fn free_time_still_fits(plan: Plan, then: [Booking], now: [Booking]) {
 
   claim fits(plan, now, [])
 
-  fits_minute_by_minute(plan, now)
+  fits_minute_by_minute(plan, now, [])
   prove every at in 0..plan.steps.size {
     every minute: Int {
       if needs(plan, at, minute, []) { may_use(plan, then, at, minute) }
@@ -258,4 +261,12 @@ pub proof fn clear_bookings_move_no_deadline(
   free_time_still_fits(plan, then, now)
   free_time_is_kept(plan, then, now)  // No time is lost,
   free_time_is_kept(plan, now, then)  // and none is gained.
+}
+
+// A step that waits for its "not before" takes no booked time by beginning early.
+pub proof fn beginning_still_fits(plan: Plan, bookings: [Booking], began: [Instant], now: Instant) {
+  require fits(plan, bookings, began), began.size < plan.steps.size
+  require waits_for_bookings(plan.steps[began.size], bookings, time_after(plan, began.size), now)
+
+  claim fits(plan, bookings, began + [now])
 }

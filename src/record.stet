@@ -84,6 +84,7 @@ pub fn Record.add(edit self, event: Event, clock: Instant) {
 
   claim @is_result_of(old self, event, (old self).now(clock))
 
+  proof is_in_order_up_to(self, @began.size)
   now = @now(clock)
   match event {
     :begin => @began.push(now)
@@ -94,4 +95,14 @@ pub fn Record.add(edit self, event: Event, clock: Instant) {
       out.ended = now
     }
   }
+}
+
+proof fn is_in_order_up_to(record: Record, count: Size) {
+  require count <= record.began.size
+
+  claim every at in 0..count - 1 {
+    record.began[at] <= record.passed[at] <= record.began[count - 1]
+  }
+
+  if count > 1 { is_in_order_up_to(record, count - 1) }
 }

@@ -1,9 +1,9 @@
 // Every request, and the calendar of freezes and outside work, which a team shares.
-part register_rules
+part register_lemmas, register_rules
 
 import json { Json }
 import ./instruction { Instruction }
-import ./lemmas { around_keeps_bookings, fits_minute_by_minute }
+import ./lemmas { around_keeps_bookings, beginning_still_fits, fits_minute_by_minute }
 import ./plan { Booking, Instant, Plan, Service, Step }
 import ./record { Event }
 import ./request { Action, Number, Refusal, Request }
@@ -120,7 +120,7 @@ pub fn Register.bookings_for(self, request: Request) -> List<Booking> {
   }
 
   claim fits(request.plan, result, request.status.record().began) == @has_room_for(request) by {
-    fits_minute_by_minute(request.plan, result)
+    fits_minute_by_minute(request.plan, result, request.status.record().began)
   }
 
   if request.status is :ended(_, _, around) { return around }
@@ -228,7 +228,7 @@ pub fn Register.apply(edit self, change: Change) {
     if was.status is :ended(_, _, _) { @requests.has(was) }
   }
 
-  claim if (old self).is_consistent() and (old self).keeps_runs_apart() { @keeps_runs_apart() }
+  claim if (old self).keeps_runs_apart() { @keeps_runs_apart() }
 
   match change {
     :add_request(plan) => {
@@ -255,6 +255,14 @@ pub fn Register.apply(edit self, change: Change) {
       at = position_of(seen, @requests)
       (bookings, is_held_up) = (@bookings_for(seen), not @holding_up(seen).is_empty())
       @requests[at].record_event(event, clock, bookings, is_held_up)
+      proof recording_keeps_to_approval(seen, @requests[at], event, clock, bookings)
+      prove every other in old @requests {
+        if other.number != seen.number and not collide(seen, other) {
+          not collide(@requests[at], other) and not collide(other, @requests[at])
+        }
+      } by {
+        recording_makes_no_collision(old self, seen, @requests[at], event, clock, other)
+      }
     }
     :remove_request(seen) => {
       at = position_of(seen, @requests)

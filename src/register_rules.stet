@@ -8,10 +8,14 @@ pub spec fn Register.is_consistent(self) -> Bool {
   every at, request in @requests {
     request.number < @next_number
       and (every earlier in 0..at { @requests[earlier].number < request.number })
-      and if request.status.approval() is some(approval) {
-        fits(request.plan, approval.around, [])
-          and fits(request.plan, approval.around, request.status.record().began)
-      }
+      and fits_its_approval(request)
+  }
+}
+
+pub spec fn fits_its_approval(request: Request) -> Bool {
+  if request.status.approval() is some(approval) {
+    fits(request.plan, approval.around, [])
+      and fits(request.plan, approval.around, request.status.record().began)
   }
 }
 
@@ -61,20 +65,20 @@ pub spec fn Register.accepts(self, request: Request, event: Event, clock: Instan
   request.accepts(event, clock, @bookings_for(request), @holds_up(request))
 }
 
-// Whether no two running requests have begun steps on the same service.
-pub spec fn Register.keeps_runs_apart(self) -> Bool {
-  every one in @requests {
-    every other in @requests {
-      if one.number != other.number
-          and one.status is :running(_, ours)
-          and other.status is :running(_, theirs) {
-        every this in 0..ours.began.size {
-          every that in 0..theirs.began.size {
-            not share_a_service(one.plan.steps[this], other.plan.steps[that])
-          }
-        }
+// Whether both are running, and have begun steps on the same service.
+pub spec fn collide(one: Request, other: Request) -> Bool {
+  one.status is :running(_, ours)
+    and other.status is :running(_, theirs)
+    and any this in 0..ours.began.size {
+      any that in 0..theirs.began.size {
+        share_a_service(one.plan.steps[this], other.plan.steps[that])
       }
     }
+}
+
+pub spec fn Register.keeps_runs_apart(self) -> Bool {
+  every one in @requests {
+    every other in @requests { one.number == other.number or not collide(one, other) }
   }
 }
 

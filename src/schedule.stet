@@ -75,9 +75,12 @@ pub fn Schedule.limits(self) -> List<(Instant, Instant)> {
 fn free_time(window: Span, step: Step, start: Int, bookings: [Booking]) -> (Limit, Limit) {
   claim window.start <= result.0.at <= max(start, window.start) and result.1.at <= window.end
   claim is_clear(step, bookings, result.0.at, result.1.at)
+  claim is_clear(step, bookings, start, result.1.at)
   claim result.1.at == window.end or not is_clear(step, bookings, start, result.1.at + 1)
   claim result.0.at == window.start or not is_clear(step, bookings, result.0.at - 1, result.0.at)
   claim waits_for_bookings(step, bookings, start, result.0.at)
+  claim result.0.at == window.start
+    or not waits_for_bookings(step, bookings, start, result.0.at - 1)
   claim (result.0.booking is none) == (result.0.at == window.start)
 
   var from = Limit { at: window.start }, until = Limit { at: window.end }
@@ -114,6 +117,13 @@ pub spec fn is_right(
     and is_clear(plan.steps[at], bookings, timing.earliest.at, timing.cutoff.at)
     and not may_begin_early(plan, bookings, at, timing.earliest.at - 1)
     and waits_for_bookings(plan.steps[at], bookings, held_from(plan, at, began), timing.earliest.at)
+    and (timing.earliest.at == plan.window.start
+      or not waits_for_bookings(
+        plan.steps[at],
+        bookings,
+        held_from(plan, at, began),
+        timing.earliest.at - 1,
+      ))
     and (timing.earliest.booking is none) == (timing.earliest.at == plan.window.start)
 }
 
@@ -143,7 +153,9 @@ pub fn work_out(plan: Plan, bookings: [Booking], began: [Instant] = []) -> Sched
     recovery += way_back.minutes
 
     held = if at < began.size { min(start, began[at]) } else { start }
+    prove held == held_from(plan, at, began)
     (earliest, until) = free_time(plan.window, step, held, bookings)
+    prove is_clear(step, bookings, held, until.at)
 
     // Backing out goes through the earlier steps' services too, so their cutoff still applies.
     if until.at < cutoff.at { cutoff = until }
