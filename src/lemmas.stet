@@ -33,24 +33,35 @@ pub proof fn around_keeps_bookings(plan: Plan, then: [Booking], now: [Booking]) 
   claim keeps_bookings(plan, then, now)
 }
 
-pub proof fn fewer_bookings_still_fit(plan: Plan, then: [Booking], now: [Booking]) {
-  require fits(plan, now, []), keeps_bookings(plan, then, now)
+pub proof fn fewer_bookings_still_fit(
+  plan: Plan,
+  then: [Booking],
+  now: [Booking],
+  began: [Instant],
+) {
+  require fits(plan, now, began), keeps_bookings(plan, then, now)
+  require every start in began { plan.window.start <= start }
 
-  claim fits(plan, then, [])
+  claim fits(plan, then, began)
 }
 
-pub proof fn more_bookings_only_tighten(plan: Plan, then: [Booking], now: [Booking]) {
-  require fits(plan, then, []), keeps_bookings(plan, then, now)
+pub proof fn more_bookings_only_tighten(
+  plan: Plan,
+  then: [Booking],
+  now: [Booking],
+  began: [Instant],
+) {
+  require fits(plan, then, []), fits(plan, then, began), keeps_bookings(plan, then, now)
 
-  claim if work_out(plan, now) is :timed(these) and work_out(plan, then) is :timed(those) {
+  claim if work_out(plan, now, began) is :timed(these) and work_out(plan, then) is :timed(those) {
     is_within(these, those)
   }
 
-  if work_out(plan, now) is :timed(these) and work_out(plan, then) is :timed(those) {
+  if work_out(plan, now, began) is :timed(these) and work_out(plan, then) is :timed(those) {
     prove every at in 0..plan.steps.size {
       these[at].cutoff.at <= those[at].cutoff.at and these[at].earliest.at >= those[at].earliest.at
     } by {
-      step_only_tightens(plan, then, now, at, those[at], these[at])
+      step_only_tightens(plan, then, now, began, at, those[at], these[at])
     }
   }
 }
@@ -59,12 +70,13 @@ proof fn step_only_tightens(
   plan: Plan,
   then: [Booking],
   now: [Booking],
+  began: [Instant],
   at: Size,
   that: Timing,
   this: Timing,
 ) {
-  require fits(plan, then, []), keeps_bookings(plan, then, now)
-  require is_right(that, plan, then, at, []), is_right(this, plan, now, at, [])
+  require fits(plan, then, []), fits(plan, then, began), keeps_bookings(plan, then, now)
+  require is_right(that, plan, then, at, []), is_right(this, plan, now, at, began)
 
   claim this.cutoff.at <= that.cutoff.at and this.earliest.at >= that.earliest.at
 
@@ -180,17 +192,40 @@ proof fn may_use_what_it_needs(plan: Plan, bookings: [Booking], at: Size) {
   }
 }
 
-proof fn free_time_is_kept(plan: Plan, then: [Booking], now: [Booking]) {
-  require fits(plan, then, []), fits(plan, now, []), leave_its_time_free(plan, now, then)
+proof fn early_starts_only_hinder(plan: Plan, bookings: [Booking], began: [Instant]) {
+  require fits(plan, bookings, began)
 
-  claim if work_out(plan, now) is :timed(these) and work_out(plan, then) is :timed(those) {
+  claim fits(plan, bookings, [])
+}
+
+// If a plan still fits, its early starts have made no difference to it.
+proof fn early_start_moves_no_limit(
+  plan: Plan,
+  bookings: [Booking],
+  began: [Instant],
+  at: Size,
+  timing: Timing,
+) {
+  require fits(plan, bookings, began), is_right(timing, plan, bookings, at, began)
+
+  claim is_right(timing, plan, bookings, at, [])
+}
+
+proof fn free_time_is_kept(plan: Plan, then: [Booking], now: [Booking], began: [Instant]) {
+  require fits(plan, then, []), fits(plan, now, []), leave_its_time_free(plan, now, then)
+  require fits(plan, then, began), fits(plan, now, began)
+
+  claim if work_out(plan, now, began) is :timed(these)
+      and work_out(plan, then, began) is :timed(those) {
     is_within(those, these)
   }
 
-  if work_out(plan, now) is :timed(these) and work_out(plan, then) is :timed(those) {
+  if work_out(plan, now, began) is :timed(these) and work_out(plan, then, began) is :timed(those) {
     prove every at in 0..plan.steps.size {
       those[at].cutoff.at <= these[at].cutoff.at and those[at].earliest.at >= these[at].earliest.at
     } by {
+      early_start_moves_no_limit(plan, then, began, at, those[at])
+      early_start_moves_no_limit(plan, now, began, at, these[at])
       step_keeps_its_time(plan, then, now, at, those[at], these[at])
     }
   }
@@ -234,8 +269,10 @@ pub proof fn clear_bookings_move_no_deadline(
   around: [Booking],
   then: [Booking],
   now: [Booking],
+  began: [Instant],
 ) {
-  require fits(plan, then, []), every booking in around { then.has(booking) }
+  require fits(plan, then, began), every booking in around { then.has(booking) }
+  require every start in began { plan.window.start <= start }
   require every at, step in plan.steps {
     every minute in plan.window.start..plan.window.end {
       (if is_booked(step, then, minute) { is_booked(step, now, minute) })
@@ -245,11 +282,13 @@ pub proof fn clear_bookings_move_no_deadline(
     }
   }
 
-  claim fits(plan, now, [])
-  claim if work_out(plan, now) is :timed(these) and work_out(plan, then) is :timed(those) {
+  claim fits(plan, now, began)
+  claim if work_out(plan, now, began) is :timed(these)
+      and work_out(plan, then, began) is :timed(those) {
     is_within(those, these) and is_within(these, those)
   }
 
+  early_starts_only_hinder(plan, then, began)
   prove every at in 0..plan.steps.size {
     every minute: Int {
       if may_use(plan, then, at, minute) { may_use(plan, around, at, minute) }
@@ -259,8 +298,18 @@ pub proof fn clear_bookings_move_no_deadline(
   prove leave_its_time_free(plan, then, now)  // The new bookings keep off the time that it had.
 
   free_time_still_fits(plan, then, now)
-  free_time_is_kept(plan, then, now)  // No time is lost,
-  free_time_is_kept(plan, now, then)  // and none is gained.
+
+  // What a step needs by beginning early is among those minutes too.
+  prove every at in 0..plan.steps.size {
+    every minute: Int {
+      if needs(plan, at, minute, began) { may_use(plan, around, at, minute) }
+    }
+  }
+
+  fits_minute_by_minute(plan, then, began)
+  fits_minute_by_minute(plan, now, began)
+  free_time_is_kept(plan, then, now, began)  // No time is lost,
+  free_time_is_kept(plan, now, then, began)  // and none is gained.
 }
 
 // A step that waits for its "not before" takes no booked time by beginning early.

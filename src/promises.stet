@@ -1,16 +1,18 @@
 // What engineers and approvers can count on, from one state of the register to another.
+import ./instruction { beginning_is_safe }
 import ./lemmas {
   around_keeps_bookings, fewer_bookings_still_fit, is_within, more_bookings_only_tighten,
   clear_bookings_move_no_deadline,
 }
-import ./register { Change, Register }
+import ./plan { Instant }
+import ./register { Change, Register, fits_its_approval }
 import ./request { Request }
-import ./rules { fits, may_use }
+import ./rules { can_fail_safely, fits, may_use }
 
 // The review page was drawn from `drawn`, and the approval was accepted by `current`. Whatever
 // happened in between, the page passed and had the very limits that were approved.
 pub proof fn approver_saw_the_limits(drawn: Register, current: Register, seen: Request) {
-  require fits(seen.plan, current.bookings_for(seen), [])
+  require not seen.status.has_begun(), fits(seen.plan, current.bookings_for(seen), [])
   require seen.plan.bookings_around(drawn.bookings_for(seen))
     == seen.plan.bookings_around(current.bookings_for(seen))
 
@@ -23,21 +25,23 @@ pub proof fn approver_saw_the_limits(drawn: Register, current: Register, seen: R
   (then, now) = (drawn.bookings_for(seen), current.bookings_for(seen))
   around_keeps_bookings(seen.plan, then, now)  // No booking that counts was lifted,
   around_keeps_bookings(seen.plan, now, then)  // and none was added.
-  fewer_bookings_still_fit(seen.plan, then, now)
-  more_bookings_only_tighten(seen.plan, then, now)  // So no limit is later than was shown,
-  more_bookings_only_tighten(seen.plan, now, then)  // and none is earlier.
+  fewer_bookings_still_fit(seen.plan, then, now, [])
+  more_bookings_only_tighten(seen.plan, then, now, [])  // So no limit is later than was shown,
+  more_bookings_only_tighten(seen.plan, now, then, [])  // and none is earlier.
 }
 
-// Whatever the register holds later, an approved request has no deadline that's later than it was
-// at approval.
+// Whatever the register holds later, an approved or running request has no deadline that's later
+// than it was at approval.
 pub proof fn deadlines_never_get_later(
   current: Register,
   seen: Request,
   later: Register,
   approved: Request,
 ) {
+  require not seen.status.has_begun()
   require approved.plan == seen.plan and fits(seen.plan, current.bookings_for(seen), [])
-  require approved.status is :approved(approval)
+  require if approved.status.has_begun() { fits_its_approval(approved) }
+  require approved.status is :approved(approval) | :running(approval, _)
     and approval.around == seen.plan.bookings_around(current.bookings_for(seen))
 
   claim if later.schedule_for(approved) is :timed(these)
@@ -47,7 +51,13 @@ pub proof fn deadlines_never_get_later(
 
   (then, now) = (current.bookings_for(seen), later.bookings_for(approved))
   around_keeps_bookings(seen.plan, then, now)
-  more_bookings_only_tighten(seen.plan, then, now)
+  (around, began) = (seen.plan.bookings_around(then), approved.status.record().began)
+  if approved.status.has_begun() {
+    around_keeps_bookings(seen.plan, then, around)
+    fewer_bookings_still_fit(seen.plan, then, around, began)
+  }
+
+  more_bookings_only_tighten(seen.plan, then, now, began)
 }
 
 // The harm to rule out: two run sheets let two engineers change one service in the same minute.
@@ -61,11 +71,14 @@ pub proof fn no_minute_is_given_twice(
 ) {
   require before.requests.has(mine) and mine.number != seen.number and theirs.plan == seen.plan
   require theirs.status is :approved(approval) and before.is_summed_up_by(seen, approval.around)
+  require not seen.status.has_begun()
 
-  claim if mine.status is :approved(kept) {
+  claim if mine.status.approval() is some(kept) {
     every at, step in mine.plan.steps {
       every minute: Int {
-        not (may_use(mine.plan, kept.around, at, minute) and theirs.holds(step, minute))
+        is_given_up = mine.status.ended_at() is some(ended) and ended <= minute
+        is_given_up
+          or not (may_use(mine.plan, kept.around, at, minute) and theirs.holds(step, minute))
       }
     }
   }
@@ -80,8 +93,8 @@ pub proof fn no_minute_is_given_twice(
   }
 }
 
-// If my approved plan passed before someone else's was approved, it passes afterward, with the
-// same deadlines.
+// If my approved or running plan passed before someone else's was approved, it passes afterward,
+// with the same deadlines.
 pub proof fn approval_takes_no_time(
   before: Register,
   change: Change,
@@ -93,7 +106,7 @@ pub proof fn approval_takes_no_time(
     and seen.status is :submitted
     and seen.number != mine.number
     and before.is_summed_up_by(seen, approval.around)
-  require before.requests.has(mine) and mine.status is :approved(_) and before.has_room_for(mine)
+  require before.requests.has(mine) and mine.status.can_run() and before.has_room_for(mine)
 
   claim if before.schedule_for(mine) is :timed(those)
       and after.schedule_for(mine) is :timed(these) {
@@ -101,11 +114,26 @@ pub proof fn approval_takes_no_time(
   }
 
   :act(seen, _) = change else return
-  :approved(kept) = mine.status else return
+  kept = mine.status.approval() else return
   position = before.requests.find(seen) else return
   theirs = after.requests[position]
   no_minute_is_given_twice(before, seen, theirs, mine)
 
   (then, now) = (before.bookings_for(mine), after.bookings_for(mine))
-  clear_bookings_move_no_deadline(mine.plan, kept.around, then, now)
+  clear_bookings_move_no_deadline(mine.plan, kept.around, then, now, mine.status.record().began)
+}
+
+// I'm never told GO or BEHIND, or allowed to begin a step, unless it could fail its check and still
+// be backed out in time.
+pub proof fn every_step_can_be_backed_out(register: Register, mine: Request, clock: Instant) {
+  claim if register.allows(:record(mine, :begin, clock))
+      or register.instruction_for(mine, clock) is some(:go(_) | :behind(_)) {
+    record = mine.status.record()
+    can_fail_safely(mine.plan, register.bookings_for(mine), record.began, record.now(clock))
+  }
+
+  if register.accepts(mine, :begin, clock) {
+    record = mine.status.record()
+    beginning_is_safe(mine.plan, register.bookings_for(mine), record.began, record.now(clock))
+  }
 }

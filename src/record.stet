@@ -45,8 +45,22 @@ pub fn Record.last_time(self) -> Instant? {
   if @began.size > @passed.size { @began.last() } else { @passed.last() }
 }
 
+pub spec fn Record.has_time(self, time: Instant) -> Bool {
+  @began.has(time)
+    or @passed.has(time)
+    or (@backing_out is some(out) and (out.began == time or out.ended == time))
+}
+
 // If the clock is behind the last record, that record's time counts as now.
-pub fn Record.now(self, clock: Instant) -> Instant { max(clock, @last_time() else clock) }
+pub fn Record.now(self, clock: Instant) -> Instant {
+  claim result >= clock and (result == clock or @has_time(result))
+  claim every time: Instant {
+    if @has_time(time) { time <= result }
+  }
+
+  proof is_in_order_up_to(self, @began.size)
+  max(clock, @last_time() else clock)
+}
 
 pub fn Record.has_step_under_way(self) -> Bool {
   @backing_out is none and @began.size > @passed.size
@@ -84,7 +98,6 @@ pub fn Record.add(edit self, event: Event, clock: Instant) {
 
   claim @is_result_of(old self, event, (old self).now(clock))
 
-  proof is_in_order_up_to(self, @began.size)
   now = @now(clock)
   match event {
     :begin => @began.push(now)
