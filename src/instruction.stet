@@ -49,7 +49,6 @@ fn first_missed(timings: [Timing], next: Size, now: Instant) -> Size? {
   var missed: Size? = none, soonest: Int = now
   for at in next..timings.size {
     invariant (missed is none) == (soonest == now) and soonest <= now
-    invariant (missed is none) == every done in next..at { now <= timings[done].last_start() }
 
     last_start = timings[at].last_start()
     if last_start < soonest { (missed, soonest) = (at, last_start) }

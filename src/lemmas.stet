@@ -224,8 +224,8 @@ proof fn free_time_is_kept(plan: Plan, then: [Booking], now: [Booking], began: [
     prove every at in 0..plan.steps.size {
       those[at].cutoff.at <= these[at].cutoff.at and those[at].earliest.at >= these[at].earliest.at
     } by {
-      early_start_moves_no_limit(plan, then, began, at, those[at])
-      early_start_moves_no_limit(plan, now, began, at, these[at])
+      early_start_moves_no_limit(plan, then, began, at, those[at])  // Neither then,
+      early_start_moves_no_limit(plan, now, began, at, these[at])   // nor now.
       step_keeps_its_time(plan, then, now, at, those[at], these[at])
     }
   }
@@ -244,8 +244,6 @@ proof fn step_keeps_its_time(
 
   claim that.cutoff.at <= this.cutoff.at and that.earliest.at >= this.earliest.at
 
-  prove that.start < that.cutoff.at and this.start < this.cutoff.at
-
   limits_are_exact(that, plan, then, at)
   if that.earliest.at < this.earliest.at {
     prove is_booked(plan.steps[at], now, this.earliest.at - 1)
@@ -254,7 +252,6 @@ proof fn step_keeps_its_time(
   if this.cutoff.at < that.cutoff.at {
     prove every earlier in 0..=at { may_use(plan, then, earlier, this.cutoff.at) } by {
       steps_take_time(plan, earlier, at)
-      may_use_what_it_needs(plan, then, earlier)
       prove time_after(plan, earlier) <= this.cutoff.at
     }
 
