@@ -282,3 +282,26 @@ test "nothing is recorded on a no, or when the save fails" {
   Fs.free_bytes = 1 << 20
   expect user.at(22, 1, "by").contains("Step 1 Began Sat 22:01")
 }
+
+type FewMoves = List<(Bool, u8, i8)> where it.size <= 20
+
+test "whatever two people press, on any screen size and as the clock jumps, no record is lost" (
+  moves: FewMoves,
+  columns: u8,
+  rows: u8,
+) {
+  set_time_limit(120s)
+  var users = [on_run_screen(), User.new((Int(columns), Int(rows) % 30))]
+  _ = users[0].at(22, 0, "by")
+  _ = users[1].press("\rg")
+  keys = ["b", "p", "e", "y", "by", "py", "ey", "oStuck\r", "{escape}uyg"]
+  for (is_first, choice, minutes) in moves {
+    was = saved_request().status.record()
+    Clock.ms += Int(minutes) * 1m.ms()
+    _ = users[if is_first { 0 } else { 1 }].press(keys[choice % keys.size])
+    now = saved_request().status.record()
+    expect now.began.first_items(was.began.size) == was.began
+    expect now.passed.first_items(was.passed.size) == was.passed
+    if was.backing_out is some(out) { expect now.backing_out?.began == out.began }
+  }
+}
