@@ -1,6 +1,6 @@
 # Change Window Request
 
-A change request form for the terminal. Enter a window of up to 24 hours, and each step's duration, services, check and undo procedure. It considers a failure at each step, compares the recovery with the window, freezes and other approved work, and produces a [review page](test/review.txt) and a [run sheet](test/run-sheet.txt) with decision deadlines.
+A change request form for the terminal. Enter a window of up to 24 hours, and each step's duration, services, check and undo procedure. It considers a failure at each step, compares the recovery with the window, freezes and other approved work, and produces a [review page](test/review.txt) and a [run sheet](test/run-sheet.txt) with decision deadlines. On the night, it records each step and says whether to go on or back out.
 
     #  Step                         Planned   Last start Decide by Spare
     1  Drain the payment queue      Sat 22:00 Sun 03:25  Sun 03:50 5h25m
@@ -25,7 +25,8 @@ Name any folder in place of the demo. If it has no register, the program asks wh
 | No register | `y` start one, `n` or Esc quit |
 | Requests | `n` new, Enter open, `d` delete, `c` calendar |
 | Calendar of freezes and outside work | `n` new, Enter edit, `d` delete |
-| A request | `a` add a step, Enter revise it, `d` delete it, `[` `]` move it, `w` window and title, `s` submit, `u` withdraw, `v` review page, `r` run sheet |
+| A request | `a` add a step, Enter revise it, `d` delete it, `[` `]` move it, `w` window and title, `s` submit, `u` withdraw, `v` review page, `r` run sheet, `g` run screen |
+| Run screen | `b` begin the next step, `p` its check passed, `o` start backing out, `e` end backing out |
 | Review page | `a` approve, `x` export to the folder as text |
 | Run sheet | `x` export |
 | A form | Enter next field, or save from the last one. Ctrl-S save, Ctrl-J new line in a procedure, Esc cancel |
@@ -35,25 +36,48 @@ The arrows move, Esc goes back and `q` quits. [NOTES.md](NOTES.md) has the finer
 
 Before it saves a service that no saved step or calendar entry names, the program asks, and shows the known name that's nearest in spelling. **A misspelling that's confirmed is a different service.** A freeze on "payment" doesn't stop a change to "payments", and nobody is asked about that name again while the register has it.
 
+## On the night
+
+Once a request is approved, its run screen shows the time, the record so far, and the first of these that applies. A new freeze brings the deadlines forward at once.
+
+| Instruction | When |
+|-|-|
+| BACKING OUT | You've pressed `o`. It lists what to reverse, and the limit. |
+| CALL OFF | Nothing has begun, and the plan fails or a last start has passed. |
+| BACK OUT | The step under way is past its "decide by", or a later one is past its last start. |
+| CHECK | A step is under way. |
+| WAIT | It's before the window or the step's "not before", or another running request is on the step's services. |
+| BEHIND | The next step can begin, but it's past its "to finish". |
+| GO | The next step can begin. |
+
+A request that's done or backed out frees its services from that minute. It shows ON TIME or OVERRAN in place of its verdict, and its [run sheet](test/run-sheet-backed-out.txt) has the record. Nothing that's recorded can be corrected. Once any request has begun, older builds of this program refuse the register.
+
 ## What's proved
 
 **The verdict**
-- A plan passes exactly when it has steps, each irreversible one has a recovery plan, and both finishing and recovering from any one failed step fit the window and keep clear of the calendar and of every other approved request. An approved request also has to keep clear of what it was approved around.
+- A plan passes exactly when it has steps, each irreversible one has a recovery plan, and both finishing and recovering from any one failed step fit the window and keep clear of the calendar and of every other approved request. An approved request also has to keep clear of what it was approved around. A step that began early counts from its recorded start, here and in the deadlines.
 - Recovery time counts the failed step and every earlier one.
-- The time that's kept for an approved request is just what its deadlines allowed at approval.
+- The time that's kept for an approved or running request is just what its deadlines allowed at approval. An ended one keeps just the part before its end.
 
 **The deadlines**
 - Any time up to a "last start", a "decide by" or the time to back out after a missed start leaves room to back out, and no later time does.
 - Any time up to a "to finish" leaves that room for each later step too, and no later time does.
 - In a plan that passes, a step can begin early from its "not before", and no sooner.
 - If you keep to the deadlines, and the estimates hold, no service is being changed outside the window or while it's booked.
-- An approved request's deadlines are never later than they were at approval, whatever is added, moved or lifted.
+- An approved or running request's deadlines are never later than they were at approval, whatever is added, moved or lifted.
 
 **Approval**
 - A request is submitted or approved only if it passes. Its plan can't change until it's a draft again.
 - An approval is accepted only if the request, and the bookings around it, are the same as the copies that the screen handed over. The limits that are approved are then the ones that those copies give.
 - No new approval carries the name of the request's own engineer. Names aren't verified, so an engineer could still type someone else's.
-- An approval never gives a service to two requests for the same minute. Another approved request that passed still passes, with the same deadlines.
+- An approval never gives a service to two requests for the same minute, unless one had ended by then. Another approved or running request that passed still passes, with the same deadlines.
+
+**The run**
+- The instruction is GO or BEHIND, and a step is allowed to begin, exactly when the request is between steps, the deadlines allow it and no other running request is on its services. Before step 1, the plan has to pass too.
+- Such a step could fail its check and be backed out, with every step before it, inside the window and clear of every booking, if the estimates hold.
+- No change leaves two running requests with begun steps on the same service, unless they had them already.
+- A record's times are in order, and no change alters or loses any part of it. An event gets the time that's handed in, or the last record's if that's later.
+- An ended request never changes, and nor do the bookings that it's judged by.
 
 **Changes to the register**
 - Apart from the check on unknown services (below), a change is accepted exactly when it's fair. It then does what was asked and nothing else, and a refused one does nothing.
@@ -69,11 +93,14 @@ The proofs stop at the numbers and the register in memory. They don't cover what
 ## What's only tested
 
 - That the pages print the right times. Drawn run sheets and review pages are held against a [model](src/model.tests) that goes a minute at a time, while freezes and other requests come and go.
+- Which of the seven instructions is given, beyond whether it lets a step begin, and whether an ended request is ON TIME or OVERRAN. Drawn nights are held against the same model. The times and reasons beside them, and the record on the run sheet, are tested by examples.
+- That the run screen follows the clock and the register, and that an event is timed at its answer.
+- That a request keeps its deadlines when one that it was approved around ends.
 - That an exported page says when it was exported, and warns that it isn't updated.
 - That an approved request is flagged as CHANGED, and that a run sheet says DO NOT RUN, just when they should.
 - The screens and forms, including that they hand over the request and the bookings that the user was looking at, even after a failed save or a colleague's deletion.
 - That the screens keep what they had while the register is missing, say so, and export nothing.
-- That the verdict and the selected step are visible from 12 rows up.
+- That the verdict, the selected step and the instruction are visible from 12 rows up.
 - That a booking on another service or another night doesn't hold up an approval.
 - That the form refuses a window of more than 24 hours.
 - Reading and showing times in the user's zone and when the clocks change.
