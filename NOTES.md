@@ -1,8 +1,8 @@
 # Notes
 
 ## Open questions
-- A new freeze may cover a later step's planned start, and yet end before that step would have had to begin. Should the engineer be told to wait for it? For now the step holds its services from its planned start, as it does in the verdict, so the instruction is BACK OUT or CALL OFF.
-- A freeze that's added during a run may have started before the work did. Should an overrun count from the freeze's start, or from the work's? For now it's the freeze's, since that's the limit that every page shows.
+- Should a rename reach a request that's submitted, approved or running? The ticket says that it changes the steps that have the name, but only a draft's plan can change, and what was approved mustn't (rule 5). For now the whole rename is refused, and names the request. One that hasn't begun can be withdrawn first.
+- Should a rename go ahead, and leave the old name on requests that have ended? Their plans can never change (rules 5 and 13), so for now a name that's in an ended request's steps can never be renamed. Going ahead would save only part of the rename (rule 14). The old name would also stay known, so that a new step could use it unasked, and slip past a freeze on the new one.
 
 ## Rules that must always hold
 1. My plan passes exactly when finishing, and recovering from any one failed step, both fit the window and keep clear of freezes and other approved work.
@@ -18,6 +18,8 @@
 11. I'm never told GO, or allowed to begin a step, unless it could fail its check and still be backed out in time.
 12. No two running requests have begun steps on the same service.
 13. What's recorded stays in order, and is never changed or lost.
+14. A rename is saved whole, or not at all.
+15. A rename leaves every other service's name, and every duration and window, as it was.
 
 ## Other rules
 - A failure is assumed to show at the worst time, which is the end of the step's check.
@@ -58,3 +60,10 @@
 - Backing out doesn't tick "Fail" on the run sheet, since the check may never have been made.
 - An ended request keeps the bookings that bore on it as it ended, so its pages keep the deadlines of that moment. Its review page no longer lists bookings on other services.
 - A register is refused if a record is out of order, doesn't match its plan or status, or has a step that began sooner than its approval allowed.
+- A new freeze over a later step's planned start gives BACK OUT or CALL OFF, even if there would be time to wait for it to end.
+- An overrun counts from the limit that the pages show. For a freeze that's added during a run, that's the freeze's start, even if the work began later.
+- A rename replaces whole service names, in steps and calendar entries. Titles and procedures keep their words, and an entry that covers every service still does. A step or entry that would list the new name twice keeps just the first.
+- Each field of the rename form takes one name, with no comma. The old name has to be known, and the new one has to differ from it. A new name that isn't known is asked about, once nothing else refuses the rename.
+- A rename is refused if the old name is in a step of a request that isn't a draft. The message names the first that has begun, or else the first to withdraw.
+- A rename is refused if a colleague has added, changed or deleted a request or calendar entry with the old name since the form was opened (rule 7). Close the form, and open it again.
+- A rename doesn't touch the bookings that are kept in an approval or by an ended request. An approved request's review page then lists such an entry under both names, as it does after any edit.
