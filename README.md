@@ -52,6 +52,10 @@ Once a request is approved, its run screen shows the time, the record so far, an
 
 A request that's done or backed out frees its services from that minute. It shows ON TIME or OVERRAN in place of its verdict, and its [run sheet](test/run-sheet-backed-out.txt) has the record. Nothing that's recorded can be corrected. Once any request has begun, older builds of this program refuse the register.
 
+There are two limits:
+- **It never tells you to wait out a new freeze over a later step's planned start.** That gives BACK OUT or CALL OFF, even if there would be time to go on afterward.
+- **An overrun counts from the limit that the pages show.** If a freeze is added during the run, that's the freeze's start, even if the work began later. So the overrun can be longer than the work was.
+
 ## What's proved
 
 **The verdict**

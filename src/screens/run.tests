@@ -220,6 +220,22 @@ test "a freeze between a step's early start and its planned one brings its deadl
   expect user.sees(escape).contains("Snapshot the ledger Sat 22:25 Sat 21:42 Sat 22:12")
 }
 
+test "a new freeze over a later step's planned start isn't waited for, though there's time" {
+  var user = on_run_screen()
+  (count, expected) = each((0, "CALL OFF the change."), (2, "BACK OUT by Sun 03:50."))
+  colleague_records(as_planned[..count])
+  colleague_saves(:add_booking(freeze(night(22, 20), night(22, 30), ["ledger"])))
+  expect user.at(22, 25).contains(expected)
+}
+
+test "an overrun counts from a new freeze's start, even if the work began after that" {
+  var user = on_run_screen()
+  _ = user.at(22, 0, "by")
+  colleague_saves(:add_booking(freeze(night(20), night(23), ["payments"])))
+  expect user.at(22, 10, "oFrozen\rey")
+    .contains("OVERRAN by 2h10m. It ended Sat 22:10, and its limit was Sat 20:00.")
+}
+
 test "a request waits for one that's still running after its window" {
   var ann = on_run_screen()
   add_small_plan(night(4), night(5))
