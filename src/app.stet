@@ -5,7 +5,7 @@ import ./forms { Field, Form, Subject }
 import ./page { Line, Page }
 import ./plan { Service }
 import ./record { Event }
-import ./register { Change, ChangedMeanwhile, Register }
+import ./register { Change, ChangedMeanwhile, PlanIsFixed, Register }
 import ./report { Document, Report }
 import ./request { Number, Refusal, Request }
 import ./spelling { nearest }
@@ -136,12 +136,14 @@ pub fn App.save(edit self, change: Change, confirmed: [Service] = []) -> Bool {
 
   saved = storage.save(@folder, change, confirmed) catch e {
     // The review page mustn't change unless the message sends the approver back to read it.
-    needs_reload = e is Refusal(_) | ChangedMeanwhile(_) and e is not Refusal(:own_request)
+    needs_reload =
+      e is Refusal(_) | ChangedMeanwhile(_) | PlanIsFixed(_) and e is not Refusal(:own_request)
     if needs_reload and not @reload() { return false }
     if e is storage.Missing(_) { @set_missing(true) }
     match e {
       Refusal(refusal) => @warn(refusal.message)
       ChangedMeanwhile(_) => @warn(changed_meanwhile)
+      PlanIsFixed(fixed) => @warn("{fixed}")
       io.Error(_) | storage.Damaged(_) | storage.Missing(_) => @warn("Can't save: {e}")
       storage.Unconfirmed(services) => @ask_about(services.unknown, services.known)
     }

@@ -3,9 +3,9 @@
 import random { Rng }
 import ./plan { Booking, Instant, Plan, Procedure, Reversal, Service, Span, Step }
 import ./record { Event }
-import ./register { Change, Register }
+import ./register { Change, PlanIsFixed, Register }
 import ./request { Action, Refusal }
-import ./samples { approval, freeze, overnight }
+import ./samples { approval, freeze, overnight, rename }
 
 // An approval grants each step a span of time.
 pub type Stage = draft | submitted | approved(granted: List<Span>)
@@ -195,9 +195,28 @@ fn Model.apply(edit self, change: Change) -> Bool {
     :add_booking(booking) => @calendar.push(booking)
     :replace_booking(seen, replacement) => @calendar[@position(seen)] = replacement
     :remove_booking(seen) => @calendar.remove(@position(seen))
+    :rename(_, renaming) => return @rename(renaming.from, renaming.to)
   }
 
   true
+}
+
+// It's tried on a copy, which is kept only if no plan but a draft's has changed.
+fn Model.rename(edit self, from: Service, to: Service) -> Bool {
+  var renamed = copy self
+  for edit booking in renamed.calendar { booking.services = swapped(booking.services, from, to) }
+  for index, edit entry in renamed.entries {
+    for edit step in entry.plan.steps { step.services = swapped(step.services, from, to) }
+    if entry.stage is not :draft and entry != @entries[index] { return false }
+  }
+
+  if renamed == self { return false }
+  self = renamed
+  true
+}
+
+fn swapped(names: [Service], from: Service, to: Service) -> List<Service> {
+  Set.of(names.map(name => if name == from { to } else { name })).keys()
 }
 
 fn Model.position(self, booking: Booking) -> Size {
@@ -267,7 +286,11 @@ fn draw_freeze(edit rng: Rng, from: Instant) -> Booking {
 }
 
 fn draw_change(edit rng: Rng, from: Instant, register: Register) -> Change {
-  choice = rng.below(10)
+  choice = rng.below(11)
+  if choice == 10 {
+    return rename(register, draw_services(edit rng, 1)[0], draw_services(edit rng, 1)[0])
+  }
+
   if choice < 3 {
     seen = rng.choice(register.calendar) else return :add_booking(draw_freeze(edit rng, from))
     return match rng.below(4) {
@@ -299,7 +322,7 @@ pub data Turn { change: Change, is_accepted: Bool, is_fair: Bool, register: Regi
 pub fn history(seed: u64, from: Instant) -> List<Turn> {
   var rng = random.new(seed), register = Register.new(), model = Model {}
   List.filled_by(
-    60,
+    70,
     _ => take_turn(edit register, edit model, draw_change(edit rng, from, register)),
   )
 }
@@ -308,7 +331,7 @@ fn take_turn(edit register: Register, edit model: Model, take change: Change) ->
   is_accepted = {
     register.apply(change)
     true
-  } catch Refusal(_) {
+  } catch Refusal(_) | PlanIsFixed(_) {
     false
   }
 

@@ -6,6 +6,7 @@ import ./instruction { Instruction }
 import ./lemmas { around_keeps_bookings, beginning_still_fits, fits_minute_by_minute }
 import ./plan { Booking, Instant, Plan, Service, Step }
 import ./record { Event }
+import ./renaming { Renaming }
 import ./request { Action, Number, Refusal, Request }
 import ./rules { fits, is_booked, is_complete, needs, share_a_service }
 import ./schedule { Schedule, work_out }
@@ -28,6 +29,10 @@ pub type Change =
   | add_booking(Booking)
   | replace_booking(seen: Booking, replacement: Booking)
   | remove_booking(seen: Booking)
+  | rename(seen: Uses, renaming: Renaming)
+
+// The requests and calendar entries that name a service.
+pub data Uses { requests: List<Request>, calendar: List<Booking> }
 
 pub fn Change.of_steps(seen: Request, revise: fn(edit List<Step>)) -> Change {
   var plan = copy seen.plan
@@ -36,6 +41,17 @@ pub fn Change.of_steps(seen: Request, revise: fn(edit List<Step>)) -> Change {
 }
 
 pub data ChangedMeanwhile {}
+
+// A rename would have changed this request's plan, and it isn't a draft.
+pub data PlanIsFixed { request: Request }
+
+pub PlanIsFixed is Shown {
+  fn text(self) -> Text {
+    status = @request.status
+    remedy = if status.has_begun() { "Its plan can't change." } else { "Withdraw it first." }
+    "{@request.name()} uses the old name, and is {status.word()}. {remedy}"
+  }
+}
 
 pub fn Register.new() -> Register { Register {} }
 
@@ -66,6 +82,13 @@ pub fn Register.services(self) -> Set<Service> {
   }
 
   services
+}
+
+pub fn Register.uses_of(self, service: Service) -> Uses {
+  Uses {
+    requests: @requests.filter(request => request.plan.services().has(service)),
+    calendar: @calendar.filter(booking => booking.services.has(service)),
+  }
 }
 
 // Says what's wrong with a register that no changes could have led to, as after an edit by hand.
@@ -272,7 +295,27 @@ pub fn Register.apply(edit self, change: Change) {
     :add_booking(booking) => @calendar.push(booking)
     :replace_booking(seen, replacement) => @calendar[position_of(seen, @calendar)] = replacement
     :remove_booking(seen) => @calendar.remove(position_of(seen, @calendar))
+    :rename(seen, renaming) => @rename(seen, renaming)
   }
+}
+
+fn Register.rename(edit self, seen: Uses, renaming: Renaming) {
+  uses = @uses_of(renaming.from)
+  if uses.requests.is_empty() and uses.calendar.is_empty() { fail Refusal.unknown_service }
+  if renaming.to == renaming.from { fail Refusal.same_service }
+
+  // One that has begun comes first, so that nobody gives up an approval in vain.
+  fixed = uses.requests.first_where(request => request.status.has_begun())
+    else uses.requests.first_where(request => request.status is not :draft)
+  if fixed is some(request) { fail PlanIsFixed { request } }
+  if uses != seen { fail ChangedMeanwhile {} }
+
+  @calendar = @calendar.map(booking => renaming.booking(booking))
+  @requests = @requests.map(request => if request.status is :draft {
+    Request.new(request.number, renaming.plan(request.plan))
+  } else {
+    request
+  })
 }
 
 fn position_of<T: Equal>(seen: T, records: [T]) -> Size {

@@ -1,6 +1,6 @@
 import ./model { history }
 import ./plan { Instant, Service, Span }
-import ./samples { approval, at, freeze, on_time, overnight, release, step }
+import ./samples { approval, at, freeze, on_time, overnight, release, rename, step }
 
 fn Register.act(edit self, number: Number, action: Action) {
   seen = @find(number) else panic("there's no such request")
@@ -153,6 +153,81 @@ test "a request that has begun can't be deleted" {
   expect register.apply(:remove_request(register.requests[0])) fails Refusal.not_draft
 }
 
+test "a rename reaches every draft and calendar entry, and nothing else" {
+  var register = Register.new()
+  register.approve_new(overnight([step("atm", 10, 10)]))
+  for plan in [release(), late_ledger_work()] { register.apply(:add_request(plan)) }
+  register.apply(:add_booking(freeze(at(3), at(5), ["ledger", "atm"])))
+  register.apply(:add_booking(freeze(at(4), at(5))))
+
+  var expected = register.requests.map(request => request.plan)
+  expected[1].steps[1].services = ["books"]
+  expected[2].steps[0].services = ["books"]
+  approved = register.requests[0]
+  register.apply(rename(register, "ledger", "books"))
+  expect register.requests.map(request => request.plan) == expected
+  expect register.requests[0] == approved
+  expect register.calendar == [freeze(at(3), at(5), ["books", "atm"]), freeze(at(4), at(5))]
+}
+
+test "a rename needs a name that's known, and another to put in its place" {
+  var register = Register.new()
+  register.apply(:add_request(release()))
+  expect register.apply(rename(register, "card", "cards")) fails Refusal.unknown_service
+  expect register.apply(rename(register, "cards", "cards")) fails Refusal.same_service
+}
+
+test "nothing is renamed if a submitted, approved, running or ended plan has the name" {
+  var register = Register.new()
+  for plan in [late_ledger_work(), release()] { register.apply(:add_request(plan)) }
+  register.apply(:add_booking(freeze(at(4), at(5), ["ledger"])))
+  register.act(2, :submit)
+  if each(false, true) {
+    register.apply(approval(register, 2))
+    register.run(2, on_time[..each(0, 1, 6)])
+  }
+
+  before = copy register
+  (change, fixed) = (rename(before, "ledger", each("books", "cards")), before.requests[1])
+  expect register.apply(change) fails PlanIsFixed { request: fixed }
+  expect register == before
+}
+
+test "a rename's refusal names a request that has begun, ahead of one that could be withdrawn" {
+  var register = Register.new()
+  for plan in [late_ledger_work(), release()] { register.approve_new(plan) }
+  register.run(2, on_time)
+  ended = register.requests[1]
+  expect register.apply(rename(register, "ledger", "books")) fails PlanIsFixed { request: ended }
+}
+
+test "a rename leaves the bookings that are kept in an approval, or by an ended request" {
+  var register = Register.new()
+  register.apply(:add_booking(freeze(at(1, 30), at(5), ["ledger", "atm"])))
+  register.approve_new(release())
+  register.run(1, on_time[..each(0, 1, 6)])
+  before = copy register
+  register.apply(rename(before, "atm", "cash"))
+  expect register.requests == before.requests and register.limits_of(1) == before.limits_of(1)
+  expect register.apply(rename(register, "atm", "cash")) fails Refusal.unknown_service
+}
+
+test "a rename doesn't overwrite what a colleague has saved with the old name since I looked" {
+  var register = Register.new()
+  register.apply(:add_request(release()))
+  stale = rename(register, "ledger", "books")
+  register.apply(
+    each(
+      Change.add_request(late_ledger_work()),
+      :add_booking(freeze(at(4), at(5), ["ledger"])),
+      :act(register.requests[0], :revise(late_ledger_work())),
+    )
+  )
+  before = copy register
+  expect register.apply(stale) fails ChangedMeanwhile {}
+  expect register == before
+}
+
 // There are few services and times, so that plans often meet.
 type Few = Int where 0 <= it <= 2
 type Move = propose(opens: Few, first: Few, second: Few) | withdraw(Few)
@@ -243,4 +318,23 @@ test "drawn histories have squeezed requests, and ones fitted around others or a
   }
 
   expect squeezed >= 20 and around_work >= 20 and around_lifted >= 20
+}
+
+test "drawn histories have renames that are refused, and ones that squeeze an approved request" {
+  var accepted = 0, refused = 0, squeezing = 0
+  for seed in 0..200 {
+    var before = Register.new()
+    for turn in history(u64(seed), at(23, 30)) {
+      if turn.change is :rename(_, _) {
+        if turn.is_accepted { accepted += 1 } else { refused += 1 }
+        squeezing += turn.register.requests.count(
+          request => turn.register.has_squeezed(request) and not before.has_squeezed(request)
+        )
+      }
+
+      before = turn.register
+    }
+  }
+
+  expect accepted >= 20 and refused >= 20 and squeezing >= 5
 }

@@ -99,6 +99,12 @@ pub spec fn Register.allows(self, change: Change) -> Bool {
     :record(seen, event, clock) => @requests.has(seen) and @accepts(seen, event, clock)
     :remove_request(seen) => @requests.has(seen) and seen.status is :draft
     :replace_booking(seen, _) | :remove_booking(seen) => @calendar.has(seen)
+    :rename(seen, renaming) => @knows(renaming.from)
+      and renaming.to != renaming.from
+      and (every request in @requests {
+        if request.plan.names(renaming.from) { request.status is :draft }
+      })
+      and seen == @uses_of(renaming.from)
   }
 }
 

@@ -89,6 +89,8 @@ pub table Refusal  | message: Str {
   cannot_pass      | "No step is waiting for its check."
   cannot_back_out  | "Only a running request can start backing out, and only once."
   cannot_end       | "This request isn't being backed out."
+  unknown_service  | "No saved step or calendar entry has the old name."
+  same_service     | "The new name is the same as the old."
 }
 
 pub table refusal_of(event: Event) -> Refusal {

@@ -4,6 +4,7 @@ import zone { Zone }
 import ./plan { Booking, Instant, Minutes, Plan, Procedure, Service, Span, Step, StepMinutes }
 import ./record { Event, Record }
 import ./register { Change, Register }
+import ./renaming { Renaming }
 import ./request { Approval, Number }
 
 // A time in UTC on the night of Saturday 9 January 2027. Hours before noon are on the Sunday.
@@ -63,6 +64,11 @@ pub fn approval(register: Register, number: Number) -> Change {
   :act(seen, :approve(Approval { approver: "Bo", around }))
 }
 
+// A rename by someone who is looking at this register.
+pub fn rename(register: Register, from: Service, to: Service) -> Change {
+  :rename(register.uses_of(from), Renaming { from, to })
+}
+
 pub fn recorded(events: [(Event, Instant)]) -> Record {
   var record = Record.new()
   for (event, clock) in events { record.add(event, clock) }
@@ -81,6 +87,7 @@ pub fn services_in(change: Change) -> List<Service> {
   match change {
     :add_request(plan) | :act(_, :revise(plan)) => plan.steps.flat_map(listed => listed.services)
     :add_booking(booking) | :replace_booking(_, booking) => booking.services
+    :rename(_, renaming) => [renaming.to]
     else => []
   }
 }
