@@ -159,6 +159,12 @@ pub fn App.save(edit self, change: Change, confirmed: [Service] = []) -> Bool {
     @selected_booking = @register.calendar.find(replacement) else panic("it has just been saved")
   }
 
+  if change is :rename(seen, renaming) {
+    steps = seen.step_count(renaming.from).with_noun("step")
+    entries = seen.calendar.size.with_noun("calendar entry", "calendar entries")
+    @notice = Line { text: "Renamed in {steps} and {entries}.", tone: :good }
+  }
+
   true
 }
 

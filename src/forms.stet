@@ -1,11 +1,12 @@
-// The forms for a request, a step and a calendar entry, and the change that each one asks for.
+// The forms, and the change that each one asks for.
 import unicode
 import zone { Zone }
 import ./plan {
   Booking, Instant, Minutes, Plan, Procedure, Reversal, Service, Services, Span, Step, StepMinutes,
   Words, comma_list, service_key, visible_words,
 }
-import ./register { Change }
+import ./register { Change, Register }
+import ./renaming { Renaming }
 import ./request { Approval, Request }
 import ./times { duration_text, hours_in_words, parse_duration, parse_time, read_clock, typed_time }
 
@@ -27,6 +28,8 @@ pub table Field   | label: Str       | hint: Str {
   booked_services | "Services"       | "leave blank for every service"
   approver        | "Approved by"    | "your name"
   reason          | "Reason"         | "why you're backing out"
+  old_name        | "Old name"       | "the service to rename"
+  new_name        | "New name"       | "it may already be in use"
 }
 
 pub fn Field.is_checkbox(self) -> Bool { self is :irreversible | :outside_work }
@@ -39,6 +42,7 @@ pub type Subject =
   | booking(Booking?)
   | approval(Request, around: List<Booking>)
   | backing_out(Request)
+  | rename(Frozen<Register>)
 
 // A form has one checkbox at most.
 pub data Form { subject: Subject, typed: Map<Field, Text> = Map(), is_checked: Bool = false }
@@ -62,6 +66,7 @@ pub fn Form.new(take subject: Subject, local: Zone) -> Form {
       form.is_checked = booking.kind is :approved_work
     }
     :details(none) | :new_step(_, _) | :booking(none) | :approval(_, _) | :backing_out(_) => {}
+    :rename(_) => {}
   }
 
   form
@@ -99,6 +104,7 @@ pub fn Form.title(self) -> Text {
     :booking(_) => if @is_checked { "Approved work" } else { "Freeze" }
     :approval(request, _) => "Approve {request.name()}"
     :backing_out(request) => "Start backing out of {request.name()}"
+    :rename(_) => "Rename a service"
   }
 }
 
@@ -119,6 +125,7 @@ pub fn Form.fields(self) -> List<Field> {
     :booking(_) => [:title, :outside_work, :start, :end, :booked_services]
     :approval(_, _) => [:approver]
     :backing_out(_) => [:reason]
+    :rename(_) => [:old_name, :new_name]
   }
 }
 
@@ -140,6 +147,10 @@ pub fn Form.change(self, local: Zone) -> Change {
     :approval(seen, around) =>
       :act(seen, :approve(Approval { approver: @words(:approver), around }))
     :backing_out(seen) => :record(seen, :back_out(@words(:reason)), read_clock())
+    :rename(seen) => {
+      renaming = Renaming { from: @service(:old_name), to: @service(:new_name) }
+      :rename(seen.uses_of(renaming.from), renaming)
+    }
   }
 }
 
@@ -219,6 +230,14 @@ fn Form.services(self, field: Field) -> List<Service> {
   }
 
   services
+}
+
+fn Form.service(self, field: Field) -> Service {
+  if @text(field).has(',') {
+    fail Mistake { field, message: "give one name, with no comma" }
+  }
+
+  @services(field).first() else fail Mistake { field, message: "it can't be blank" }
 }
 
 fn Form.words(self, field: Field) -> Words {

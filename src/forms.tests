@@ -117,3 +117,18 @@ test "any text is either accepted or explained" (field: Field, text: Text, is_ch
     }
   }
 }
+
+fn renaming_with(field: Field, text: Str) -> Change {
+  var form = Form.new(:rename(Frozen.of(Register.new())), utc())
+  form.typed = Map.of_pairs([(:old_name, "cards"), (:new_name, "atm")])
+  form.typed[field] = text
+  form.change(utc())
+}
+
+test "each field of a rename takes one name, which is given one spelling" {
+  field = each(Field.old_name, :new_name)
+  expect renaming_with(field, " ATM\u{a0} n\u{200b}et ") == renaming_with(field, "atm net")
+
+  wrong = each("", " \u{200b} ", ",", "atm,", ",atm", "atm, atm")
+  expect renaming_with(field, wrong) fails Mistake { field, .. }
+}

@@ -34,6 +34,10 @@ pub type Change =
 // The requests and calendar entries that name a service.
 pub data Uses { requests: List<Request>, calendar: List<Booking> }
 
+pub fn Uses.step_count(self, service: Service) -> Int {
+  @requests.sum(request => request.plan.steps.count(step => step.services.has(service)))
+}
+
 pub fn Change.of_steps(seen: Request, revise: fn(edit List<Step>)) -> Change {
   var plan = copy seen.plan
   revise(edit plan.steps)

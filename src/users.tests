@@ -27,6 +27,9 @@ pub fn User.press(edit self, keys: Str) -> Text {
   @session.render((edit provider) => with ui.View = edit provider { view.show(edit @app) }).text()
 }
 
+// The screen's words, as one line with no borders.
+pub fn User.sees(edit self, keys: Str = "") -> Text { words_of(@press(keys).replace("│", " ")) }
+
 pub fn User.wait_for_refresh(edit self) {
   @session.advance(5s)
   _ = @press("")

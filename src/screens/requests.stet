@@ -32,6 +32,7 @@ pub fn show(edit app: App) {
 
   if ui.is_pressed(:char('n'), help: "new") { app.open_form(:details(none)) }
   if ui.is_pressed(:char('c'), help: "calendar") { app.screen = :calendar }
+  if ui.is_pressed(:char('r'), help: "rename") { app.open_form(:rename(app.register)) }
 
   request = app.register.requests.get(app.selected_request) else return
   if ui.is_pressed(:enter, help: "open") { app.open_request(app.selected_request) }

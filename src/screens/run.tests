@@ -4,14 +4,11 @@ import io
 import ../plan { Plan, Span }
 import ../record { Event }
 import ../samples { at, freeze, step, team_disk }
-import ../users { User, colleague_saves, down, escape, saved_request, user_with_demo, words_of }
+import ../users { User, colleague_saves, down, escape, saved_request, user_with_demo }
 
 with Fs, Disk, FileInfo, FileControl = team_disk(), Clock = FakeClock { ms: 0, frozen: true }
 
 fn night(hour: Int, minute: Int = 0) -> Instant { at(hour, minute) + 28 * 24 * 60 }
-
-// The screen's words, as one line with no borders.
-fn User.sees(edit self, keys: Str = "") -> Text { words_of(@press(keys).replace("│", " ")) }
 
 // Waits until the last second of this minute, and then presses the keys.
 fn User.at(edit self, hour: Int, minute: Int, keys: Str = "") -> Text {

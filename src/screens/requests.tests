@@ -1,0 +1,123 @@
+// These tests rename the demo's services. Times are on the night of Saturday 6 February 2027.
+import io
+import ../plan { Service }
+import ../samples { london, team_disk }
+import ../storage
+import ../users { User, demo, down, erase, escape, save, saved_request, user_with_demo }
+
+with Fs, Disk, FileInfo, FileControl = team_disk()
+
+fn step_services() -> List<List<Service>> { saved_request().plan.steps.map(step => step.services) }
+
+fn entry_services() -> List<List<Service>> {
+  storage.load("team").calendar.map(booking => booking.services)
+}
+
+fn is_demo_untouched() -> Bool { io.read("team/register.json") == demo }
+
+test "a new name that isn't known is asked about, and is still there after a restart" {
+  var user = user_with_demo()
+  form = user.press("rledger\rgeneral ledger")
+  expect user.press("\r").contains(`"general ledger" (nearest known: "ledger")`)
+  expect user.press("n") == form and is_demo_untouched()
+
+  expect user.press("{save}y").contains("Renamed in 2 steps and 1 calendar entry.")
+  expect step_services()
+    == [["payments"], ["general ledger"], ["general ledger"], ["payments", "cards"]]
+  expect entry_services() == [["general ledger"], ["cards"]]
+
+  var restarted = User.new(local: london())
+  screen = restarted.sees("\r{down}")
+  for expected in ["2 Snapshot the ledger", "25m on general ledger", "PASSES", "15m to spare"] {
+    expect screen.contains(expected)
+  }
+
+  expect restarted.press("{escape}rledger\rcards\r").contains(unknown)
+}
+
+test "mending a freeze's spelling asks nothing, and brings its limit back" {
+  var user = user_with_demo()
+  expect user.sees("c\r\t\t\t\t{erase}ledgr\ry{escape}\r")
+    .contains("PASSES Any one failed step can be recovered, with 2h15m to spare.")
+  expect user.press("{escape}r LEDGR \rLedger\r")
+    .contains("Renamed in 0 steps and 1 calendar entry.")
+  expect user.sees("\r").contains("PASSES Any one failed step can be recovered, with 15m to spare.")
+}
+
+fn expect_cards_merged(edit user: User) {
+  screen = user.press(save)
+  expect screen.contains("Renamed in 1 step and 1 calendar entry.") and screen.contains("FAILS")
+  expect step_services() == [["payments"], ["ledger"], ["ledger"], ["payments"]]
+  expect user.sees("\r").contains(
+    "FAILS Step 1 runs from Sat 22:00 to Sat 22:25, but the approved work "
+      + `"Card switch patching" runs from Sat 20:00 to Sat 23:00.`
+  )
+}
+
+test "two services are merged, and the verdict follows at once" {
+  var user = user_with_demo()
+  _ = user.press("rcards\rpayments")
+  expect_cards_merged(edit user)
+}
+
+const unknown = "No saved step or calendar entry has the old name."
+
+test "a refusal says why, keeps the form's text and saves nothing" {
+  (from, to, why) = each(
+    ("card", "cards", unknown),
+    ("card", "atm", unknown),
+    ("cards", "", "New name: it can't be blank."),
+    ("", "cards", "Old name: it can't be blank."),
+    ("cards", "CARDS", "The new name is the same as the old."),
+    ("cards", "payments, ledger", "New name: give one name, with no comma."),
+  )
+  var user = user_with_demo()
+  screen = user.sees("r{from}\r{to}\r")
+  expect screen.contains(why) and is_demo_untouched()
+  expect screen.contains("Old name {from}") and screen.contains("New name {to}")
+}
+
+// The keys that add a freeze from 01:50 to 02:00, from the list of requests.
+fn add_freeze_on(services: Str) -> Text {
+  "cnAudit\r\r2027-02-07 01:50\r2027-02-07 02:00\r{services}\r"
+}
+
+test "an approved request is flagged when a freeze is renamed onto its services" {
+  var user = user_with_demo()
+  _ = user.press("{add_freeze_on("ledgr")}y{escape}\rsvaCy\r{escape}{escape}")
+  expect user.press("rledgr\rledger\r").contains("Renamed in 0 steps and 1 calendar entry.")
+  screen = user.sees("\r")
+  expect screen.contains("approved by Cy") and screen.contains("CHANGED")
+  expect screen.contains("4 Deploy and reopen Sat 23:55 Sun 00:00")
+}
+
+test "it works with no requests, and a freeze that covers every service still does" {
+  var user = user_with_demo()
+  expect user.press("dy{add_freeze_on("")}{escape}").contains("no requests yet")
+  expect user.press("rledger\rcards\r").contains("Renamed in 0 steps and 1 calendar entry.")
+  expect entry_services() == [["cards"], ["cards"], []]
+  expect user.press("c").contains("Covers every service")
+}
+
+test "nothing is renamed while the register is away, and it is once that's back" {
+  var user = user_with_demo()
+  _ = user.press("rcards\rpayments")
+  io.rename("team/register.json", "away.json")
+  expect user.press(save).contains("Can't save: the register is missing")
+  expect io.list_names("team").is_empty()
+
+  io.rename("away.json", "team/register.json")
+  expect_cards_merged(edit user)
+}
+
+test "a name in a submitted or approved plan is renamed only once that's withdrawn" {
+  var user = user_with_demo()
+  (keys, status) = each(("\rs", "submitted"), ("\rsvaCy\r{escape}", "approved"))
+  _ = user.press("{keys}{escape}")
+  before = io.read("team/register.json")
+  screen = user.sees("rledger\rbooks\r")
+  expect screen.contains("CR-1 uses the old name, and is {status}. Withdraw it first.")
+  expect screen.contains("New name books") and io.read("team/register.json") == before
+
+  expect user.press("{escape}\ruy{escape}rledger\rbooks\ry").contains("Renamed in 2 steps")
+}
