@@ -4,7 +4,8 @@ import ./plan { Booking, Instant, Plan, Span }
 import ./record { Event }
 import ./request
 import ./samples {
-  approval, at, freeze, irreversible, on_time, overnight, release, services_in, step, team_disk,
+  approval, at, freeze, irreversible, on_time, overnight, release, rename, services_in, step,
+  team_disk,
 }
 
 with Fs, Disk, FileInfo, FileControl = team_disk()
@@ -251,6 +252,62 @@ test "when two requests begin on one service at once, by clocks that differ, onl
 
   expect were_saved.count(was_saved => was_saved) == 1
   expect load("team").requests.map(saved => saved.status.has_begun()) == were_saved
+}
+
+// Two drafts and two calendar entries, all on the ledger.
+fn save_ledger_work() -> Register {
+  for hour in [3, 4] {
+    _ = save_confirmed(:add_request(release()))
+    _ = save_confirmed(:add_booking(freeze(at(hour), at(5), ["ledger"])))
+  }
+
+  load("team")
+}
+
+test "a power cut or a failing disk never leaves half of a rename" {
+  before = save_ledger_work()
+  change = rename(before, "ledger", "books")
+  var after = copy before
+  after.apply(change)
+
+  if each(true, false) {
+    Disk.power_loss_after = each(0..14)
+  } else {
+    Disk.failing_calls = [each(0..40)]
+  }
+
+  was_saved = (save_confirmed(change) == after) catch io.Error(_) { false }
+  Disk.failing_calls = []
+  Disk.restart(each(0..10))
+  expect load("team") == after or (not was_saved and load("team") == before)
+}
+
+test "of two renames and a submission at once, only one is saved, and other work is kept" {
+  seen = save_ledger_work()
+  changes = [
+    rename(seen, "ledger", "books"),
+    rename(seen, "ledger", "cards"),
+    :act(seen.requests[1], :submit),
+    :add_booking(freeze(at(5), at(6), ["atm"])),
+  ]
+  were_saved = simulate(only: [], () => tasks.map_index(changes.size, index => {
+    _ = save_confirmed(changes[index]) catch e {
+      expect e is request.Refusal(:unknown_service)
+        | register.ChangedMeanwhile(_)
+        | register.PlanIsFixed(_)
+      return false
+    }
+
+    true
+  }))
+
+  expect were_saved[..3].count(was_saved => was_saved) == 1 and were_saved[3]
+  var expected = copy seen
+  for index, change in changes {
+    if were_saved[index] { expected.apply(change) }
+  }
+
+  expect load("team") == expected
 }
 
 test "any plan or calendar entry is read back as it was saved" (any_plan: Plan, entry: Booking) {

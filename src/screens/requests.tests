@@ -1,9 +1,11 @@
 // These tests rename the demo's services. Times are on the night of Saturday 6 February 2027.
 import io
 import ../plan { Service }
-import ../samples { london, team_disk }
+import ../samples { at, freeze, london, team_disk }
 import ../storage
-import ../users { User, demo, down, erase, escape, save, saved_request, user_with_demo }
+import ../users {
+  User, colleague_saves, demo, down, erase, escape, save, saved_request, user_with_demo,
+}
 
 with Fs, Disk, FileInfo, FileControl = team_disk()
 
@@ -120,4 +122,36 @@ test "a name in a submitted or approved plan is renamed only once that's withdra
   expect screen.contains("New name books") and io.read("team/register.json") == before
 
   expect user.press("{escape}\ruy{escape}rledger\rbooks\ry").contains("Renamed in 2 steps")
+}
+
+test "an entry that a colleague saves under the open form is renamed only from a new form" {
+  var user = user_with_demo()
+  _ = user.press("rcards\rpayments")
+  colleague_saves(:add_booking(freeze(at(1), at(5), ["cards"])))
+  if each(false, true) { user.wait_for_refresh() }
+  for _ in 0..2 {
+    expect user.press(save).contains("Someone else has just changed this.")
+  }
+
+  expect entry_services() == [["ledger"], ["cards"], ["cards"]]
+
+  expect user.press("{escape}rcards\rpayments\r")
+    .contains("Renamed in 1 step and 2 calendar entries.")
+}
+
+test "a colleague's work on another service doesn't hold up a rename, and makes its name known" {
+  var user = user_with_demo()
+  _ = user.press("rcards\ratm")
+  colleague_saves(:add_booking(freeze(at(1), at(5), ["atm"])))
+  expect user.press(save).contains("Renamed in 1 step and 1 calendar entry.")
+  expect entry_services() == [["ledger"], ["atm"], ["atm"]]
+}
+
+test "a request that's approved under the question keeps its plan, and its freezes" {
+  var ann = user_with_demo(), cy = User.new()
+  _ = ann.press("rledger\rbooks\r")
+  _ = cy.press("\rsvaCy\r")
+  approved = io.read("team/register.json")
+  expect ann.press("y").contains("CR-1 uses the old name, and is approved.")
+  expect io.read("team/register.json") == approved
 }
