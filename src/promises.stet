@@ -4,10 +4,11 @@ import ./lemmas {
   around_keeps_bookings, fewer_bookings_still_fit, is_within, more_bookings_only_tighten,
   clear_bookings_move_no_deadline,
 }
-import ./plan { Instant }
-import ./register { Change, Register, fits_its_approval }
+import ./plan { Booking, Instant, Step }
+import ./register { Change, Register, Uses, fits_its_approval }
+import ./renaming { Renaming }
 import ./request { Request }
-import ./rules { can_fail_safely, fits, may_use }
+import ./rules { applies_to, can_fail_safely, fits, may_use }
 
 // The review page was drawn from `drawn`, and the approval was accepted by `current`. Whatever
 // happened in between, the page passed and had the very limits that were approved.
@@ -136,4 +137,48 @@ pub proof fn every_step_can_be_backed_out(register: Register, mine: Request, clo
     record = mine.status.record()
     beginning_is_safe(mine.plan, register.bookings_for(mine), record.began, record.now(clock))
   }
+}
+
+// The harm to rule out: a rename is left half done, or takes a step out from under a calendar entry
+// that covered it. Register.apply claims of each rename what this requires of it.
+pub proof fn rename_lifts_no_freeze(
+  before: Register,
+  seen: Uses,
+  renaming: Renaming,
+  after: Register,
+) {
+  require before.allows_rename(seen, renaming)
+  require after.is_result_of(before, :rename(seen, renaming))
+
+  claim not after.knows(renaming.from) and after.knows(renaming.to)
+  claim every entry, booking in before.calendar {
+    every row, request in before.requests {
+      every at, step in request.plan.steps {
+        if applies_to(booking, step) {
+          applies_to(after.calendar[entry], after.requests[row].plan.steps[at])
+        }
+      }
+    }
+  } by {
+    still_applies(
+      renaming,
+      booking,
+      step,
+      after.calendar[entry],
+      after.requests[row].plan.steps[at],
+    )
+  }
+}
+
+proof fn still_applies(
+  renaming: Renaming,
+  booking: Booking,
+  step: Step,
+  new_booking: Booking,
+  new_step: Step,
+) {
+  require renaming.made_services(new_booking.services, booking.services)
+  require renaming.made_services(new_step.services, step.services)
+
+  claim if applies_to(booking, step) { applies_to(new_booking, new_step) }
 }

@@ -235,11 +235,13 @@ pub fn Register.apply(edit self, change: Change) {
   claim every was in old @requests {
     @requests.has(was)
       or (change is :act(seen, _) | :record(seen, _, _) | :remove_request(seen) and seen == was)
+      or (change is :rename(seen, _) and seen.requests.has(was))
   }
 
   claim every was in old @calendar {
     @calendar.has(was)
       or (change is :replace_booking(seen, _) | :remove_booking(seen) and seen == was)
+      or (change is :rename(seen, _) and seen.calendar.has(was))
   }
 
   // Nothing that's recorded is changed or lost, and an ended request stays just as it is.
@@ -304,6 +306,9 @@ pub fn Register.apply(edit self, change: Change) {
 }
 
 fn Register.rename(edit self, seen: Uses, renaming: Renaming) {
+  claim succeeds == (old self).allows_rename(seen, renaming)
+  claim if succeeds { @is_result_of(old self, :rename(seen, renaming)) } else { self == old self }
+
   uses = @uses_of(renaming.from)
   if uses.requests.is_empty() and uses.calendar.is_empty() { fail Refusal.unknown_service }
   if renaming.to == renaming.from { fail Refusal.same_service }

@@ -99,13 +99,18 @@ pub spec fn Register.allows(self, change: Change) -> Bool {
     :record(seen, event, clock) => @requests.has(seen) and @accepts(seen, event, clock)
     :remove_request(seen) => @requests.has(seen) and seen.status is :draft
     :replace_booking(seen, _) | :remove_booking(seen) => @calendar.has(seen)
-    :rename(seen, renaming) => @knows(renaming.from)
-      and renaming.to != renaming.from
-      and (every request in @requests {
-        if request.plan.names(renaming.from) { request.status is :draft }
-      })
-      and seen == @uses_of(renaming.from)
+    :rename(seen, renaming) => @allows_rename(seen, renaming)
   }
+}
+
+pub spec fn Register.allows_rename(self, seen: Uses, renaming: Renaming) -> Bool {
+  @knows(renaming.from)
+    and renaming.to != renaming.from
+    and (every request in @requests {
+      if request.plan.names(renaming.from) { request.status is :draft }
+    })
+    and seen.requests == @requests.filter(request => request.plan.names(renaming.from))
+    and seen.calendar == @calendar.filter(booking => booking.services.has(renaming.from))
 }
 
 // Whether this is the register that was there, with the change made and nothing else.
@@ -126,6 +131,7 @@ pub spec fn Register.is_result_of(self, was: Register, change: Change) -> Bool {
       and changed.has_recorded(seen, event, clock, was.bookings_for(seen))
     :remove_request(seen) =>
       was.requests.find(seen) is some(at) and @requests == was.requests.without(at)
+    :rename(_, renaming) => @has_renamed_requests(was, renaming)
     else => @requests == was.requests
   }
 
@@ -135,9 +141,28 @@ pub spec fn Register.is_result_of(self, was: Register, change: Change) -> Bool {
       and @calendar == was.calendar.with_item_at(at, replacement)
     :remove_booking(seen) =>
       was.calendar.find(seen) is some(at) and @calendar == was.calendar.without(at)
+    :rename(_, renaming) => @has_renamed_calendar(was, renaming)
     else => @calendar == was.calendar
   }
 
   numbers_used = if change is :add_request(_) { 1 } else { 0 }
   requests_are_right and calendar_is_right and @next_number == was.next_number + numbers_used
+}
+
+pub spec fn Register.has_renamed_requests(self, was: Register, renaming: Renaming) -> Bool {
+  @requests.size == was.requests.size and every at, request in was.requests {
+    now = @requests[at]
+    if request.plan.names(renaming.from) {
+      now.number == request.number
+        and now.status == request.status
+        and renaming.made_plan(now.plan, request.plan)
+    } else {
+      now == request
+    }
+  }
+}
+
+pub spec fn Register.has_renamed_calendar(self, was: Register, renaming: Renaming) -> Bool {
+  @calendar.size == was.calendar.size
+    and every at, booking in was.calendar { renaming.made_booking(@calendar[at], booking) }
 }
