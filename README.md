@@ -23,7 +23,7 @@ Name any folder in place of the demo. If it has no register, the program asks wh
 | Screen | Keys |
 |-|-|
 | No register | `y` start one, `n` or Esc quit |
-| Requests | `n` new, Enter open, `d` delete, `c` calendar |
+| Requests | `n` new, Enter open, `d` delete, `c` calendar, `r` rename a service |
 | Calendar of freezes and outside work | `n` new, Enter edit, `d` delete |
 | A request | `a` add a step, Enter revise it, `d` delete it, `[` `]` move it, `w` window and title, `s` submit, `u` withdraw, `v` review page, `r` run sheet, `g` run screen |
 | Run screen | `b` begin the next step, `p` its check passed, `o` start backing out, `e` end backing out |
@@ -35,6 +35,8 @@ Name any folder in place of the demo. If it has no register, the program asks wh
 The arrows move, Esc goes back and `q` quits. [NOTES.md](NOTES.md) has the finer rules.
 
 Before it saves a service that no saved step or calendar entry names, the program asks, and shows the known name that's nearest in spelling. **A misspelling that's confirmed is a different service.** A freeze on "payment" doesn't stop a change to "payments", and nobody is asked about that name again while the register has it.
+
+To mend one, press `r` on the list of requests. It replaces the name in every step and calendar entry that has it, and the new name may already be in use. Only a draft's plan can change, so **nothing is renamed if the old name is in a step of any other request.** A submitted or approved one can be withdrawn first, but one that has begun keeps the name for good. Renaming a calendar entry onto an approved request's services has the same effect as adding it there.
 
 ## On the night
 
@@ -83,6 +85,11 @@ There are two limits:
 - A record's times are in order, and no change alters or loses any part of it. An event gets the time that's handed in, or the last record's if that's later.
 - An ended request never changes, and nor do the bookings that it's judged by.
 
+**Renaming a service**
+- A rename that's accepted leaves the old name in no step or calendar entry. Each that had it lists the new name once.
+- Every other service's name, and every title, procedure, duration, window, status and approval, stays as it was. So does an entry that covers every service.
+- A calendar entry that covered a step before a rename still covers it.
+
 **Changes to the register**
 - Apart from the check on unknown services (below), a change is accepted exactly when it's fair. It then does what was asked and nothing else, and a refused one does nothing.
 - No request, approval or calendar entry is lost or altered, except by a change that holds a copy of it as it now stands.
@@ -90,7 +97,7 @@ There are two limits:
 - A change counts as saved only once the file's update has succeeded, and nothing is written except by starting a register, saving a change or exporting a page.
 - A register is started only by `y` on the screen that asks, with a call that never replaces a file. A change is saved only to a register that was read from the file.
 
-[src/rules.stet](src/rules.stet) says what "fit" means, and [src/register_rules.stet](src/register_rules.stet) what "fair" means. [src/promises.stet](src/promises.stet) has the claims that compare the register before and after an approval.
+[src/rules.stet](src/rules.stet) says what "fit" means, and [src/register_rules.stet](src/register_rules.stet) what "fair" means. [src/promises.stet](src/promises.stet) has the claims that compare the register before and after an approval or a rename.
 
 The proofs stop at the numbers and the register in memory. They don't cover what's typed, printed or drawn, or the bytes in the file. They're about calls that return, so they don't rule out a panic.
 
@@ -109,8 +116,9 @@ The proofs stop at the numbers and the register in memory. They don't cover what
 - That the form refuses a window of more than 24 hours.
 - Reading and showing times in the user's zone and when the clocks change.
 - That the question about unknown services shows each one beside the nearest known name, that `y` confirms just those, and that known ones aren't asked about.
+- That the rename form takes one name in each field, where the new name goes in a step's or entry's list, and the counts that are shown afterward.
 - Giving a service or a person one spelling. The proofs take names that then differ to be different services, or people.
-- That what's saved reads back, through power cuts, a failing or full disk, and several users at once.
+- That what's saved reads back, and a rename is in the file whole or not at all, through power cuts, a failing or full disk, and several users at once.
 
 ## What's checked as it runs
 
