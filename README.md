@@ -61,7 +61,9 @@ There are two limits:
 ## What's proved
 
 **The verdict**
-- A plan passes exactly when it has steps, each irreversible one has a recovery plan, and both finishing and recovering from any one failed step fit the window and keep clear of the calendar and of every other approved request. An approved request also has to keep clear of what it was approved around. A step that began early counts from its recorded start, here and in the deadlines.
+- A plan passes exactly when it's complete, and both finishing and recovering from any one failed step fit the window and keep clear of every booking. It's complete if it has steps, and each irreversible one has a recovery plan.
+- The bookings that count are the calendar's entries and the time that's kept for other requests, on the plan's services. An approved request also keeps those that it was approved around, even if they're lifted.
+- The verdict and the deadlines go by the planned times, except that a step that began early counts from its recorded start. So a request that's running late can still pass, and only its run screen says that it's late.
 - Recovery time counts the failed step and every earlier one.
 - The time that's kept for an approved or running request is just what its deadlines allowed at approval. An ended one keeps just the part before its end.
 
@@ -74,15 +76,19 @@ There are two limits:
 
 **Approval**
 - A request is submitted or approved only if it passes. Its plan can't change until it's a draft again.
-- An approval is accepted only if the request, and the bookings around it, are the same as the copies that the screen handed over. The limits that are approved are then the ones that those copies give.
-- No new approval carries the name of the request's own engineer. Names aren't verified, so an engineer could still type someone else's.
+- An approval is refused if the request, or a booking that counts for it, differs from the approver's copy. So the deadlines that are approved are the ones that this copy gives. That it's the copy on the review page is only tested.
+- A new approval is refused if its name matches the request's own engineer. Matching the two names is only tested. Names aren't verified, so an engineer could still type someone else's.
 - An approval never gives a service to two requests for the same minute, unless one had ended by then. Another approved or running request that passed still passes, with the same deadlines.
 
 **The run**
-- The instruction is GO or BEHIND, and a step is allowed to begin, exactly when the request is between steps, the deadlines allow it and no other running request is on its services. Before step 1, the plan has to pass too.
+- The instruction is GO or BEHIND, and the next step is allowed to begin, exactly when all of these hold:
+  - No step is under way, and backing out hasn't begun.
+  - The window is open, the step's "not before" has come, and neither its last start nor a later step's has passed.
+  - No other running request has begun a step on this step's services. One that's on a later step's services doesn't stop it.
+  - If it's step 1, the plan passes.
 - Such a step could fail its check and be backed out, with every step before it, inside the window and clear of every booking, if the estimates hold.
 - No change leaves two running requests with begun steps on the same service, unless they had them already.
-- A record's times are in order, and no change alters or loses any part of it. An event gets the time that's handed in, or the last record's if that's later.
+- A record's times are in order, and no change alters or loses any part of it. An event gets the clock's time, or the last record's if that's later. Reading the clock is only tested.
 - An ended request never changes, and nor do the bookings that it's judged by.
 
 **Renaming a service**
@@ -91,19 +97,21 @@ There are two limits:
 - A calendar entry that covered a step before a rename still covers it.
 
 **Changes to the register**
-- Apart from the check on unknown services (below), a change is accepted exactly when it's fair. It then does what was asked and nothing else, and a refused one does nothing.
-- No request, approval or calendar entry is lost or altered, except by a change that holds a copy of it as it now stands.
+- A change is accepted exactly when it keeps to the register's rules, such as that only a draft can be revised or deleted. It then does what was asked and nothing else, and a refused one does nothing. Saving it also needs any unknown service to be confirmed (below).
+- No request, approval or calendar entry is lost or altered, except by someone who has an up-to-date copy of it. **Identical calendar entries aren't told apart,** so if two people each delete the same duplicate, both entries go ([REVIEWS.md](REVIEWS.md)).
 - No change gives out a number twice, or leaves a register that would be refused as inconsistent.
 - A change counts as saved only once the file's update has succeeded, and nothing is written except by starting a register, saving a change or exporting a page.
 - A register is started only by `y` on the screen that asks, with a call that never replaces a file. A change is saved only to a register that was read from the file.
 
-[src/rules.stet](src/rules.stet) says what "fit" means, and [src/register_rules.stet](src/register_rules.stet) what "fair" means. [src/promises.stet](src/promises.stet) has the claims that compare the register before and after an approval or a rename.
+[src/rules.stet](src/rules.stet) says what "fit" means, and [src/register_rules.stet](src/register_rules.stet) has the register's rules. [src/promises.stet](src/promises.stet) has the claims that compare the register before and after an approval or a rename.
 
 The proofs stop at the numbers and the register in memory. They don't cover what's typed, printed or drawn, or the bytes in the file. They're about calls that return, so they don't rule out a panic.
 
+They count whole minutes, and the clock's seconds are dropped. So a step can begin up to 59 seconds after its last start, and backing out could end that much past the limit. An instruction on the screen comes from the register as it was last read, which is up to 5 seconds ago, or longer if the file is missing or damaged. Beginning a step is judged again, against the file.
+
 ## What's only tested
 
-- That the pages print the right times. Drawn run sheets and review pages are held against a [model](src/model.tests) that goes a minute at a time, while freezes and other requests come and go.
+- That the pages print the right verdict and times. Drawn run sheets and review pages are held against a [model](src/model.tests) that goes a minute at a time, while freezes and other requests come and go.
 - Which of the seven instructions is given, beyond whether it lets a step begin, and whether an ended request is ON TIME or OVERRAN. Drawn nights are held against the same model. The times and reasons beside them, and the record on the run sheet, are tested by examples.
 - That the run screen follows the clock and the register, and that an event is timed at its answer.
 - That a request keeps its deadlines when one that it was approved around ends.
