@@ -2,6 +2,7 @@
 import sockets { FakeSignals }
 import system { FakeEnv, FakeLog, FakeStdin, FakeStdout }
 import unix { FakeTerminal }
+import extra/tui
 import ./samples { team_disk }
 
 with Env = FakeEnv { vars: Map(), arguments: ["team"] },
@@ -65,4 +66,29 @@ test "it won't start in a zone that it doesn't know" {
   run_as_written()
   Env.vars["TZ"] = "Europe/Londn"
   expect main() == 1 and Log.lines.any(line => line.contains("Europe/Londn"))
+}
+
+// Runs the program on the demo, with a second before each burst of keys. Returns its last screen.
+fn screen_after(bursts: [Text]) -> Text {
+  run_as_written()
+  Fs.files["team/register.json"] = copy demo
+  for at, keys in bursts + ["\x03"] { Stdin.after(1s * (at + 1), keys) }
+  expect main() == 130
+
+  leave_full_screen = "\x1b[?1049l"
+  var screen = tui.Pane.new(80, 24, 0)
+  _ = screen.push(Stdout.out.cut_bytes(leave_full_screen).0)
+  screen.frame(0).text()
+}
+
+test "Alt-Backspace, Alt-B and Alt-D leave a form open, so the next word deletes no step" {
+  (key, title) = each(("\x7f", "Stop deploy"), ("b", "Stop deployteh"), ("d", "Stop tehdeploy"))
+  screen = screen_after(["\raStop teh", "\x1b{key}", "deploy"])
+  expect io.read("team/register.json") == demo
+  expect screen.contains("New step 2") and screen.contains(title)
+}
+
+test "Esc alone closes a form" {
+  screen = screen_after(["\raStop teh", "\x1b"])
+  expect screen.contains("CR-1 Ledger release 7") and not screen.contains("New step 2")
 }
