@@ -92,3 +92,31 @@ test "Esc alone closes a form" {
   screen = screen_after(["\raStop teh", "\x1b"])
   expect screen.contains("CR-1 Ledger release 7") and not screen.contains("New step 2")
 }
+
+// The keys that open each kind of form or question. A form is left ready to save.
+table Prompt  | keys: Str                 | shows: Str {
+  window      | "\rw, again\t\t\t"        | "Window for CR-1"
+  step        | "\r\r, again\t\t\t\t\t\t" | "Undo procedure"
+  entry       | "c\r, again\t"            | "it's approved work"
+  approval    | "\rsvaCy"                 | "Approve CR-1"
+  rename      | "rcards\rledger"          | "Rename a service"
+  deletion    | "\rd"                     | "Delete step 1"
+  new_service | "rcards\ratm\r"           | "Unknown services"
+}
+
+// Alt with each ASCII key, Esc among them, and with a few others as various terminals send them.
+fn alt_keys() -> List<Text> {
+  keys = List.filled_by(128, code => "{Char(u8(code))}") + ["é", "\x1b[A", "\x1b[3~", "[1;3A"]
+  keys.map(key => "\x1b{key}")
+}
+
+test "Alt with any key closes no form, and answers no question" {
+  prompt = each(Prompt.all)
+  expect screen_after([Text(prompt.keys)] + alt_keys()).contains(prompt.shows)
+  expect io.read_text("team/register.json").replace("submitted", "draft").bytes == demo
+}
+
+test "Alt with any key neither starts a register nor declines to" {
+  Env.arguments = ["taem"]
+  expect screen_after(alt_keys()).contains("Start one?") and not io.exists("taem")
+}
