@@ -34,6 +34,8 @@ Name any folder in place of the demo. If it has no register, the program asks wh
 
 The arrows move, Esc goes back and `q` quits. [NOTES.md](NOTES.md) has the finer rules.
 
+Alt with a key never closes a form or answers a question, and Alt-Backspace deletes a word. **Esc that arrives together with another key may be taken for Alt,** as it can over a slow connection, or if you type ahead while the program is busy.
+
 Before it saves a service that no saved step or calendar entry names, the program asks, and shows the known name that's nearest in spelling. **A misspelling that's confirmed is a different service.** A freeze on "payment" doesn't stop a change to "payments", and nobody is asked about that name again while the register has it.
 
 To mend one, press `r` on the list of requests. It replaces the name in every step and calendar entry that has it, and the new name may already be in use. Only a draft's plan can change, so **nothing is renamed if the old name is in a step of any other request.** A submitted or approved one can be withdrawn first, but one that has begun keeps the name for good. Renaming a calendar entry onto an approved request's services has the same effect as adding it there.

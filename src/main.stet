@@ -28,13 +28,30 @@ Options is cli.Cli { folder as "FOLDER" }
 // How long the program has to finish after a signal such as SIGTERM.
 const time_to_stop = 5s
 
+// Most terminals send Alt-Esc as two Escs at once, and the first would close a form. This passes it
+// on as the sequence that's read as Alt-Esc.
+type AltEscape {}
+
+AltEscape is ScreenIo {
+  forward size, palette, is_full_screen, hold, release, draw, write, wait_for_resize, suspend
+
+  fn read(self, max_bytes: Size) -> ScreenIo.read {
+    input = ScreenIo.read(max_bytes)
+    if input is :bytes(keys) and keys == "\x1b\x1b" {
+      :bytes(copy "\x1b[27;3u".bytes)
+    } else {
+      input
+    }
+  }
+}
+
 fn run_on_screen(edit app: App) -> ui.Ending {
-  // Esc goes back a screen, so a key that follows it quickly mustn't be read as Alt.
-  options = ui.Options { uses_alt: false }
-  (ending, received) = terminal.full_screen(time_to_stop, screen => with ScreenIo = screen.io() {
-    ui.run(edit app, options, (edit draft, edit provider) => with ui.View = edit provider {
-      view.show(edit draft)
-    })
+  (ending, received) = terminal.full_screen(time_to_stop, screen => {
+    with ScreenIo = screen.io(), ScreenIo = AltEscape {} {
+      ui.run(edit app, (edit draft, edit provider) => with ui.View = edit provider {
+        view.show(edit draft)
+      })
+    }
   })
 
   // If a signal stopped the program, it exits by that signal once main has returned.

@@ -24,7 +24,8 @@ test "q quits, and the terminal is put back" {
 test "no to starting a register ends the program, whatever is typed after it" {
   run_as_written()
   Env.arguments = ["taem"]
-  Stdin.after(1s, each("n", "ny", "\x1by"))
+  Stdin.after(1s, each("n", "ny", "\x1b"))
+  Stdin.after(1.1s, "y")
   expect main() == 0 and Stdout.out.contains("taem") and not io.exists("taem")
 }
 

@@ -9,7 +9,10 @@ import ./samples { london, services_in }
 import ./storage
 import ./view
 
-pub const escape = "\x1b"
+// This stands for a pause in typing. Without one, Esc and the next key are read as Alt.
+const pause = "\u{e000}"
+
+pub const escape = "\x1b{pause}"
 pub const up = "\x1b[A"
 pub const down = "\x1b[B"
 pub const save = "\x13"
@@ -23,7 +26,7 @@ pub fn User.new(size: (Int, Int) = (80, 24), take local: Zone = Zone.new_utc()) 
 
 // Returns the text that's on the screen afterward.
 pub fn User.press(edit self, keys: Str) -> Text {
-  @session.send_keys(keys, uses_alt: false)
+  for burst in keys.split_text(pause) { @session.send_keys(burst) }
   @session.render((edit provider) => with ui.View = edit provider { view.show(edit @app) }).text()
 }
 

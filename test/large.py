@@ -25,6 +25,12 @@ def request(number, opens, step_count, status):
     return {"number": number, "plan": plan, "status": status}
 
 
+def wait_for(text):
+    screen = b""
+    while text not in screen:
+        screen += os.read(keyboard, 4096)
+
+
 approved = {"approved": {"approver": "Bo", "around": []}}
 requests = [request(1, OPENS, 500, "draft")]
 requests += [request(1 + days, OPENS - days * 1440, 10, approved) for days in range(1, 2001)]
@@ -40,12 +46,12 @@ program = subprocess.Popen(
 )
 os.close(terminal)
 
-screen = b""
-while b"PASSES" not in screen:
-    screen += os.read(keyboard, 4096)
+wait_for(b"PASSES")
 
 # Open, submit, review and approve the request, and then export its run sheet.
-os.write(keyboard, b"\rsvaBo\r\x1brxq")
+os.write(keyboard, b"\rsvaBo\r\x1b")
+wait_for(b"By Ann, approved")  # A key that came along with the Esc would be read as Alt.
+os.write(keyboard, b"rxq")
 try:
     while os.read(keyboard, 4096):
         pass

@@ -31,6 +31,12 @@ def request(number, opens, step_count, passed_count):
     return {"number": number, "plan": plan, "status": status}
 
 
+def wait_for(text):
+    screen = b""
+    while text not in screen:
+        screen += os.read(keyboard, 4096)
+
+
 requests = [request(1, NOW - 500, 500, 498)]
 requests += [request(1 + days, NOW - 500 - days * 1440, 10, 10) for days in range(1, 2001)]
 os.mkdir("team")
@@ -45,12 +51,12 @@ program = subprocess.Popen(
 )
 os.close(terminal)
 
-screen = b""
-while b"running" not in screen:
-    screen += os.read(keyboard, 4096)
+wait_for(b"running")
 
 # Run step 499, begin step 500 and back out of it, and then export the run sheet.
-os.write(keyboard, b"\rgbypybyoNo answer\rey\x1brxq")
+os.write(keyboard, b"\rgbypybyoNo answer\rey\x1b")
+wait_for(b"By Ann, backed out")  # A key that came along with the Esc would be read as Alt.
+os.write(keyboard, b"rxq")
 try:
     while os.read(keyboard, 4096):
         pass
