@@ -4,7 +4,7 @@ import io
 import ../plan { Plan, Span }
 import ../record { Event }
 import ../samples { at, freeze, step, team_disk }
-import ../users { User, colleague_saves, down, escape, saved_request, user_with_demo }
+import ../users { User, colleague_saves, down, erase, escape, save, saved_request, user_with_demo }
 
 with Fs, Disk, FileInfo, FileControl = team_disk(), Clock = FakeClock { ms: 0, frozen: true }
 
@@ -294,6 +294,70 @@ test "nothing is recorded on a no, or when the save fails" {
   expect screen.contains("Can't save") and screen.contains("Nothing has begun.")
   Fs.free_bytes = 1 << 20
   expect user.at(22, 1, "by").contains("Step 1 Began Sat 22:01")
+}
+
+// Edits "Card switch patching" to end at this time on Saturday, and approves the request.
+fn with_cards_booked_until(time: Str, step_3_services: Str = "ledger") -> User {
+  var user = user_with_demo()
+  _ = user.press("c{down}\r\t\t\t{erase}2027-02-06 {time}{save}{escape}")
+  _ = user.press("\r{down}{down}\r\t\t{erase}{step_3_services}{save}")
+  _ = user.at(21, 0, "svaCy\r{escape}g")
+  user
+}
+
+// What the exported run sheet has beside each "To finish".
+fn times_to_finish() -> List<Text> {
+  _ = newcomer_sees("\rrx")
+  sheet = io.read_text("team/CR-1-run-sheet.txt")
+  sheet.lines().filter_map(line => Text(try line.strip_prefix("  To finish   ")))
+}
+
+const no_time = "No start would finish, allowing for the waits."
+
+test "it says BACK OUT as soon as a later step's \"not before\" is after its last start" {
+  var user = with_cards_booked_until("23:50")
+  for (minute, keys) in [(0, "by"), (10, "pyby"), (30, each("py", ""))] {
+    _ = user.at(22, minute, keys)
+  }
+
+  (frozen, decide_by, last_start) = each((30, "01:20", "23:40"), (39, "01:29", "23:49"))
+  colleague_saves(:add_booking(freeze(night(1, frozen), night(2), ["ledger"])))
+  screen = user.at(22, 30, "b")
+  expect screen.contains(refused)
+    and screen.contains(
+      "BACK OUT by Sun {decide_by}. "
+        + "Why Step 4 can't begin before Sat 23:50, and its last start is Sat {last_start}"
+    )
+  expect times_to_finish() == [no_time, no_time, no_time, no_time]
+}
+
+test "a later step that can begin on just one minute can still finish" {
+  var user = with_cards_booked_until("23:50")
+  for (minute, keys) in [(0, "by"), (10, "pyby"), (30, "py")] { _ = user.at(22, minute, keys) }
+  colleague_saves(:add_booking(freeze(night(1, 40), night(2), ["ledger"])))
+  expect user.at(22, 30).contains("GO by Sat 22:50, to finish.")
+  expect times_to_finish()[2].starts_with("Begin by Sat 22:50")
+}
+
+test "a last start that has passed is named before a step that can never begin" {
+  var user = with_cards_booked_until("23:50")
+  colleague_records(as_planned[..4])
+  colleague_saves(:add_booking(audit))
+  (before, after) = user.at(23, 21).cut_text("Why Step 4 can't begin before Sat 23:50")
+  expect before.contains("Why Step 3's last start has passed.") and after is not none
+}
+
+test "it says BEHIND if a later step has to wait until after its \"to finish\"" {
+  var user = with_cards_booked_until("22:55", "ledger, cards")
+  _ = user.at(22, 0, "by")
+  _ = user.at(22, 10, "py")
+  colleague_saves(:add_booking(freeze(night(1, 40), night(2), ["ledger"])))
+  for (minute, behind) in [(10, 5), (25, 5), (27, 7)] {
+    expect user.at(22, minute).contains("BEHIND by {behind}m,")
+  }
+
+  expect times_to_finish() == [no_time, no_time, no_time]
+  expect user.sees("by").contains("Step 2 Began Sat 22:27")
 }
 
 type FewMoves = List<(Bool, u8, i8)> where it.size <= 20
