@@ -1,6 +1,8 @@
 // These tests hold drawn nights against the model.
+import random
 import zone { Zone }
-import ./model { Turn, minutes_to_run, minutes_to_undo, night_of }
+import ./model { Turn, minutes_to_run, minutes_to_undo, night_of, squeezed_run }
+import ./register { Register }
 import ./samples { at }
 
 fn headline(turn: Turn, index: Size, clock: Instant) -> Text {
@@ -37,6 +39,41 @@ test "a step that begins could fail, and be backed out with every minute free" (
     for step, start in began {
       for minute in start..recovered { expect turn.model.is_open(seen.number - 1, step, minute) }
     }
+  }
+}
+
+// Takes the remaining steps from this time, each as soon as it's allowed and as long as estimated.
+// Returns false if the run is stopped by anything but another request.
+fn gets_to_finish(take register: Register, index: Size, start: Instant) -> Bool {
+  var clock = start
+  while register.instruction_for(register.requests[index], clock) is some(given) {
+    request = copy register.requests[index]
+    if given is :wait(until) {
+      clock = (until else return true).at
+      continue
+    }
+
+    if given is not :go(_) { return false }
+    step = request.plan.steps[request.status.record().began.size]
+    register.apply(:record(request, :begin, clock))
+    clock += minutes_to_run([step])
+    register.apply(:record(register.requests[index], :pass, clock))
+  }
+
+  true
+}
+
+test "after GO, the change can be finished from the time given, however late a freeze leaves it" (
+  seed: u64,
+) {
+  set_time_limit(120s)
+  var rng = random.new(seed)
+  for _ in 0..20 {
+    (turn, clock) = squeezed_run(edit rng, at(23, 30))
+    expect headline(turn, 0, clock).starts_with("{turn.model.instruction(0, clock)} ")
+    some(:go(deadline)) =
+      turn.register.instruction_for(turn.register.requests[0], clock) else continue
+    for start in [clock, Instant(deadline)] { expect gets_to_finish(turn.register, 0, start) }
   }
 }
 

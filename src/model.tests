@@ -374,3 +374,33 @@ pub fn night_of(seed: u64, from: Instant) -> List<(Turn, Instant)> {
     (take_turn(edit register, edit model, change), clock)
   })
 }
+
+// A run that's ahead of plan, with bookings to wait for, when a new freeze cuts its window short.
+// A drawn night seldom has all three. It comes with the clock's time.
+pub fn squeezed_run(edit rng: Rng, from: Instant) -> (Turn, Instant) {
+  steps = services.map(service => samples.step(service, 1 + rng.below(4), rng.below(3)))
+  needed = minutes_to_run(steps) + minutes_to_undo(steps)
+  plan = Plan { ..overnight(steps), window: Span { start: from, end: from + needed + 5 } }
+
+  var register = Register.new(), model = Model {}
+  _ = take_turn(edit register, edit model, :add_request(plan))
+  for at, step in steps {
+    booked = freeze(from - 60, planned_start(plan, at) - rng.below(12), step.services)
+    _ = take_turn(edit register, edit model, :add_booking(booked))
+  }
+
+  _ = take_turn(edit register, edit model, :act(register.requests[0], :submit))
+  _ = take_turn(edit register, edit model, approval(register, 1))
+
+  var clock = from
+  for _ in 0..1 + rng.below(3) {
+    for event in [Event.begin, :pass] {
+      _ = take_turn(edit register, edit model, :record(register.requests[0], event, clock))
+    }
+
+    clock += rng.below(6)
+  }
+
+  squeeze = freeze(from + needed - rng.below(8), plan.window.end, draw_services(edit rng, 1))
+  (take_turn(edit register, edit model, :add_booking(squeeze)), clock)
+}

@@ -8,7 +8,7 @@ import ./plan { Booking, Instant, Step }
 import ./register { Change, Register, Uses, fits_its_approval }
 import ./renaming { Renaming }
 import ./request { Request }
-import ./rules { applies_to, can_fail_safely, fits, may_use }
+import ./rules { applies_to, can_fail_safely, can_finish, fits, may_use }
 
 // The review page was drawn from `drawn`, and the approval was accepted by `current`. Whatever
 // happened in between, the page passed and had the very limits that were approved.
@@ -136,6 +136,15 @@ pub proof fn every_step_can_be_backed_out(register: Register, mine: Request, clo
   if register.accepts(mine, :begin, clock) {
     record = mine.status.record()
     beginning_is_safe(mine.plan, register.bookings_for(mine), record.began, record.now(clock))
+  }
+}
+
+// If I'm told GO, and begin by the time given, each remaining step can begin between its "not before"
+// and its last start.
+pub proof fn go_means_it_can_finish(register: Register, mine: Request, clock: Instant, start: Instant) {
+  claim if register.instruction_for(mine, clock) is some(:go(deadline)) and start <= deadline {
+    record = mine.status.record()
+    can_finish(mine.plan, register.bookings_for(mine), record.began, record.began.size, record.now(start))
   }
 }
 

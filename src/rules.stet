@@ -101,6 +101,31 @@ pub spec fn recovered_from(plan: Plan, at: Size, now: Int) -> Int {
   now + time_after(plan, at + 1) - time_after(plan, at) + undo_time(plan, at + 1)
 }
 
+// When the window has opened, and each booking that ends by a step's planned start is over.
+pub spec fn not_before(plan: Plan, bookings: [Booking], at: Size) -> Int {
+  require at < plan.steps.size
+
+  claim every time: Int {
+    (result <= time)
+      == (plan.window.start <= time
+        and waits_for_bookings(plan.steps[at], bookings, time_after(plan, at), time))
+  }
+
+  last = bookings.last() else return plan.window.start
+  others = not_before(plan, bookings[..bookings.size - 1], at)
+  is_awaited = applies_to(last, plan.steps[at]) and last.span.end <= time_after(plan, at)
+  if is_awaited { max(others, last.span.end) } else { others }
+}
+
+// Whether this step and each later one can begin between its "not before" and its last start, if
+// the engineer is ready for this one now and the estimates hold.
+pub spec fn can_finish(plan: Plan, bookings: [Booking], began: [Instant], at: Size, now: Int) -> Bool {
+  step = plan.steps.get(at) else return true
+  start = max(now, not_before(plan, bookings, at))
+  may_run_until(plan, bookings, at + 1, recovered_from(plan, at, start), began)
+    and can_finish(plan, bookings, began, at + 1, start + step.minutes + step.check.minutes)
+}
+
 // Whether the deadlines let the next step begin now. Only the first needs the plan to fit.
 pub spec fn may_begin(plan: Plan, bookings: [Booking], began: [Instant], now: Int) -> Bool {
   next = began.size
