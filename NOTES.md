@@ -20,6 +20,7 @@
 13. What's recorded stays in order, and is never changed or lost.
 14. A rename is saved whole, or not at all.
 15. A rename leaves every other service's name, and every duration and window, as it was.
+16. If I'm told GO, and begin by the time given, each remaining step can begin between its "not before" and its last start, so long as the estimates hold and nothing else holds it up.
 
 ## Other rules
 - A failure is assumed to show at the worst time, which is the end of the step's check.
@@ -55,7 +56,10 @@
 - A key that can't be recorded is refused at once, without its question.
 - Only a record on the same request refuses an answer, or stands in for a clock that's behind.
 - A request is still "running" while it's being backed out. It keeps others waiting, on the services of every step that it has begun, until it ends, even after its window has closed.
-- If several last starts have passed, the instruction names the one that passed first. A tie goes to the earlier step.
+- If several last starts have passed, the instruction names the one that passed first. A tie goes to the earlier step. After that it names the first step whose "not before" is after its last start.
+- A step that waits for no booking has the window's opening as its "not before".
+- BEHIND names the step whose "not before" is furthest after its "to finish", if there's one. A tie goes to the earlier step.
+- The run sheet's "No start would finish" goes by the estimates, even for a step that has begun. So a run that's ahead can have it on a step that has passed, and GO for the next.
 - From 12 rows up, the run screen shows the time, and the instruction with its deadline. The instruction's details and then the record are under those, and scroll if they don't fit.
 - Backing out doesn't tick "Fail" on the run sheet, since the check may never have been made.
 - An ended request keeps the bookings that bore on it as it ended, so its pages keep the deadlines of that moment. Its review page no longer lists bookings on other services.

@@ -10,7 +10,7 @@ A change request form for the terminal. Enter a window of up to 24 hours, and ea
 
 - **Last start** is the last moment at which the step can begin, fail its check, and still be backed out along with every step before it.
 - **Decide by** is the last moment to begin backing out.
-- **To finish**, on the run sheet, is the latest start that also leaves room for the steps after it.
+- **To finish**, on the run sheet, is the latest start that also leaves room for the steps after it. If no start would, allowing for each step's "not before", it says so instead.
 
 ## Running it
 
@@ -48,10 +48,10 @@ Once a request is approved, its run screen shows the time, the record so far, an
 |-|-|
 | BACKING OUT | You've pressed `o`. It lists what to reverse, and the limit. |
 | CALL OFF | Nothing has begun, and the plan fails or a last start has passed. |
-| BACK OUT | The step under way is past its "decide by", or a later one is past its last start. |
+| BACK OUT | The step under way is past its "decide by", or one that hasn't begun is past its last start, or has its "not before" after that. |
 | CHECK | A step is under way. |
 | WAIT | It's before the window or the step's "not before", or another running request is on the step's services. |
-| BEHIND | The next step can begin, but it's past its "to finish". |
+| BEHIND | The next step can begin, but it's past its "to finish", or a step still to come has its "not before" after its own. It gives the largest gap. |
 | GO | The next step can begin. |
 
 A request that's done or backed out frees its services from that minute. It shows ON TIME or OVERRAN in place of its verdict, and its [run sheet](test/run-sheet-backed-out.txt) has the record. Nothing that's recorded can be corrected. Once any request has begun, older builds of this program refuse the register.
@@ -71,7 +71,7 @@ There are two limits:
 
 **The deadlines**
 - Any time up to a "last start", a "decide by" or the time to back out after a missed start leaves room to back out, and no later time does.
-- Any time up to a "to finish" leaves that room for each later step too, and no later time does.
+- Any time up to a "to finish" leaves that room for each later step too, and no later time does. For a step that hasn't begun, that allows for waiting until each "not before", and there's no such time exactly when no start would finish.
 - In a plan that passes, a step can begin early from its "not before", and no sooner.
 - If you keep to the deadlines, and the estimates hold, no service is being changed outside the window or while it's booked.
 - An approved or running request's deadlines are never later than they were at approval, whatever is added, moved or lifted.
@@ -86,9 +86,11 @@ There are two limits:
 - The instruction is GO or BEHIND, and the next step is allowed to begin, exactly when all of these hold:
   - No step is under way, and backing out hasn't begun.
   - The window is open, the step's "not before" has come, and neither its last start nor a later step's has passed.
+  - No step that hasn't begun has its "not before" after its last start.
   - No other running request has begun a step on this step's services. One that's on a later step's services doesn't stop it.
   - If it's step 1, the plan passes.
 - Such a step could fail its check and be backed out, with every step before it, inside the window and clear of every booking, if the estimates hold.
+- If you're told GO, and begin by the time given, each remaining step can begin between its "not before" and its last start. That's if the estimates hold, the bookings stay as they are and no other run holds it up.
 - No change leaves two running requests with begun steps on the same service, unless they had them already.
 - A record's times are in order, and no change alters or loses any part of it. An event gets the clock's time, or the last record's if that's later. Reading the clock is only tested.
 - An ended request never changes, and nor do the bookings that it's judged by.
@@ -114,7 +116,7 @@ They count whole minutes, and the clock's seconds are dropped. So a step can beg
 ## What's only tested
 
 - That the pages print the right verdict and times. Drawn run sheets and review pages are held against a [model](src/model.tests) that goes a minute at a time, while freezes and other requests come and go.
-- Which of the seven instructions is given, beyond whether it lets a step begin, and whether an ended request is ON TIME or OVERRAN. Drawn nights are held against the same model. The times and reasons beside them, and the record on the run sheet, are tested by examples.
+- Which of the seven instructions is given, beyond what's proved above, and whether an ended request is ON TIME or OVERRAN. Drawn nights are held against the same model. The times and reasons beside them, and the record on the run sheet, are tested by examples.
 - That the run screen follows the clock and the register, and that an event is timed at its answer.
 - That a request keeps its deadlines when one that it was approved around ends.
 - That an exported page says when it was exported, and warns that it isn't updated.

@@ -4,7 +4,7 @@ import ./plan { Instant, comma_list }
 import ./report {
   Report, booking_name, procedure_text, step_heading, way_back_label, way_back_text,
 }
-import ./schedule { Limit, Timing }
+import ./schedule { Limit, Timing, last_start_to_finish, worst_wait }
 import ./times { duration_text }
 
 // The headline is short, so that the instruction and its deadline show on any terminal.
@@ -26,13 +26,11 @@ pub fn brief(report: Report, clock: Instant) -> Briefing {
   match given {
     :backing_out(limit) => backing_out(report, limit)
     :call_off(missed) => call_off(report, timings, missed)
-    :back_out(missed, decide_by) => back_out(report, timings, missed, decide_by, now)
+    :back_out(missed, shut_out, decide_by) =>
+      back_out(report, timings, missed, shut_out, decide_by, now)
     :check(decide_by) => check(report, decide_by)
     :wait(until) => wait(report, until)
-    :behind(to_finish) => {
-      text = "BEHIND by {duration_text(now - to_finish)}, which has to be made up to finish."
-      briefing(text, :caution, next_step(report))
-    }
+    :behind(minutes) => behind(report, timings, minutes)
     :go(to_finish) => {
       text = "GO by {report.clock.show(to_finish)}, to finish."
       briefing(text, :good, next_step(report))
@@ -64,11 +62,13 @@ fn back_out(
   report: Report,
   timings: [Timing],
   missed: Size?,
+  shut_out: Size?,
   decide_by: Int,
   now: Instant,
 ) -> Briefing {
   var details = Page {}
   if missed is some(at) { details.field("Why", missed_text(report, at, timings[at])) }
+  if shut_out is some(at) { details.field("Why", shut_out_text(report, at, timings[at])) }
   if report.record.has_step_under_way() and now > decide_by {
     last = report.record.began.size - 1
     cause = report.cutoff_reason(timings[last].cutoff)
@@ -83,6 +83,16 @@ fn missed_text(report: Report, at: Size, timing: Timing) -> Text {
   (last_start, cause) =
     (report.clock.show(timing.last_start()), report.cutoff_reason(timing.cutoff))
   "Step {at + 1}'s last start has passed. It was {last_start}, since {cause}."
+}
+
+fn shut_out_text(report: Report, at: Size, timing: Timing) -> Text {
+  (last_start, cause) =
+    (report.clock.show(timing.last_start()), report.cutoff_reason(timing.cutoff))
+  "{not_before_text(report, at, timing)}, and its last start is {last_start}, since {cause}."
+}
+
+fn not_before_text(report: Report, at: Size, timing: Timing) -> Text {
+  "Step {at + 1} can't begin before {report.clock.show(timing.earliest.at)}"
 }
 
 fn check(report: Report, decide_by: Int) -> Briefing {
@@ -113,6 +123,20 @@ fn wait(report: Report, until: Limit?) -> Briefing {
 
   details.lines.append(next_step(report).lines)
   briefing("WAIT {awaited.join(", and ")}.", :caution, details)
+}
+
+fn behind(report: Report, timings: [Timing], minutes: Int) -> Briefing {
+  var details = next_step(report)
+  if worst_wait(timings, report.record.began.size)?.step is some(at) {
+    to_finish = report.clock.show(last_start_to_finish(timings, at))
+    details.field(
+      "Why",
+      "{not_before_text(report, at, timings[at])}, and would have to by {to_finish}.",
+    )
+  }
+
+  text = "BEHIND by {duration_text(minutes)}, which has to be made up to finish."
+  briefing(text, :caution, details)
 }
 
 fn next_step(report: Report) -> Page {

@@ -1,18 +1,19 @@
 // Decides what the engineer should do now: go on, wait or back out.
 import ./plan { Booking, Instant, Plan }
 import ./record { Record }
-import ./rules { can_fail_safely, may_begin }
-import ./schedule { Limit, Timing, last_start_to_finish, least_spare, work_out }
+import ./rules { can_fail_safely, may_begin, not_before }
+import ./schedule { Limit, Timing, last_start_to_finish, least_spare, work_out, worst_wait }
 
-// `missed` is a step whose last start has passed.
+// `missed` is a step whose last start has passed, and `shut_out` is one whose "not before" is after
+// its last start.
 pub type Instruction =
   | backing_out(limit: Limit)
   | call_off(missed: Size?)
-  | back_out(missed: Size?, decide_by: Int)
+  | back_out(missed: Size?, shut_out: Size?, decide_by: Int)
   | check(decide_by: Int)
   // It's none if only another request is in the way.
   | wait(until: Limit?)
-  | behind(to_finish: Int)
+  | behind(minutes: Int)
   | go(to_finish: Int)
 
 pub fn Instruction.lets_begin(self) -> Bool { self is :go(_) | :behind(_) }
@@ -30,7 +31,11 @@ pub fn instruct(timings: [Timing], record: Record, now: Instant, is_held_up: Boo
   } else {
     decide_by = timings[next - 1].decide_by()
     is_overdue = record.has_step_under_way() and now > decide_by
-    if is_overdue or missed is not none { return :back_out(missed, decide_by) }
+    shut_out = first_shut_out(timings, next)
+    if is_overdue or missed is not none or shut_out is not none {
+      return :back_out(missed, shut_out, decide_by)
+    }
+
     if record.has_step_under_way() { return :check(decide_by) }
   }
 
@@ -39,7 +44,8 @@ pub fn instruct(timings: [Timing], record: Record, now: Instant, is_held_up: Boo
   if is_held_up { return :wait(none) }
 
   to_finish = last_start_to_finish(timings, next)
-  if now > to_finish { :behind(to_finish) } else { :go(to_finish) }
+  behind = max(now - to_finish, worst_wait(timings, next)?.minutes else 0)
+  if behind > 0 { :behind(behind) } else { :go(to_finish) }
 }
 
 // Of the steps from `next` on, the one whose last start passed first, if any has.
@@ -57,6 +63,17 @@ fn first_missed(timings: [Timing], next: Size, now: Instant) -> Size? {
   missed
 }
 
+fn first_shut_out(timings: [Timing], next: Size) -> Size? {
+  claim (result is none)
+    == every at in next..timings.size { timings[at].earliest.at <= timings[at].last_start() }
+
+  for at in next..timings.size {
+    if timings[at].earliest.at > timings[at].last_start() { return at }
+  }
+
+  none
+}
+
 // GO or BEHIND is given exactly when the next step may begin.
 pub proof fn go_is_exact(
   plan: Plan,
@@ -72,6 +89,12 @@ pub proof fn go_is_exact(
       == (record.can_add(:begin)
         and not is_held_up
         and may_begin(plan, bookings, record.began, now))
+  }
+
+  if work_out(plan, bookings, record.began) is :timed(timings) {
+    prove every at in record.began.size..timings.size {
+      timings[at].earliest.at == not_before(plan, bookings, at)
+    }
   }
 }
 

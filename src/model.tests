@@ -132,6 +132,34 @@ pub fn Model.verdict(self, index: Size) -> Str {
   if stage is :approved(granted) and granted != @room(index) { "CHANGED" } else { "PASSES" }
 }
 
+// When a step of an approved request has nothing left to wait for.
+fn Model.not_before(self, index: Size, at: Size) -> Int {
+  Entry { plan, stage, .. } = @entries[index]
+  :approved(granted) = stage else panic("only an approved request is run")
+  var time: Int = granted[at].start
+  for booking in @calendar {
+    for service in plan.steps[at].services {
+      is_covered = booking.services.is_empty() or booking.services.has(service)
+      if is_covered and time < booking.span.end <= planned_start(plan, at) {
+        time = booking.span.end
+      }
+    }
+  }
+
+  time
+}
+
+// Whether a step could begin at this time, fail its check and be backed out.
+fn Model.can_begin(self, index: Size, at: Size, start: Int) -> Bool {
+  steps = @entries[index].plan.steps[..at + 1]
+  failed = start + minutes_to_run(steps[at..])
+  for minute in start..failed + minutes_to_undo(steps) {
+    if not @is_open(index, at, minute) { return false }
+  }
+
+  @can_back_out(index, at + 1, failed)
+}
+
 // The first of the ticket's instructions that applies, to a request that's approved or running.
 pub fn Model.instruction(self, index: Size, clock: Int) -> Str {
   entry = @entries[index]
@@ -142,7 +170,7 @@ pub fn Model.instruction(self, index: Size, clock: Int) -> Str {
 
   if begun == 0 and @verdict(index) == "FAILS" { return "CALL OFF" }
   for at in begun..steps.size {
-    if not @can_back_out(index, at + 1, now + minutes_to_run(steps[at..at + 1])) {
+    if not @can_begin(index, at, max(now, @not_before(index, at))) {
       return if begun == 0 { "CALL OFF" } else { "BACK OUT" }
     }
   }
@@ -151,16 +179,21 @@ pub fn Model.instruction(self, index: Size, clock: Int) -> Str {
     return if @can_back_out(index, begun, now) { "CHECK" } else { "BACK OUT" }
   }
 
-  for minute in now..planned_start(entry.plan, begun) {
-    if not @is_open(index, begun, minute) { return "WAIT" }
-  }
+  if now < @not_before(index, begun) { return "WAIT" }
 
   for position, other in @entries {
     is_shared = other.services_in_hand().any(service => steps[begun].services.has(service))
     if position != index and is_shared { return "WAIT" }
   }
 
-  if @can_finish(index, begun, now) { "GO" } else { "BEHIND" }
+  var start = now
+  for at in begun..steps.size {
+    start = max(start, @not_before(index, at))
+    if not @can_begin(index, at, start) { return "BEHIND" }
+    start += minutes_to_run(steps[at..at + 1])
+  }
+
+  "GO"
 }
 
 fn Model.record(edit self, index: Size, event: Event, clock: Int) -> Bool {

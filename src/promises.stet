@@ -9,6 +9,7 @@ import ./register { Change, Register, Uses, fits_its_approval }
 import ./renaming { Renaming }
 import ./request { Request }
 import ./rules { applies_to, can_fail_safely, can_finish, fits, may_use }
+import ./schedule { finishing_is_exact, work_out }
 
 // The review page was drawn from `drawn`, and the approval was accepted by `current`. Whatever
 // happened in between, the page passed and had the very limits that were approved.
@@ -139,12 +140,29 @@ pub proof fn every_step_can_be_backed_out(register: Register, mine: Request, clo
   }
 }
 
-// If I'm told GO, and begin by the time given, each remaining step can begin between its "not before"
-// and its last start.
-pub proof fn go_means_it_can_finish(register: Register, mine: Request, clock: Instant, start: Instant) {
+// If I'm told GO, and begin by the time given, each remaining step can begin between its "not
+// before" and its last start.
+pub proof fn go_means_it_can_finish(
+  register: Register,
+  mine: Request,
+  clock: Instant,
+  start: Instant,
+) {
   claim if register.instruction_for(mine, clock) is some(:go(deadline)) and start <= deadline {
     record = mine.status.record()
-    can_finish(mine.plan, register.bookings_for(mine), record.began, record.began.size, record.now(start))
+    can_finish(
+      mine.plan,
+      register.bookings_for(mine),
+      record.began,
+      record.began.size,
+      record.now(start),
+    )
+  }
+
+  (record, bookings) = (mine.status.record(), register.bookings_for(mine))
+  (began, now) = (record.began, record.now(start))
+  if work_out(mine.plan, bookings, began) is :timed(timings) and began.size < timings.size {
+    finishing_is_exact(timings, mine.plan, bookings, began, began.size, now)
   }
 }
 

@@ -6,7 +6,7 @@ import ./record { Record }
 import ./register { Register }
 import ./request { Request }
 import ./schedule {
-  Limit, Schedule, Timing, decide_by_if_missed, last_start_to_finish, least_spare,
+  Limit, Schedule, Timing, decide_by_if_missed, last_start_to_finish, least_spare, worst_wait,
 }
 import ./times { WindowClock, duration_text, moment_text, span_text }
 
@@ -236,7 +236,9 @@ fn Report.add_instructions(self, edit page: Page, timings: [Timing], at: Size) {
   }
 
   on_track = last_start_to_finish(timings, at)
-  if on_track < timing.last_start() {
+  if worst_wait(timings, at) is not none {
+    page.field("To finish", "No start would finish, allowing for the waits.", :bad)
+  } else if on_track < timing.last_start() {
     page.field("To finish", "Begin by {@clock.show(on_track)}, or the later steps won't all fit.")
   }
 

@@ -119,8 +119,18 @@ pub spec fn not_before(plan: Plan, bookings: [Booking], at: Size) -> Int {
 
 // Whether this step and each later one can begin between its "not before" and its last start, if
 // the engineer is ready for this one now and the estimates hold.
-pub spec fn can_finish(plan: Plan, bookings: [Booking], began: [Instant], at: Size, now: Int) -> Bool {
-  step = plan.steps.get(at) else return true
+pub spec fn can_finish(
+  plan: Plan,
+  bookings: [Booking],
+  began: [Instant],
+  at: Size,
+  now: Int,
+) -> Bool {
+  require at <= plan.steps.size
+  decreases plan.steps.size - at
+
+  if at == plan.steps.size { return true }
+  step = plan.steps[at]
   start = max(now, not_before(plan, bookings, at))
   may_run_until(plan, bookings, at + 1, recovered_from(plan, at, start), began)
     and can_finish(plan, bookings, began, at + 1, start + step.minutes + step.check.minutes)
@@ -131,10 +141,10 @@ pub spec fn may_begin(plan: Plan, bookings: [Booking], began: [Instant], now: In
   next = began.size
   next < plan.steps.size
     and (next > 0 or fits(plan, bookings, began))
-    and plan.window.start <= now
-    and waits_for_bookings(plan.steps[next], bookings, time_after(plan, next), now)
+    and not_before(plan, bookings, next) <= now
     and every at in next..plan.steps.size {
-      may_run_until(plan, bookings, at + 1, recovered_from(plan, at, now), began)
+      start = max(now, not_before(plan, bookings, at))
+      may_run_until(plan, bookings, at + 1, recovered_from(plan, at, start), began)
     }
 }
 

@@ -3,7 +3,7 @@
 import ./plan { Booking, Instant, Plan, Span, Step }
 import ./rules {
   applies_to, fits, is_clear, is_complete, may_begin_early, may_run_late, may_run_until, time_after,
-  held_from, may_use, undo_time, waits_for_bookings,
+  held_from, may_use, undo_time, waits_for_bookings, can_finish, not_before,
 }
 
 // An edge of the time that's free. It's the window's own unless a booking sets it.
@@ -43,9 +43,54 @@ pub fn least_spare(timings: [Timing], from: Size = 0) -> Int {
   least
 }
 
-// The last moment at which this step can begin, and still leave room for the steps after it.
+// The last moment at which this step can begin, and still leave room for the steps after it, unless
+// there's a `worst_wait`.
 pub fn last_start_to_finish(timings: [Timing], at: Size) -> Int {
   timings[at].start + least_spare(timings, at)
+}
+
+// A step's "not before" is this many minutes after its "to finish".
+pub data LateWait { step: Size, minutes: Int }
+
+// How far one step would overrun, if the work went on from another's "not before".
+spec fn overrun_after(waiting: Timing, later: Timing) -> Int {
+  waiting.earliest.at - waiting.start + later.checked + later.recovery - later.cutoff.at
+}
+
+spec fn is_worst(wait: LateWait?, timings: [Timing], from: Size) -> Bool {
+  (every at in from..timings.size {
+    every later in at..timings.size {
+      overrun_after(timings[at], timings[later]) <= (wait?.minutes else 0)
+    }
+  })
+    and if wait is some(worst) {
+      from <= worst.step and worst.minutes > 0 and any later in worst.step..timings.size {
+        overrun_after(timings[worst.step], timings[later]) == worst.minutes
+      }
+    }
+}
+
+// The largest, at this step or at any after it. If there's one, no start of this step would finish.
+pub fn worst_wait(timings: [Timing], from: Size) -> LateWait? {
+  require from < timings.size
+
+  claim is_worst(result, timings, from)
+
+  var worst: LateWait? = none, spare = timings[timings.size - 1].spare()
+  for step in reverse from..timings.size {
+    invariant every later in step..timings.size { spare <= timings[later].spare() }
+    invariant any later in min(step, timings.size - 1)..timings.size {
+      spare == timings[later].spare()
+    }
+
+    invariant is_worst(worst, timings, step)
+
+    spare = min(spare, timings[step].spare())
+    minutes = timings[step].earliest.at - (timings[step].start + spare)
+    if minutes >= (worst?.minutes else 1) { worst = LateWait { step, minutes } }
+  }
+
+  worst
 }
 
 // The last moment to begin backing out if this step is never begun. Before the first step, there's
@@ -205,8 +250,8 @@ pub proof fn not_before_is_exact(
 
   claim if work_out(plan, bookings, began) is :timed(timings) {
     earliest = timings[at].earliest
-    not_before = if earliest.booking is none { plan.window.start } else { earliest.at }
-    (not_before <= now) == may_begin_early(plan, bookings, at, now)
+    shown = if earliest.booking is none { plan.window.start } else { earliest.at }
+    (shown <= now) == may_begin_early(plan, bookings, at, now)
   }
 }
 
@@ -223,6 +268,53 @@ pub proof fn to_finish_is_exact(
   claim if work_out(plan, bookings, began) is :timed(timings)
       and last_start_to_finish(timings, at) returns deadline {
     (now <= deadline) == may_run_late(plan, bookings, at, now - time_after(plan, at), began)
+  }
+}
+
+// Allowing for the waits, a step's "to finish" is the last start that would finish. If there's a
+// `worst_wait`, no start would.
+pub proof fn finishing_is_exact(
+  timings: [Timing],
+  plan: Plan,
+  bookings: [Booking],
+  began: [Instant],
+  at: Size,
+  now: Int,
+) {
+  require timings.size == plan.steps.size, began.size <= at < timings.size
+  require every step, timing in timings { is_right(timing, plan, bookings, step, began) }
+
+  claim if last_start_to_finish(timings, at) returns deadline
+      and worst_wait(timings, at) returns wait {
+    can_finish(plan, bookings, began, at, now) == (wait is none and now <= deadline)
+  }
+
+  finishes_unless_delayed(timings, plan, bookings, began, at, now)
+}
+
+// The work can finish unless a step has less to spare than the delay now, or after some wait.
+proof fn finishes_unless_delayed(
+  timings: [Timing],
+  plan: Plan,
+  bookings: [Booking],
+  began: [Instant],
+  at: Size,
+  now: Int,
+) {
+  require timings.size == plan.steps.size, began.size <= at < timings.size
+  require every step, timing in timings { is_right(timing, plan, bookings, step, began) }
+
+  claim can_finish(plan, bookings, began, at, now) == every later in at..timings.size {
+    spare = timings[later].cutoff.at - timings[later].checked - timings[later].recovery
+    now - timings[at].start <= spare
+      and every waits in at..=later { timings[waits].earliest.at - timings[waits].start <= spare }
+  }
+
+  timing = timings[at]
+  prove timing.earliest.at == not_before(plan, bookings, at)
+  if at + 1 < timings.size {
+    passed = max(now, timing.earliest.at) + timing.checked - timing.start
+    finishes_unless_delayed(timings, plan, bookings, began, at + 1, passed)
   }
 }
 

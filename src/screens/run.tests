@@ -356,6 +356,8 @@ test "it says BEHIND if a later step has to wait until after its \"to finish\"" 
     expect user.at(22, minute).contains("BEHIND by {behind}m,")
   }
 
+  expect user.sees()
+    .contains("Step 3 can't begin before Sat 22:55, and would have to by Sat 22:50.")
   expect times_to_finish() == [no_time, no_time, no_time]
   expect user.sees("by").contains("Step 2 Began Sat 22:27")
 }
