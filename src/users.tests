@@ -15,6 +15,7 @@ const pause = "\u{e000}"
 pub const escape = "\x1b{pause}"
 pub const up = "\x1b[A"
 pub const down = "\x1b[B"
+pub const home = "\x1b[H"
 pub const save = "\x13"
 pub const erase = "\x15"
 
