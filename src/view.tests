@@ -320,6 +320,23 @@ test "in every list, I delete what I selected, whichever other row a colleague d
     == names.filter(name => name != names[mine] and name != names[theirs])
 }
 
+test "among identical rows, I delete the one that I selected, whatever else a colleague deletes" {
+  steps = [Service("atm"), "cards", "cards", "ledger", "cards"].map(name => step(name, 5, 5))
+  colleague_saves(:add_request(overnight(steps)))
+  for listed in steps {
+    colleague_saves(:add_booking(freeze(at(3), at(5), listed.services)))
+  }
+
+  (listing, mine, theirs) = (each(Listing.calendar, :steps), each(1, 2, 4), each(0, 3))
+  var names = listing.saved_names(), ann = User.new(), bo = User.new()
+  _ = ann.press("{listing.keys}{down.repeat(mine)}")
+  _ = bo.press("{listing.keys}{down.repeat(theirs)}dy")
+  ann.wait_for_refresh()
+  _ = ann.press("dy")
+  for row in [max(mine, theirs), min(mine, theirs)] { names.remove(row) }
+  expect listing.saved_names() == names
+}
+
 test "what I save stays selected, though the save picks up a colleague's deletion" {
   for hour in 1..=3 {
     colleague_saves(:add_request(Plan { ..release(), title: "{hour}" }))

@@ -1,5 +1,6 @@
 // These tests have several people work on calendar entries that are identical.
-import ../samples { team_disk }
+import random
+import ../samples { at, freeze, team_disk }
 import ../storage
 import ../users { User, colleague_saves, copy_demo, down, erase, escape, home, save }
 
@@ -53,4 +54,61 @@ test "one person deletes each copy in turn" {
   var user = User.new()
   _ = user.press("{third_row}dy{home}dy")
   expect saved_entries() == [entries[1]]
+}
+
+// The test tells entries apart by the move that last saved each.
+data Tagged { tag: Size, booking: Booking }
+
+// What someone has opened a question or a form about. With no replacement, it's to be deleted.
+data Intent { chosen: Tagged, copies: List<Tagged>, replacement: Booking? }
+
+test "an entry is lost or altered by just the person who chose it, if no copy has changed" (
+  seed: u64,
+) {
+  set_time_limit(120s)
+  var rng = random.new(seed), entries = List<Tagged>()
+  var users = [User.new(), User.new(), User.new()], intents = Map<Size, Intent>()
+  for edit user in users { _ = user.press("c") }
+
+  for tag in 0..30 {
+    who = rng.below(3)
+    edit user = users[who]
+    booking = freeze(at(1), at(5), if rng.below(2) == 0 { ["ledger"] } else { ["cards"] })
+    if intents.swap_remove(who) is some(intent) {
+      if rng.below(2) == 0 { user.wait_for_refresh() }
+      screen = user.press(if intent.replacement is none { "y" } else { save })
+      _ = user.press("y{escape}c")  // This confirms a new service, or leaves a refused form.
+
+      is_fair = intent.copies.all(seen => entries.has(seen))
+      expect screen.contains(refused) == not is_fair
+      if is_fair and entries.find(intent.chosen) is some(row) {
+        entries.remove(row)
+        if intent.replacement is some(edited) {
+          entries.insert(row, Tagged { tag, booking: edited })
+        }
+      }
+    } else if entries.size < 3 or rng.below(3) == 0 {
+      colleague_saves(:add_booking(booking))
+      entries.push(Tagged { tag, booking })
+    } else {
+      (row, is_edit) = (rng.below(entries.size), rng.below(2) == 0)
+      user.wait_for_refresh()
+      _ = user.press("{home}{down.repeat(row)}")
+      _ = user.press(if is_edit { "\r\t\t\t\t{erase}{booking.services[0]}" } else { "d" })
+      intents[who] = Intent {
+        chosen: entries[row],
+        copies: entries.filter(entry => entry.booking == entries[row].booking),
+        replacement: if is_edit { booking } else { none },
+      }
+    }
+
+    expect saved_entries() == entries.map(entry => entry.booking)
+  }
+}
+
+test "an entry that I edit into a copy of an earlier one stays selected" {
+  entries = duplicate_settlement()
+  var user = User.new()
+  _ = user.press("{third_row}\r\t\t\t\t{erase}cards\r\r\t\t\t\t{erase}ledger\rdy")
+  expect saved_entries() == entries
 }
