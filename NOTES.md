@@ -21,6 +21,7 @@
 14. A rename is saved whole, or not at all.
 15. A rename leaves every other service's name, and every duration and window, as it was.
 16. If I'm told GO, and begin by the time given, each remaining step can begin between its "not before" and its last start, so long as the estimates hold and nothing else holds it up.
+17. A saved step or calendar entry is lost or altered only by someone who chose that very one, or renamed its service.
 
 ## Other rules
 - A failure is assumed to show at the worst time, which is the end of the step's check.
@@ -51,6 +52,7 @@
 - A register that's moved away in the very instant that a save replaces it is written back, with all that it held and the change.
 - From 12 rows up, a request's screen shows its verdict and the selected step's row. The step's details give way first, to as many as four step rows. Then the other step rows go, then the window and the engineer, and last the end of a long verdict or message.
 - The selection stays on its request, step or calendar entry when a colleague changes the others.
+- Saving a calendar entry's form counts as editing it, even if nothing was retyped. A copy that's added after my question or form was opened doesn't refuse my answer, whatever then becomes of it.
 - After "Can't save", the change may still have reached the disk. Saving a new request or calendar entry again then makes a second one.
 - `g` is a key of a request's own screen. If a colleague withdraws the request, its open run screen says so, and gives no instruction.
 - A key that can't be recorded is refused at once, without its question.

@@ -40,6 +40,8 @@ Before it saves a service that no saved step or calendar entry names, the progra
 
 To mend one, press `r` on the list of requests. It replaces the name in every step and calendar entry that has it, and the new name may already be in use. Only a draft's plan can change, so **nothing is renamed if the old name is in a step of any other request.** A submitted or approved one can be withdrawn first, but one that has begun keeps the name for good. Renaming a calendar entry onto an approved request's services has the same effect as adding it there.
 
+Deleting or editing a calendar entry is refused if a colleague has deleted or edited it, or an identical entry, since you opened the question or form. To tell, the register keeps the row number of each deletion and edit, and older builds of this program refuse it once it has one.
+
 ## On the night
 
 Once a request is approved, its run screen shows the time, the record so far, and the first of these that applies. A new freeze brings the deadlines forward at once.
@@ -102,7 +104,8 @@ There are two limits:
 
 **Changes to the register**
 - A change is accepted exactly when it keeps to the register's rules, such as that only a draft can be revised or deleted. It then does what was asked and nothing else, and a refused one does nothing. Saving it also needs any unknown service to be confirmed (below).
-- No request, approval or calendar entry is lost or altered, except by someone who has an up-to-date copy of it. **Identical calendar entries aren't told apart,** so if two people each delete the same duplicate, both entries go ([REVIEWS.md](REVIEWS.md)).
+- No request, approval or calendar entry is lost or altered, except by someone who has an up-to-date copy of it.
+- Deleting or editing a calendar entry alters the very one that was chosen. It's refused if that entry, or one that was identical to it then, has been deleted or edited since.
 - No change gives out a number twice, or leaves a register that would be refused as inconsistent.
 - A change counts as saved only once the file's update has succeeded, and nothing is written except by starting a register, saving a change or exporting a page.
 - A register is started only by `y` on the screen that asks, with a call that never replaces a file. A change is saved only to a register that was read from the file.

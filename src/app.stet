@@ -1,6 +1,7 @@
 // The state of the interface, and what the user can do to it. Each change is saved as it's made.
 import io
 import zone { Zone }
+import ./alteration { rows_of }
 import ./forms { Field, Form, Subject }
 import ./page { Line, Page }
 import ./plan { Service }
@@ -119,14 +120,23 @@ fn App.adopt(edit self, take newer: Register) {
     @register.requests.map(request => request.number),
     newer.requests.map(request => request.number),
   )
-  @selected_booking = follow(@selected_booking, @register.calendar, newer.calendar)
+  row = @selected_booking
+  if row < @register.calendar.size {
+    @selected_booking = newer.follow(@register.choose_entry(row), row)
+      else follow(row, @register.calendar, newer.calendar)
+  }
+
   @register = Frozen.of(newer)
 }
 
 // The row that a selected record has moved to. If it's gone, the selection stays where it was.
 fn follow<T: Equal>(row: Size, was: [T], now: [T]) -> Size {
-  if row >= was.size or (row < now.size and now[row] == was[row]) { return row }
-  now.find(was[row]) else row
+  if row >= was.size { return row }
+
+  // Among identical records, the second is still the second.
+  (copies, copies_now) = (rows_of(was[row], was), rows_of(was[row], now))
+  if copies.size == copies_now.size and copies.find(row) is some(rank) { return copies_now[rank] }
+  if copies_now.has(row) { row } else { copies_now.first() else row }
 }
 
 // Returns whether the change was saved, and otherwise tells the user why not, or asks about the
@@ -155,8 +165,8 @@ pub fn App.save(edit self, change: Change, confirmed: [Service] = []) -> Bool {
   @adopt(saved)
   if change is :add_request(_) { @open_request(@register.requests.size - 1) }
   if change is :add_booking(_) { @selected_booking = @register.calendar.size - 1 }
-  if change is :replace_booking(_, replacement) {
-    @selected_booking = @register.calendar.find(replacement) else panic("it has just been saved")
+  if change is :replace_booking(_, _) {
+    @selected_booking = @register.row_just_edited() else panic("it has just been saved")
   }
 
   if change is :rename(seen, renaming) {

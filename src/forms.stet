@@ -5,7 +5,7 @@ import ./plan {
   Booking, Instant, Minutes, Plan, Procedure, Reversal, Service, Services, Span, Step, StepMinutes,
   Words, comma_list, service_key, visible_words,
 }
-import ./register { Change, Register }
+import ./register { Change, ChosenEntry, Register }
 import ./renaming { Renaming }
 import ./request { Approval, Request }
 import ./times { duration_text, hours_in_words, parse_duration, parse_time, read_clock, typed_time }
@@ -39,7 +39,7 @@ pub type Subject =
   | details(Request?)
   | new_step(Request, Size)
   | step(Request, Size)
-  | booking(Booking?)
+  | booking(ChosenEntry?)
   | approval(Request, around: List<Booking>)
   | backing_out(Request)
   | rename(Frozen<Register>)
@@ -59,7 +59,7 @@ pub fn Form.new(take subject: Subject, local: Zone) -> Form {
       form.fill_span(request.plan.window, local)
     }
     :step(request, at) => form.fill_step(request.plan.steps[at])
-    :booking(some(booking)) => {
+    :booking(some(ChosenEntry { booking, .. })) => {
       form.typed[:title] = booking.title
       form.typed[:booked_services] = comma_list(booking.services)
       form.fill_span(booking.span, local)

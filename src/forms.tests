@@ -1,4 +1,4 @@
-import ./samples { at, freeze, irreversible, london, overnight, release, step }
+import ./samples { at, freeze, irreversible, london, only_entry, overnight, release, step }
 
 fn utc() -> Zone { Zone.new_utc() }
 
@@ -17,7 +17,8 @@ test "saving a form untouched changes nothing" {
     kind: :approved_work,
   })
 
-  expect Form.new(:booking(booking), utc()).change(utc()) == :replace_booking(booking, booking)
+  entry = only_entry(booking)
+  expect Form.new(:booking(entry), utc()).change(utc()) == :replace_booking(entry, booking)
 }
 
 test "each part of a reversible step is required" {
@@ -57,7 +58,7 @@ fn samples_of(property: Str) -> List<Char> {
 }
 
 fn services_from(typed: Str) -> List<Service> {
-  var form = Form.new(:booking(freeze(at(1), at(5))), utc())
+  var form = Form.new(:booking(only_entry(freeze(at(1), at(5)))), utc())
   form.typed[:booked_services] = typed
   form.booking(utc()).services
 }
@@ -109,7 +110,11 @@ test "a calendar entry may be any length" {
 
 test "any text is either accepted or explained" (field: Field, text: Text, is_checked: Bool) {
   seen = Request.new(1, release())
-  for subject in [Subject.details(seen), :step(seen, 0), :booking(freeze(at(1), at(5)))] {
+  for subject in [
+    Subject.details(seen),
+    :step(seen, 0),
+    :booking(only_entry(freeze(at(1), at(5)))),
+  ] {
     var form = Form { ..Form.new(subject, utc()), is_checked }
     form.typed[field] = text
     _ = form.change(utc()) catch mistake {

@@ -226,8 +226,8 @@ fn Model.apply(edit self, change: Change) -> Bool {
     :record(seen, event, clock) => return @record(seen.number - 1, event, clock)
     :remove_request(_) => panic("a history deletes no request")
     :add_booking(booking) => @calendar.push(booking)
-    :replace_booking(seen, replacement) => @calendar[@position(seen)] = replacement
-    :remove_booking(seen) => @calendar.remove(@position(seen))
+    :replace_booking(seen, replacement) => @calendar[seen.row] = replacement
+    :remove_booking(seen) => @calendar.remove(seen.row)
     :rename(_, renaming) => return @rename(renaming.from, renaming.to)
   }
 
@@ -250,10 +250,6 @@ fn Model.rename(edit self, from: Service, to: Service) -> Bool {
 
 fn swapped(names: [Service], from: Service, to: Service) -> List<Service> {
   Set.of(names.map(name => if name == from { to } else { name })).keys()
-}
-
-fn Model.position(self, booking: Booking) -> Size {
-  @calendar.find(booking) else panic("it's on the calendar")
 }
 
 fn is_same_person(one: Str, other: Str) -> Bool {
@@ -325,7 +321,8 @@ fn draw_change(edit rng: Rng, from: Instant, register: Register) -> Change {
   }
 
   if choice < 3 {
-    seen = rng.choice(register.calendar) else return :add_booking(draw_freeze(edit rng, from))
+    if register.calendar.is_empty() { return :add_booking(draw_freeze(edit rng, from)) }
+    seen = register.choose_entry(rng.below(register.calendar.size))
     return match rng.below(4) {
       0 => :remove_booking(seen)
       1 => :replace_booking(seen, draw_freeze(edit rng, from))

@@ -5,7 +5,7 @@ import ./lemmas {
   clear_bookings_move_no_deadline,
 }
 import ./plan { Booking, Instant, Step }
-import ./register { Change, Register, Uses, fits_its_approval }
+import ./register { Change, ChosenEntry, Register, Uses, fits_its_approval }
 import ./renaming { Renaming }
 import ./request { Request }
 import ./rules { applies_to, can_fail_safely, can_finish, fits, may_use }
@@ -163,6 +163,33 @@ pub proof fn go_means_it_can_finish(
   (began, now) = (record.began, record.now(start))
   if work_out(mine.plan, bookings, began) is :timed(timings) and began.size < timings.size {
     finishing_is_exact(timings, mine.plan, bookings, began, began.size, now)
+  }
+}
+
+// The harm to rule out: my choice slides onto another calendar entry, or outlives its own. Through
+// any change, each copy that I saw is followed to its own new row, and one that's altered is gone.
+pub proof fn choice_stays_on_its_entry(
+  before: Register,
+  change: Change,
+  after: Register,
+  mine: ChosenEntry,
+  row: Size,
+) {
+  require after.is_result_of(before, change) and change is not :rename(_, _)
+
+  claim if before.follow(mine, row) is some(was) {
+    now = after.follow(mine, row)
+    if change is :replace_booking(theirs, _) | :remove_booking(theirs)
+        and before.follow(theirs, theirs.row) is some(altered) {
+      has_moved_up = change is :remove_booking(_) and altered < was
+      if altered == was {
+        now is none
+      } else {
+        now is some(at) and at == if has_moved_up { was - 1 } else { was }
+      }
+    } else {
+      now == was
+    }
   }
 }
 

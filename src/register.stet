@@ -2,6 +2,7 @@
 part register_lemmas, register_rules
 
 import json { Json }
+import ./alteration { Alteration, follow_row, rows_of }
 import ./instruction { Instruction }
 import ./lemmas { around_keeps_bookings, beginning_still_fits, fits_minute_by_minute }
 import ./plan { Booking, Instant, Plan, Service, Step }
@@ -16,6 +17,9 @@ pub type Register {
   pub readonly requests: List<Request> = [],
   // A number isn't used again after its request is deleted.
   next_number: Number = 1,
+  // Each deletion or edit of a calendar entry, oldest first. It's left out of the file until
+  // there's one, since older builds would refuse it.
+  calendar_history: List<Alteration>? = none,
 }
 
 pub Register is Json { is_saved = true }
@@ -27,9 +31,13 @@ pub type Change =
   | record(seen: Request, event: Event, clock: Instant)
   | remove_request(seen: Request)
   | add_booking(Booking)
-  | replace_booking(seen: Booking, replacement: Booking)
-  | remove_booking(seen: Booking)
+  | replace_booking(seen: ChosenEntry, replacement: Booking)
+  | remove_booking(seen: ChosenEntry)
   | rename(seen: Uses, renaming: Renaming)
+
+// A calendar entry, as it was when the calendar's history had this size. `copies` has the row of
+// each identical entry.
+pub data ChosenEntry { booking: Booking, row: Size, copies: List<Size>, history_size: Size }
 
 // The requests and calendar entries that name a service.
 pub data Uses { requests: List<Request>, calendar: List<Booking> }
@@ -61,6 +69,36 @@ pub fn Register.new() -> Register { Register {} }
 
 pub fn Register.find(self, number: Number) -> read Request? {
   @requests.first_where(request => request.number == number)
+}
+
+fn Register.history(self) -> [Alteration] { @calendar_history else [] }
+
+pub fn Register.choose_entry(self, row: Size) -> ChosenEntry {
+  claim @follow(result, row) == row and @has_untouched(result) and result.row == row
+  claim every at, booking in @calendar { result.copies.has(at) == (booking == @calendar[row]) }
+
+  booking = @calendar[row]
+  ChosenEntry { booking, row, copies: rows_of(booking, @calendar), history_size: @history().size }
+}
+
+// Fails if the entry, or one that was identical, has been altered since it was chosen.
+fn Register.row_of(self, seen: ChosenEntry) -> Size {
+  claim succeeds == @has_untouched(seen)
+  claim if succeeds { @follow(seen, seen.row) == result }
+
+  if seen.copies.any(row => @follow(seen, row) is none) { fail ChangedMeanwhile {} }
+  @follow(seen, seen.row) else fail ChangedMeanwhile {}
+}
+
+// Where one of the entry's copies is now. A rename, or an edit by hand, isn't in the history.
+pub fn Register.follow(self, seen: ChosenEntry, row: Size) -> Size? {
+  history = @history()
+  now = try follow_row(row, try history.slice(seen.history_size, history.size))
+  if now < @calendar.size and @calendar[now] == seen.booking { now } else { none }
+}
+
+pub fn Register.row_just_edited(self) -> Size? {
+  if @history().last() is some(:edited(row)) { row } else { none }
 }
 
 pub fn Register.services(self) -> Set<Service> {
@@ -240,7 +278,7 @@ pub fn Register.apply(edit self, change: Change) {
 
   claim every was in old @calendar {
     @calendar.has(was)
-      or (change is :replace_booking(seen, _) | :remove_booking(seen) and seen == was)
+      or (change is :replace_booking(seen, _) | :remove_booking(seen) and seen.booking == was)
       or (change is :rename(seen, _) and seen.calendar.has(was))
   }
 
@@ -299,8 +337,16 @@ pub fn Register.apply(edit self, change: Change) {
       @requests.remove(at)
     }
     :add_booking(booking) => @calendar.push(booking)
-    :replace_booking(seen, replacement) => @calendar[position_of(seen, @calendar)] = replacement
-    :remove_booking(seen) => @calendar.remove(position_of(seen, @calendar))
+    :replace_booking(seen, replacement) => {
+      row = @row_of(seen)
+      @calendar[row] = replacement
+      @calendar_history = @history() + [:edited(row)]
+    }
+    :remove_booking(seen) => {
+      row = @row_of(seen)
+      @calendar.remove(row)
+      @calendar_history = @history() + [:deleted(row)]
+    }
     :rename(seen, renaming) => @rename(seen, renaming)
   }
 }
@@ -327,6 +373,6 @@ fn Register.rename(edit self, seen: Uses, renaming: Renaming) {
   })
 }
 
-fn position_of<T: Equal>(seen: T, records: [T]) -> Size {
-  records.find(seen) else fail ChangedMeanwhile {}
+fn position_of(seen: Request, requests: [Request]) -> Size {
+  requests.find(seen) else fail ChangedMeanwhile {}
 }

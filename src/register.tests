@@ -82,9 +82,25 @@ test "a booking that someone else has changed isn't removed" {
   var register = Register.new()
   (short, long) = (freeze(at(1), at(2)), freeze(at(1), at(5)))
   register.apply(:add_booking(short))
-  register.apply(:replace_booking(short, long))
-  expect register.apply(:remove_booking(short)) fails ChangedMeanwhile {}
+  seen = register.choose_entry(0)
+  register.apply(:replace_booking(seen, long))
+  expect register.apply(:remove_booking(seen)) fails ChangedMeanwhile {}
   expect register.calendar == [long]
+}
+
+test "a booking isn't removed once it's renamed, or from an older copy of the register" {
+  var register = Register.new()
+  for _ in 0..2 {
+    register.apply(:add_booking(freeze(at(1), at(5), ["ledger"])))
+  }
+
+  var older = copy register
+  register.apply(:remove_booking(register.choose_entry(0)))
+
+  removal = Change.remove_booking(register.choose_entry(0))
+  register.apply(rename(register, "ledger", "books"))
+  expect register.apply(removal) fails ChangedMeanwhile {}
+  expect older.apply(removal) fails ChangedMeanwhile {}
 }
 
 test "only a draft can be deleted, and its number isn't used again" {
@@ -125,7 +141,7 @@ test "an ended request keeps the deadlines that it ended with" {
   register.apply(:add_booking(settlement))
   register.run(1, on_time)
 
-  register.apply(:remove_booking(settlement))
+  register.apply(:remove_booking(register.choose_entry(0)))
   register.approve_new(late_ledger_work())
   register.apply(:add_booking(freeze(at(20), at(5))))
   expect register.limits_of(1) == [(at(22), at(2)), (at(22), at(2)), (at(22), at(1, 30))]

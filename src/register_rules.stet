@@ -82,6 +82,12 @@ pub spec fn Register.keeps_runs_apart(self) -> Bool {
   }
 }
 
+// Whether the entry is still there as it was chosen, and so is each that was identical.
+pub spec fn Register.has_untouched(self, seen: ChosenEntry) -> Bool {
+  @follow(seen, seen.row) is not none
+    and every row in seen.copies { @follow(seen, row) is not none }
+}
+
 // Whether a change is fair, and so has to be accepted.
 pub spec fn Register.allows(self, change: Change) -> Bool {
   match change {
@@ -98,7 +104,7 @@ pub spec fn Register.allows(self, change: Change) -> Bool {
     }
     :record(seen, event, clock) => @requests.has(seen) and @accepts(seen, event, clock)
     :remove_request(seen) => @requests.has(seen) and seen.status is :draft
-    :replace_booking(seen, _) | :remove_booking(seen) => @calendar.has(seen)
+    :replace_booking(seen, _) | :remove_booking(seen) => @has_untouched(seen)
     :rename(seen, renaming) => @allows_rename(seen, renaming)
   }
 }
@@ -137,16 +143,27 @@ pub spec fn Register.is_result_of(self, was: Register, change: Change) -> Bool {
 
   calendar_is_right = match change {
     :add_booking(booking) => @calendar == was.calendar + [booking]
-    :replace_booking(seen, replacement) => was.calendar.find(seen) is some(at)
+    :replace_booking(seen, replacement) => was.follow(seen, seen.row) is some(at)
       and @calendar == was.calendar.with_item_at(at, replacement)
     :remove_booking(seen) =>
-      was.calendar.find(seen) is some(at) and @calendar == was.calendar.without(at)
+      was.follow(seen, seen.row) is some(at) and @calendar == was.calendar.without(at)
     :rename(_, renaming) => @has_renamed_calendar(was, renaming)
     else => @calendar == was.calendar
   }
 
+  history_is_right = match change {
+    :replace_booking(seen, _) =>
+      was.follow(seen, seen.row) is some(at) and @history() == was.history() + [:edited(at)]
+    :remove_booking(seen) =>
+      was.follow(seen, seen.row) is some(at) and @history() == was.history() + [:deleted(at)]
+    else => @history() == was.history()
+  }
+
   numbers_used = if change is :add_request(_) { 1 } else { 0 }
-  requests_are_right and calendar_is_right and @next_number == was.next_number + numbers_used
+  requests_are_right
+    and calendar_is_right
+    and history_is_right
+    and @next_number == was.next_number + numbers_used
 }
 
 pub spec fn Register.has_renamed_requests(self, was: Register, renaming: Renaming) -> Bool {

@@ -121,7 +121,9 @@ test "an ended request has its outcome for a verdict, whatever the calendar does
   )
   var register = backed_out_at(end)
   pages = Document.all.map(document => worded(register, report => report.page(document).text()))
-  register.apply(each(Change.remove_booking(calendar[1]), :add_booking(freeze(at(20), at(5)))))
+  register.apply(
+    each(Change.remove_booking(register.choose_entry(1)), :add_booking(freeze(at(20), at(5))))
+  )
   expect verdict_of(register) == expected
   expect Document.all.map(document => worded(register, report => report.page(document).text()))
     == pages

@@ -3,7 +3,7 @@ import system { FakeDisk }
 import zone { Zone }
 import ./plan { Booking, Instant, Minutes, Plan, Procedure, Service, Span, Step, StepMinutes }
 import ./record { Event, Record }
-import ./register { Change, Register }
+import ./register { Change, ChosenEntry, Register }
 import ./renaming { Renaming }
 import ./request { Approval, Number }
 
@@ -67,6 +67,11 @@ pub fn approval(register: Register, number: Number) -> Change {
 // A rename by someone who is looking at this register.
 pub fn rename(register: Register, from: Service, to: Service) -> Change {
   :rename(register.uses_of(from), Renaming { from, to })
+}
+
+// The entry of a calendar to which nothing else has happened.
+pub fn only_entry(take booking: Booking) -> ChosenEntry {
+  ChosenEntry { booking, row: 0, copies: [0], history_size: 0 }
 }
 
 pub fn recorded(events: [(Event, Instant)]) -> Record {

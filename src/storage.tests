@@ -87,8 +87,7 @@ test "a name that was saved with an invisible character is read as the one that 
 test "a name that's only kept in an approval is no longer known" {
   lifted = freeze(at(1, 30), at(5), ["ledger", "atm"])
   _ = save_confirmed(:add_booking(lifted))
-  _ = approve_release()
-  before = save("team", :remove_booking(lifted))
+  before = save("team", :remove_booking(approve_release().choose_entry(0)))
   expect save("team", :add_booking(lifted), ["atms"]) fails Unconfirmed { .. }
   expect load("team") == before
 }
@@ -184,6 +183,20 @@ test "when three people revise one draft at once, one succeeds and the others ar
 
   expect were_saved.count(was_saved => was_saved) == 1
   expect plans.map(revised => revised == load("team").requests[0].plan) == were_saved
+}
+
+test "when three people each delete a copy of one freeze at once, only one copy goes" {
+  for _ in 0..3 { _ = save("team", :add_booking(freeze(at(1), at(5)))) }
+  seen = load("team")
+  were_saved = simulate(only: [], () => tasks.map_index(3, row => {
+    _ = save("team", :remove_booking(seen.choose_entry(row))) catch register.ChangedMeanwhile(_) {
+      return false
+    }
+
+    true
+  }))
+
+  expect were_saved.count(was_saved => was_saved) == 1 and load("team").calendar.size == 2
 }
 
 fn run_release(events: [(Event, Instant)]) -> Register {

@@ -147,8 +147,8 @@ test "a plan that's swapped while it's being reviewed isn't approved" {
 }
 
 test "a plan whose limits move while it's being reviewed isn't approved until it's read again" {
-  settlement = freeze(at(1, 30), at(5), ["ledger"])
-  colleague_saves(:add_booking(settlement))
+  colleague_saves(:add_booking(freeze(at(1, 30), at(5), ["ledger"])))
+  settlement = storage.load("team").choose_entry(0)
   var user = user_with_release()
   expect user.press("sv").contains("with 25m to spare")
 
@@ -273,7 +273,7 @@ test "the freeze that I selected is the one that's lifted, though a colleague li
   for booking in nightly { colleague_saves(:add_booking(booking)) }
   var user = User.new()
   _ = user.press("c{down}")
-  colleague_saves(:remove_booking(nightly[0]))
+  colleague_saves(:remove_booking(storage.load("team").choose_entry(0)))
   user.wait_for_refresh()
   _ = user.press("dy")
   expect storage.load("team").calendar == [nightly[2]]
@@ -591,7 +591,7 @@ test "a service that a colleague has just taken out of the register needs its ow
   colleague_saves(:add_booking(mortgages))
   expect not user.press(revise_step_4("mortgages, atm")).contains(`"mortgages" (`)
 
-  colleague_saves(:remove_booking(mortgages))
+  colleague_saves(:remove_booking(storage.load("team").choose_entry(2)))
   expect user.press("y").contains(`"mortgages" (`) and not names_in_file().has("atm")
   _ = user.press("y")
   expect saved_request().plan.steps[3].services == ["mortgages", "atm"]

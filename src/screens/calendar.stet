@@ -3,6 +3,7 @@ import zone { Zone }
 import extra/term_ui as ui
 import ../app { App }
 import ../plan { Booking }
+import ../register { Change }
 import ../report { services_text }
 import ../times { span_text, typed_time }
 
@@ -33,11 +34,14 @@ pub fn show(edit app: App) {
 
   if ui.is_pressed(:char('n'), help: "new") { app.open_form(:booking(none)) }
 
-  booking = app.register.calendar.get(app.selected_booking) else return
-  if ui.is_pressed(:enter, help: "edit") { app.open_form(:booking(booking)) }
+  row = app.selected_booking
+  if row >= app.register.calendar.size { return }
+  if ui.is_pressed(:enter, help: "edit") { app.open_form(:booking(app.register.choose_entry(row))) }
   if ui.is_pressed(:char('d'), help: "delete") {
+    chosen = app.register.choose_entry(row)
+    booking = chosen.booking
     entry = "{booking.title}, {span_text(app.local, booking.span)}, on {services_text(booking)}"
-    app.ask("Delete {entry}? Plans will no longer avoid it.", :remove_booking(booking))
+    app.ask("Delete {entry}? Plans will no longer avoid it.", :remove_booking(chosen))
   }
 }
 
