@@ -362,6 +362,21 @@ test "it says BEHIND if a later step has to wait until after its \"to finish\"" 
   expect user.sees("by").contains("Step 2 Began Sat 22:27")
 }
 
+test "CHECK gives a later step's last start, if that comes before its own time to decide" {
+  var user = on_run_screen()
+  expect user.at(22, 0, "by").contains("CHECK by Sat 23:50.")
+  expect user.at(23, 50).contains("CHECK by Sat 23:50.")
+  expect user.at(23, 51).contains("BACK OUT by Sun 03:50.")
+}
+
+test "in a run that keeps to the plan, each CHECK gives the earliest deadline that's left" {
+  var user = on_run_screen()
+  _ = user.at(22, 0, "by")
+  expect user.at(22, 25, "pyby").contains("CHECK by Sat 23:50.")
+  expect user.at(22, 55, "pyby").contains("CHECK by Sun 00:10.")
+  expect user.at(23, 55, "pyby").contains("CHECK by Sun 00:35.")
+}
+
 type FewMoves = List<(Bool, u8, i8)> where it.size <= 20
 
 test "whatever two people press, on any screen size and as the clock jumps, no record is lost" (
