@@ -166,6 +166,19 @@ pub proof fn go_means_it_can_finish(
   }
 }
 
+// Unless the register changes, CHECK lasts exactly until the time that it names.
+pub proof fn check_lasts_until_its_time(
+  register: Register,
+  mine: Request,
+  clock: Instant,
+  other: Instant,
+) {
+  claim if register.instruction_for(mine, clock) is some(:check(deadline))
+      and register.instruction_for(mine, other) returns given {
+    if other <= deadline { given == :check(deadline) } else { given is some(:back_out(_, _, _)) }
+  }
+}
+
 // The harm to rule out: my choice slides onto another calendar entry, or outlives its own. Through
 // any change, each copy that I saw is followed to its own new row, and one that's altered is gone.
 pub proof fn choice_stays_on_its_entry(
