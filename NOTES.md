@@ -22,6 +22,7 @@
 15. A rename leaves every other service's name, and every duration and window, as it was.
 16. If I'm told GO, and begin by the time given, each remaining step can begin between its "not before" and its last start, so long as the estimates hold and nothing else holds it up.
 17. A saved step or calendar entry is lost or altered only by someone who chose that very one, or renamed its service.
+18. Unless the register changes, CHECK lasts exactly until the time that it names.
 
 ## Other rules
 - A failure is assumed to show at the worst time, which is the end of the step's check.

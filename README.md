@@ -51,7 +51,7 @@ Once a request is approved, its run screen shows the time, the record so far, an
 | BACKING OUT | You've pressed `o`. It lists what to reverse, and the limit. |
 | CALL OFF | Nothing has begun, and the plan fails or a last start has passed. |
 | BACK OUT | The step under way is past its "decide by", or one that hasn't begun is past its last start, or has its "not before" after that. |
-| CHECK | A step is under way. |
+| CHECK | A step is under way. It gives the earliest of that step's "decide by" and each later step's last start. |
 | WAIT | It's before the window or the step's "not before", or another running request is on the step's services. |
 | BEHIND | The next step can begin, but it's past its "to finish", or a step still to come has its "not before" after its own. It gives the largest gap. |
 | GO | The next step can begin. |
@@ -93,6 +93,7 @@ There are two limits:
   - If it's step 1, the plan passes.
 - Such a step could fail its check and be backed out, with every step before it, inside the window and clear of every booking, if the estimates hold.
 - If you're told GO, and begin by the time given, each remaining step can begin between its "not before" and its last start. That's if the estimates hold, the bookings stay as they are and no other run holds it up.
+- Unless the register changes, CHECK lasts exactly until the time that it names, and then becomes BACK OUT.
 - No change leaves two running requests with begun steps on the same service, unless they had them already.
 - A record's times are in order, and no change alters or loses any part of it. An event gets the clock's time, or the last record's if that's later. Reading the clock is only tested.
 - An ended request never changes, and nor do the bookings that it's judged by.

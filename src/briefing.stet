@@ -28,7 +28,7 @@ pub fn brief(report: Report, clock: Instant) -> Briefing {
     :call_off(missed) => call_off(report, timings, missed)
     :back_out(missed, shut_out, decide_by) =>
       back_out(report, timings, missed, shut_out, decide_by, now)
-    :check(decide_by) => check(report, decide_by)
+    :check(until) => check(report, until)
     :wait(until) => wait(report, until)
     :behind(minutes) => behind(report, timings, minutes)
     :go(to_finish) => {
@@ -95,14 +95,14 @@ fn not_before_text(report: Report, at: Size, timing: Timing) -> Text {
   "Step {at + 1} can't begin before {report.clock.show(timing.earliest.at)}"
 }
 
-fn check(report: Report, decide_by: Int) -> Briefing {
+fn check(report: Report, until: Int) -> Briefing {
   at = report.record.began.size - 1
   step = report.request.plan.steps[at]
   var details = Page {}
   details.field("Check", procedure_text(step.check))
   details.field("Under way", step_heading(at, step))
 
-  text = "CHECK by {report.clock.show(decide_by)}. If it hasn't passed by then, back out."
+  text = "CHECK by {report.clock.show(until)}. If it hasn't passed by then, back out."
   briefing(text, :heading, details)
 }
 

@@ -1,7 +1,7 @@
 // Decides what the engineer should do now: go on, wait or back out.
 import ./plan { Booking, Instant, Plan }
 import ./record { Record }
-import ./rules { can_fail_safely, may_begin, not_before }
+import ./rules { can_fail_safely, may_begin, may_run_until, not_before, recovered_from }
 import ./schedule { Limit, Timing, last_start_to_finish, least_spare, work_out, worst_wait }
 
 // `missed` is a step whose last start has passed, and `shut_out` is one whose "not before" is after
@@ -10,7 +10,7 @@ pub type Instruction =
   | backing_out(limit: Limit)
   | call_off(missed: Size?)
   | back_out(missed: Size?, shut_out: Size?, decide_by: Int)
-  | check(decide_by: Int)
+  | check(until: Int)
   // It's none if only another request is in the way.
   | wait(until: Limit?)
   | behind(minutes: Int)
@@ -36,7 +36,7 @@ pub fn instruct(timings: [Timing], record: Record, now: Instant, is_held_up: Boo
       return :back_out(missed, shut_out, decide_by)
     }
 
-    if record.has_step_under_way() { return :check(decide_by) }
+    if record.has_step_under_way() { return :check(last_pass(timings, next - 1)) }
   }
 
   earliest = timings[next].earliest
@@ -46,6 +46,19 @@ pub fn instruct(timings: [Timing], record: Record, now: Instant, is_held_up: Boo
   to_finish = last_start_to_finish(timings, next)
   behind = max(now - to_finish, worst_wait(timings, next)?.minutes else 0)
   if behind > 0 { :behind(behind) } else { :go(to_finish) }
+}
+
+// The last moment at which this step can pass its check, with no deadline missed.
+fn last_pass(timings: [Timing], at: Size) -> Int {
+  claim every time: Int {
+    (time <= result)
+      == (time <= timings[at].decide_by()
+        and every later in at + 1..timings.size { time <= timings[later].last_start() })
+  }
+
+  var deadline = timings[at].decide_by()
+  for later in at + 1..timings.size { deadline = min(deadline, timings[later].last_start()) }
+  deadline
 }
 
 // Of the steps from `next` on, the one whose last start passed first, if any has.
@@ -94,6 +107,12 @@ pub proof fn go_is_exact(
   if work_out(plan, bookings, record.began) is :timed(timings) {
     prove every at in record.began.size..timings.size {
       timings[at].earliest.at == not_before(plan, bookings, at)
+    }
+
+    prove every at in record.began.size..timings.size {
+      recovered = recovered_from(plan, at, max(now, not_before(plan, bookings, at)))
+      may_run_until(plan, bookings, at + 1, recovered, record.began)
+        == (recovered <= timings[at].cutoff.at)
     }
   }
 }

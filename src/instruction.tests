@@ -27,7 +27,7 @@ test "a plan that fails is called off even before its window, but goes on once i
 }
 
 test "a step under way is backed out once it's overdue, or a later one can no longer begin" {
-  expect told(on_time[..1], at(0, 5)) == :check(at(1, 50))
+  expect told(on_time[..1], at(0, 5)) == :check(at(0, 5))
   expect told(on_time[..1], at(0, 6)) == :back_out(1, none, at(1, 50))
   expect told(on_time[..5], at(0, 45)) == :check(at(0, 45))
   expect told(on_time[..5], at(0, 46)) == :back_out(none, none, at(0, 45))

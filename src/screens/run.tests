@@ -48,7 +48,7 @@ test "the run screen follows the clock and a colleague's record" {
   expect user.at(21, 59).contains("Sat 6 Feb 2027 21:59 GMT approved by Cy WAIT")
   colleague_records(as_planned[..3])
   screen = user.at(22, 30)
-  expect screen.contains("22:30 GMT running, approved by Cy CHECK by Sun 01:50.")
+  expect screen.contains("22:30 GMT running, approved by Cy CHECK by Sat 23:50.")
   expect screen.contains("Check The snapshot mounts (5m)")
   expect screen.contains("Step 1 Began Sat 22:00 Passed Sat 22:25 Step 2 Began Sat 22:25")
 }
@@ -138,7 +138,7 @@ test "a change that's done frees its services from that minute, and stays ON TIM
   var user = on_run_screen()
   add_small_plan(night(0, 20), night(1))
   add_small_plan(night(0, 19), night(1))
-  expect user.at(22, 0, "by").contains("running, approved by Cy CHECK by Sun 03:50")
+  expect user.at(22, 0, "by").contains("running, approved by Cy CHECK by Sat 23:50")
   expect user.sees("{escape}u").contains("can't be withdrawn")
   _ = user.press("yg")
   for (hour, minute) in [(22, 25), (22, 55), (23, 55)] { _ = user.at(hour, minute, "pyby") }
@@ -188,7 +188,7 @@ test "a freeze that fails the plan before it begins calls it off, even under the
 test "backing out needs a reason, lists the steps last first, and is judged by its limit" {
   var user = on_run_screen()
   colleague_records(as_planned[..5])
-  expect user.at(0, 10).contains("CHECK by Sun 00:50")
+  expect user.at(0, 10).contains("CHECK by Sun 00:10")
   expect user.at(0, 11).contains("BACK OUT by Sun 00:50. Why Step 4's last start has passed.")
   expect user.at(0, 55).contains("BACK OUT by Sun 00:50. We're 5m late. Why Step 4's last start")
 
