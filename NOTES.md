@@ -48,6 +48,7 @@
 - A time that the clocks skip is refused. One that they repeat needs its offset, as in `2027-10-31 01:30 +0100`.
 - A run sheet says DO NOT RUN unless its request is running, or is approved and still passes, when it's drawn or exported.
 - An exported page has the date, time and zone of the export under its title, and a warning that it isn't updated. It's never recalled. Pages on the screen have neither line.
+- On the screen, a procedure's lines use the terminal's whole width, and a space at a break stays before the "↩". On any page, its duration follows its last line, and a tab is two spaces.
 - Colleagues' changes appear within 5 seconds, except on the review page, which stays as it was opened until you approve it, or an approval or an export is refused because something changed.
 - If the register vanishes, every screen keeps what it had, and says so from within 5 seconds until it's back. Saves and exports are refused, no page or run screen can be opened, and an open form keeps its text. An open run screen still follows the clock. Whichever register is next in the folder counts as its return, even one that a colleague has started.
 - A register that's moved away in the very instant that a save replaces it is written back, with all that it held and the change.

@@ -36,6 +36,8 @@ The arrows move, Esc goes back and `q` quits. [NOTES.md](NOTES.md) has the finer
 
 Alt with a key never closes a form or answers a question, and Alt-Backspace deletes a word. **Esc that arrives together with another key may be taken for Alt,** as it can over a slow connection, or if you type ahead while the program is busy.
 
+On an exported page, each typed line of a check, undo or recovery plan stays on one line, however long. On the screen's review page, run sheet and run screen, one that has to be broken ends in "↩".
+
 Before it saves a service that no saved step or calendar entry names, the program asks, and shows the known name that's nearest in spelling. **A misspelling that's confirmed is a different service.** A freeze on "payment" doesn't stop a change to "payments", and nobody is asked about that name again while the register has it.
 
 To mend one, press `r` on the list of requests. It replaces the name in every step and calendar entry that has it, and the new name may already be in use. Only a draft's plan can change, so **nothing is renamed if the old name is in a step of any other request.** A submitted or approved one can be withdrawn first, but one that has begun keeps the name for good. Renaming a calendar entry onto an approved request's services has the same effect as adding it there.
@@ -124,6 +126,8 @@ They count whole minutes, and the clock's seconds are dropped. So a step can beg
 - That the run screen follows the clock and the register, and that an event is timed at its answer.
 - That a request keeps its deadlines when one that it was approved around ends.
 - That an exported page says when it was exported, and warns that it isn't updated.
+- That a procedure's lines are exported whole, and that each break on the screen is marked.
+- That Alt with a key closes no form and answers no question.
 - That an approved request is flagged as CHANGED, and that a run sheet says DO NOT RUN, just when they should.
 - The screens and forms, including that they hand over the request and the bookings that the user was looking at, even after a failed save or a colleague's deletion.
 - That the screens keep what they had while the register is missing, say so, and export nothing.

@@ -41,7 +41,7 @@ pub fn brief(report: Report, clock: Instant) -> Briefing {
 fn backing_out(report: Report, limit: Limit) -> Briefing {
   var details = Page {}
   for at, step in reverse report.request.plan.steps[..report.record.began.size] {
-    details.field("Step {at + 1}", "{way_back_label(step)}: {way_back_text(step)}")
+    details.procedure("Step {at + 1}", "{way_back_label(step)}: {way_back_text(step)}")
   }
 
   briefing("BACKING OUT must be over by the limit, {report.clock.show(limit.at)}.", :bad, details)
@@ -99,7 +99,7 @@ fn check(report: Report, until: Int) -> Briefing {
   at = report.record.began.size - 1
   step = report.request.plan.steps[at]
   var details = Page {}
-  details.field("Check", procedure_text(step.check))
+  details.procedure("Check", procedure_text(step.check))
   details.field("Under way", step_heading(at, step))
 
   text = "CHECK by {report.clock.show(until)}. If it hasn't passed by then, back out."

@@ -6,10 +6,11 @@ import extra/tui
 // It fits inside a border and a scrollbar on a terminal of 80 columns.
 const width = 75
 const label_width = 14
+const break_mark = "↩"
 
 pub type Tone = plain | heading | good | caution | bad
 
-pub data Line { text: Text, tone: Tone = :plain }
+pub data Line { text: Text, tone: Tone = :plain, is_procedure: Bool = false }
 
 pub data Page { lines: List<Line> = [] }
 
@@ -24,18 +25,72 @@ pub fn Page.field(edit self, label: Str, text: Str, tone: Tone = :plain) {
   @wrap("  {label}".pad_end(label_width), text, tone)
 }
 
+// Each typed line stays whole, since it may be a command that someone will copy.
+pub fn Page.procedure(edit self, label: Str, text: Str, tone: Tone = :plain) {
+  for at, line in safe_lines(text) {
+    margin = "  {if at == 0 { label } else { "" }}".pad_end(label_width)
+    @lines.push(Line { text: margin + line.trim_end(), tone, is_procedure: true })
+  }
+}
+
 // The first row is the header.
 pub fn Page.columns(edit self, rows: [List<Text>]) {
   for line in unicode.format_table(rows, []).lines() { @lines.push(Line { text: "  {line}" }) }
 }
 
 fn Page.wrap(edit self, prefix: Str, text: Str, tone: Tone) {
-  safe_lines = text.lines().map(line => printf.replace_control_chars(line.replace("\t", "  ")))
-  run = tui.Run { text: safe_lines.join("\n") }
+  run = tui.Run { text: safe_lines(text).join("\n") }
   for at, row in tui.wrap([run], width - prefix.size) {
     margin = if at == 0 { prefix } else { " ".repeat(prefix.size) }
     @lines.push(Line { text: margin + row.map(part => part.text).join("").trim_end(), tone })
   }
+}
+
+fn safe_lines(text: Str) -> List<Text> {
+  text.lines().map(line => printf.replace_control_chars(line.replace("\t", "  ")))
+}
+
+// Breaks each line of a procedure that's too wide for a screen, and marks where.
+pub fn Page.lines_within(self, columns: Int) -> List<Line> {
+  // A narrow screen has no room for a margin.
+  indent = if columns >= 2 * label_width { label_width } else { 0 }
+  var lines = List<Line>()
+  for line in @lines {
+    if not line.is_procedure or tui.display_width(line.text) <= columns {
+      lines.push(line)
+      continue
+    }
+
+    pieces = pieces_within(line.text[indent..], columns - indent - tui.display_width(break_mark))
+    broken = line.text[..indent] + pieces.join("{break_mark}\n{" ".repeat(indent)}")
+    for text in broken.lines() { lines.push(Line { text, tone: line.tone }) }
+  }
+
+  lines
+}
+
+// It drops no space, since one may matter to a command.
+fn pieces_within(text: Str, columns: Int) -> List<Text> {
+  var pieces = List<Text>()
+
+  // `wrap` lets spaces pass the edge. This leaves room for one, and any more start a new piece.
+  for row in tui.wrap([tui.Run { text }], max(columns - 1, 1)) {
+    var piece = "", used = 0
+    for grapheme in unicode.graphemes(row.map(part => part.text).join("")) {
+      needed = tui.display_width(grapheme)
+      if used > 0 and used + needed > columns {
+        pieces.push(piece)
+        (piece, used) = ("", 0)
+      }
+
+      piece.add(grapheme)
+      used += needed
+    }
+
+    pieces.push(piece)
+  }
+
+  pieces
 }
 
 pub fn Page.text(self) -> Text { @lines.map(line => "{line.text}\n").join("") }
@@ -53,4 +108,12 @@ test "a procedure of several lines keeps them" {
   var page = Page {}
   page.field("Undo", "stop\n\trestore")
   expect page.text() == "  Undo        stop\n                restore\n"
+}
+
+test "a broken procedure fits its screen, and loses not even a space" (typed: Text, gap: u8) {
+  var page = Page {}
+  page.procedure("Undo", "<{typed}{" ".repeat(gap)}{typed}>".replace("\n", " "))
+  lines = page.lines_within(30).map(line => line.text)
+  expect lines.all(line => tui.display_width(line) <= 30)
+  expect "{lines.join("\n")}\n".replace("↩\n              ", "") == page.text()
 }

@@ -153,8 +153,8 @@ fn Report.review(self, exported: Moment? = none) -> Page {
     page.heading(step_heading(at, step))
     page.field("Services", comma_list(step.services))
     page.field("Duration", duration_text(step.minutes))
-    page.field("Check", procedure_text(step.check))
-    page.field(
+    page.procedure("Check", procedure_text(step.check))
+    page.procedure(
       way_back_label(step),
       way_back_text(step),
       if step.lacks_recovery() { :bad } else { :plain },
@@ -213,7 +213,7 @@ fn Report.run_sheet(self, exported: Moment? = none) -> Page {
 
   page.heading("Backing out: start at the last step that was begun, and work down")
   for at, step in reverse @request.plan.steps {
-    page.field("Step {at + 1}", "{way_back_label(step)}: {way_back_text(step)}")
+    page.procedure("Step {at + 1}", "{way_back_label(step)}: {way_back_text(step)}")
   }
 
   page
@@ -252,7 +252,7 @@ fn Report.add_instructions(self, edit page: Page, timings: [Timing], at: Size) {
     "{@clock.show(timing.last_start())}. If it's missed, {instead}.",
     :caution,
   )
-  page.field("Check", procedure_text(step.check))
+  page.procedure("Check", procedure_text(step.check))
   page.field(
     "Decide by",
     "{@clock.show(timing.decide_by())}. If the check hasn't passed, back out at once.",

@@ -1,7 +1,7 @@
 // What the screens have in common.
 import extra/term_ui as ui
 import extra/tui { Style }
-import ./page { Line, Tone }
+import ./page { Line, Page, Tone }
 
 pub table style_of(tone: Tone) -> Style {
   :plain   => Style {}
@@ -12,3 +12,13 @@ pub table style_of(tone: Tone) -> Style {
 }
 
 pub fn show_line(line: Line) { ui.text(line.text, style: style_of(line.tone)) }
+
+// A scrollbar, and the gap before it.
+const scrollbar_width = 3
+
+pub fn show_page(name: Str, page: Page) {
+  ui.with_size((columns, _) => {
+    lines = page.lines_within(columns - scrollbar_width)
+    ui.scroll_list(name, lines.size, at => show_line(lines[at]))
+  })
+}

@@ -2,14 +2,11 @@
 import extra/term_ui as ui
 import ../app { App }
 import ../report { Document, Report }
-import ../widgets { show_line }
+import ../widgets { show_page }
 
 pub fn show(edit app: App, report: Report, document: Document) {
   request = report.request
-  lines = report.page(document).lines
-  ui.panel(document.title, height: :fill, () => {
-    ui.scroll_list(document.name, lines.size, at => show_line(lines[at]))
-  })
+  ui.panel(document.title, height: :fill, () => show_page(document.name, report.page(document)))
 
   can_approve = document is :review and request.status is :submitted
   if can_approve and ui.is_pressed(:char('a'), help: "approve") {

@@ -7,7 +7,7 @@ import ../plan { Instant }
 import ../report { Report }
 import ../request { Refusal }
 import ../times { moment, moment_text, read_clock }
-import ../widgets { show_line }
+import ../widgets { show_line, show_page }
 
 pub fn show(edit app: App, report: Report) {
   _ = ui.every("clock", 1s)
@@ -34,8 +34,7 @@ fn instruction_and_record(report: Report, clock: Instant) {
 
   // Each new instruction has a list of its own, so that it doesn't start scrolled out of sight.
   name = "{briefing.headline.text.cut(' ').0} {report.record.began.size}"
-  lines = briefing.details.lines
-  ui.scroll_list(name, lines.size, at => show_line(lines[at]))
+  show_page(name, briefing.details)
 }
 
 // These only ask. The event is judged again at the answer, against the file.
