@@ -377,6 +377,29 @@ test "in a run that keeps to the plan, each CHECK gives the earliest deadline th
   expect user.at(23, 55, "pyby").contains("CHECK by Sun 00:35.")
 }
 
+test "after a fast clock is put right, a step waits for the clock itself" {
+  var user = on_run_screen()
+  _ = user.at(22, 0, "bypybypyby")
+  _ = user.at(23, 10, "py")
+  for (hour, minute) in [(22, 10), (21, 0), (22, 59)] {
+    screen = user.at(hour, minute, "b")
+    expect screen.contains(`WAIT until Sat 23:00. For the approved work "Card switch patching"`)
+    expect screen.contains(refused)
+  }
+
+  expect user.at(23, 0).contains("GO by Sun 00:10, to finish.")
+  expect user.sees("by").contains("Step 4 Began Sat 23:10")
+}
+
+test "the clock has to reach the window's opening, but a record's time still misses a deadline" {
+  var user = on_run_screen()
+  _ = user.at(22, 0, "by")
+  waiting = "WAIT until Sat 22:00. For the window to open"
+  (hour, minute, expected) = each((22, 5, waiting), (23, 50, waiting), (23, 51, "BACK OUT"))
+  _ = user.at(hour, minute, "py")
+  expect user.at(21, 59).contains(expected)
+}
+
 type FewMoves = List<(Bool, u8, i8)> where it.size <= 20
 
 test "whatever two people press, on any screen size and as the clock jumps, no record is lost" (
