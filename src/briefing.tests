@@ -30,7 +30,7 @@ test "each instruction, record and outcome is the model's" (seed: u64) {
 }
 
 test "a step that begins could fail, and be backed out with every minute free" (seed: u64) {
-  for (turn, _) in night_of(seed, at(23, 30)) {
+  for (turn, clock) in night_of(seed, at(23, 30)) {
     :record(seen, :begin, _) = turn.change else continue
     if not turn.is_accepted { continue }
     began = turn.register.requests[seen.number - 1].status.record().began
@@ -39,6 +39,8 @@ test "a step that begins could fail, and be backed out with every minute free" (
     for step, start in began {
       for minute in start..recovered { expect turn.model.is_open(seen.number - 1, step, minute) }
     }
+
+    for minute in clock..recovered { expect turn.model.is_open(seen.number - 1, last, minute) }
   }
 }
 
