@@ -58,7 +58,7 @@
 - After "Can't save", the change may still have reached the disk. Saving a new request or calendar entry again then makes a second one.
 - `g` is a key of a request's own screen. If a colleague withdraws the request, its open run screen says so, and gives no instruction.
 - A key that can't be recorded is refused at once, without its question.
-- Only a record on the same request refuses an answer, or stands in for a clock that's behind.
+- Only a record on the same request refuses an answer, or stands in for a clock that's behind. It never ends a WAIT.
 - A request is still "running" while it's being backed out. It keeps others waiting, on the services of every step that it has begun, until it ends, even after its window has closed.
 - If several last starts have passed, the instruction names the one that passed first. A tie goes to the earlier step. After that it names the first step whose "not before" is after its last start.
 - A step that waits for no booking has the window's opening as its "not before".

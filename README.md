@@ -54,7 +54,7 @@ Once a request is approved, its run screen shows the time, the record so far, an
 | CALL OFF | Nothing has begun, and the plan fails or a last start has passed. |
 | BACK OUT | The step under way is past its "decide by", or one that hasn't begun is past its last start, or has its "not before" after that. |
 | CHECK | A step is under way. It gives the earliest of that step's "decide by" and each later step's last start. |
-| WAIT | It's before the window or the step's "not before", or another running request is on the step's services. |
+| WAIT | The clock itself is before the window or the step's "not before", or another running request is on the step's services. |
 | BEHIND | The next step can begin, but it's past its "to finish", or a step still to come has its "not before" after its own. It gives the largest gap. |
 | GO | The next step can begin. |
 
@@ -89,11 +89,12 @@ There are two limits:
 **The run**
 - The instruction is GO or BEHIND, and the next step is allowed to begin, exactly when all of these hold:
   - No step is under way, and backing out hasn't begun.
-  - The window is open, the step's "not before" has come, and neither its last start nor a later step's has passed.
+  - The clock has reached the window's opening and the step's "not before".
+  - Neither its last start nor a later step's has passed, by the later of the clock and the last record.
   - No step that hasn't begun has its "not before" after its last start.
   - No other running request has begun a step on this step's services. One that's on a later step's services doesn't stop it.
   - If it's step 1, the plan passes.
-- Such a step could fail its check and be backed out, with every step before it, inside the window and clear of every booking, if the estimates hold.
+- Such a step could fail its check and be backed out, with every step before it, inside the window and clear of every booking, if the estimates hold. That's so whether the clock or the last record has the right time.
 - If you're told GO, and begin by the time given, each remaining step can begin between its "not before" and its last start. That's if the estimates hold, the bookings stay as they are and no other run holds it up.
 - Unless the register changes, CHECK lasts exactly until the time that it names, and then becomes BACK OUT.
 - No change leaves two running requests with begun steps on the same service, unless they had them already.

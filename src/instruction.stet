@@ -1,8 +1,10 @@
 // Decides what the engineer should do now: go on, wait or back out.
 import ./plan { Booking, Instant, Plan }
 import ./record { Record }
-import ./rules { can_fail_safely, may_begin, may_run_until, not_before, recovered_from }
-import ./schedule { Limit, Timing, last_start_to_finish, least_spare, work_out, worst_wait }
+import ./rules { can_fail_safely, fits, may_begin, not_before }
+import ./schedule {
+  Limit, Timing, is_right, last_start_to_finish, least_spare, work_out, worst_wait,
+}
 
 // `missed` is a step whose last start has passed, and `shut_out` is one whose "not before" is after
 // its last start.
@@ -19,10 +21,15 @@ pub type Instruction =
 pub fn Instruction.lets_begin(self) -> Bool { self is :go(_) | :behind(_) }
 
 // `is_held_up` says whether another running request is on the next step's services.
-pub fn instruct(timings: [Timing], record: Record, now: Instant, is_held_up: Bool) -> Instruction {
+pub fn instruct(
+  timings: [Timing],
+  record: Record,
+  clock: Instant,
+  is_held_up: Bool,
+) -> Instruction {
   require not record.has_ended(timings.size)
 
-  next = record.began.size
+  (next, now) = (record.began.size, record.now(clock))
   if record.backing_out is not none { return :backing_out(timings[next - 1].cutoff) }
 
   missed = first_missed(timings, next, now)
@@ -39,8 +46,9 @@ pub fn instruct(timings: [Timing], record: Record, now: Instant, is_held_up: Boo
     if record.has_step_under_way() { return :check(last_pass(timings, next - 1)) }
   }
 
+  // The last record may have been made by a fast clock, so only the clock itself ends a wait.
   earliest = timings[next].earliest
-  if now < earliest.at { return :wait(earliest) }
+  if clock < earliest.at { return :wait(earliest) }
   if is_held_up { return :wait(none) }
 
   to_finish = last_start_to_finish(timings, next)
@@ -92,34 +100,58 @@ pub proof fn go_is_exact(
   plan: Plan,
   bookings: [Booking],
   record: Record,
-  now: Instant,
+  clock: Instant,
   is_held_up: Bool,
 ) {
   claim if work_out(plan, bookings, record.began) is :timed(timings)
       and not record.has_ended(timings.size)
-      and instruct(timings, record, now, is_held_up) returns given {
+      and instruct(timings, record, clock, is_held_up) returns given {
     given.lets_begin()
       == (record.can_add(:begin)
         and not is_held_up
-        and may_begin(plan, bookings, record.began, now))
+        and may_begin(plan, bookings, record.began, clock, record.now(clock)))
   }
 
   if work_out(plan, bookings, record.began) is :timed(timings) {
-    prove every at in record.began.size..timings.size {
-      timings[at].earliest.at == not_before(plan, bookings, at)
-    }
+    may_begin_by_timings(timings, plan, bookings, record.began, clock, record.now(clock))
+  }
+}
 
-    prove every at in record.began.size..timings.size {
-      recovered = recovered_from(plan, at, max(now, not_before(plan, bookings, at)))
-      may_run_until(plan, bookings, at + 1, recovered, record.began)
-        == (recovered <= timings[at].cutoff.at)
-    }
+proof fn may_begin_by_timings(
+  timings: [Timing],
+  plan: Plan,
+  bookings: [Booking],
+  began: [Instant],
+  clock: Instant,
+  now: Instant,
+) {
+  require timings.size == plan.steps.size
+  require every at, timing in timings { is_right(timing, plan, bookings, at, began) }
+
+  claim may_begin(plan, bookings, began, clock, now)
+    == (began.size < timings.size
+      and (began.size > 0 or fits(plan, bookings, began))
+      and timings[began.size].earliest.at <= clock
+      and every at in began.size..timings.size {
+        Timing { earliest, start, checked, recovery, cutoff } = timings[at]
+        max(now, earliest.at) + checked - start + recovery <= cutoff.at
+      })
+
+  prove every at in began.size..timings.size {
+    timings[at].earliest.at == not_before(plan, bookings, at)
   }
 }
 
 // The harm to rule out: a step begins, fails its check, and can't be backed out in time.
-pub proof fn beginning_is_safe(plan: Plan, bookings: [Booking], began: [Instant], now: Instant) {
-  require may_begin(plan, bookings, began, now)
+pub proof fn beginning_is_safe(
+  plan: Plan,
+  bookings: [Booking],
+  began: [Instant],
+  clock: Instant,
+  now: Instant,
+) {
+  require may_begin(plan, bookings, began, clock, now), clock <= now
 
   claim can_fail_safely(plan, bookings, began, now)
+  claim can_fail_safely(plan, bookings, began, clock)
 }

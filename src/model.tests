@@ -179,7 +179,7 @@ pub fn Model.instruction(self, index: Size, clock: Int) -> Str {
     return if @can_back_out(index, begun, now) { "CHECK" } else { "BACK OUT" }
   }
 
-  if now < @not_before(index, begun) { return "WAIT" }
+  if clock < @not_before(index, begun) { return "WAIT" }
 
   for position, other in @entries {
     is_shared = other.services_in_hand().any(service => steps[begun].services.has(service))

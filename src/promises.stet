@@ -137,7 +137,13 @@ pub proof fn every_step_can_be_backed_out(register: Register, mine: Request, clo
 
   if register.accepts(mine, :begin, clock) {
     record = mine.status.record()
-    beginning_is_safe(mine.plan, register.bookings_for(mine), record.began, record.now(clock))
+    beginning_is_safe(
+      mine.plan,
+      register.bookings_for(mine),
+      record.began,
+      clock,
+      record.now(clock),
+    )
   }
 }
 

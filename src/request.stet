@@ -180,8 +180,8 @@ pub fn Request.instruction(
   if not @status.can_run() { return none }
   record = @status.record()
   :timed(timings) = work_out(@plan, bookings, record.began) else panic("an approved plan is timed")
-  proof go_is_exact(@plan, bookings, record, record.now(clock), is_held_up)
-  instruct(timings, record, record.now(clock), is_held_up)
+  proof go_is_exact(@plan, bookings, record, clock, is_held_up)
+  instruct(timings, record, clock, is_held_up)
 }
 
 // Whether an event has to be recorded. Only beginning a step can be too soon or too late.
@@ -196,7 +196,7 @@ pub spec fn Request.accepts(
   @status.can_run()
     and record.can_add(event)
     and if event is :begin {
-      not is_held_up and may_begin(@plan, bookings, record.began, record.now(clock))
+      not is_held_up and may_begin(@plan, bookings, record.began, clock, record.now(clock))
     }
 }
 

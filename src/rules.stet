@@ -136,12 +136,19 @@ pub spec fn can_finish(
     and can_finish(plan, bookings, began, at + 1, start + step.minutes + step.check.minutes)
 }
 
-// Whether the deadlines let the next step begin now. Only the first needs the plan to fit.
-pub spec fn may_begin(plan: Plan, bookings: [Booking], began: [Instant], now: Int) -> Bool {
+// Whether the deadlines let the next step begin now. Only the first needs the plan to fit. The
+// clock may be behind `now`, and it's the clock that ends a wait.
+pub spec fn may_begin(
+  plan: Plan,
+  bookings: [Booking],
+  began: [Instant],
+  clock: Int,
+  now: Int,
+) -> Bool {
   next = began.size
   next < plan.steps.size
     and (next > 0 or fits(plan, bookings, began))
-    and not_before(plan, bookings, next) <= now
+    and not_before(plan, bookings, next) <= clock
     and every at in next..plan.steps.size {
       start = max(now, not_before(plan, bookings, at))
       may_run_until(plan, bookings, at + 1, recovered_from(plan, at, start), began)
