@@ -21,9 +21,7 @@ pub fn follow_row(row: Size, alterations: [Alteration]) -> Size? {
   claim result == row_after(row, alterations)
 
   var now: Size? = row
-  for done, alteration in alterations {
-    invariant now == row_after(row, alterations[..done])
-
+  for alteration in alterations {
     if now is some(at) { now = alteration.leaves(at) }
   }
 

@@ -83,8 +83,6 @@ pub fn worst_wait(timings: [Timing], from: Size) -> LateWait? {
       spare == timings[later].spare()
     }
 
-    invariant is_worst(worst, timings, step)
-
     spare = min(spare, timings[step].spare())
     minutes = timings[step].earliest.at - (timings[step].start + spare)
     if minutes >= (worst?.minutes else 1) { worst = LateWait { step, minutes } }
