@@ -12,6 +12,7 @@ fn Alteration.leaves(self, row: Size) -> Size? {
   }
 }
 
+// An entry that has gone never comes back.
 pub spec fn row_after(row: Size, alterations: [Alteration]) -> Size? {
   last = alterations.last() else return row
   last.leaves(try row_after(row, alterations[..alterations.size - 1]))

@@ -2,7 +2,7 @@
 part register_lemmas, register_rules
 
 import json { Json }
-import ./alteration { Alteration, follow_row, rows_of }
+import ./alteration { Alteration, follow_row, row_after, rows_of }
 import ./instruction { Instruction }
 import ./lemmas { around_keeps_bookings, beginning_still_fits, fits_minute_by_minute }
 import ./plan { Booking, Instant, Plan, Service, Step }
@@ -92,6 +92,11 @@ fn Register.row_of(self, seen: ChosenEntry) -> Size {
 
 // Where one of the entry's copies is now. A rename, or an edit by hand, isn't in the history.
 pub fn Register.follow(self, seen: ChosenEntry, row: Size) -> Size? {
+  claim if result is not none {
+    seen.history_size <= @history().size
+      and result == row_after(row, @history()[seen.history_size..])
+  }
+
   history = @history()
   now = try follow_row(row, try history.slice(seen.history_size, history.size))
   if now < @calendar.size and @calendar[now] == seen.booking { now } else { none }
