@@ -20,6 +20,8 @@ A change request form for the terminal. Enter a window of up to 24 hours, and ea
 
 Name any folder in place of the demo. If it has no register, the program asks whether to start one. Each change is saved there as it's made, and several people on one machine can use it at once. Times are in the computer's zone, or the one that TZ names.
 
+**The list of requests is slow when many large approved requests share a window.** With 20 of them, each of 30 steps on 50 services, it took 18 seconds to appear.
+
 | Screen | Keys |
 |-|-|
 | No register | `y` start one, `n` or Esc quit |
@@ -122,7 +124,7 @@ They count whole minutes, and the clock's seconds are dropped. So a step can beg
 
 ## What's only tested
 
-- That the pages print the right verdict and times. Drawn run sheets and review pages are held against a [model](src/model.tests) that goes a minute at a time, while freezes and other requests come and go.
+- That the pages print the right verdict and times. Drawn run sheets and review pages are held against a [model](src/model.tests) that goes a minute at a time, while freezes and other requests come and go. That a run sheet says when no start would finish is tested by examples.
 - Which of the seven instructions is given, beyond what's proved above, and whether an ended request is ON TIME or OVERRAN. Drawn nights are held against the same model. The times and reasons beside them, and the record on the run sheet, are tested by examples.
 - That the run screen follows the clock and the register, and that an event is timed at its answer.
 - That a request keeps its deadlines when one that it was approved around ends.
