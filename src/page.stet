@@ -71,26 +71,24 @@ pub fn Page.lines_within(self, columns: Int) -> List<Line> {
 
 // It drops no space, since one may matter to a command.
 fn pieces_within(text: Str, columns: Int) -> List<Text> {
-  var pieces = List<Text>()
-
   // `wrap` lets spaces pass the edge. This leaves room for one, and any more start a new piece.
-  for row in tui.wrap([tui.Run { text }], max(columns - 1, 1)) {
-    var piece = "", used = 0
-    for grapheme in unicode.graphemes(row.map(part => part.text).join("")) {
-      needed = tui.display_width(grapheme)
-      if used > 0 and used + needed > columns {
-        pieces.push(piece)
-        (piece, used) = ("", 0)
-      }
+  rows = tui.wrap([tui.Run { text }], max(columns - 1, 1))
+  rows.flat_map(row => cut_to_fit(row.map(part => part.text).join(""), columns))
+}
 
-      piece.add(grapheme)
-      used += needed
+fn cut_to_fit(take text: Text, columns: Int) -> List<Text> {
+  if tui.display_width(text) <= columns { return [text] }
+
+  var pieces = List<Text>(), piece = ""
+  for grapheme in unicode.graphemes(text) {
+    if piece != "" and tui.display_width(piece + grapheme) > columns {
+      pieces.push(replace(edit piece, ""))
     }
 
-    pieces.push(piece)
+    piece.add(grapheme)
   }
 
-  pieces
+  pieces + [piece]
 }
 
 pub fn Page.text(self) -> Text { @lines.map(line => "{line.text}\n").join("") }
