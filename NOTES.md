@@ -1,8 +1,7 @@
 # Notes
 
 ## Open questions
-- Should a rename reach a request that's submitted, approved or running? The ticket says that it changes the steps that have the name, but only a draft's plan can change, and what was approved mustn't (rule 5). For now the whole rename is refused, and names the request. One that hasn't begun can be withdrawn first.
-- Should a rename go ahead, and leave the old name on requests that have ended? Their plans can never change (rules 5 and 13), so for now a name that's in an ended request's steps can never be renamed. Going ahead would save only part of the rename (rule 14). The old name would also stay known, so that a new step could use it unasked, and slip past a freeze on the new one.
+None.
 
 ## Rules that must always hold
 1. My plan passes exactly when finishing, and recovering from any one failed step, both fit the window and keep clear of freezes and other approved work.
@@ -55,6 +54,7 @@
 - From 12 rows up, a request's screen shows its verdict and the selected step's row. The step's details give way first, to as many as four step rows. Then the other step rows go, then the window and the engineer, and last the end of a long verdict or message.
 - The selection stays on its request, step or calendar entry when a colleague changes the others.
 - Saving a calendar entry's form counts as editing it, even if nothing was retyped. A copy that's added after my question or form was opened doesn't refuse my answer, whatever then becomes of it.
+- A request that a colleague changes, and then puts back exactly as it was, counts as unchanged.
 - After "Can't save", the change may still have reached the disk. Saving a new request or calendar entry again then makes a second one.
 - `g` is a key of a request's own screen. If a colleague withdraws the request, its open run screen says so, and gives no instruction.
 - A key that can't be recorded is refused at once, without its question.
@@ -72,6 +72,6 @@
 - An overrun counts from the limit that the pages show. For a freeze that's added during a run, that's the freeze's start, even if the work began later.
 - A rename replaces whole service names, in steps and calendar entries. Titles and procedures keep their words, and an entry that covers every service still does. A step or entry that would list the new name twice keeps just the first.
 - Each field of the rename form takes one name, with no comma. The old name has to be known, and the new one has to differ from it. A new name that isn't known is asked about, once nothing else refuses the rename.
-- A rename is refused if the old name is in a step of a request that isn't a draft. The message names the first that has begun, or else the first to withdraw.
+- A rename is refused if the old name is in a step of a request that isn't a draft, even one that has ended. The message names the first that has begun, or else the first to withdraw.
 - A rename is refused if a colleague has added, changed or deleted a request or calendar entry with the old name since the form was opened (rule 7). Close the form, and open it again.
 - A rename doesn't touch the bookings that are kept in an approval or by an ended request. An approved request's review page then lists such an entry under both names, as it does after any edit.

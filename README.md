@@ -57,7 +57,7 @@ Once a request is approved, its run screen shows the time, the record so far, an
 | BACK OUT | The step under way is past its "decide by", or one that hasn't begun is past its last start, or has its "not before" after that. |
 | CHECK | A step is under way. It gives the earliest of that step's "decide by" and each later step's last start. |
 | WAIT | The clock itself is before the window or the step's "not before", or another running request is on the step's services. |
-| BEHIND | The next step can begin, but it's past its "to finish", or a step still to come has its "not before" after its own. It gives the largest gap. |
+| BEHIND | The next step can begin, but it's past its "to finish", or a step still to come has its "not before" after its own. It gives the largest of those gaps. |
 | GO | The next step can begin. |
 
 A request that's done or backed out frees its services from that minute. It shows ON TIME or OVERRAN in place of its verdict, and its [run sheet](test/run-sheet-backed-out.txt) has the record. Nothing that's recorded can be corrected. Once any request has begun, older builds of this program refuse the register.
@@ -116,7 +116,7 @@ There are two limits:
 - A change counts as saved only once the file's update has succeeded, and nothing is written except by starting a register, saving a change or exporting a page.
 - A register is started only by `y` on the screen that asks, with a call that never replaces a file. A change is saved only to a register that was read from the file.
 
-[src/rules.stet](src/rules.stet) says what "fit" means, and [src/register_rules.stet](src/register_rules.stet) has the register's rules. [src/promises.stet](src/promises.stet) has the claims that compare the register before and after an approval or a rename.
+[src/rules.stet](src/rules.stet) says what "fit" means, and [src/register_rules.stet](src/register_rules.stet) has the register's rules. [src/promises.stet](src/promises.stet) has the claims about GO and CHECK, and those that compare the register before and after a change.
 
 The proofs stop at the numbers and the register in memory. They don't cover what's typed, printed or drawn, or the bytes in the file. They're about calls that return, so they don't rule out a panic.
 
