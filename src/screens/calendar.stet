@@ -3,7 +3,6 @@ import zone { Zone }
 import extra/term_ui as ui
 import ../app { App }
 import ../plan { Booking }
-import ../register { Change }
 import ../report { services_text }
 import ../times { span_text, typed_time }
 
