@@ -125,6 +125,17 @@ test "of two people editing one request, the second doesn't overwrite the first"
   expect ann.press("{escape}]").contains("Someone has deleted this request")
 }
 
+test "a step that a colleague moves, and moves back, can still be revised" {
+  var ann = user_with_demo(), bo = User.new()
+  _ = ann.press("\r\r, carefully")
+  _ = bo.press("\r]")
+  expect saved_request().plan.steps[1].title == "Drain the payment queue"
+  _ = bo.press("[")
+  _ = ann.press(save)
+  expect ann.app.dialog is none
+  expect saved_request().plan.steps[0].title == "Drain the payment queue, carefully"
+}
+
 test "a submitted request is approved from its review page, and both pages are exported" {
   var user = user_with_release()
   expect not user.press("v").contains("a approve")

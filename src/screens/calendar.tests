@@ -1,8 +1,11 @@
 // These tests have several people work on calendar entries that are identical.
+import io
 import random
 import ../samples { at, freeze, team_disk }
 import ../storage
-import ../users { User, colleague_saves, copy_demo, down, erase, escape, home, save }
+import ../users {
+  User, colleague_saves, copy_demo, down, erase, escape, home, save, user_with_demo,
+}
 
 with Fs, Disk, FileInfo, FileControl = team_disk()
 
@@ -111,4 +114,40 @@ test "an entry that I edit into a copy of an earlier one stays selected" {
   var user = User.new()
   _ = user.press("{third_row}\r\t\t\t\t{erase}cards\r\r\t\t\t\t{erase}ledger\rdy")
   expect saved_entries() == entries
+}
+
+test "saving an entry's form with nothing retyped refuses a colleague's deletion" {
+  var ann = user_with_demo(), bo = User.new()
+  entries = saved_entries()
+  expect ann.sees("cd").contains("Delete Overnight settlement")
+  _ = bo.press("c\r{save}")
+  expect ann.press("y").contains(refused) and saved_entries() == entries
+
+  _ = ann.press("dy")
+  expect saved_entries().map(entry => entry.title) == ["Card switch patching"]
+}
+
+test "the file's history has each edit and deletion, but no addition or rename" {
+  var user = user_with_demo()
+  _ = user.press("cnAudit\r\r2027-02-08 01:00\r2027-02-08 02:00\rledger\r")
+  expect user.press("{escape}rcards\rledger\r").contains("Renamed")
+  expect not io.read_text("team/register.json").contains("calendar_history")
+
+  _ = user.press("c\r{save}{home}dy")
+  unspaced = io.read_text("team/register.json").words().list().join("")
+  expect unspaced.contains(`"calendar_history":[{"edited":2},{"deleted":0}]`)
+}
+
+test "my entry stays selected when a colleague renames its service, or retitles it" {
+  (keys, title, service): (Text, Str, Str) = each(
+    ("rcards\rledger\r", "Card switch patching", "ledger"),
+    ("c{down}\r run{save}", "Card switch patching run", "cards"),
+  )
+  var ann = user_with_demo(), bo = User.new()
+  _ = ann.press("c{down}")
+  _ = bo.press(keys)
+  ann.wait_for_refresh()
+  question = ann.sees("d")
+  expect question.contains("Delete {title}, Sat")
+  expect question.contains("on the service \"{service}\"?")
 }

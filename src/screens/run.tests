@@ -1,7 +1,7 @@
 // These tests run the demo's change, on the night of Saturday 6 February 2027.
 import clock { FakeClock }
 import io
-import ../plan { Plan, Span }
+import ../plan { Plan, Procedure, Span, Step }
 import ../record { Event }
 import ../samples { at, freeze, step, team_disk }
 import ../users { User, colleague_saves, down, erase, escape, save, saved_request, user_with_demo }
@@ -114,14 +114,9 @@ test "left open, it says WAIT, GO, BEHIND and CALL OFF, and b is judged at its a
   expect saved_request().status is :draft
 }
 
-fn add_small_plan(start: Instant, end: Instant) {
-  steps: List<plan.Step> = [step("payments", 10, 5)]
-  colleague_saves(:add_request(Plan {
-    title: "Patch",
-    engineer: "Bo",
-    window: Span { start, end },
-    steps,
-  }))
+fn add_small_plan(start: Instant, end: Instant, take only: Step = step("payments", 10, 5)) {
+  window = Span { start, end }
+  colleague_saves(:add_request(Plan { title: "Patch", engineer: "Bo", window, steps: [only] }))
 }
 
 fn approve_small_plan() {
@@ -208,6 +203,32 @@ test "backing out needs a reason, lists the steps last first, and is judged by i
     .contains("Began Sun 00:55 Ended Sun 02:0{minute} Reason Balance is out")
 }
 
+test "a step that's past its \"decide by\" is a second reason, under a missed last start" {
+  var user = on_run_screen()
+  _ = user.at(22, 0, "by")
+  _ = user.at(22, 25, "pyby")
+  missed = "Why Step 3's last start has passed. It was Sat 23:50"
+  in_time = user.at(1, 50)
+  expect in_time.contains("BACK OUT by Sun 01:50. {missed}") and in_time.count("Why") == 1
+
+  late = user.at(1, 51)
+  expect late.contains("BACK OUT by Sun 01:50. We're 1m late. {missed}") and late.count("Why") == 2
+  expect late.contains(`Why Step 2 is past its "decide by"`)
+}
+
+test "once a request has ended, its review page lists only the bookings that counted" {
+  var user = user_with_demo()
+  colleague_saves(:add_booking(freeze(night(23), night(23, 30), ["atm"])))
+  heading = "On other services, and so not counted"
+  uncounted = "Settlement: Sat 23:00 to Sat 23:30"
+  expect user.at(22, 0, "\rsvaCy\r").contains("{heading} Freeze {uncounted}")
+
+  review = user.at(22, 0, "{escape}gbyoStuck\rey{escape}v")
+  expect review.contains("ON TIME") and review.contains("Step 1: Drain the payment queue")
+  expect not review.contains(heading) and not review.contains(uncounted)
+  expect review.contains("Overnight settlement") and review.contains("Card switch patching")
+}
+
 test "a freeze between a step's early start and its planned one brings its deadline forward" {
   var user = on_run_screen()
   _ = user.at(22, 0, "by")
@@ -247,6 +268,21 @@ test "a request waits for one that's still running after its window" {
   _ = ann.at(4, 0, "oOut of time\r")
   expect ann.at(4, 5, "ey").contains("OVERRAN by 5m")
   expect bo.at(4, 5).contains("GO by Sun 04:40")
+}
+
+test "a request that waits for its window and for another run names both, the window first" {
+  var ann = on_run_screen(), bo = User.new()
+  patch = Step { ..step("payments", 10, 1), check: Procedure { text: "Probe", minutes: 1 } }
+  add_small_plan(night(20), night(21), patch)
+  approve_small_plan()
+  _ = bo.at(20, 0)
+  expect bo.at(20, 0, "{down}\rgby").contains("Step 1 Began Sat 20:00")
+
+  expect ann.at(21, 59).contains(
+    "WAIT until Sat 22:00, and for CR-2. "
+      + "For the window to open For CR-2 Patch to end, as it shares a service Next"
+  )
+  expect ann.at(22, 0).contains("WAIT for CR-2. For CR-2")
 }
 
 test "the second of two answers is refused, and a clock that's set back doesn't reorder the record" {
@@ -360,6 +396,25 @@ test "it says BEHIND if a later step has to wait until after its \"to finish\"" 
     .contains("Step 3 can't begin before Sat 22:55, and would have to by Sat 22:50.")
   expect times_to_finish() == [no_time, no_time, no_time]
   expect user.sees("by").contains("Step 2 Began Sat 22:27")
+}
+
+test "BEHIND names the step whose wait is worst, and the earlier one in a tie" {
+  (atm_free, why) = each(
+    (25, "Step 2 can't begin before Sat 22:25, and would have to by Sat 22:20."),
+    (24, "Step 3 can't begin before Sat 22:55, and would have to by Sat 22:50."),
+  )
+  var user = user_with_demo()
+  colleague_saves(:add_booking(freeze(night(20), night(22, atm_free), ["atm"])))
+  _ = user.press("c{down}\r\t\t\t{erase}2027-02-06 22:55{save}{escape}\r")
+  for services in ["ledger, atm", "ledger, cards"] {
+    _ = user.press("{down}\r\t\t{erase}{services}{save}")
+  }
+
+  _ = user.at(22, 0, "svaCy\r{escape}gby")
+  _ = user.at(22, 10, "py")
+  colleague_saves(:add_booking(freeze(night(1, 40), night(2), ["ledger"])))
+  screen = user.at(22, 25)
+  expect screen.contains("BEHIND by 5m,") and screen.contains(why)
 }
 
 test "CHECK gives a later step's last start, if that comes before its own time to decide" {
