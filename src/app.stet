@@ -6,14 +6,14 @@ import ./forms { Field, Form, Subject }
 import ./page { Line, Page }
 import ./plan { Service }
 import ./record { Event }
-import ./register { Change, ChangedMeanwhile, PlanIsFixed, Register }
+import ./refusal { Refusal }
+import ./register { Change, Register }
 import ./report { Document, Report }
-import ./request { Number, Refusal, Request }
+import ./request { Number, Request }
 import ./spelling { nearest }
 import ./storage
 import ./times { read_clock }
 
-const changed_meanwhile = "Someone else has just changed this. Go back and look at it again."
 const missing = "The register is missing. Nothing can be saved or exported until it's back."
 
 pub type Screen =
@@ -65,7 +65,9 @@ pub fn App.start_register(edit self) {
   @screen = :requests
 }
 
-pub fn App.warn(edit self, text: Str) { @notice = Line { text, tone: :bad } }
+fn App.warn(edit self, text: Str) { @notice = Line { text, tone: :bad } }
+
+pub fn App.refuse(edit self, refusal: Refusal) { @warn("{refusal}") }
 
 // What there is to tell the user, under the screen or the open form.
 pub fn App.message(self) -> Line? {
@@ -146,14 +148,11 @@ pub fn App.save(edit self, change: Change, confirmed: [Service] = []) -> Bool {
 
   saved = storage.save(@folder, change, confirmed) catch e {
     // The review page mustn't change unless the message sends the approver back to read it.
-    needs_reload =
-      e is Refusal(_) | ChangedMeanwhile(_) | PlanIsFixed(_) and e is not Refusal(:own_request)
+    needs_reload = e is Refusal(_) and e is not Refusal(:own_request)
     if needs_reload and not @reload() { return false }
     if e is storage.Missing(_) { @set_missing(true) }
     match e {
-      Refusal(refusal) => @warn(refusal.message)
-      ChangedMeanwhile(_) => @warn(changed_meanwhile)
-      PlanIsFixed(fixed) => @warn("{fixed}")
+      Refusal(refusal) => @refuse(refusal)
       io.Error(_) | storage.Damaged(_) | storage.Missing(_) => @warn("Can't save: {e}")
       storage.Unconfirmed(services) => @ask_about(services.unknown, services.known)
     }
@@ -195,7 +194,7 @@ pub fn App.open_document(edit self, number: Number, document: Document) {
 pub fn App.open_run(edit self, number: Number) {
   if not @reload() { return }
   request = @register.find(number) else return
-  if request.status.approval() is none { return @warn(Refusal.not_approved.message) }
+  if request.status.approval() is none { return @refuse(:not_approved) }
   @screen = :run(number)
 }
 
@@ -215,7 +214,7 @@ fn App.page(self, number: Number, document: Document, exported: Moment? = none) 
 pub fn App.export(edit self, request: Request, document: Document) {
   shown = @page(request.number, document) else panic("the page is on the screen")
   if not @reload() { return }
-  if @page(request.number, document) != shown { return @warn(changed_meanwhile) }
+  if @page(request.number, document) != shown { return @refuse(:changed_meanwhile) }
 
   dated = @page(request.number, document, Clock.now()) else panic("it hasn't changed")
   file: Path = "{@folder}/{request.name()}-{document.file_suffix}"

@@ -3,8 +3,9 @@
 import random { Rng }
 import ./plan { Booking, Instant, Plan, Procedure, Reversal, Service, Span, Step }
 import ./record { Event }
-import ./register { Change, PlanIsFixed, Register }
-import ./request { Action, Refusal }
+import ./refusal { Refusal }
+import ./register { Change, Register }
+import ./request { Action }
 import ./samples { approval, freeze, overnight, rename }
 
 // An approval grants each step a span of time.
@@ -361,7 +362,8 @@ fn take_turn(edit register: Register, edit model: Model, take change: Change) ->
   is_accepted = {
     register.apply(change)
     true
-  } catch Refusal(_) | PlanIsFixed(_) {
+  } catch Refusal(refusal) {
+    expect refusal is not :changed_meanwhile  // Each change is drawn from the register as it is.
     false
   }
 

@@ -7,8 +7,9 @@ import ./instruction { Instruction }
 import ./lemmas { around_keeps_bookings, beginning_still_fits, fits_minute_by_minute }
 import ./plan { Booking, Instant, Plan, Service, Step }
 import ./record { Event }
+import ./refusal { Refusal }
 import ./renaming { Renaming }
-import ./request { Action, Number, Refusal, Request }
+import ./request { Action, Number, Request }
 import ./rules { fits, is_booked, is_complete, needs, share_a_service }
 import ./schedule { Schedule, work_out }
 
@@ -52,19 +53,6 @@ pub fn Change.of_steps(seen: Request, revise: fn(edit List<Step>)) -> Change {
   :act(seen, :revise(plan))
 }
 
-pub data ChangedMeanwhile {}
-
-// A rename would have changed this request's plan, and it isn't a draft.
-pub data PlanIsFixed { request: Request }
-
-pub PlanIsFixed is Shown {
-  fn text(self) -> Text {
-    status = @request.status
-    remedy = if status.has_begun() { "Its plan can't change." } else { "Withdraw it first." }
-    "{@request.name()} uses the old name, and is {status.word()}. {remedy}"
-  }
-}
-
 pub fn Register.new() -> Register { Register {} }
 
 pub fn Register.find(self, number: Number) -> read Request? {
@@ -86,8 +74,8 @@ fn Register.row_of(self, seen: ChosenEntry) -> Size {
   claim succeeds == @has_untouched(seen)
   claim if succeeds { @follow(seen, seen.row) == result }
 
-  if seen.copies.any(row => @follow(seen, row) is none) { fail ChangedMeanwhile {} }
-  @follow(seen, seen.row) else fail ChangedMeanwhile {}
+  if seen.copies.any(row => @follow(seen, row) is none) { fail Refusal.changed_meanwhile }
+  @follow(seen, seen.row) else fail Refusal.changed_meanwhile
 }
 
 // Where one of the entry's copies is now. A rename, or an edit by hand, isn't in the history.
@@ -361,14 +349,14 @@ fn Register.rename(edit self, seen: Uses, renaming: Renaming) {
   claim if succeeds { @is_result_of(old self, :rename(seen, renaming)) } else { self == old self }
 
   uses = @uses_of(renaming.from)
-  if uses.requests.is_empty() and uses.calendar.is_empty() { fail Refusal.unknown_service }
-  if renaming.to == renaming.from { fail Refusal.same_service }
+  if uses.requests.is_empty() and uses.calendar.is_empty() { fail Refusal.old_name_unused }
+  if renaming.to == renaming.from { fail Refusal.same_name }
 
   // One that has begun comes first, so that nobody gives up an approval in vain.
   fixed = uses.requests.first_where(request => request.status.has_begun())
     else uses.requests.first_where(request => request.status is not :draft)
-  if fixed is some(request) { fail PlanIsFixed { request } }
-  if uses != seen { fail ChangedMeanwhile {} }
+  if fixed is some(request) { fail Refusal.plan_is_fixed(request) }
+  if uses != seen { fail Refusal.changed_meanwhile }
 
   @calendar = @calendar.map(booking => renaming.booking(booking))
   @requests = @requests.map(request => if request.status is :draft {
@@ -379,5 +367,5 @@ fn Register.rename(edit self, seen: Uses, renaming: Renaming) {
 }
 
 fn position_of(seen: Request, requests: [Request]) -> Size {
-  requests.find(seen) else fail ChangedMeanwhile {}
+  requests.find(seen) else fail Refusal.changed_meanwhile
 }

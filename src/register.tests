@@ -62,7 +62,7 @@ test "a request that was revised after the approver read it isn't approved" {
   register.act(1, :submit)
   stale = approval(register, 1)
   for action in [Action.withdraw, :revise(late_ledger_work()), :submit] { register.act(1, action) }
-  expect register.apply(stale) fails ChangedMeanwhile {}
+  expect register.apply(stale) fails Refusal.changed_meanwhile
 }
 
 test "an approval is refused if other work was approved or withdrawn as the approver read" {
@@ -84,7 +84,7 @@ test "a booking that someone else has changed isn't removed" {
   register.apply(:add_booking(short))
   seen = register.choose_entry(0)
   register.apply(:replace_booking(seen, long))
-  expect register.apply(:remove_booking(seen)) fails ChangedMeanwhile {}
+  expect register.apply(:remove_booking(seen)) fails Refusal.changed_meanwhile
   expect register.calendar == [long]
 }
 
@@ -99,8 +99,8 @@ test "a booking isn't removed once it's renamed, or from an older copy of the re
 
   removal = Change.remove_booking(register.choose_entry(0))
   register.apply(rename(register, "ledger", "books"))
-  expect register.apply(removal) fails ChangedMeanwhile {}
-  expect older.apply(removal) fails ChangedMeanwhile {}
+  expect register.apply(removal) fails Refusal.changed_meanwhile
+  expect older.apply(removal) fails Refusal.changed_meanwhile
 }
 
 test "only a draft can be deleted, and its number isn't used again" {
@@ -189,8 +189,8 @@ test "a rename reaches every draft and calendar entry, and nothing else" {
 test "a rename needs a name that's known, and another to put in its place" {
   var register = Register.new()
   register.apply(:add_request(release()))
-  expect register.apply(rename(register, "card", "cards")) fails Refusal.unknown_service
-  expect register.apply(rename(register, "cards", "cards")) fails Refusal.same_service
+  expect register.apply(rename(register, "card", "cards")) fails Refusal.old_name_unused
+  expect register.apply(rename(register, "cards", "cards")) fails Refusal.same_name
 }
 
 test "nothing is renamed if a submitted, approved, running or ended plan has the name" {
@@ -205,7 +205,7 @@ test "nothing is renamed if a submitted, approved, running or ended plan has the
 
   before = copy register
   (change, fixed) = (rename(before, "ledger", each("books", "cards")), before.requests[1])
-  expect register.apply(change) fails PlanIsFixed { request: fixed }
+  expect register.apply(change) fails Refusal.plan_is_fixed(fixed)
   expect register == before
 }
 
@@ -214,7 +214,7 @@ test "a rename's refusal names a request that has begun, ahead of one that could
   for plan in [late_ledger_work(), release()] { register.approve_new(plan) }
   register.run(2, on_time)
   ended = register.requests[1]
-  expect register.apply(rename(register, "ledger", "books")) fails PlanIsFixed { request: ended }
+  expect register.apply(rename(register, "ledger", "books")) fails Refusal.plan_is_fixed(ended)
 }
 
 test "a rename leaves the bookings that are kept in an approval, or by an ended request" {
@@ -225,7 +225,7 @@ test "a rename leaves the bookings that are kept in an approval, or by an ended 
   before = copy register
   register.apply(rename(before, "atm", "cash"))
   expect register.requests == before.requests and register.limits_of(1) == before.limits_of(1)
-  expect register.apply(rename(register, "atm", "cash")) fails Refusal.unknown_service
+  expect register.apply(rename(register, "atm", "cash")) fails Refusal.old_name_unused
 }
 
 test "a rename doesn't overwrite what a colleague has saved with the old name since I looked" {
@@ -240,7 +240,7 @@ test "a rename doesn't overwrite what a colleague has saved with the old name si
     )
   )
   before = copy register
-  expect register.apply(stale) fails ChangedMeanwhile {}
+  expect register.apply(stale) fails Refusal.changed_meanwhile
   expect register == before
 }
 

@@ -3,6 +3,7 @@ import json { Json }
 import ./instruction { Instruction, go_is_exact, instruct }
 import ./plan { Booking, Instant, Plan, Span, Step, Words, service_key }
 import ./record { Event, Record }
+import ./refusal { Refusal, refusal_of }
 import ./rules { applies_to, fits, is_booked, may_begin, may_use, share_a_service }
 import ./schedule { limits_are_exact, work_out }
 
@@ -72,33 +73,6 @@ pub type Request {
 pub Request is Json
 
 pub type Action = revise(Plan) | submit | approve(Approval) | withdraw
-
-pub table Refusal  | message: Str {
-  not_draft        | "This request is no longer a draft. Withdraw it first."
-  not_submitted    | "Only a submitted request can be approved."
-  own_request      | "Nobody approves their own request, and that's its engineer's name."
-  no_steps         | "The plan has no steps."
-  needs_recovery   | "Every irreversible step needs its own recovery plan first."
-  does_not_fit     | "The plan doesn't leave time to back out. See the review page."
-  bookings_changed | "Freezes or other work have just changed. Go back and review it again."
-  out_of_numbers   | "This register has no request numbers left."
-  has_begun        | "A request that's running or has ended can't be withdrawn."
-  not_approved     | "Only an approved request can be run."
-  has_ended        | "This request has ended, and nothing more can be recorded."
-  cannot_begin     | "No step can begin now."
-  cannot_pass      | "No step is waiting for its check."
-  cannot_back_out  | "Only a running request can start backing out, and only once."
-  cannot_end       | "This request isn't being backed out."
-  unknown_service  | "No saved step or calendar entry has the old name."
-  same_service     | "The new name is the same as the old."
-}
-
-pub table refusal_of(event: Event) -> Refusal {
-  :begin       => :cannot_begin
-  :pass        => :cannot_pass
-  :back_out(_) => :cannot_back_out
-  :end         => :cannot_end
-}
 
 pub fn Request.new(number: Number, take plan: Plan) -> Request {
   Request { number, plan, status: :draft }

@@ -2,7 +2,7 @@ import sim
 import tasks
 import ./plan { Booking, Instant, Plan, Span }
 import ./record { Event }
-import ./request
+import ./refusal { Refusal }
 import ./samples {
   approval, at, freeze, irreversible, on_time, overnight, release, rename, services_in, step,
   team_disk,
@@ -95,7 +95,7 @@ test "a name that's only kept in an approval is no longer known" {
 test "a register whose numbers have run out refuses a new request" {
   io.make_folders("team")
   io.save("team/register.json", `{"calendar":[],"requests":[],"next_number":9223372036854775807}`)
-  expect save("team", :add_request(release())) fails request.Refusal.out_of_numbers
+  expect save("team", :add_request(release())) fails Refusal.out_of_numbers
 }
 
 test "two approved requests that an edit by hand has made clash no longer pass" {
@@ -113,7 +113,7 @@ test "when three clashing requests are approved at once, exactly one succeeds" {
   for _ in 0..3 { _ = submit_release() }
   seen = load("team")
   outcomes = simulate(only: [], () => tasks.map_index(3, index => {
-    _ = save("team", approval(seen, index + 1)) catch request.Refusal(_) { return false }
+    _ = save("team", approval(seen, index + 1)) catch Refusal(:does_not_fit) { return false }
     true
   }))
 
@@ -174,7 +174,7 @@ test "when three people revise one draft at once, one succeeds and the others ar
   seen = save_confirmed(:add_request(release())).requests[0]
   plans = ["Ann", "Bo", "Cy"].map(name => Plan { ..release(), title: "{name}'s release" })
   were_saved = simulate(only: [], () => tasks.map_index(3, index => {
-    _ = save("team", :act(seen, :revise(plans[index]))) catch register.ChangedMeanwhile(_) {
+    _ = save("team", :act(seen, :revise(plans[index]))) catch Refusal(:changed_meanwhile) {
       return false
     }
 
@@ -189,7 +189,7 @@ test "when three people each delete a copy of one freeze at once, only one copy 
   for _ in 0..3 { _ = save("team", :add_booking(freeze(at(1), at(5)))) }
   seen = load("team")
   were_saved = simulate(only: [], () => tasks.map_index(3, row => {
-    _ = save("team", :remove_booking(seen.choose_entry(row))) catch register.ChangedMeanwhile(_) {
+    _ = save("team", :remove_booking(seen.choose_entry(row))) catch Refusal(:changed_meanwhile) {
       return false
     }
 
@@ -241,7 +241,7 @@ test "a power cut keeps the record, with or without its newest event" {
 test "when three people record at once, one succeeds and the others are told" {
   seen = run_release(on_time[..1]).requests[0]
   were_saved = simulate(only: [], () => tasks.map_index(3, index => {
-    _ = save("team", :record(seen, :pass, at(23, index))) catch register.ChangedMeanwhile(_) {
+    _ = save("team", :record(seen, :pass, at(23, index))) catch Refusal(:changed_meanwhile) {
       return false
     }
 
@@ -259,7 +259,7 @@ test "when two requests begin on one service at once, by clocks that differ, onl
   seen = save("team", approval(save("team", :act(added.requests[1], :submit)), 2)).requests
   were_saved = simulate(only: [], () => tasks.map_index(2, index => {
     change = Change.record(seen[index], :begin, seen[index].plan.window.start)
-    _ = save("team", change) catch request.Refusal(:cannot_begin) { return false }
+    _ = save("team", change) catch Refusal(:cannot_begin) { return false }
     true
   }))
 
@@ -305,9 +305,7 @@ test "of two renames and a submission at once, only one is saved, and other work
   ]
   were_saved = simulate(only: [], () => tasks.map_index(changes.size, index => {
     _ = save_confirmed(changes[index]) catch e {
-      expect e is request.Refusal(:unknown_service)
-        | register.ChangedMeanwhile(_)
-        | register.PlanIsFixed(_)
+      expect e is Refusal(:old_name_unused | :changed_meanwhile | :plan_is_fixed(_))
       return false
     }
 

@@ -4,8 +4,8 @@ import ../app { App }
 import ../briefing { add_record, brief }
 import ../page { Line }
 import ../plan { Instant }
+import ../refusal { Refusal }
 import ../report { Report }
-import ../request { Refusal }
 import ../times { moment, moment_text, read_clock }
 import ../widgets { show_line, show_page }
 
@@ -65,6 +65,6 @@ fn recording_keys(edit app: App, report: Report, clock: Instant) {
 // A key that isn't allowed is left out of the help, and says why if it's pressed.
 fn is_chosen(edit app: App, key: Char, help: Str, is_allowed: Bool, refusal: Refusal) -> Bool {
   if not ui.is_pressed(:char(key), help: if is_allowed { help } else { "" }) { return false }
-  if not is_allowed { app.warn(refusal.message) }
+  if not is_allowed { app.refuse(refusal) }
   is_allowed
 }

@@ -5,7 +5,7 @@ import ../app { App }
 import ../plan { comma_list }
 import ../register { Change }
 import ../report { Report, procedure_text, way_back_label, way_back_text }
-import ../request { Refusal, Request }
+import ../request { Request }
 import ../schedule { Timing }
 import ../timeline
 import ../times { duration_text, span_text }
@@ -35,7 +35,7 @@ pub fn show(edit app: App, report: Report) {
   if report.request.status is :draft {
     draft_keys(edit app, report.request)
   } else if report.request.status.has_begun() {
-    if ui.is_pressed(:char('u')) { app.warn(Refusal.has_begun.message) }
+    if ui.is_pressed(:char('u')) { app.refuse(:has_begun) }
   } else if ui.is_pressed(:char('u'), help: "withdraw") {
     question = "Withdraw {report.request.name()}? It becomes a draft, and loses any approval."
     app.ask(question, :act(report.request, :withdraw))
