@@ -7,7 +7,7 @@ import ./page { Line, Page }
 import ./plan { Service }
 import ./record { Event }
 import ./refusal { Refusal }
-import ./register { Change, Register }
+import ./register { Change, Register, Uses }
 import ./report { Document, Report }
 import ./request { Number, Request }
 import ./spelling { nearest }
@@ -147,12 +147,9 @@ pub fn App.save(edit self, change: Change, confirmed: [Service] = []) -> Bool {
   claim result == (storage.save(change: change) returned _)
 
   saved = storage.save(@folder, change, confirmed) catch e {
-    // The review page mustn't change unless the message sends the approver back to read it.
-    needs_reload = e is Refusal(_) and e is not Refusal(:own_request)
-    if needs_reload and not @reload() { return false }
     if e is storage.Missing(_) { @set_missing(true) }
     match e {
-      Refusal(refusal) => @refuse(refusal)
+      Refusal(refusal) => @catch_up_and_refuse(refusal)
       io.Error(_) | storage.Damaged(_) | storage.Missing(_) => @warn("Can't save: {e}")
       storage.Unconfirmed(services) => @ask_about(services.unknown, services.known)
     }
@@ -162,19 +159,33 @@ pub fn App.save(edit self, change: Change, confirmed: [Service] = []) -> Bool {
 
   @set_missing(false)
   @adopt(saved)
-  if change is :add_request(_) { @open_request(@register.requests.size - 1) }
-  if change is :add_booking(_) { @selected_booking = @register.calendar.size - 1 }
-  if change is :replace_booking(_, _) {
-    @selected_booking = @register.row_just_edited() else panic("it has just been saved")
-  }
-
-  if change is :rename(seen, renaming) {
-    steps = seen.step_count(renaming.from).with_noun("step")
-    entries = seen.calendar.size.with_noun("calendar entry", "calendar entries")
-    @notice = Line { text: "Renamed in {steps} and {entries}.", tone: :good }
-  }
-
   true
+}
+
+// A colleague's change may be the reason for a refusal, so the screen picks that up too.
+fn App.catch_up_and_refuse(edit self, refusal: Refusal) {
+  // The review page mustn't change unless the message sends the approver back to read it.
+  if refusal is :own_request or @reload() { @refuse(refusal) }
+}
+
+// Shows the user what they have just saved. A revision holds a whole plan, so `placed_step` says
+// where it put a step that it added or moved.
+fn App.show_saved(edit self, change: Change, placed_step: Size?) {
+  match change {
+    :add_request(_) => @open_request(@register.requests.size - 1)
+    :act(_, _) => if placed_step is some(at) { @selected_step = at }
+    :add_booking(_) => @selected_booking = @register.calendar.size - 1
+    :replace_booking(_, _) =>
+      @selected_booking = @register.row_just_edited() else panic("it has just been saved")
+    :rename(seen, renaming) => @notice = renamed_notice(seen, renaming.from)
+    :record(_, _, _) | :remove_request(_) | :remove_booking(_) => {}
+  }
+}
+
+fn renamed_notice(uses: Uses, old_name: Service) -> Line {
+  steps = uses.step_count(old_name).with_noun("step")
+  entries = uses.calendar.size.with_noun("calendar entry", "calendar entries")
+  Line { text: "Renamed in {steps} and {entries}.", tone: :good }
 }
 
 fn App.ask_about(edit self, unknown: [Service], known: [Service]) {
@@ -233,9 +244,15 @@ pub fn App.save_form(edit self, confirmed: [Service] = []) -> Field? {
   }
 
   if not @save(change, confirmed) { return none }
-  if form.subject is :new_step(_, at) { @selected_step = at }
+  @show_saved(change, if form.subject is :new_step(_, at) { at } else { none })
   @dialog = none
   none
+}
+
+pub fn App.move_step(edit self, request: Request, from: Size, to: Int) {
+  if not (0 <= to < request.plan.steps.size) { return }
+  change = Change.of_steps(request, (edit steps) => steps.swap(from, to))
+  if @save(change) { @show_saved(change, to) }
 }
 
 pub fn App.ask(edit self, text: Str, take change: Change) {

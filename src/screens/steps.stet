@@ -151,18 +151,10 @@ fn draft_keys(edit app: App, request: Request) {
       app.ask("Delete step {at + 1}, {steps[at].title}?", removal)
     }
 
-    if ui.is_pressed(:char('['), help: "earlier") { move_step(edit app, request, at - 1) }
-    if ui.is_pressed(:char(']'), help: "later") { move_step(edit app, request, at + 1) }
+    if ui.is_pressed(:char('['), help: "earlier") { app.move_step(request, at, at - 1) }
+    if ui.is_pressed(:char(']'), help: "later") { app.move_step(request, at, at + 1) }
   }
 
   if ui.is_pressed(:char('w'), help: "window") { app.open_form(:details(request)) }
   if ui.is_pressed(:char('s'), help: "submit") { _ = app.save(:act(request, :submit)) }
-}
-
-fn move_step(edit app: App, request: Request, to: Int) {
-  if not (0 <= to < request.plan.steps.size) { return }
-  from = app.selected_step
-  if app.save(Change.of_steps(request, (edit steps) => steps.swap(from, to))) {
-    app.selected_step = to
-  }
 }
