@@ -1,13 +1,12 @@
 // The state of the interface, and what the user can do to it. Each change is saved as it's made.
 import io
 import zone { Zone }
-import ./alteration { rows_of }
 import ./forms { Field, Form, Subject }
 import ./page { Line, Page }
 import ./plan { Service }
 import ./record { Event }
 import ./refusal { Refusal }
-import ./register { Change, Register, Uses }
+import ./register { Change, Register, Uses, copies_of }
 import ./report { Document, Report }
 import ./request { Number, Request }
 import ./spelling { nearest }
@@ -124,8 +123,8 @@ fn App.adopt(edit self, take newer: Register) {
   )
   row = @selected_booking
   if row < @register.calendar.size {
-    @selected_booking = newer.follow(@register.choose_entry(row), row)
-      else follow(row, @register.calendar, newer.calendar)
+    @selected_booking =
+      newer.follow(@register.choose_entry(row)) else follow(row, @register.calendar, newer.calendar)
   }
 
   @register = Frozen.of(newer)
@@ -136,7 +135,7 @@ fn follow<T: Equal>(row: Size, was: [T], now: [T]) -> Size {
   if row >= was.size { return row }
 
   // Among identical records, the second is still the second.
-  (copies, copies_now) = (rows_of(was[row], was), rows_of(was[row], now))
+  (copies, copies_now) = (copies_of(was[row], was), copies_of(was[row], now))
   if copies.size == copies_now.size and copies.find(row) is some(rank) { return copies_now[rank] }
   if copies_now.has(row) { row } else { copies_now.first() else row }
 }

@@ -197,10 +197,10 @@ pub proof fn choice_stays_on_its_entry(
 ) {
   require after.is_result_of(before, change) and change is not :rename(_, _)
 
-  claim if before.follow(mine, row) is some(was) {
-    now = after.follow(mine, row)
+  claim if before.follow_copy(mine, row) is some(was) {
+    now = after.follow_copy(mine, row)
     if change is :replace_booking(theirs, _) | :remove_booking(theirs)
-        and before.follow(theirs, theirs.row) is some(altered) {
+        and before.follow(theirs) is some(altered) {
       has_moved_up = change is :remove_booking(_) and altered < was
       if altered == was {
         now is none

@@ -1,8 +1,7 @@
 // Every request, and the calendar of freezes and outside work, which a team shares.
-part register_lemmas, register_rules
+part register_entries, register_lemmas, register_rules
 
 import json { Json }
-import ./alteration { Alteration, follow_row, row_after, rows_of }
 import ./instruction { Instruction }
 import ./lemmas { around_keeps_bookings, beginning_still_fits, fits_minute_by_minute }
 import ./plan { Booking, Instant, Plan, Service, Step }
@@ -25,7 +24,7 @@ pub type Register {
 
 pub Register is Json { is_saved = true }
 
-// `seen` is the record as the user saw it, so that nobody changes or approves what they haven't.
+// `seen` is what the user was looking at, so that nobody changes or approves anything else.
 pub type Change =
   | add_request(Plan)
   | act(seen: Request, action: Action)
@@ -35,10 +34,6 @@ pub type Change =
   | replace_booking(seen: ChosenEntry, replacement: Booking)
   | remove_booking(seen: ChosenEntry)
   | rename(seen: Uses, renaming: Renaming)
-
-// A calendar entry, as it was when the calendar's history had this size. `copies` has the row of
-// each identical entry.
-pub data ChosenEntry { booking: Booking, row: Size, copies: List<Size>, history_size: Size }
 
 // The requests and calendar entries that name a service.
 pub data Uses { requests: List<Request>, calendar: List<Booking> }
@@ -57,41 +52,6 @@ pub fn Register.new() -> Register { Register {} }
 
 pub fn Register.find(self, number: Number) -> read Request? {
   @requests.first_where(request => request.number == number)
-}
-
-fn Register.history(self) -> [Alteration] { @calendar_history else [] }
-
-pub fn Register.choose_entry(self, row: Size) -> ChosenEntry {
-  claim @follow(result, row) == row and @has_untouched(result) and result.row == row
-  claim every at, booking in @calendar { result.copies.has(at) == (booking == @calendar[row]) }
-
-  booking = @calendar[row]
-  ChosenEntry { booking, row, copies: rows_of(booking, @calendar), history_size: @history().size }
-}
-
-// Fails if the entry, or one that was identical, has been altered since it was chosen.
-fn Register.row_of(self, seen: ChosenEntry) -> Size {
-  claim succeeds == @has_untouched(seen)
-  claim if succeeds { @follow(seen, seen.row) == result }
-
-  if seen.copies.any(row => @follow(seen, row) is none) { fail Refusal.changed_meanwhile }
-  @follow(seen, seen.row) else fail Refusal.changed_meanwhile
-}
-
-// Where one of the entry's copies is now. A rename, or an edit by hand, isn't in the history.
-pub fn Register.follow(self, seen: ChosenEntry, row: Size) -> Size? {
-  claim if result is not none {
-    seen.history_size <= @history().size
-      and result == row_after(row, @history()[seen.history_size..])
-  }
-
-  history = @history()
-  now = try follow_row(row, try history.slice(seen.history_size, history.size))
-  if now < @calendar.size and @calendar[now] == seen.booking { now } else { none }
-}
-
-pub fn Register.row_just_edited(self) -> Size? {
-  if @history().last() is some(:edited(row)) { row } else { none }
 }
 
 pub fn Register.services(self) -> Set<Service> {
@@ -331,12 +291,12 @@ pub fn Register.apply(edit self, change: Change) {
     }
     :add_booking(booking) => @calendar.push(booking)
     :replace_booking(seen, replacement) => {
-      row = @row_of(seen)
+      row = @row_to_alter(seen)
       @calendar[row] = replacement
       @calendar_history = @history() + [:edited(row)]
     }
     :remove_booking(seen) => {
-      row = @row_of(seen)
+      row = @row_to_alter(seen)
       @calendar.remove(row)
       @calendar_history = @history() + [:deleted(row)]
     }

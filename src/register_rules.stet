@@ -84,8 +84,7 @@ pub spec fn Register.keeps_runs_apart(self) -> Bool {
 
 // Whether the entry is still there as it was chosen, and so is each that was identical.
 pub spec fn Register.has_untouched(self, seen: ChosenEntry) -> Bool {
-  @follow(seen, seen.row) is not none
-    and every row in seen.copies { @follow(seen, row) is not none }
+  @follow(seen) is not none and every row in seen.copies { @follow_copy(seen, row) is not none }
 }
 
 // Whether a change is fair, and so has to be accepted.
@@ -143,19 +142,18 @@ pub spec fn Register.is_result_of(self, was: Register, change: Change) -> Bool {
 
   calendar_is_right = match change {
     :add_booking(booking) => @calendar == was.calendar + [booking]
-    :replace_booking(seen, replacement) => was.follow(seen, seen.row) is some(at)
-      and @calendar == was.calendar.with_item_at(at, replacement)
-    :remove_booking(seen) =>
-      was.follow(seen, seen.row) is some(at) and @calendar == was.calendar.without(at)
+    :replace_booking(seen, replacement) =>
+      was.follow(seen) is some(at) and @calendar == was.calendar.with_item_at(at, replacement)
+    :remove_booking(seen) => was.follow(seen) is some(at) and @calendar == was.calendar.without(at)
     :rename(_, renaming) => @has_renamed_calendar(was, renaming)
     else => @calendar == was.calendar
   }
 
   history_is_right = match change {
     :replace_booking(seen, _) =>
-      was.follow(seen, seen.row) is some(at) and @history() == was.history() + [:edited(at)]
+      was.follow(seen) is some(at) and @history() == was.history() + [:edited(at)]
     :remove_booking(seen) =>
-      was.follow(seen, seen.row) is some(at) and @history() == was.history() + [:deleted(at)]
+      was.follow(seen) is some(at) and @history() == was.history() + [:deleted(at)]
     else => @history() == was.history()
   }
 
