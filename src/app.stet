@@ -9,6 +9,7 @@ import ./refusal { Refusal }
 import ./register { Change, Register, Uses, copies_of }
 import ./report { Document, Report }
 import ./request { Number, Request }
+import ./selection { Selection }
 import ./spelling { nearest }
 import ./storage
 import ./times { read_clock }
@@ -38,9 +39,7 @@ pub data App {
   local: Frozen<Zone>,
   register: Frozen<Register>,
   screen: Screen = :requests,
-  selected_request: Size = 0,
-  selected_step: Size = 0,
-  selected_booking: Size = 0,
+  selected: Selection = Selection {},
   dialog: Dialog? = none,
   // While there are any, a question about them covers the open form.
   unknown_services: List<UnknownService> = [],
@@ -104,40 +103,19 @@ pub fn App.refresh(edit self) {
 // Picks up what colleagues have saved. Returns false if the register can't be read.
 fn App.reload(edit self) -> Bool {
   loaded = @read() else return false
-  if @screen is :request(number) | :run(number) | :document(number, _)
-      and @register.find(number) is some(was)
-      and loaded.find(number) is some(now) {
-    @selected_step = follow(@selected_step, was.plan.steps, now.plan.steps)
+
+  // A save doesn't need this, since it's refused if a colleague has changed the open request.
+  if @screen is :request(number) | :run(number) | :document(number, _) {
+    @selected.follow_step(number, @register, loaded)
   }
 
   @adopt(loaded)
   true
 }
 
-// Shows a newer register, with the same request and calendar entry selected.
 fn App.adopt(edit self, take newer: Register) {
-  @selected_request = follow(
-    @selected_request,
-    @register.requests.map(request => request.number),
-    newer.requests.map(request => request.number),
-  )
-  row = @selected_booking
-  if row < @register.calendar.size {
-    @selected_booking =
-      newer.follow(@register.choose_entry(row)) else follow(row, @register.calendar, newer.calendar)
-  }
-
+  @selected.follow(@register, newer)
   @register = Frozen.of(newer)
-}
-
-// The row that a selected record has moved to. If it's gone, the selection stays where it was.
-fn follow<T: Equal>(row: Size, was: [T], now: [T]) -> Size {
-  if row >= was.size { return row }
-
-  // Among identical records, the second is still the second.
-  (copies, copies_now) = (copies_of(was[row], was), copies_of(was[row], now))
-  if copies.size == copies_now.size and copies.find(row) is some(rank) { return copies_now[rank] }
-  if copies_now.has(row) { row } else { copies_now.first() else row }
 }
 
 // Returns whether the change was saved, and otherwise tells the user why not, or asks about the
@@ -172,10 +150,10 @@ fn App.catch_up_and_refuse(edit self, refusal: Refusal) {
 fn App.show_saved(edit self, change: Change, placed_step: Size?) {
   match change {
     :add_request(_) => @open_request(@register.requests.size - 1)
-    :act(_, _) => if placed_step is some(at) { @selected_step = at }
-    :add_booking(_) => @selected_booking = @register.calendar.size - 1
+    :act(_, _) => if placed_step is some(at) { @selected.step = at }
+    :add_booking(_) => @selected.entry = @register.calendar.size - 1
     :replace_booking(_, _) =>
-      @selected_booking = @register.row_just_edited() else panic("it has just been saved")
+      @selected.entry = @register.row_just_edited() else panic("it has just been saved")
     :rename(seen, renaming) => @notice = renamed_notice(seen, renaming.from)
     :record(_, _, _) | :remove_request(_) | :remove_booking(_) => {}
   }
@@ -193,8 +171,8 @@ fn App.ask_about(edit self, unknown: [Service], known: [Service]) {
 
 pub fn App.open_request(edit self, row: Size) {
   @screen = :request(@register.requests[row].number)
-  @selected_request = row
-  @selected_step = 0
+  @selected.request = row
+  @selected.step = 0
 }
 
 pub fn App.open_document(edit self, number: Number, document: Document) {

@@ -20,20 +20,20 @@ pub fn show(edit app: App) {
       return ui.text("There's nothing here yet. Press n to add an entry.")
     }
 
-    app.selected_booking = ui.table_list(
+    app.selected.entry = ui.table_list(
       "calendar",
       columns,
       calendar.size,
-      app.selected_booking,
+      app.selected.entry,
       (row, column) => ui.label(cell(calendar[row], column, app.local)),
     )
     ui.separator()
-    ui.text("Covers {services_text(calendar[app.selected_booking])}")
+    ui.text("Covers {services_text(calendar[app.selected.entry])}")
   })
 
   if ui.is_pressed(:char('n'), help: "new") { app.open_form(:booking(none)) }
 
-  row = app.selected_booking
+  row = app.selected.entry
   if row >= app.register.calendar.size { return }
   if ui.is_pressed(:enter, help: "edit") { app.open_form(:booking(app.register.choose_entry(row))) }
   if ui.is_pressed(:char('d'), help: "delete") {

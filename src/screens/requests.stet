@@ -21,11 +21,11 @@ pub fn show(edit app: App) {
       return ui.text("There are no requests yet. Press n to start one.")
     }
 
-    app.selected_request = ui.table_list(
+    app.selected.request = ui.table_list(
       "requests",
       columns,
       requests.size,
-      app.selected_request,
+      app.selected.request,
       (row, column) => cell(app, requests[row], column),
     )
   })
@@ -34,8 +34,8 @@ pub fn show(edit app: App) {
   if ui.is_pressed(:char('c'), help: "calendar") { app.screen = :calendar }
   if ui.is_pressed(:char('r'), help: "rename") { app.open_form(:rename(app.register)) }
 
-  request = app.register.requests.get(app.selected_request) else return
-  if ui.is_pressed(:enter, help: "open") { app.open_request(app.selected_request) }
+  request = app.register.requests.get(app.selected.request) else return
+  if ui.is_pressed(:enter, help: "open") { app.open_request(app.selected.request) }
   if request.status is :draft and ui.is_pressed(:char('d'), help: "delete") {
     app.ask("Delete {request.name()}, {request.plan.title}?", :remove_request(request))
   }

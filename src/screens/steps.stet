@@ -56,18 +56,18 @@ fn panels(edit app: App, report: Report, width: Size, rows: Size) {
   ui.with_size((_, rows_left) => {
     ui.panel("Steps (! is irreversible)", height: :fill, () => {
       if steps.is_empty() { return ui.text("Press a to add the first step.") }
-      app.selected_step = ui.table_list(
+      app.selected.step = ui.table_list(
         "steps",
         columns,
         steps.size,
-        app.selected_step,
+        app.selected.step,
         (row, column) => cell(report, row, column),
       )
     })
 
     spare_rows = rows_left - table_frame - min(steps.size, steps_before_details)
-    if app.selected_step < steps.size and spare_rows > border {
-      step_details(report, app.selected_step, spare_rows)
+    if app.selected.step < steps.size and spare_rows > border {
+      step_details(report, app.selected.step, spare_rows)
     }
   })
 }
@@ -139,7 +139,7 @@ fn detail(label: Str, text: Str) {
 
 fn draft_keys(edit app: App, request: Request) {
   steps = request.plan.steps
-  at = app.selected_step
+  at = app.selected.step
   if ui.is_pressed(:char('a'), help: "add") {
     app.open_form(:new_step(request, if steps.is_empty() { 0 } else { at + 1 }))
   }
