@@ -259,30 +259,14 @@ pub fn Register.apply(edit self, change: Change) {
     :act(seen, action) => {
       at = position_of(seen, @requests)
       bookings = @bookings_for(seen)
-      prove if action is :approve(approval)
-          and approval.around == seen.plan.bookings_around(bookings) {
-        @is_summed_up_by(seen, approval.around)
-          and (if fits(seen.plan, bookings, []) { fits(seen.plan, approval.around, []) })
-      } by {
-        if action is :approve(approval) {
-          around_keeps_bookings(seen.plan, bookings, approval.around)
-        }
-      }
-
+      proof approval_sums_up_bookings(self, seen, action)
       @requests[at].apply(action, bookings)
     }
     :record(seen, event, clock) => {
       at = position_of(seen, @requests)
       (bookings, is_held_up) = (@bookings_for(seen), not @holding_up(seen).is_empty())
       @requests[at].record_event(event, clock, bookings, is_held_up)
-      proof recording_keeps_to_approval(seen, @requests[at], event, clock, bookings)
-      prove every other in old @requests {
-        if other.number != seen.number and not collide(seen, other) {
-          not collide(@requests[at], other) and not collide(other, @requests[at])
-        }
-      } by {
-        recording_makes_no_collision(old self, seen, @requests[at], event, clock, other)
-      }
+      proof recording_keeps_the_rules(old self, seen, @requests[at], event, clock)
     }
     :remove_request(seen) => {
       at = position_of(seen, @requests)
