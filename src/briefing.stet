@@ -4,7 +4,7 @@ import ./plan { Instant, comma_list }
 import ./report {
   Report, booking_name, procedure_text, step_heading, way_back_label, way_back_text,
 }
-import ./schedule { Limit, Timing, last_start_to_finish, worst_wait }
+import ./schedule { LateWait, Limit, Timing }
 import ./times { duration_text }
 
 // The headline is short, so that the instruction and its deadline show on any terminal.
@@ -30,7 +30,7 @@ pub fn brief(report: Report, clock: Instant) -> Briefing {
       back_out(report, timings, missed, shut_out, decide_by, now)
     :check(until) => check(report, until)
     :wait(until) => wait(report, until)
-    :behind(minutes) => behind(report, timings, minutes)
+    :behind(minutes, worst_wait) => behind(report, timings, minutes, worst_wait)
     :go(to_finish) => {
       text = "GO by {report.clock.show(to_finish)}, to finish."
       briefing(text, :good, next_step(report))
@@ -125,14 +125,11 @@ fn wait(report: Report, until: Limit?) -> Briefing {
   briefing("WAIT {awaited.join(", and ")}.", :caution, details)
 }
 
-fn behind(report: Report, timings: [Timing], minutes: Int) -> Briefing {
+fn behind(report: Report, timings: [Timing], minutes: Int, worst_wait: LateWait?) -> Briefing {
   var details = next_step(report)
-  if worst_wait(timings, report.record.began.size)?.step is some(at) {
-    to_finish = report.clock.show(last_start_to_finish(timings, at))
-    details.field(
-      "Why",
-      "{not_before_text(report, at, timings[at])}, and would have to by {to_finish}.",
-    )
+  if worst_wait is some(LateWait { step, needed_by, .. }) {
+    waiting = not_before_text(report, step, timings[step])
+    details.field("Why", "{waiting}, and would have to by {report.clock.show(needed_by)}.")
   }
 
   text = "BEHIND by {duration_text(minutes)}, which has to be made up to finish."

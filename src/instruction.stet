@@ -2,9 +2,7 @@
 import ./plan { Booking, Instant, Plan }
 import ./record { Record }
 import ./rules { can_fail_safely, fits, may_begin, not_before }
-import ./schedule {
-  Limit, Timing, is_right, last_start_to_finish, least_spare, work_out, worst_wait,
-}
+import ./schedule { LateWait, Limit, Timing, is_right, least_spare, to_finish, work_out }
 
 // `missed` is a step whose last start has passed, and `shut_out` is one whose "not before" is after
 // its last start.
@@ -15,10 +13,10 @@ pub type Instruction =
   | check(until: Int)
   // It's none if only another request is in the way.
   | wait(until: Limit?)
-  | behind(minutes: Int)
+  | behind(minutes: Int, worst_wait: LateWait?)
   | go(to_finish: Int)
 
-pub fn Instruction.lets_begin(self) -> Bool { self is :go(_) | :behind(_) }
+pub fn Instruction.lets_begin(self) -> Bool { self is :go(_) | :behind(_, _) }
 
 // `is_held_up` says whether another running request is on the next step's services.
 pub fn instruct(
@@ -51,9 +49,11 @@ pub fn instruct(
   if clock < earliest.at { return :wait(earliest) }
   if is_held_up { return :wait(none) }
 
-  to_finish = last_start_to_finish(timings, next)
-  behind = max(now - to_finish, worst_wait(timings, next)?.minutes else 0)
-  if behind > 0 { :behind(behind) } else { :go(to_finish) }
+  match to_finish(timings, next) {
+    :begin_by(deadline) if now <= deadline => :go(deadline)
+    :begin_by(deadline) => :behind(now - deadline, none)
+    :no_start(worst, ignoring_waits) => :behind(max(now - ignoring_waits, worst.minutes), worst)
+  }
 }
 
 // The last moment at which this step can pass its check, with no deadline missed.

@@ -16,14 +16,14 @@ fn told(
 test "before the first step, each deadline's own minute is in time" {
   expect told([], at(21, 59)) == :wait(Limit { at: at(22) })
   expect told([], each(at(22), at(22, 55))) == :go(at(22, 55))
-  expect told([], at(22, 56)) == :behind(1) and told([], at(0, 5)) == :behind(70)
+  expect told([], at(22, 56)) == :behind(1, none) and told([], at(0, 5)) == :behind(70, none)
   expect told([], each(at(0, 6), at(3))) == :call_off(1)
 }
 
 test "a plan that fails is called off even before its window, but goes on once it's running" {
   bookings = [freeze(at(1), at(5))]
   expect told([], each(at(21), at(22)), bookings) == :call_off(none)
-  expect told(on_time[..2], at(22, 30), bookings) == :behind(5)
+  expect told(on_time[..2], at(22, 30), bookings) == :behind(5, none)
 }
 
 test "a step under way is backed out once it's overdue, or a later one can no longer begin" {
@@ -67,9 +67,10 @@ test "of two steps that can never begin, the first is named, and only once the r
 test "BEHIND gives the largest gap, whichever step has it" {
   // Its steps take 30m each. Step 2 would have to begin by 22:20, and step 3 by 22:50.
   steps = [step("atm", 25, 0), step("ledger", 25, 0), step("cards", 25, 0), step("atm", 25, 0)]
-  (ledger, cards) = each((23, 57), (27, 53), (27, 57))
+  (ledger, cards, named) = each((23, 57, 2), (27, 53, 1), (27, 57, 1))
   bookings = waits(at(22, ledger), at(22, cards), at(23, 50))
   record = recorded([(:begin, at(22)), (:pass, at(22))])
   :timed(timings) = work_out(overnight(steps), bookings, record.began) else panic("it's complete")
-  expect instruct(timings, record, at(22, ledger), false) == :behind(7)
+  worst = LateWait { step: named, needed_by: at(22, if named == 1 { 20 } else { 50 }), minutes: 7 }
+  expect instruct(timings, record, at(22, ledger), false) == :behind(7, worst)
 }

@@ -129,7 +129,7 @@ pub proof fn approval_takes_no_time(
 // be backed out in time. That holds whether it's the clock or the last record that's right.
 pub proof fn every_step_can_be_backed_out(register: Register, mine: Request, clock: Instant) {
   claim if register.allows(:record(mine, :begin, clock))
-      or register.instruction_for(mine, clock) is some(:go(_) | :behind(_)) {
+      or register.instruction_for(mine, clock) is some(:go(_) | :behind(_, _)) {
     record = mine.status.record()
     can_fail_safely(mine.plan, register.bookings_for(mine), record.began, record.now(clock))
       and can_fail_safely(mine.plan, register.bookings_for(mine), record.began, clock)

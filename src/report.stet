@@ -5,9 +5,7 @@ import ./plan { Booking, Instant, Procedure, Step, comma_list }
 import ./record { Record }
 import ./register { Register }
 import ./request { Request }
-import ./schedule {
-  Limit, Schedule, Timing, decide_by_if_missed, last_start_to_finish, least_spare, worst_wait,
-}
+import ./schedule { Limit, Schedule, Timing, decide_by_if_missed, least_spare, to_finish }
 import ./times { WindowClock, duration_text, moment_text, span_text }
 
 pub table Document | title: Str    | file_suffix: Str {
@@ -235,11 +233,12 @@ fn Report.add_instructions(self, edit page: Page, timings: [Timing], at: Size) {
     )
   }
 
-  on_track = last_start_to_finish(timings, at)
-  if worst_wait(timings, at) is not none {
-    page.field("To finish", "No start would finish, allowing for the waits.", :bad)
-  } else if on_track < timing.last_start() {
-    page.field("To finish", "Begin by {@clock.show(on_track)}, or the later steps won't all fit.")
+  match to_finish(timings, at) {
+    :begin_by(deadline) => if deadline < timing.last_start() {
+      page.field("To finish", "Begin by {@clock.show(deadline)}, or the later steps won't all fit.")
+    }
+    :no_start(_, _) =>
+      page.field("To finish", "No start would finish, allowing for the waits.", :bad)
   }
 
   instead = match decide_by_if_missed(timings, at) {

@@ -43,14 +43,24 @@ pub fn least_spare(timings: [Timing], from: Size = 0) -> Int {
   least
 }
 
-// The last moment at which this step can begin, and still leave room for the steps after it, unless
-// there's a `worst_wait`.
-pub fn last_start_to_finish(timings: [Timing], at: Size) -> Int {
-  timings[at].start + least_spare(timings, at)
+// The last moment at which a step can begin, and still leave room for the steps after it.
+pub type ToFinish =
+  | begin_by(Int)
+  // No start would finish, because of this wait. The time only serves to say how far behind it is.
+  | no_start(worst: LateWait, ignoring_waits: Int)
+
+// A step would have to begin by `needed_by`, and its "not before" is this many minutes after that.
+pub data LateWait { step: Size, needed_by: Int, minutes: Int }
+
+pub fn to_finish(timings: [Timing], at: Size) -> ToFinish {
+  deadline = to_finish_ignoring_waits(timings, at)
+  worst = worst_wait(timings, at) else return :begin_by(deadline)
+  :no_start(worst, deadline)
 }
 
-// A step's "not before" is this many minutes after its "to finish".
-pub data LateWait { step: Size, minutes: Int }
+fn to_finish_ignoring_waits(timings: [Timing], at: Size) -> Int {
+  timings[at].start + least_spare(timings, at)
+}
 
 // How far one step would overrun, if the work went on from another's "not before".
 spec fn overrun_after(waiting: Timing, later: Timing) -> Int {
@@ -71,7 +81,7 @@ spec fn is_worst(wait: LateWait?, timings: [Timing], from: Size) -> Bool {
 }
 
 // The largest, at this step or at any after it. If there's one, no start of this step would finish.
-pub fn worst_wait(timings: [Timing], from: Size) -> LateWait? {
+fn worst_wait(timings: [Timing], from: Size) -> LateWait? {
   require from < timings.size
 
   claim is_worst(result, timings, from)
@@ -84,8 +94,9 @@ pub fn worst_wait(timings: [Timing], from: Size) -> LateWait? {
     }
 
     spare = min(spare, timings[step].spare())
-    minutes = timings[step].earliest.at - (timings[step].start + spare)
-    if minutes >= (worst?.minutes else 1) { worst = LateWait { step, minutes } }
+    needed_by = timings[step].start + spare
+    minutes = timings[step].earliest.at - needed_by
+    if minutes >= (worst?.minutes else 1) { worst = LateWait { step, needed_by, minutes } }
   }
 
   worst
@@ -264,13 +275,13 @@ pub proof fn to_finish_is_exact(
   require at < plan.steps.size
 
   claim if work_out(plan, bookings, began) is :timed(timings)
-      and last_start_to_finish(timings, at) returns deadline {
+      and to_finish_ignoring_waits(timings, at) returns deadline {
     (now <= deadline) == may_run_late(plan, bookings, at, now - time_after(plan, at), began)
   }
 }
 
-// Allowing for the waits, a step's "to finish" is the last start that would finish. If there's a
-// `worst_wait`, no start would.
+// Allowing for the waits, a step's "to finish" is the last start that would finish. If it has no
+// such time, no start would.
 pub proof fn finishing_is_exact(
   timings: [Timing],
   plan: Plan,
@@ -282,9 +293,8 @@ pub proof fn finishing_is_exact(
   require timings.size == plan.steps.size, began.size <= at < timings.size
   require every step, timing in timings { is_right(timing, plan, bookings, step, began) }
 
-  claim if last_start_to_finish(timings, at) returns deadline
-      and worst_wait(timings, at) returns wait {
-    can_finish(plan, bookings, began, at, now) == (wait is none and now <= deadline)
+  claim if to_finish(timings, at) returns given {
+    can_finish(plan, bookings, began, at, now) == (given is :begin_by(deadline) and now <= deadline)
   }
 
   finishes_unless_delayed(timings, plan, bookings, began, at, now)
