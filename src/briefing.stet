@@ -1,4 +1,5 @@
 // Puts the instruction and the record into words, for the run screen.
+import ./instruction { Obstacle }
 import ./page { Line, Page, Tone }
 import ./plan { Instant, comma_list }
 import ./report {
@@ -22,12 +23,11 @@ pub fn brief(report: Report, clock: Instant) -> Briefing {
   }
 
   :timed(timings) = report.schedule else panic("an approved plan is timed")
-  now = report.record.now(clock)
   match given {
     :backing_out(limit) => backing_out(report, limit)
-    :call_off(missed) => call_off(report, timings, missed)
-    :back_out(missed, shut_out, decide_by) =>
-      back_out(report, timings, missed, shut_out, decide_by, now)
+    :call_off(obstacle) => briefing("CALL OFF the change.", :bad, why(report, timings, [obstacle]))
+    :back_out(decide_by, minutes_late, obstacles) =>
+      back_out(report, decide_by, minutes_late, why(report, timings, obstacles))
     :check(until) => check(report, until)
     :wait(until) => wait(report, until)
     :behind(minutes, worst_wait) => behind(report, timings, minutes, worst_wait)
@@ -47,36 +47,23 @@ fn backing_out(report: Report, limit: Limit) -> Briefing {
   briefing("BACKING OUT must be over by the limit, {report.clock.show(limit.at)}.", :bad, details)
 }
 
-fn call_off(report: Report, timings: [Timing], missed: Size?) -> Briefing {
-  var details = Page {}
-  if not report.schedule.passes() {
-    details.field("Why", "The plan fails. {report.verdict().1.text}")
-  } else if missed is some(at) {
-    details.field("Why", missed_text(report, at, timings[at]))
-  }
-
-  briefing("CALL OFF the change.", :bad, details)
+fn back_out(report: Report, decide_by: Int, minutes_late: Int?, take details: Page) -> Briefing {
+  lateness = minutes_late.map(minutes => " We're {duration_text(minutes)} late.")
+  briefing("BACK OUT by {report.clock.show(decide_by)}.{lateness else ""}", :bad, details)
 }
 
-fn back_out(
-  report: Report,
-  timings: [Timing],
-  missed: Size?,
-  shut_out: Size?,
-  decide_by: Int,
-  now: Instant,
-) -> Briefing {
-  var details = Page {}
-  if missed is some(at) { details.field("Why", missed_text(report, at, timings[at])) }
-  if shut_out is some(at) { details.field("Why", shut_out_text(report, at, timings[at])) }
-  if report.record.has_step_under_way() and now > decide_by {
-    last = report.record.began.size - 1
-    cause = report.cutoff_reason(timings[last].cutoff)
-    details.field("Why", "Step {last + 1} is past its \"decide by\", and {cause}.")
+fn why(report: Report, timings: [Timing], obstacles: [Obstacle]) -> Page {
+  var page = Page {}
+  for obstacle in obstacles {
+    page.field("Why", match obstacle {
+      :plan_fails => "The plan fails. {report.verdict().1.text}"
+      :missed(at) => missed_text(report, at, timings[at])
+      :shut_out(at) => shut_out_text(report, at, timings[at])
+      :overdue(at) => overdue_text(report, at, timings[at])
+    })
   }
 
-  lateness = if now > decide_by { " We're {duration_text(now - decide_by)} late." } else { "" }
-  briefing("BACK OUT by {report.clock.show(decide_by)}.{lateness}", :bad, details)
+  page
 }
 
 fn missed_text(report: Report, at: Size, timing: Timing) -> Text {
@@ -89,6 +76,10 @@ fn shut_out_text(report: Report, at: Size, timing: Timing) -> Text {
   (last_start, cause) =
     (report.clock.show(timing.last_start()), report.cutoff_reason(timing.cutoff))
   "{not_before_text(report, at, timing)}, and its last start is {last_start}, since {cause}."
+}
+
+fn overdue_text(report: Report, at: Size, timing: Timing) -> Text {
+  "Step {at + 1} is past its \"decide by\", and {report.cutoff_reason(timing.cutoff)}."
 }
 
 fn not_before_text(report: Report, at: Size, timing: Timing) -> Text {

@@ -4,12 +4,17 @@ import ./record { Record }
 import ./rules { can_fail_safely, fits, may_begin, not_before }
 import ./schedule { LateWait, Limit, Timing, is_right, least_spare, to_finish, work_out }
 
-// `missed` is a step whose last start has passed, and `shut_out` is one whose "not before" is after
-// its last start.
+// Why the change can't go on.
+pub type Obstacle =
+  | plan_fails
+  | missed(step: Size)    // Its last start has passed.
+  | shut_out(step: Size)  // Its "not before" is after its last start.
+  | overdue(step: Size)   // It's under way, and past its "decide by".
+
 pub type Instruction =
   | backing_out(limit: Limit)
-  | call_off(missed: Size?)
-  | back_out(missed: Size?, shut_out: Size?, decide_by: Int)
+  | call_off(Obstacle)
+  | back_out(decide_by: Int, minutes_late: Int?, obstacles: List<Obstacle>)
   | check(until: Int)
   // It's none if only another request is in the way.
   | wait(until: Limit?)
@@ -30,15 +35,18 @@ pub fn instruct(
   (next, now) = (record.began.size, record.now(clock))
   if record.backing_out is not none { return :backing_out(timings[next - 1].cutoff) }
 
-  missed = first_missed(timings, next, now)
   if next == 0 {
-    if least_spare(timings) < 0 or missed is not none { return :call_off(missed) }
+    if least_spare(timings) < 0 { return :call_off(:plan_fails) }
+    if first_missed(timings, next, now) is some(at) { return :call_off(:missed(at)) }
   } else {
     decide_by = timings[next - 1].decide_by()
-    is_overdue = record.has_step_under_way() and now > decide_by
-    shut_out = first_shut_out(timings, next)
-    if is_overdue or missed is not none or shut_out is not none {
-      return :back_out(missed, shut_out, decide_by)
+    is_late = now > decide_by
+    var obstacles = List<Obstacle>()
+    if first_missed(timings, next, now) is some(at) { obstacles.push(:missed(at)) }
+    if first_shut_out(timings, next) is some(at) { obstacles.push(:shut_out(at)) }
+    if is_late and record.has_step_under_way() { obstacles.push(:overdue(next - 1)) }
+    if not obstacles.is_empty() {
+      return :back_out(decide_by, if is_late { now - decide_by } else { none }, obstacles)
     }
 
     if record.has_step_under_way() { return :check(last_pass(timings, next - 1)) }

@@ -17,25 +17,25 @@ test "before the first step, each deadline's own minute is in time" {
   expect told([], at(21, 59)) == :wait(Limit { at: at(22) })
   expect told([], each(at(22), at(22, 55))) == :go(at(22, 55))
   expect told([], at(22, 56)) == :behind(1, none) and told([], at(0, 5)) == :behind(70, none)
-  expect told([], each(at(0, 6), at(3))) == :call_off(1)
+  expect told([], each(at(0, 6), at(3))) == :call_off(:missed(1))
 }
 
 test "a plan that fails is called off even before its window, but goes on once it's running" {
   bookings = [freeze(at(1), at(5))]
-  expect told([], each(at(21), at(22)), bookings) == :call_off(none)
+  expect told([], each(at(21), at(22)), bookings) == :call_off(:plan_fails)
   expect told(on_time[..2], at(22, 30), bookings) == :behind(5, none)
 }
 
 test "a step under way is backed out once it's overdue, or a later one can no longer begin" {
   expect told(on_time[..1], at(0, 5)) == :check(at(0, 5))
-  expect told(on_time[..1], at(0, 6)) == :back_out(1, none, at(1, 50))
+  expect told(on_time[..1], at(0, 6)) == :back_out(at(1, 50), none, [:missed(1)])
   expect told(on_time[..5], at(0, 45)) == :check(at(0, 45))
-  expect told(on_time[..5], at(0, 46)) == :back_out(none, none, at(0, 45))
+  expect told(on_time[..5], at(0, 46)) == :back_out(at(0, 45), 1, [:overdue(2)])
 }
 
 test "between steps, the time to back out by is the last begun step's" {
   expect told(on_time[..4], at(0, 25)) == :go(at(0, 25))
-  expect told(on_time[..4], at(0, 26)) == :back_out(2, none, at(1, 5))
+  expect told(on_time[..4], at(0, 26)) == :back_out(at(1, 5), none, [:missed(2)])
 }
 
 test "waiting for another request comes before going on, and after every other instruction" {
@@ -60,8 +60,8 @@ fn waits(ledger: Instant, cards: Instant, limit: Instant) -> List<Booking> {
 
 test "of two steps that can never begin, the first is named, and only once the run has begun" {
   bookings = waits(at(22, 30), at(23, 30), at(0, 24))
-  expect told(on_time[..1], at(22), bookings) == :back_out(none, 1, at(0, 14))
-  expect told([], at(22), bookings) == :call_off(none)
+  expect told(on_time[..1], at(22), bookings) == :back_out(at(0, 14), none, [:shut_out(1)])
+  expect told([], at(22), bookings) == :call_off(:plan_fails)
 }
 
 test "BEHIND gives the largest gap, whichever step has it" {
