@@ -2,9 +2,7 @@
 import ./instruction { Obstacle }
 import ./page { Line, Page, Tone }
 import ./plan { Instant, comma_list }
-import ./report {
-  Report, booking_name, procedure_text, step_heading, way_back_label, way_back_text,
-}
+import ./report { Report, add_ways_back, booking_name, procedure_text, step_heading }
 import ./schedule { LateWait, Limit, Timing }
 import ./times { duration_text }
 
@@ -40,10 +38,7 @@ pub fn brief(report: Report, clock: Instant) -> Briefing {
 
 fn backing_out(report: Report, limit: Limit) -> Briefing {
   var details = Page {}
-  for at, step in reverse report.request.plan.steps[..report.record.began.size] {
-    details.procedure("Step {at + 1}", "{way_back_label(step)}: {way_back_text(step)}")
-  }
-
+  add_ways_back(edit details, report.request.plan.steps[..report.record.began.size])
   briefing("BACKING OUT must be over by the limit, {report.clock.show(limit.at)}.", :bad, details)
 }
 

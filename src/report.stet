@@ -210,11 +210,15 @@ fn Report.run_sheet(self, exported: Moment? = none) -> Page {
   for at in 0..timings.size { @add_instructions(edit page, timings, at) }
 
   page.heading("Backing out: start at the last step that was begun, and work down")
-  for at, step in reverse @request.plan.steps {
+  add_ways_back(edit page, @request.plan.steps)
+  page
+}
+
+// Lists how to back out of these steps, last first.
+pub fn add_ways_back(edit page: Page, steps: [Step]) {
+  for at, step in reverse steps {
     page.procedure("Step {at + 1}", "{way_back_label(step)}: {way_back_text(step)}")
   }
-
-  page
 }
 
 fn Report.add_instructions(self, edit page: Page, timings: [Timing], at: Size) {
