@@ -30,7 +30,7 @@ pub fn brief(report: Report, clock: Instant) -> Briefing {
     :wait(until) => wait(report, until)
     :behind(minutes, worst_wait) => behind(report, timings, minutes, worst_wait)
     :go(to_finish) => {
-      text = "GO by {report.clock.show(to_finish)}, to finish."
+      text = "GO by {report.time_text(to_finish)}, to finish."
       briefing(text, :good, next_step(report))
     }
   }
@@ -39,12 +39,12 @@ pub fn brief(report: Report, clock: Instant) -> Briefing {
 fn backing_out(report: Report, limit: Limit) -> Briefing {
   var details = Page {}
   add_ways_back(edit details, report.request.plan.steps[..report.record.began.size])
-  briefing("BACKING OUT must be over by the limit, {report.clock.show(limit.at)}.", :bad, details)
+  briefing("BACKING OUT must be over by the limit, {report.time_text(limit.at)}.", :bad, details)
 }
 
 fn back_out(report: Report, decide_by: Int, minutes_late: Int?, take details: Page) -> Briefing {
   lateness = minutes_late.map(minutes => " We're {duration_text(minutes)} late.")
-  briefing("BACK OUT by {report.clock.show(decide_by)}.{lateness else ""}", :bad, details)
+  briefing("BACK OUT by {report.time_text(decide_by)}.{lateness else ""}", :bad, details)
 }
 
 fn why(report: Report, timings: [Timing], obstacles: [Obstacle]) -> Page {
@@ -62,14 +62,12 @@ fn why(report: Report, timings: [Timing], obstacles: [Obstacle]) -> Page {
 }
 
 fn missed_text(report: Report, at: Size, timing: Timing) -> Text {
-  (last_start, cause) =
-    (report.clock.show(timing.last_start()), report.cutoff_reason(timing.cutoff))
+  (last_start, cause) = (report.time_text(timing.last_start()), report.cutoff_reason(timing.cutoff))
   "Step {at + 1}'s last start has passed. It was {last_start}, since {cause}."
 }
 
 fn shut_out_text(report: Report, at: Size, timing: Timing) -> Text {
-  (last_start, cause) =
-    (report.clock.show(timing.last_start()), report.cutoff_reason(timing.cutoff))
+  (last_start, cause) = (report.time_text(timing.last_start()), report.cutoff_reason(timing.cutoff))
   "{not_before_text(report, at, timing)}, and its last start is {last_start}, since {cause}."
 }
 
@@ -78,7 +76,7 @@ fn overdue_text(report: Report, at: Size, timing: Timing) -> Text {
 }
 
 fn not_before_text(report: Report, at: Size, timing: Timing) -> Text {
-  "Step {at + 1} can't begin before {report.clock.show(timing.earliest.at)}"
+  "Step {at + 1} can't begin before {report.time_text(timing.earliest.at)}"
 }
 
 fn check(report: Report, until: Int) -> Briefing {
@@ -88,14 +86,14 @@ fn check(report: Report, until: Int) -> Briefing {
   details.procedure("Check", procedure_text(step.check))
   details.field("Under way", step_heading(at, step))
 
-  text = "CHECK by {report.clock.show(until)}. If it hasn't passed by then, back out."
+  text = "CHECK by {report.time_text(until)}. If it hasn't passed by then, back out."
   briefing(text, :heading, details)
 }
 
 fn wait(report: Report, until: Limit?) -> Briefing {
   var awaited = List<Text>(), details = Page {}
   if until is some(limit) {
-    awaited.push("until {report.clock.show(limit.at)}")
+    awaited.push("until {report.time_text(limit.at)}")
     details.field("For", match limit.booking {
       some(booking) => "{booking_name(booking)} to end"
       none => "the window to open"
@@ -115,7 +113,7 @@ fn behind(report: Report, timings: [Timing], minutes: Int, worst_wait: LateWait?
   var details = next_step(report)
   if worst_wait is some(LateWait { step, needed_by, .. }) {
     waiting = not_before_text(report, step, timings[step])
-    details.field("Why", "{waiting}, and would have to by {report.clock.show(needed_by)}.")
+    details.field("Why", "{waiting}, and would have to by {report.time_text(needed_by)}.")
   }
 
   text = "BEHIND by {duration_text(minutes)}, which has to be made up to finish."
@@ -135,8 +133,8 @@ pub fn add_record(edit page: Page, report: Report) {
   page.heading("Record")
   if report.record.began.is_empty() { page.paragraph("  Nothing has begun.") }
   for at, began in report.record.began {
-    passed = report.record.passed.get(at).map(time => "   Passed {report.clock.show(time)}")
-    page.field("Step {at + 1}", "Began {report.clock.show(began)}{passed else ""}")
+    passed = report.record.passed.get(at).map(time => "   Passed {report.time_text(time)}")
+    page.field("Step {at + 1}", "Began {report.time_text(began)}{passed else ""}")
   }
 
   report.add_backing_out(edit page)

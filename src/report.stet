@@ -6,7 +6,7 @@ import ./record { Record }
 import ./register { Register }
 import ./request { Request }
 import ./schedule { Limit, Schedule, Timing, decide_by_if_missed, least_spare, to_finish }
-import ./times { WindowClock, duration_text, moment_text, span_text }
+import ./times { duration_text, moment_text, short_time, span_text }
 
 pub table Document | title: Str    | file_suffix: Str {
   review           | "Review page" | "review.txt"
@@ -17,15 +17,16 @@ pub type Report {
   pub readonly request: read Request,
   pub readonly record: Record,
   pub readonly schedule: Schedule,
-  pub readonly clock: WindowClock,
+  pub readonly local: read Zone,
   pub readonly register: read Register,
 }
 
 pub fn Report.new(register: Register, request: Request, local: Zone) -> Report {
-  clock = WindowClock { local, window: request.plan.window }
   record = request.status.record()
-  Report { request, record, schedule: register.schedule_for(request), clock, register }
+  Report { request, record, schedule: register.schedule_for(request), local, register }
 }
+
+pub fn Report.time_text(self, time: Int) -> Text { short_time(@local, @request.plan.window, time) }
 
 // The verdict in a word, and the reason for it. An ended request has its outcome instead.
 pub fn Report.verdict(self) -> (Str, Line) {
@@ -58,7 +59,7 @@ pub fn Report.verdict(self) -> (Str, Line) {
 
 fn Report.outcome(self, timings: [Timing], ended: Instant) -> (Str, Line) {
   limit = timings[@record.began.size - 1].cutoff.at
-  text = "It ended {@clock.show(ended)}, and its limit was {@clock.show(limit)}."
+  text = "It ended {@time_text(ended)}, and its limit was {@time_text(limit)}."
   if ended <= limit { return ("ON TIME", Line { text, tone: :good }) }
   ("OVERRAN", Line { text: "by {duration_text(ended - limit)}. {text}", tone: :bad })
 }
@@ -66,17 +67,17 @@ fn Report.outcome(self, timings: [Timing], ended: Instant) -> (Str, Line) {
 fn Report.shortfall(self, at: Size, timing: Timing) -> Text {
   need = if timing.checked > timing.cutoff.at {
     start = min(timing.start, @record.began.get(at) else timing.start)
-    "Step {at + 1} runs from {@clock.show(start)} to {@clock.show(timing.checked)}"
+    "Step {at + 1} runs from {@time_text(start)} to {@time_text(timing.checked)}"
   } else {
-    "If step {at + 1} fails, recovery ends {@clock.show(timing.recovered())}"
+    "If step {at + 1} fails, recovery ends {@time_text(timing.recovered())}"
   }
 
   "{need}, but {@cutoff_reason(timing.cutoff)}."
 }
 
 pub fn Report.cutoff_reason(self, cutoff: Limit) -> Text {
-  booking = cutoff.booking else return "the window closes {@clock.show(cutoff.at)}"
-  "{booking_name(booking)} runs from {@clock.show(cutoff.at)} to {@clock.show(booking.span.end)}"
+  booking = cutoff.booking else return "the window closes {@time_text(cutoff.at)}"
+  "{booking_name(booking)} runs from {@time_text(cutoff.at)} to {@time_text(booking.span.end)}"
 }
 
 pub fn booking_name(booking: Booking) -> Text { "the {booking.kind.label} \"{booking.title}\"" }
@@ -115,12 +116,12 @@ fn Report.cover(self, title: Str, exported: Moment?) -> Page {
   var page = Page {}
   page.heading("{title}: {@request.name()} {@request.plan.title}")
   if exported is some(at) {
-    page.field("Exported", moment_text(@clock.local, at))
+    page.field("Exported", moment_text(@local, at))
     page.paragraph("  This copy isn't updated. Check the request before you act on it.")
   }
 
   page.field("Engineer", @request.plan.engineer)
-  page.field("Window", span_text(@clock.local, @request.plan.window))
+  page.field("Window", span_text(@local, @request.plan.window))
   page.field("Status", @status())
   (word, reason) = @verdict()
   page.field(word, reason.text, reason.tone)
@@ -166,7 +167,7 @@ fn Report.add_bookings(self, edit page: Page, bookings: [Booking]) {
   if bookings.is_empty() { page.paragraph("  None") }
   for booking in bookings {
     label = if booking.kind is :freeze { "Freeze" } else { "Work" }
-    when = "{@clock.show(booking.span.start)} to {@clock.show(booking.span.end)}"
+    when = "{@time_text(booking.span.start)} to {@time_text(booking.span.end)}"
     page.field(label, "{booking.title}: {when}, on {services_text(booking)}")
   }
 }
@@ -176,10 +177,10 @@ fn Report.failure_rows(self, timings: [Timing]) -> List<List<Text>> {
   for at, timing in timings {
     rows.push([
       "{at + 1}",
-      @clock.show(timing.checked),
+      @time_text(timing.checked),
       duration_text(timing.recovery),
-      @clock.show(timing.recovered()),
-      @clock.show(timing.cutoff.at),
+      @time_text(timing.recovered()),
+      @time_text(timing.cutoff.at),
       if timing.spare() < 0 {
         "{duration_text(-timing.spare())} OVER"
       } else {
@@ -227,38 +228,38 @@ fn Report.add_instructions(self, edit page: Page, timings: [Timing], at: Size) {
   page.field("Services", comma_list(step.services))
   page.field(
     "Planned",
-    "{@clock.show(timing.start)} to {@clock.show(timing.checked)}, including the check",
+    "{@time_text(timing.start)} to {@time_text(timing.checked)}, including the check",
   )
   if timing.earliest.booking is some(booking) {
     page.field(
       "Not before",
-      "{@clock.show(timing.earliest.at)}, when {booking_name(booking)} ends.",
+      "{@time_text(timing.earliest.at)}, when {booking_name(booking)} ends.",
       :caution,
     )
   }
 
   match to_finish(timings, at) {
     :begin_by(deadline) => if deadline < timing.last_start() {
-      page.field("To finish", "Begin by {@clock.show(deadline)}, or the later steps won't all fit.")
+      page.field("To finish", "Begin by {@time_text(deadline)}, or the later steps won't all fit.")
     }
     :no_start(_, _) =>
       page.field("To finish", "No start would finish, allowing for the waits.", :bad)
   }
 
   instead = match decide_by_if_missed(timings, at) {
-    some(deadline) => "back out, starting by {@clock.show(deadline)}"
+    some(deadline) => "back out, starting by {@time_text(deadline)}"
     none => "call the change off"
   }
 
   page.field(
     "Last start",
-    "{@clock.show(timing.last_start())}. If it's missed, {instead}.",
+    "{@time_text(timing.last_start())}. If it's missed, {instead}.",
     :caution,
   )
   page.procedure("Check", procedure_text(step.check))
   page.field(
     "Decide by",
-    "{@clock.show(timing.decide_by())}. If the check hasn't passed, back out at once.",
+    "{@time_text(timing.decide_by())}. If the check hasn't passed, back out at once.",
     :caution,
   )
   page.field(
@@ -272,13 +273,13 @@ fn Report.add_instructions(self, edit page: Page, timings: [Timing], at: Size) {
 }
 
 fn Report.time_or_blank(self, recorded: Instant?) -> Text {
-  @clock.show(recorded else return "____:____")
+  @time_text(recorded else return "____:____")
 }
 
 pub fn Report.add_backing_out(self, edit page: Page) {
   out = @record.backing_out else return
-  ended = if out.ended is some(time) { "   Ended {@clock.show(time)}" } else { "" }
-  page.field("Backing out", "Began {@clock.show(out.began)}{ended}")
+  ended = if out.ended is some(time) { "   Ended {@time_text(time)}" } else { "" }
+  page.field("Backing out", "Began {@time_text(out.began)}{ended}")
   page.field("Reason", out.reason)
 }
 

@@ -249,7 +249,7 @@ test "the review page has each failure's recovery, limit and time to spare" (
       failed = planned_start(plan, position + 1)
       recovery = minutes_to_undo(plan.steps[..position + 1])
       spare = room.end - failed - recovery
-      shown = [failed, failed + recovery, room.end].map(minute => report.clock.show(minute))
+      shown = [failed, failed + recovery, room.end].map(minute => report.time_text(minute))
       expect page.contains(" {position + 1} {shown[0]} {recovery}m {shown[1]} {shown[2]} {spare}m ")
       spares.push(spare)
     }

@@ -56,19 +56,17 @@ pub fn span_text(local: Zone, span: Span) -> Text {
 const week = 7 * 24 * 60
 
 // Writes the times of one window briefly, yet so that none can be mistaken for another.
-pub data WindowClock { local: read Zone, window: Span }
-
-pub fn WindowClock.show(self, minutes: Int) -> Text {
+pub fn short_time(local: Zone, window: Span, minutes: Int) -> Text {
   at = Instant.of(minutes) else return "out of range"
-  day = if (at - @window.start).abs() < week / 2 { "%a" } else { "%F" }
+  day = if (at - window.start).abs() < week / 2 { "%a" } else { "%F" }
 
   // A repeated hour is unclear even if the window ends, or starts, before it comes round again.
-  offsets = [moment(@window.start) - 2h, moment(@window.end) + 2h, moment(at)].map(
-    near => @local.offset_at(near).seconds
+  offsets = [moment(window.start) - 2h, moment(window.end) + 2h, moment(at)].map(
+    near => local.offset_at(near).seconds
   )
-  is_plain = offsets.all(offset => offset == offsets[0]) and not is_repeated(@local, at)
+  is_plain = offsets.all(offset => offset == offsets[0]) and not is_repeated(local, at)
   zone_name = if is_plain { "" } else { " %Z" }
-  @local.format("{day} %R{zone_name}", moment(at))
+  local.format("{day} %R{zone_name}", moment(at))
 }
 
 // Reads "90", "90m", "2h" or "1h30".

@@ -43,27 +43,27 @@ test "any time reads back as it's written" (any_time: Instant) {
 
 test "a deadline names the zone only on a night when the clocks change" {
   local = london()
-  expect WindowClock { local, window: Span { start: at(22), end: at(2) } }.show(at(1, 30))
-    == "Sun 01:30"
+  expect short_time(local, Span { start: at(22), end: at(2) }, at(1, 30)) == "Sun 01:30"
 
   window = night("2027-10-30 22:00", each("2027-10-31 04:00", "2027-10-31 01:45 +0100"))
-  expect WindowClock { local, window }.show(window.start + 210) == "Sun 01:30 BST"
-  expect WindowClock { local, window }.show(window.start + 270) == "Sun 01:30 GMT"
+  expect short_time(local, window, window.start + 210) == "Sun 01:30 BST"
+  expect short_time(local, window, window.start + 270) == "Sun 01:30 GMT"
   expect typed_time(local, window.start + 270) == "2027-10-31 01:30 +0000"
 }
 
 test "a repeated hour names the zone even if the window starts and ends in winter" {
   local = london()
-  clock = WindowClock { local, window: night("2027-03-01 22:00", "2027-11-01 04:00") }
+  window = night("2027-03-01 22:00", "2027-11-01 04:00")
   repeated = night("2027-10-31 01:30 +0100", "2027-10-31 01:30 +0000")
-  expect clock.show(repeated.start) == "2027-10-31 01:30 BST"
-  expect clock.show(repeated.end) == "2027-10-31 01:30 GMT"
+  expect short_time(local, window, repeated.start) == "2027-10-31 01:30 BST"
+  expect short_time(local, window, repeated.end) == "2027-10-31 01:30 GMT"
 }
 
 test "a time that's far from the window has its date" {
   local = london()
-  clock = WindowClock { local, window: Span { start: at(22), end: at(2) } }
-  expect clock.show(at(22) + week) == "2027-01-16 22:00" and clock.show(-1) == "out of range"
+  window = Span { start: at(22), end: at(2) }
+  expect short_time(local, window, at(22) + week) == "2027-01-16 22:00"
+  expect short_time(local, window, -1) == "out of range"
 }
 
 test "durations are in minutes or hours" {

@@ -23,8 +23,8 @@ pub fn show(edit app: App, report: Report) {
 
 fn time_and_status(report: Report, clock: Instant) -> Text {
   now = report.record.now(clock)
-  behind = if clock < now { " (the clock says {report.clock.show(clock)})" } else { "" }
-  "{moment_text(report.clock.local, moment(now))}{behind}   {report.status()}"
+  behind = if clock < now { " (the clock says {report.time_text(clock)})" } else { "" }
+  "{moment_text(report.local, moment(now))}{behind}   {report.status()}"
 }
 
 fn instruction_and_record(report: Report, clock: Instant) {

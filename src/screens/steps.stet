@@ -79,7 +79,7 @@ fn summary(report: Report, width: Size, most_rows: Size) {
   spare_rows = most_rows - border - tui.wrap(verdict, max(width - border, 1)).size
   ui.panel("{report.request.name()} {plan.title}", height: :at_most(most_rows), () => {
     if spare_rows >= 1 { ui.label("By {plan.engineer}, {report.status()}") }
-    if spare_rows >= 2 { ui.label(span_text(report.clock.local, plan.window)) }
+    if spare_rows >= 2 { ui.label(span_text(report.local, plan.window)) }
     ui.styled_text(verdict)
   })
 }
@@ -95,9 +95,9 @@ fn cell(report: Report, at: Size, column: Size) {
     (0, _) => if step.reversal is :undo(_) { "{at + 1}" } else { "{at + 1}!" }
     (1, _) => step.title
     (_, none) => "-"
-    (2, some(known)) => report.clock.show(known.start)
-    (3, some(known)) => report.clock.show(known.last_start())
-    (4, some(known)) => report.clock.show(known.decide_by())
+    (2, some(known)) => report.time_text(known.start)
+    (3, some(known)) => report.time_text(known.last_start())
+    (4, some(known)) => report.time_text(known.decide_by())
     (_, some(known)) => duration_text(known.spare())
   }
 
@@ -113,7 +113,7 @@ fn step_details(report: Report, at: Size, most_rows: Size) {
     detail(way_back_label(step), way_back_text(step))
     if timing_of(report, at) is some(timing) {
       (recovered, cutoff) =
-        (report.clock.show(timing.recovered()), report.clock.show(timing.cutoff.at))
+        (report.time_text(timing.recovered()), report.time_text(timing.cutoff.at))
       detail(
         "Failure",
         "{duration_text(timing.recovery)} to back out, ending {recovered}. Limit {cutoff}.",
