@@ -3,7 +3,7 @@ import ./instruction { Obstacle }
 import ./page { Line, Page, Tone }
 import ./plan { Instant, comma_list }
 import ./report { Report, add_ways_back, booking_name, procedure_text, step_heading }
-import ./schedule { LateWait, Limit, Timing }
+import ./schedule { Edge, LateWait, Timing }
 import ./times { duration_text }
 
 // The headline is short, so that the instruction and its deadline show on any terminal.
@@ -36,7 +36,7 @@ pub fn brief(report: Report, clock: Instant) -> Briefing {
   }
 }
 
-fn backing_out(report: Report, limit: Limit) -> Briefing {
+fn backing_out(report: Report, limit: Edge) -> Briefing {
   var details = Page {}
   add_ways_back(edit details, report.request.plan.steps[..report.record.began.size])
   briefing("BACKING OUT must be over by the limit, {report.time_text(limit.at)}.", :bad, details)
@@ -62,21 +62,21 @@ fn why(report: Report, timings: [Timing], obstacles: [Obstacle]) -> Page {
 }
 
 fn missed_text(report: Report, at: Size, timing: Timing) -> Text {
-  (last_start, cause) = (report.time_text(timing.last_start()), report.cutoff_reason(timing.cutoff))
+  (last_start, cause) = (report.time_text(timing.last_start()), report.limit_reason(timing.limit))
   "Step {at + 1}'s last start has passed. It was {last_start}, since {cause}."
 }
 
 fn shut_out_text(report: Report, at: Size, timing: Timing) -> Text {
-  (last_start, cause) = (report.time_text(timing.last_start()), report.cutoff_reason(timing.cutoff))
+  (last_start, cause) = (report.time_text(timing.last_start()), report.limit_reason(timing.limit))
   "{not_before_text(report, at, timing)}, and its last start is {last_start}, since {cause}."
 }
 
 fn overdue_text(report: Report, at: Size, timing: Timing) -> Text {
-  "Step {at + 1} is past its \"decide by\", and {report.cutoff_reason(timing.cutoff)}."
+  "Step {at + 1} is past its \"decide by\", and {report.limit_reason(timing.limit)}."
 }
 
 fn not_before_text(report: Report, at: Size, timing: Timing) -> Text {
-  "Step {at + 1} can't begin before {report.time_text(timing.earliest.at)}"
+  "Step {at + 1} can't begin before {report.time_text(timing.not_before.at)}"
 }
 
 fn check(report: Report, until: Int) -> Briefing {
@@ -90,11 +90,11 @@ fn check(report: Report, until: Int) -> Briefing {
   briefing(text, :heading, details)
 }
 
-fn wait(report: Report, until: Limit?) -> Briefing {
+fn wait(report: Report, until: Edge?) -> Briefing {
   var awaited = List<Text>(), details = Page {}
-  if until is some(limit) {
-    awaited.push("until {report.time_text(limit.at)}")
-    details.field("For", match limit.booking {
+  if until is some(not_before) {
+    awaited.push("until {report.time_text(not_before.at)}")
+    details.field("For", match not_before.booking {
       some(booking) => "{booking_name(booking)} to end"
       none => "the window to open"
     })

@@ -34,7 +34,7 @@ pub table Field   | label: Str       | hint: Str {
 
 pub fn Field.is_checkbox(self) -> Bool { self is :irreversible | :outside_work }
 
-// Each holds its record as it was when the form opened, or none for a new one.
+// What a form is about, as it was when the form opened. It's none for a new request or entry.
 pub type Subject =
   | details(Request?)
   | new_step(Request, Size)

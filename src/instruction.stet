@@ -2,7 +2,7 @@
 import ./plan { Booking, Instant, Plan }
 import ./record { Record }
 import ./rules { can_fail_safely, fits, may_begin, not_before }
-import ./schedule { LateWait, Limit, Timing, is_right, least_spare, to_finish, work_out }
+import ./schedule { Edge, LateWait, Timing, is_right, least_spare, to_finish, work_out }
 
 // Why the change can't go on.
 pub type Obstacle =
@@ -12,12 +12,12 @@ pub type Obstacle =
   | overdue(step: Size)   // It's under way, and past its "decide by".
 
 pub type Instruction =
-  | backing_out(limit: Limit)
+  | backing_out(limit: Edge)
   | call_off(Obstacle)
   | back_out(decide_by: Int, minutes_late: Int?, obstacles: List<Obstacle>)
   | check(until: Int)
   // It's none if only another request is in the way.
-  | wait(until: Limit?)
+  | wait(until: Edge?)
   | behind(minutes: Int, worst_wait: LateWait?)
   | go(to_finish: Int)
 
@@ -33,7 +33,7 @@ pub fn instruct(
   require not record.has_ended(timings.size)
 
   (next, now) = (record.began.size, record.now(clock))
-  if record.backing_out is not none { return :backing_out(timings[next - 1].cutoff) }
+  if record.backing_out is not none { return :backing_out(timings[next - 1].limit) }
 
   if next == 0 {
     if least_spare(timings) < 0 { return :call_off(:plan_fails) }
@@ -53,8 +53,7 @@ pub fn instruct(
   }
 
   // The last record may have been made by a fast clock, so only the clock itself ends a wait.
-  earliest = timings[next].earliest
-  if clock < earliest.at { return :wait(earliest) }
+  if clock < timings[next].not_before.at { return :wait(timings[next].not_before) }
   if is_held_up { return :wait(none) }
 
   match to_finish(timings, next) {
@@ -94,10 +93,10 @@ fn first_missed(timings: [Timing], next: Size, now: Instant) -> Size? {
 
 fn first_shut_out(timings: [Timing], next: Size) -> Size? {
   claim (result is none)
-    == every at in next..timings.size { timings[at].earliest.at <= timings[at].last_start() }
+    == every at in next..timings.size { timings[at].not_before.at <= timings[at].last_start() }
 
   for at in next..timings.size {
-    if timings[at].earliest.at > timings[at].last_start() { return at }
+    if timings[at].not_before.at > timings[at].last_start() { return at }
   }
 
   none
@@ -139,14 +138,14 @@ proof fn may_begin_by_timings(
   claim may_begin(plan, bookings, began, clock, now)
     == (began.size < timings.size
       and (began.size > 0 or fits(plan, bookings, began))
-      and timings[began.size].earliest.at <= clock
+      and timings[began.size].not_before.at <= clock
       and every at in began.size..timings.size {
-        Timing { earliest, start, checked, recovery, cutoff } = timings[at]
-        max(now, earliest.at) + checked - start + recovery <= cutoff.at
+        Timing { not_before, start, checked, recovery, limit } = timings[at]
+        max(now, not_before.at) + checked - start + recovery <= limit.at
       })
 
   prove every at in began.size..timings.size {
-    timings[at].earliest.at == not_before(plan, bookings, at)
+    timings[at].not_before.at == not_before(plan, bookings, at)
   }
 }
 

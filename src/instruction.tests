@@ -14,7 +14,7 @@ fn told(
 }
 
 test "before the first step, each deadline's own minute is in time" {
-  expect told([], at(21, 59)) == :wait(Limit { at: at(22) })
+  expect told([], at(21, 59)) == :wait(Edge { at: at(22) })
   expect told([], each(at(22), at(22, 55))) == :go(at(22, 55))
   expect told([], at(22, 56)) == :behind(1, none) and told([], at(0, 5)) == :behind(70, none)
   expect told([], each(at(0, 6), at(3))) == :call_off(:missed(1))
@@ -47,7 +47,7 @@ test "waiting for another request comes before going on, and after every other i
 
 test "backing out has the last begun step's limit, however late it is" {
   ledger = freeze(at(1, 30), at(5), ["ledger"])
-  (count, limit) = each((2, Limit { at: at(2) }), (3, Limit { at: at(1, 30), booking: ledger }))
+  (count, limit) = each((2, Edge { at: at(2) }), (3, Edge { at: at(1, 30), booking: ledger }))
   var events = copy on_time[..count]
   events.push((:back_out("Balance is out"), at(23)))
   expect told(events, each(at(23), at(9)), [ledger]) == :backing_out(limit)

@@ -4,7 +4,7 @@ import ./rules {
   applies_to, fits, held_from, is_booked, is_clear, is_complete, may_run_until, may_use, needs,
   time_after, undo_time, waits_for_bookings,
 }
-import ./schedule { Timing, is_right, limits_are_exact, work_out }
+import ./schedule { Timing, edges_are_exact, is_right, work_out }
 
 // Whether these timings leave no step more room than those do, and so no deadline is later.
 pub spec fn is_within(these: [Timing], those: [Timing]) -> Bool {
@@ -12,8 +12,8 @@ pub spec fn is_within(these: [Timing], those: [Timing]) -> Bool {
     this.start == those[at].start
       and this.checked == those[at].checked
       and this.recovery == those[at].recovery
-      and this.earliest.at >= those[at].earliest.at
-      and this.cutoff.at <= those[at].cutoff.at
+      and this.not_before.at >= those[at].not_before.at
+      and this.limit.at <= those[at].limit.at
   }
 }
 
@@ -59,7 +59,8 @@ pub proof fn more_bookings_only_tighten(
 
   if work_out(plan, now, began) is :timed(these) and work_out(plan, then) is :timed(those) {
     prove every at in 0..plan.steps.size {
-      these[at].cutoff.at <= those[at].cutoff.at and these[at].earliest.at >= those[at].earliest.at
+      these[at].limit.at <= those[at].limit.at
+        and these[at].not_before.at >= those[at].not_before.at
     } by {
       step_only_tightens(plan, then, now, began, at, those[at], these[at])
     }
@@ -78,9 +79,9 @@ proof fn step_only_tightens(
   require fits(plan, then, []), fits(plan, then, began), keeps_bookings(plan, then, now)
   require is_right(that, plan, then, at, []), is_right(this, plan, now, at, began)
 
-  claim this.cutoff.at <= that.cutoff.at and this.earliest.at >= that.earliest.at
+  claim this.limit.at <= that.limit.at and this.not_before.at >= that.not_before.at
 
-  prove that.checked <= that.cutoff.at <= plan.window.end
+  prove that.checked <= that.limit.at <= plan.window.end
   prove every earlier in 0..=at { plan.window.start <= time_after(plan, earlier) <= that.start }
 }
 
@@ -199,7 +200,7 @@ proof fn early_starts_only_hinder(plan: Plan, bookings: [Booking], began: [Insta
 }
 
 // If a plan still fits, its early starts have made no difference to it.
-proof fn early_start_moves_no_limit(
+proof fn early_start_moves_no_edge(
   plan: Plan,
   bookings: [Booking],
   began: [Instant],
@@ -222,10 +223,11 @@ proof fn free_time_is_kept(plan: Plan, then: [Booking], now: [Booking], began: [
 
   if work_out(plan, now, began) is :timed(these) and work_out(plan, then, began) is :timed(those) {
     prove every at in 0..plan.steps.size {
-      those[at].cutoff.at <= these[at].cutoff.at and those[at].earliest.at >= these[at].earliest.at
+      those[at].limit.at <= these[at].limit.at
+        and those[at].not_before.at >= these[at].not_before.at
     } by {
-      early_start_moves_no_limit(plan, then, began, at, those[at])  // Neither then,
-      early_start_moves_no_limit(plan, now, began, at, these[at])   // nor now.
+      early_start_moves_no_edge(plan, then, began, at, those[at])  // Neither then,
+      early_start_moves_no_edge(plan, now, began, at, these[at])   // nor now.
       step_keeps_its_time(plan, then, now, at, those[at], these[at])
     }
   }
@@ -242,20 +244,20 @@ proof fn step_keeps_its_time(
   require fits(plan, then, []), fits(plan, now, []), leave_its_time_free(plan, now, then)
   require is_right(that, plan, then, at, []), is_right(this, plan, now, at, [])
 
-  claim that.cutoff.at <= this.cutoff.at and that.earliest.at >= this.earliest.at
+  claim that.limit.at <= this.limit.at and that.not_before.at >= this.not_before.at
 
-  limits_are_exact(that, plan, then, at)
-  if that.earliest.at < this.earliest.at {
-    prove is_booked(plan.steps[at], now, this.earliest.at - 1)
+  edges_are_exact(that, plan, then, at)
+  if that.not_before.at < this.not_before.at {
+    prove is_booked(plan.steps[at], now, this.not_before.at - 1)
   }
 
-  if this.cutoff.at < that.cutoff.at {
-    prove every earlier in 0..=at { may_use(plan, then, earlier, this.cutoff.at) } by {
+  if this.limit.at < that.limit.at {
+    prove every earlier in 0..=at { may_use(plan, then, earlier, this.limit.at) } by {
       steps_take_time(plan, earlier, at)
-      prove time_after(plan, earlier) <= this.cutoff.at
+      prove time_after(plan, earlier) <= this.limit.at
     }
 
-    prove every earlier in 0..=at { not is_booked(plan.steps[earlier], now, this.cutoff.at) }
+    prove every earlier in 0..=at { not is_booked(plan.steps[earlier], now, this.limit.at) }
   }
 }
 

@@ -12,7 +12,7 @@ import ./rules { applies_to, can_fail_safely, can_finish, fits, may_use }
 import ./schedule { finishing_is_exact, work_out }
 
 // The review page was drawn from `drawn`, and the approval was accepted by `current`. Whatever
-// happened in between, the page passed and had the very limits that were approved.
+// happened in between, the page passed and had the very deadlines that were approved.
 pub proof fn approver_saw_the_limits(drawn: Register, current: Register, seen: Request) {
   require not seen.status.has_begun(), fits(seen.plan, current.bookings_for(seen), [])
   require seen.plan.bookings_around(drawn.bookings_for(seen))
@@ -28,7 +28,7 @@ pub proof fn approver_saw_the_limits(drawn: Register, current: Register, seen: R
   around_keeps_bookings(seen.plan, then, now)  // No booking that counts was lifted,
   around_keeps_bookings(seen.plan, now, then)  // and none was added.
   fewer_bookings_still_fit(seen.plan, then, now, [])
-  more_bookings_only_tighten(seen.plan, then, now, [])  // So no limit is later than was shown,
+  more_bookings_only_tighten(seen.plan, then, now, [])  // So no deadline is later than was shown,
   more_bookings_only_tighten(seen.plan, now, then, [])  // and none is earlier.
 }
 

@@ -186,7 +186,7 @@ pub fn Register.instruction_for(self, request: Request, clock: Instant) -> Instr
 // Whether the calendar has cut into an approved request's time, which outdates its run sheet.
 pub fn Register.has_squeezed(self, request: Request) -> Bool {
   approval = request.status.approval() else return false
-  @schedule_for(request).limits() != work_out(request.plan, approval.around).limits()
+  @schedule_for(request).edges() != work_out(request.plan, approval.around).edges()
 }
 
 pub fn Register.apply(edit self, change: Change) {

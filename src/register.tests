@@ -44,7 +44,7 @@ test "a plan is fitted around approved work, and keeps those deadlines if that's
   register.approve_new(late_ledger_work())
   register.approve_new(release())
   register.act(1, :withdraw)
-  expect register.schedule_for(register.requests[1]).limits()
+  expect register.schedule_for(register.requests[1]).edges()
     == [(at(22), at(2)), (at(22), at(1, 30)), (at(22), at(1, 30))]
 }
 
@@ -120,8 +120,8 @@ fn Register.run(edit self, number: Number, events: [(Event, Instant)]) {
   }
 }
 
-fn Register.limits_of(self, number: Number) -> List<(Instant, Instant)> {
-  @schedule_for(@find(number) else panic("there's no such request")).limits()
+fn Register.edges_of(self, number: Number) -> List<(Instant, Instant)> {
+  @schedule_for(@find(number) else panic("there's no such request")).edges()
 }
 
 test "a request that was approved around another keeps its deadlines when that ends early" {
@@ -130,7 +130,7 @@ test "a request that was approved around another keeps its deadlines when that e
   register.approve_new(Plan { ..overnight([step("cards", 10, 10)]), window: early })
   register.approve_new(release())
   register.run(1, [(:begin, at(20)), (:pass, each(at(20, 15), at(22, 15)))])
-  expect register.limits_of(2)[2] == (at(23), at(2))
+  expect register.edges_of(2)[2] == (at(23), at(2))
   expect not register.has_squeezed(register.requests[1])
 }
 
@@ -144,7 +144,7 @@ test "an ended request keeps the deadlines that it ended with" {
   register.apply(:remove_booking(register.choose_entry(0)))
   register.approve_new(late_ledger_work())
   register.apply(:add_booking(freeze(at(20), at(5))))
-  expect register.limits_of(1) == [(at(22), at(2)), (at(22), at(2)), (at(22), at(1, 30))]
+  expect register.edges_of(1) == [(at(22), at(2)), (at(22), at(2)), (at(22), at(1, 30))]
 }
 
 test "a request that overruns holds up the services that it began, and no others, until it ends" {
@@ -224,7 +224,7 @@ test "a rename leaves the bookings that are kept in an approval, or by an ended 
   register.run(1, on_time[..each(0, 1, 6)])
   before = copy register
   register.apply(rename(before, "atm", "cash"))
-  expect register.requests == before.requests and register.limits_of(1) == before.limits_of(1)
+  expect register.requests == before.requests and register.edges_of(1) == before.edges_of(1)
   expect register.apply(rename(register, "atm", "cash")) fails Refusal.old_name_unused
 }
 
@@ -284,7 +284,7 @@ test "the register agrees with a model, as requests and freezes come and go" (se
       (schedule, verdict) = (register.schedule_for(request), model.verdict(index))
       expect schedule.passes() == (verdict is "PASSES" | "CHANGED")
       if not schedule.passes() { continue }
-      expect schedule.limits() == model.room(index).map(span => (span.start, span.end))
+      expect schedule.edges() == model.room(index).map(span => (span.start, span.end))
       expect register.has_squeezed(request) == (verdict == "CHANGED")
     }
   }
@@ -302,12 +302,12 @@ test "an approved request is never given more time later, nor less by another's 
     }
 
     for request in turn.register.requests.filter(request => request.status is :approved(_)) {
-      limits = turn.register.schedule_for(request).limits()
-      earlier = before.schedule_for(before.requests[request.number - 1]).limits()
-      if approved > 0 { expect limits == earlier }
+      edges = turn.register.schedule_for(request).edges()
+      earlier = before.schedule_for(before.requests[request.number - 1]).edges()
+      if approved > 0 { expect edges == earlier }
       if request.number == approved { at_approval[approved] = earlier }
-      for position, (earliest, cutoff) in at_approval[request.number] {
-        expect limits[position].0 >= earliest and limits[position].1 <= cutoff
+      for position, (not_before, limit) in at_approval[request.number] {
+        expect edges[position].0 >= not_before and edges[position].1 <= limit
       }
     }
 

@@ -5,7 +5,7 @@ import ./plan { Booking, Instant, Procedure, Step, comma_list }
 import ./record { Record }
 import ./register { Register }
 import ./request { Request }
-import ./schedule { Limit, Schedule, Timing, decide_by_if_missed, least_spare, to_finish }
+import ./schedule { Edge, Schedule, Timing, decide_by_if_missed, least_spare, to_finish }
 import ./times { duration_text, moment_text, short_time, span_text }
 
 pub table Document | title: Str    | file_suffix: Str {
@@ -58,26 +58,26 @@ pub fn Report.verdict(self) -> (Str, Line) {
 }
 
 fn Report.outcome(self, timings: [Timing], ended: Instant) -> (Str, Line) {
-  limit = timings[@record.began.size - 1].cutoff.at
+  limit = timings[@record.began.size - 1].limit.at
   text = "It ended {@time_text(ended)}, and its limit was {@time_text(limit)}."
   if ended <= limit { return ("ON TIME", Line { text, tone: :good }) }
   ("OVERRAN", Line { text: "by {duration_text(ended - limit)}. {text}", tone: :bad })
 }
 
 fn Report.shortfall(self, at: Size, timing: Timing) -> Text {
-  need = if timing.checked > timing.cutoff.at {
+  need = if timing.checked > timing.limit.at {
     start = min(timing.start, @record.began.get(at) else timing.start)
     "Step {at + 1} runs from {@time_text(start)} to {@time_text(timing.checked)}"
   } else {
     "If step {at + 1} fails, recovery ends {@time_text(timing.recovered())}"
   }
 
-  "{need}, but {@cutoff_reason(timing.cutoff)}."
+  "{need}, but {@limit_reason(timing.limit)}."
 }
 
-pub fn Report.cutoff_reason(self, cutoff: Limit) -> Text {
-  booking = cutoff.booking else return "the window closes {@time_text(cutoff.at)}"
-  "{booking_name(booking)} runs from {@time_text(cutoff.at)} to {@time_text(booking.span.end)}"
+pub fn Report.limit_reason(self, limit: Edge) -> Text {
+  booking = limit.booking else return "the window closes {@time_text(limit.at)}"
+  "{booking_name(booking)} runs from {@time_text(limit.at)} to {@time_text(booking.span.end)}"
 }
 
 pub fn booking_name(booking: Booking) -> Text { "the {booking.kind.label} \"{booking.title}\"" }
@@ -180,7 +180,7 @@ fn Report.failure_rows(self, timings: [Timing]) -> List<List<Text>> {
       @time_text(timing.checked),
       duration_text(timing.recovery),
       @time_text(timing.recovered()),
-      @time_text(timing.cutoff.at),
+      @time_text(timing.limit.at),
       if timing.spare() < 0 {
         "{duration_text(-timing.spare())} OVER"
       } else {
@@ -230,10 +230,10 @@ fn Report.add_instructions(self, edit page: Page, timings: [Timing], at: Size) {
     "Planned",
     "{@time_text(timing.start)} to {@time_text(timing.checked)}, including the check",
   )
-  if timing.earliest.booking is some(booking) {
+  if timing.not_before.booking is some(booking) {
     page.field(
       "Not before",
-      "{@time_text(timing.earliest.at)}, when {booking_name(booking)} ends.",
+      "{@time_text(timing.not_before.at)}, when {booking_name(booking)} ends.",
       :caution,
     )
   }
@@ -264,7 +264,7 @@ fn Report.add_instructions(self, edit page: Page, timings: [Timing], at: Size) {
   )
   page.field(
     "Backing out",
-    "Takes {duration_text(timing.recovery)}, and {@cutoff_reason(timing.cutoff)}.",
+    "Takes {duration_text(timing.recovery)}, and {@limit_reason(timing.limit)}.",
   )
 
   (began, passed) = (@record.began.get(at), @record.passed.get(at))

@@ -5,7 +5,7 @@ import ./plan { Booking, Instant, Plan, Span, Step, Words, service_key }
 import ./record { Event, Record }
 import ./refusal { Refusal, refusal_of }
 import ./rules { applies_to, fits, is_booked, may_begin, may_use, share_a_service }
-import ./schedule { limits_are_exact, work_out }
+import ./schedule { edges_are_exact, work_out }
 
 pub type Number = Int where it >= 1
 
@@ -279,7 +279,7 @@ fn Request.approved_time(self) -> List<Booking> {
   reserved = List.filled_by(timings.size, at => Booking {
     kind: :approved_work,
     title: "{@name()} {@plan.title}",
-    span: Span { start: timings[at].earliest.at, end: timings[at].cutoff.at },
+    span: Span { start: timings[at].not_before.at, end: timings[at].limit.at },
     services: @plan.steps[at].services,
   })
 
@@ -289,7 +289,7 @@ fn Request.approved_time(self) -> List<Booking> {
         == (reserved[at].span.start <= minute < reserved[at].span.end)
     }
   } by {
-    limits_are_exact(timings[at], @plan, approval.around, at)
+    edges_are_exact(timings[at], @plan, approval.around, at)
   }
 
   prove every at, own in @plan.steps {

@@ -7,31 +7,31 @@ import ./rules {
 }
 
 // An edge of the time that's free. It's the window's own unless a booking sets it.
-pub data Limit { at: Instant, booking: Booking? = none }
+pub data Edge { at: Instant, booking: Booking? = none }
 
 pub data Timing {
   // The step can't begin before this, even if the work is ahead of plan.
-  earliest: Limit,
+  not_before: Edge,
   // When the step starts and when its check ends, if all goes to plan.
   start: Int,
   checked: Int,
   // The minutes that it takes to back out of this step and of every one before it.
   recovery: Int,
   // When backing out has to be over.
-  cutoff: Limit,
+  limit: Edge,
 }
 
 // When everything is back as it was, if the step starts on time and fails its check.
 pub fn Timing.recovered(self) -> Int { @checked + @recovery }
 
 // The last moment to begin backing out.
-pub fn Timing.decide_by(self) -> Int { @cutoff.at - @recovery }
+pub fn Timing.decide_by(self) -> Int { @limit.at - @recovery }
 
 // The last moment at which the step can begin, and still leave time to back out.
 pub fn Timing.last_start(self) -> Int { @start + @spare() }
 
 // It's negative if recovery would end too late.
-pub fn Timing.spare(self) -> Int { @cutoff.at - @recovered() }
+pub fn Timing.spare(self) -> Int { @limit.at - @recovered() }
 
 // The least time to spare at this step or at any after it.
 pub fn least_spare(timings: [Timing], from: Size = 0) -> Int {
@@ -64,7 +64,7 @@ fn to_finish_ignoring_waits(timings: [Timing], at: Size) -> Int {
 
 // How far one step would overrun, if the work went on from another's "not before".
 spec fn overrun_after(waiting: Timing, later: Timing) -> Int {
-  waiting.earliest.at - waiting.start + later.checked + later.recovery - later.cutoff.at
+  waiting.not_before.at - waiting.start + later.checked + later.recovery - later.limit.at
 }
 
 spec fn is_worst(wait: LateWait?, timings: [Timing], from: Size) -> Bool {
@@ -95,7 +95,7 @@ fn worst_wait(timings: [Timing], from: Size) -> LateWait? {
 
     spare = min(spare, timings[step].spare())
     needed_by = timings[step].start + spare
-    minutes = timings[step].earliest.at - needed_by
+    minutes = timings[step].not_before.at - needed_by
     if minutes >= (worst?.minutes else 1) { worst = LateWait { step, needed_by, minutes } }
   }
 
@@ -118,15 +118,15 @@ pub fn Schedule.passes(self) -> Bool {
   self is :timed(timings) and timings.all(timing => timing.spare() >= 0)
 }
 
-// Each step's earliest start and cutoff.
-pub fn Schedule.limits(self) -> List<(Instant, Instant)> {
+// Each step's "not before" and limit.
+pub fn Schedule.edges(self) -> List<(Instant, Instant)> {
   :timed(timings) = self else return []
-  timings.map(timing => (timing.earliest.at, timing.cutoff.at))
+  timings.map(timing => (timing.not_before.at, timing.limit.at))
 }
 
 // Finds when a step's services are free, around the moment from which it holds them. If they're
-// booked then, the second limit is the start of that booking, and so the step doesn't fit.
-fn free_time(window: Span, step: Step, start: Int, bookings: [Booking]) -> (Limit, Limit) {
+// booked then, the second edge is the start of that booking, and so the step doesn't fit.
+fn free_time(window: Span, step: Step, start: Int, bookings: [Booking]) -> (Edge, Edge) {
   claim window.start <= result.0.at <= max(start, window.start) and result.1.at <= window.end
   claim is_clear(step, bookings, result.0.at, result.1.at)
   claim is_clear(step, bookings, start, result.1.at)
@@ -137,13 +137,13 @@ fn free_time(window: Span, step: Step, start: Int, bookings: [Booking]) -> (Limi
     or not waits_for_bookings(step, bookings, start, result.0.at - 1)
   claim (result.0.booking is none) == (result.0.at == window.start)
 
-  var from = Limit { at: window.start }, until = Limit { at: window.end }
+  var from = Edge { at: window.start }, until = Edge { at: window.end }
   for booking in bookings {
     if not booking.covers(step) { continue }
     if booking.span.end <= start {
-      if booking.span.end > from.at { from = Limit { at: booking.span.end, booking } }
+      if booking.span.end > from.at { from = Edge { at: booking.span.end, booking } }
     } else if booking.span.start < until.at {
-      until = Limit { at: booking.span.start, booking }
+      until = Edge { at: booking.span.start, booking }
     }
   }
 
@@ -163,22 +163,27 @@ pub spec fn is_right(
     and timing.checked == time_after(plan, at + 1)
     and timing.checked == timing.start + plan.steps[at].minutes + plan.steps[at].check.minutes
     and timing.recovery == undo_time(plan, at + 1)
-    and may_run_until(plan, bookings, at + 1, timing.cutoff.at, began)
-    and not may_run_until(plan, bookings, at + 1, timing.cutoff.at + 1, began)
+    and may_run_until(plan, bookings, at + 1, timing.limit.at, began)
+    and not may_run_until(plan, bookings, at + 1, timing.limit.at + 1, began)
     and plan.window.start
-      <= timing.earliest.at
+      <= timing.not_before.at
       <= max(held_from(plan, at, began), plan.window.start)
-    and is_clear(plan.steps[at], bookings, timing.earliest.at, timing.cutoff.at)
-    and not may_begin_early(plan, bookings, at, timing.earliest.at - 1)
-    and waits_for_bookings(plan.steps[at], bookings, held_from(plan, at, began), timing.earliest.at)
-    and (timing.earliest.at == plan.window.start
+    and is_clear(plan.steps[at], bookings, timing.not_before.at, timing.limit.at)
+    and not may_begin_early(plan, bookings, at, timing.not_before.at - 1)
+    and waits_for_bookings(
+      plan.steps[at],
+      bookings,
+      held_from(plan, at, began),
+      timing.not_before.at,
+    )
+    and (timing.not_before.at == plan.window.start
       or not waits_for_bookings(
         plan.steps[at],
         bookings,
         held_from(plan, at, began),
-        timing.earliest.at - 1,
+        timing.not_before.at - 1,
       ))
-    and (timing.earliest.booking is none) == (timing.earliest.at == plan.window.start)
+    and (timing.not_before.booking is none) == (timing.not_before.at == plan.window.start)
 }
 
 // `began` has the recorded start of each step that has begun.
@@ -192,11 +197,11 @@ pub fn work_out(plan: Plan, bookings: [Booking], began: [Instant] = []) -> Sched
   if plan.steps.is_empty() { return :no_steps }
 
   var timings = List<Timing>(), start: Int = plan.window.start, recovery = 0
-  var cutoff = Limit { at: plan.window.end }
+  var limit = Edge { at: plan.window.end }
   for at, step in plan.steps {
     invariant start == time_after(plan, at) and recovery == undo_time(plan, at)
-    invariant may_run_until(plan, bookings, at, cutoff.at, began)
-    invariant not may_run_until(plan, bookings, at, cutoff.at + 1, began)
+    invariant may_run_until(plan, bookings, at, limit.at, began)
+    invariant not may_run_until(plan, bookings, at, limit.at + 1, began)
     invariant timings.size == at
 
     // A later step never changes an earlier one's timing.
@@ -208,12 +213,12 @@ pub fn work_out(plan: Plan, bookings: [Booking], began: [Instant] = []) -> Sched
 
     held = if at < began.size { min(start, began[at]) } else { start }
     prove held == held_from(plan, at, began)
-    (earliest, until) = free_time(plan.window, step, held, bookings)
+    (from, until) = free_time(plan.window, step, held, bookings)
     prove is_clear(step, bookings, held, until.at)
 
-    // Backing out goes through the earlier steps' services too, so their cutoff still applies.
-    if until.at < cutoff.at { cutoff = until }
-    timings.push(Timing { earliest, start, checked, recovery, cutoff })
+    // Backing out goes through the earlier steps' services too, so their limit still applies.
+    if until.at < limit.at { limit = until }
+    timings.push(Timing { not_before: from, start, checked, recovery, limit })
     start = checked
   }
 
@@ -258,8 +263,8 @@ pub proof fn not_before_is_exact(
   require fits(plan, bookings, began), at < plan.steps.size, now <= time_after(plan, at)
 
   claim if work_out(plan, bookings, began) is :timed(timings) {
-    earliest = timings[at].earliest
-    shown = if earliest.booking is none { plan.window.start } else { earliest.at }
+    edge = timings[at].not_before
+    shown = if edge.booking is none { plan.window.start } else { edge.at }
     (shown <= now) == may_begin_early(plan, bookings, at, now)
   }
 }
@@ -313,15 +318,15 @@ proof fn finishes_unless_delayed(
   require every step, timing in timings { is_right(timing, plan, bookings, step, began) }
 
   claim can_finish(plan, bookings, began, at, now) == every later in at..timings.size {
-    spare = timings[later].cutoff.at - timings[later].checked - timings[later].recovery
+    spare = timings[later].limit.at - timings[later].checked - timings[later].recovery
     now - timings[at].start <= spare
-      and every waits in at..=later { timings[waits].earliest.at - timings[waits].start <= spare }
+      and every waits in at..=later { timings[waits].not_before.at - timings[waits].start <= spare }
   }
 
   timing = timings[at]
-  prove timing.earliest.at == not_before(plan, bookings, at)
+  prove timing.not_before.at == not_before(plan, bookings, at)
   if at + 1 < timings.size {
-    passed = max(now, timing.earliest.at) + timing.checked - timing.start
+    passed = max(now, timing.not_before.at) + timing.checked - timing.start
     finishes_unless_delayed(timings, plan, bookings, began, at + 1, passed)
   }
 }
@@ -346,12 +351,12 @@ pub proof fn missed_start_is_exact(
   }
 }
 
-// A step may use its services for each minute between its two limits, and for no other.
-pub proof fn limits_are_exact(timing: Timing, plan: Plan, bookings: [Booking], at: Size) {
+// A step may use its services from its "not before" until its limit, and for no other minute.
+pub proof fn edges_are_exact(timing: Timing, plan: Plan, bookings: [Booking], at: Size) {
   require fits(plan, bookings, []), is_right(timing, plan, bookings, at, [])
 
   claim every minute: Int {
-    may_use(plan, bookings, at, minute) == (timing.earliest.at <= minute < timing.cutoff.at)
+    may_use(plan, bookings, at, minute) == (timing.not_before.at <= minute < timing.limit.at)
   }
 }
 
@@ -368,7 +373,7 @@ pub proof fn no_minute_trespasses(
   require touched <= failed < plan.steps.size
 
   claim if work_out(plan, bookings, began) is :timed(timings)
-      and timings[touched].earliest.at
+      and timings[touched].not_before.at
         <= minute
         < timings[failed].decide_by() + undo_time(plan, failed + 1) {
     plan.window.start <= minute < plan.window.end and every booking in bookings {

@@ -35,14 +35,14 @@ test "each irreversible step needs a recovery plan of its own" {
 
 test "a plan with no steps doesn't pass" { expect not work_out(overnight([]), []).passes() }
 
-fn cutoffs(bookings: [Booking]) -> List<Instant> {
-  timings_of(release(), bookings).map(timing => timing.cutoff.at)
+fn limits(bookings: [Booking]) -> List<Instant> {
+  timings_of(release(), bookings).map(timing => timing.limit.at)
 }
 
 test "a freeze limits the first step that it covers, and all that follow" {
-  expect cutoffs([freeze(at(1, 30), at(5), ["ledger"])]) == [at(2), at(1, 30), at(1, 30)]
-  expect cutoffs([freeze(at(1, 30), at(5))]) == [at(1, 30), at(1, 30), at(1, 30)]
-  expect cutoffs([freeze(at(1, 30), at(5), ["mortgages"])]) == [at(2), at(2), at(2)]
+  expect limits([freeze(at(1, 30), at(5), ["ledger"])]) == [at(2), at(1, 30), at(1, 30)]
+  expect limits([freeze(at(1, 30), at(5))]) == [at(1, 30), at(1, 30), at(1, 30)]
+  expect limits([freeze(at(1, 30), at(5), ["mortgages"])]) == [at(2), at(2), at(2)]
 }
 
 test "a plan that would finish before a freeze fails if its recovery wouldn't" {
@@ -53,7 +53,7 @@ test "a plan that would finish before a freeze fails if its recovery wouldn't" {
 test "a step can start as a booking ends, and no earlier" {
   booked = freeze(at(20), at(23, 30), ["cards"])
   expect work_out(release(), [booked]).passes()
-  expect timings_of(release(), [booked])[2].earliest == Limit { at: at(23, 30), booking: booked }
+  expect timings_of(release(), [booked])[2].not_before == Edge { at: at(23, 30), booking: booked }
   expect not work_out(release(), [freeze(at(20), at(23, 31), ["cards"])]).passes()
 }
 
@@ -69,12 +69,12 @@ test "bookings that only touch the window change nothing" {
 
 test "the nearest booking counts, in whichever order they're listed" {
   (near, far) = (freeze(at(1, 10), at(1, 20)), freeze(at(1, 40), at(5)))
-  expect cutoffs([near, far])[2] == at(1, 10) and cutoffs([far, near])[2] == at(1, 10)
+  expect limits([near, far])[2] == at(1, 10) and limits([far, near])[2] == at(1, 10)
 }
 
 test "a step that began early holds its services from then" {
   booked = [freeze(at(22, 15), at(22, 20), ["ledger"])]
-  expect work_out(release(), booked, [at(22), at(22, 19)]).limits()
+  expect work_out(release(), booked, [at(22), at(22, 19)]).edges()
     == [(at(22), at(2)), (at(22), at(22, 15)), (at(22), at(22, 15))]
   expect work_out(release(), booked, [at(22), at(22, 20)]) == work_out(release(), booked)
 }

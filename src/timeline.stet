@@ -14,7 +14,7 @@ table Phase   | mark: Str | legend: Str   | style: Style {
 
 fn phase_at(timing: Timing, minute: Int) -> Phase {
   if minute < timing.start { return :earlier }
-  if minute >= timing.cutoff.at {
+  if minute >= timing.limit.at {
     return if minute < timing.recovered() { :overrun } else { :blocked }
   }
 

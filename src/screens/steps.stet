@@ -112,11 +112,10 @@ fn step_details(report: Report, at: Size, most_rows: Size) {
     detail("Check", procedure_text(step.check))
     detail(way_back_label(step), way_back_text(step))
     if timing_of(report, at) is some(timing) {
-      (recovered, cutoff) =
-        (report.time_text(timing.recovered()), report.time_text(timing.cutoff.at))
+      (recovered, limit) = (report.time_text(timing.recovered()), report.time_text(timing.limit.at))
       detail(
         "Failure",
-        "{duration_text(timing.recovery)} to back out, ending {recovered}. Limit {cutoff}.",
+        "{duration_text(timing.recovery)} to back out, ending {recovered}. Limit {limit}.",
       )
 
       ui.with_size(height: :fixed(2), (width, _) => {
