@@ -16,8 +16,8 @@ fn briefing(text: Str, tone: Tone, take details: Page) -> Briefing {
 // An ended request has its outcome in place of an instruction.
 pub fn brief(report: Report, clock: Instant) -> Briefing {
   given = report.register.instruction_for(report.request, clock) else {
-    (word, reason) = report.verdict()
-    return briefing("{word}  {reason.text}", reason.tone, Page {})
+    verdict = report.verdict()
+    return briefing(verdict.headline(), verdict.tone, Page {})
   }
 
   :timed(timings) = report.schedule else panic("an approved plan is timed")
@@ -51,7 +51,7 @@ fn why(report: Report, timings: [Timing], obstacles: [Obstacle]) -> Page {
   var page = Page {}
   for obstacle in obstacles {
     page.field("Why", match obstacle {
-      :plan_fails => "The plan fails. {report.verdict().1.text}"
+      :plan_fails => "The plan fails. {report.verdict().reason}"
       :missed(at) => missed_text(report, at, timings[at])
       :shut_out(at) => shut_out_text(report, at, timings[at])
       :overdue(at) => overdue_text(report, at, timings[at])

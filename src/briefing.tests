@@ -18,7 +18,7 @@ test "each instruction, record and outcome is the model's" (seed: u64) {
       request = turn.register.requests[index]
       utc = Zone.new_utc()
       report = Report.new(turn.register, request, utc)
-      expect report.verdict().0 == turn.model.verdict(index)
+      expect report.verdict().word == turn.model.verdict(index)
       if entry.stage is not :approved(_) { continue }
 
       expected: Text = entry.outcome else turn.model.instruction(index, clock)

@@ -1,6 +1,6 @@
 // Puts a request's schedule into words.
 import zone { Zone }
-import ./page { Line, Page }
+import ./page { Page, Tone }
 import ./plan { Booking, Instant, Procedure, Step, comma_list }
 import ./record { Record }
 import ./register { Register }
@@ -28,40 +28,42 @@ pub fn Report.new(register: Register, request: Request, local: Zone) -> Report {
 
 pub fn Report.time_text(self, time: Int) -> Text { short_time(@local, @request.plan.window, time) }
 
-// The verdict in a word, and the reason for it. An ended request has its outcome instead.
-pub fn Report.verdict(self) -> (Str, Line) {
+pub data Verdict { word: Text, reason: Text, tone: Tone }
+
+pub fn Verdict.headline(self) -> Text { "{@word}  {@reason}" }
+
+// An ended request has its outcome for a verdict.
+pub fn Report.verdict(self) -> Verdict {
   timings = match @schedule {
-    :no_steps => return ("INCOMPLETE", Line { text: "The plan has no steps.", tone: :caution })
-    :needs_recovery(at) => {
-      text = "Step {at + 1} is irreversible, and needs its own recovery plan."
-      return ("INCOMPLETE", Line { text, tone: :caution })
-    }
+    :no_steps => return incomplete("The plan has no steps.")
+    :needs_recovery(at) =>
+      return incomplete("Step {at + 1} is irreversible, and needs its own recovery plan.")
     :timed(timings) => timings
   }
 
   if @request.status.ended_at() is some(ended) { return @outcome(timings, ended) }
 
   if timings.find_where(timing => timing.spare() < 0) is some(at) {
-    return ("FAILS", Line { text: @shortfall(at, timings[at]), tone: :bad })
+    return Verdict { word: "FAILS", reason: @shortfall(at, timings[at]), tone: :bad }
   }
 
   if @register.has_squeezed(@request) {
-    text = "It passes, but deadlines have moved since approval. Reissue the run sheet."
-    return ("CHANGED", Line { text, tone: :caution })
+    reason = "It passes, but deadlines have moved since approval. Reissue the run sheet."
+    return Verdict { word: "CHANGED", reason, tone: :caution }
   }
 
   spare = duration_text(least_spare(timings))
-  (
-    "PASSES",
-    Line { text: "Any one failed step can be recovered, with {spare} to spare.", tone: :good },
-  )
+  reason = "Any one failed step can be recovered, with {spare} to spare."
+  Verdict { word: "PASSES", reason, tone: :good }
 }
 
-fn Report.outcome(self, timings: [Timing], ended: Instant) -> (Str, Line) {
+fn incomplete(reason: Str) -> Verdict { Verdict { word: "INCOMPLETE", reason, tone: :caution } }
+
+fn Report.outcome(self, timings: [Timing], ended: Instant) -> Verdict {
   limit = timings[@record.began.size - 1].limit.at
-  text = "It ended {@time_text(ended)}, and its limit was {@time_text(limit)}."
-  if ended <= limit { return ("ON TIME", Line { text, tone: :good }) }
-  ("OVERRAN", Line { text: "by {duration_text(ended - limit)}. {text}", tone: :bad })
+  reason = "It ended {@time_text(ended)}, and its limit was {@time_text(limit)}."
+  if ended <= limit { return Verdict { word: "ON TIME", reason, tone: :good } }
+  Verdict { word: "OVERRAN", reason: "by {duration_text(ended - limit)}. {reason}", tone: :bad }
 }
 
 fn Report.shortfall(self, at: Size, timing: Timing) -> Text {
@@ -123,8 +125,8 @@ fn Report.cover(self, title: Str, exported: Moment?) -> Page {
   page.field("Engineer", @request.plan.engineer)
   page.field("Window", span_text(@local, @request.plan.window))
   page.field("Status", @status())
-  (word, reason) = @verdict()
-  page.field(word, reason.text, reason.tone)
+  verdict = @verdict()
+  page.field(verdict.word, verdict.reason, verdict.tone)
   page
 }
 

@@ -22,7 +22,7 @@ fn worded(register: Register, words: fn(Report) -> Text) -> Text {
 }
 
 fn verdict_of(register: Register) -> Text {
-  worded(register, report => "{report.verdict().0}: {report.verdict().1.text}")
+  worded(register, report => "{report.verdict().word}: {report.verdict().reason}")
 }
 
 test "the verdict names the first step that doesn't fit, and what's in its way" {

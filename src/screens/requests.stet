@@ -48,8 +48,8 @@ fn cell(app: App, request: Request, column: Size) {
     2 => ui.label(typed_time(app.local, request.plan.window.start))
     3 => ui.label(request.status.word())
     else => {
-      (word, reason) = Report.new(app.register, request, app.local).verdict()
-      ui.label(word, style: style_of(reason.tone))
+      verdict = Report.new(app.register, request, app.local).verdict()
+      ui.label(verdict.word, style: style_of(verdict.tone))
     }
   }
 }

@@ -74,13 +74,13 @@ fn panels(edit app: App, report: Report, width: Size, rows: Size) {
 
 fn summary(report: Report, width: Size, most_rows: Size) {
   plan = report.request.plan
-  (word, reason) = report.verdict()
-  verdict = [Run { text: "{word}  {reason.text}", style: style_of(reason.tone) }]
-  spare_rows = most_rows - border - tui.wrap(verdict, max(width - border, 1)).size
+  verdict = report.verdict()
+  headline = [Run { text: verdict.headline(), style: style_of(verdict.tone) }]
+  spare_rows = most_rows - border - tui.wrap(headline, max(width - border, 1)).size
   ui.panel("{report.request.name()} {plan.title}", height: :at_most(most_rows), () => {
     if spare_rows >= 1 { ui.label("By {plan.engineer}, {report.status()}") }
     if spare_rows >= 2 { ui.label(span_text(report.local, plan.window)) }
-    ui.styled_text(verdict)
+    ui.styled_text(headline)
   })
 }
 
