@@ -3,7 +3,7 @@ import sockets { FakeSignals }
 import system { FakeEnv, FakeLog, FakeStdin, FakeStdout }
 import unix { FakeTerminal }
 import extra/tui
-import ./samples { team_disk }
+import ./samples { demo, team_disk }
 
 with Env = FakeEnv { vars: Map(), arguments: ["team"] },
   Fs, Disk, FileInfo, FileControl = team_disk(),
@@ -52,8 +52,6 @@ test "it won't start on a damaged register" {
   Fs.files["team/register.json"] = copy "shopping list".bytes
   expect main() == 1 and Log.lines.any(line => line.contains("register.json is damaged"))
 }
-
-const demo: [u8] = embed "../demo/register.json"
 
 test "times are in the zone that TZ names" {
   run_as_written()

@@ -1,6 +1,6 @@
 import ./model { history }
 import ./plan { Instant, Service, Span }
-import ./samples { approval, at, freeze, on_time, overnight, release, rename, step }
+import ./samples { approval, at, freeze, on_time, overnight, release, rename, replay, step }
 
 fn Register.act(edit self, number: Number, action: Action) {
   seen = @find(number) else panic("there's no such request")
@@ -114,12 +114,6 @@ test "only a draft can be deleted, and its number isn't used again" {
   expect register.requests.map(request => request.number) == [2]
 }
 
-fn Register.run(edit self, number: Number, events: [(Event, Instant)]) {
-  for (event, clock) in events {
-    @apply(:record(@find(number) else panic("there's no such request"), event, clock))
-  }
-}
-
 fn Register.edges_of(self, number: Number) -> List<(Instant, Instant)> {
   @schedule_for(@find(number) else panic("there's no such request")).edges()
 }
@@ -129,7 +123,7 @@ test "a request that was approved around another keeps its deadlines when that e
   early = Span { start: at(20), end: at(23) }
   register.approve_new(Plan { ..overnight([step("cards", 10, 10)]), window: early })
   register.approve_new(release())
-  register.run(1, [(:begin, at(20)), (:pass, each(at(20, 15), at(22, 15)))])
+  replay(edit register, 1, [(:begin, at(20)), (:pass, each(at(20, 15), at(22, 15)))])
   expect register.edges_of(2)[2] == (at(23), at(2))
   expect not register.has_squeezed(register.requests[1])
 }
@@ -139,7 +133,7 @@ test "an ended request keeps the deadlines that it ended with" {
   register.approve_new(release())
   settlement = freeze(at(1, 30), at(5), ["cards"])
   register.apply(:add_booking(settlement))
-  register.run(1, on_time)
+  replay(edit register, 1, on_time)
 
   register.apply(:remove_booking(register.choose_entry(0)))
   register.approve_new(late_ledger_work())
@@ -152,20 +146,20 @@ test "a request that overruns holds up the services that it began, and no others
   register.approve_new(release())
   steps = [step("ledger", 10, 10), step("gateway", 10, 10)]
   register.approve_new(Plan { ..overnight(steps), window: Span { start: at(2), end: at(4) } })
-  register.run(1, on_time[..2])
-  register.run(2, [(:begin, at(2)), (:pass, at(2, 15))])
+  replay(edit register, 1, on_time[..2])
+  replay(edit register, 2, [(:begin, at(2)), (:pass, at(2, 15))])
   for event in [Event.back_out("Too late"), :end] {
-    expect register.run(2, [(:begin, at(2, 15))]) fails Refusal.cannot_begin
-    register.run(1, [(event, at(2, 15))])
+    expect replay(edit register, 2, [(:begin, at(2, 15))]) fails Refusal.cannot_begin
+    replay(edit register, 1, [(event, at(2, 15))])
   }
 
-  register.run(2, [(:begin, at(2, 15))])
+  replay(edit register, 2, [(:begin, at(2, 15))])
 }
 
 test "a request that has begun can't be deleted" {
   var register = Register.new()
   register.approve_new(release())
-  register.run(1, on_time[..each(1, 6)])
+  replay(edit register, 1, on_time[..each(1, 6)])
   expect register.apply(:remove_request(register.requests[0])) fails Refusal.not_draft
 }
 
@@ -200,7 +194,7 @@ test "nothing is renamed if a submitted, approved, running or ended plan has the
   register.act(2, :submit)
   if each(false, true) {
     register.apply(approval(register, 2))
-    register.run(2, on_time[..each(0, 1, 6)])
+    replay(edit register, 2, on_time[..each(0, 1, 6)])
   }
 
   before = copy register
@@ -212,7 +206,7 @@ test "nothing is renamed if a submitted, approved, running or ended plan has the
 test "a rename's refusal names a request that has begun, ahead of one that could be withdrawn" {
   var register = Register.new()
   for plan in [late_ledger_work(), release()] { register.approve_new(plan) }
-  register.run(2, on_time)
+  replay(edit register, 2, on_time)
   ended = register.requests[1]
   expect register.apply(rename(register, "ledger", "books")) fails Refusal.plan_is_fixed(ended)
 }
@@ -221,7 +215,7 @@ test "a rename leaves the bookings that are kept in an approval, or by an ended 
   var register = Register.new()
   register.apply(:add_booking(freeze(at(1, 30), at(5), ["ledger", "atm"])))
   register.approve_new(release())
-  register.run(1, on_time[..each(0, 1, 6)])
+  replay(edit register, 1, on_time[..each(0, 1, 6)])
   before = copy register
   register.apply(rename(before, "atm", "cash"))
   expect register.requests == before.requests and register.edges_of(1) == before.edges_of(1)

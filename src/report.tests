@@ -1,8 +1,9 @@
 import ./model { Model, history, minutes_to_undo, planned_start }
 import ./plan { Instant, Plan, Service, Span, service_key }
-import ./record { Event }
 import ./register { Change }
-import ./samples { approval, at, freeze, irreversible, london, on_time, overnight, release, step }
+import ./samples {
+  approval, at, freeze, irreversible, london, on_time, overnight, release, replay, step, words_of,
+}
 
 fn register_of(plan: Plan, bookings: [Booking] = []) -> Register {
   var register = Register.new()
@@ -72,12 +73,12 @@ test "the review page lists another request's time, and still does once that's w
   counted =
     `in this window Work CR-2 Release 7: Sun 01:30 to Sun 04:00, on the service "ledger" On other`
   uncounted = `not counted Work CR-2 Release 7: Sun 01:30 to Sun 04:00, on the service "atm" Step 1`
-  before = worded(register, report => on_one_line(report.review().text()))
+  before = worded(register, report => words_of(report.review().text()))
   expect before.contains(counted) and before.contains(uncounted)
 
   register = approved(register)
   register.apply(:act(register.requests[1], :withdraw))
-  after = worded(register, report => on_one_line(report.review().text()))
+  after = worded(register, report => words_of(report.review().text()))
   expect after.contains(counted) and after.contains("not counted None")
 }
 
@@ -102,16 +103,11 @@ test "an approved plan that no longer passes has no deadlines" {
   expect sheet.contains("DO NOT RUN") and not sheet.contains("Last start")
 }
 
-fn ran(events: [(Event, Instant)]) -> Register {
-  var register = approved(register_of(release(), calendar))
-  for (event, clock) in events { register.apply(:record(register.requests[0], event, clock)) }
-  register
-}
-
 fn backed_out_at(end: Instant) -> Register {
-  var events = copy on_time[..3]
-  events.extend([(:back_out("Balance is out"), at(0, 40)), (:end, end)])
-  ran(events)
+  var register = approved(register_of(release(), calendar))
+  replay(edit register, 1, on_time[..3])
+  replay(edit register, 1, [(:back_out("Balance is out"), at(0, 40)), (:end, end)])
+  register
 }
 
 test "an ended request has its outcome for a verdict, whatever the calendar does later" {
@@ -136,9 +132,10 @@ test "the run sheet of a request that was backed out" {
 }
 
 test "a running plan that fails keeps its run sheet, with deadlines from its early start" {
-  var register = ran([(:begin, at(22)), (:pass, at(22, 10)), (:begin, at(22, 10))])
+  var register = approved(register_of(release(), calendar))
+  replay(edit register, 1, [(:begin, at(22)), (:pass, at(22, 10)), (:begin, at(22, 10))])
   register.apply(:add_booking(freeze(at(22, 20), at(22, 30), ["ledger"])))
-  sheet = on_one_line(run_sheet_of(register))
+  sheet = words_of(run_sheet_of(register))
   expect sheet.contains("FAILS Step 2 runs from Sat 22:10") and not sheet.contains("DO NOT RUN")
   expect sheet.contains("Decide by Sat 21:25.")
 }
@@ -162,8 +159,6 @@ fn Night.time_after(self, text: Str, phrase: Str) -> Int? {
   hour = number_in(words[1][..2]) - if words.get(2) == "BST" { 1 } else { 0 }
   (day * 24 + hour) * 60 + number_in(words[1][3..])
 }
-
-fn on_one_line(text: Str) -> Text { text.words().list().join(" ") }
 
 // Holds each time that's printed for one step against the model.
 fn check_instructions(night: Night, printed: Str, model: Model, index: Size, position: Size) {
@@ -220,7 +215,7 @@ test "each time on a run sheet can be kept to, and a minute beyond it can't" (
   for_each_report(night, seed, (report, model, index) => {
     (entry, verdict) = (model.entries[index], model.verdict(index))
     passes = verdict is "PASSES" | "CHANGED"
-    sections = report.run_sheet().text().split_text("\nStep ").map(section => on_one_line(section))
+    sections = report.run_sheet().text().split_text("\nStep ").map(section => words_of(section))
     expect sections[0].contains(verdict)
     expect sections[0].contains("DO NOT RUN") == not (passes and entry.stage is :approved(_))
     expect sections.size - 1 == if passes { entry.plan.steps.size } else { 0 }
@@ -236,7 +231,7 @@ test "the review page has each failure's recovery, limit and time to spare" (
 ) {
   for_each_report(night, seed, (report, model, index) => {
     (plan, verdict) = (model.entries[index].plan, model.verdict(index))
-    page = on_one_line(report.review().text())
+    page = words_of(report.review().text())
     expect page.contains(verdict) and page.contains("OVER") == (verdict == "FAILS")
     for listed in plan.steps {
       expect page.contains("Services {listed.services.map(name => Text(name)).join(", ")} Duration")

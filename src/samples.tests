@@ -1,4 +1,4 @@
-// Plans that several modules' tests share.
+// Plans, changes and times that several modules' tests share.
 import system { FakeDisk }
 import zone { Zone }
 import ./plan { Booking, Instant, Minutes, Plan, Procedure, Service, Span, Step, StepMinutes }
@@ -12,6 +12,11 @@ pub fn at(hour: Int, minute: Int = 0) -> Instant {
   day = if hour < 12 { 20_828 } else { 20_827 }
   (day * 24 + hour) * 60 + minute
 }
+
+pub const demo: [u8] = embed "../demo/register.json"
+
+// A time on the demo's night, that of Saturday 6 February 2027.
+pub fn night(hour: Int, minute: Int = 0) -> Instant { at(hour, minute) + 28 * 24 * 60 }
 
 pub fn london() -> Zone {
   zone.parse_posix("GMT0BST,M3.5.0/1,M10.5.0") else panic("it's a valid rule")
@@ -80,6 +85,24 @@ pub fn recorded(events: [(Event, Instant)]) -> Record {
   record
 }
 
+// Records each event on a request, at its time.
+pub fn replay(edit register: Register, number: Number, events: [(Event, Instant)]) {
+  replay_by(edit register, number, events, (edit current, change) => current.apply(change))
+}
+
+// The same, for a test that has its own way to make a change, such as saving it.
+pub fn replay_by<E>(
+  edit register: Register,
+  number: Number,
+  events: [(Event, Instant)],
+  make: fn(edit Register, Change) fails E,
+) {
+  for (event, clock) in events {
+    seen = register.find(number) else panic("there's no such request")
+    make(edit register, :record(seen, event, clock))
+  }
+}
+
 // Its folder "team" has an empty register.
 pub fn team_disk() -> FakeDisk {
   var disk = FakeDisk.new()
@@ -96,3 +119,5 @@ pub fn services_in(change: Change) -> List<Service> {
     else => []
   }
 }
+
+pub fn words_of(text: Str) -> Text { text.words().list().join(" ") }

@@ -4,8 +4,8 @@ import ./plan { Booking, Instant, Plan, Span }
 import ./record { Event }
 import ./refusal { Refusal }
 import ./samples {
-  approval, at, freeze, irreversible, on_time, overnight, release, rename, services_in, step,
-  team_disk,
+  approval, at, demo, freeze, irreversible, on_time, overnight, release, rename, replay_by,
+  services_in, step, team_disk,
 }
 
 with Fs, Disk, FileInfo, FileControl = team_disk()
@@ -199,25 +199,22 @@ test "when three people each delete a copy of one freeze at once, only one copy 
   expect were_saved.count(was_saved => was_saved) == 1 and load("team").calendar.size == 2
 }
 
-fn run_release(events: [(Event, Instant)]) -> Register {
-  var saved = approve_release()
-  for (event, clock) in events {
-    saved = save("team", :record(saved.requests[0], event, clock))
-    expect load("team") == saved
-  }
-
-  saved
+fn save_and_read_back(edit saved: Register, change: Change) {
+  saved = save("team", change)
+  expect load("team") == saved
 }
 
 test "a record that doesn't match its plan, status or approval is reported as damage" {
   _ = save_confirmed(:add_booking(freeze(at(20), at(22, 20), ["ledger"])))
-  _ = run_release([
+  var saved = approve_release()
+  events: List<(Event, Instant)> = [
     (:begin, at(22, 1)),
     (:pass, at(22, 10)),
     (:begin, at(22, 21)),
     (:back_out("Late"), at(23)),
     (:end, at(23, 5)),
-  ])
+  ]
+  replay_by(edit saved, 1, events, save_and_read_back)
 
   (good, bad): (Text, Text) =
     each(("{at(22, 1)}", "{at(21, 59)}"), ("{at(22, 21)}", "{at(22, 19)}"), ("{at(23, 5)}", "null"))
@@ -227,7 +224,8 @@ test "a record that doesn't match its plan, status or approval is reported as da
 
 test "a power cut keeps the record, with or without its newest event" {
   count = each(0, 5)
-  before = run_release(on_time[..count])
+  var before = approve_release()
+  replay_by(edit before, 1, on_time[..count], save_and_read_back)
   change = Change.record(before.requests[0], on_time[count].0, on_time[count].1)
   var after = copy before
   after.apply(change)
@@ -239,7 +237,9 @@ test "a power cut keeps the record, with or without its newest event" {
 }
 
 test "when three people record at once, one succeeds and the others are told" {
-  seen = run_release(on_time[..1]).requests[0]
+  var saved = approve_release()
+  replay_by(edit saved, 1, on_time[..1], save_and_read_back)
+  seen = saved.requests[0]
   were_saved = simulate(only: [], () => tasks.map_index(3, index => {
     _ = save("team", :record(seen, :pass, at(23, index))) catch Refusal(:changed_meanwhile) {
       return false
@@ -327,8 +327,6 @@ test "any plan or calendar entry is read back as it was saved" (any_plan: Plan, 
   saved = load("team")
   expect saved.requests[0].plan == any_plan and saved.calendar == [entry]
 }
-
-const demo: [u8] = embed "../demo/register.json"
 
 test "the demo can be read, and its plan passes" {
   register = decode(demo)

@@ -1,12 +1,12 @@
 import ./samples { at, london }
 
-fn night(start: Str, end: Str) -> Span {
+fn span_in_london(start: Str, end: Str) -> Span {
   Span { start: parse_time(london(), start), end: parse_time(london(), end) }
 }
 
 test "a window is an hour shorter or longer when the clocks change" {
-  spring = night("2027-03-27 22:00", "2027-03-28 04:00")
-  autumn = night("2027-10-30 22:00", "2027-10-31 04:00")
+  spring = span_in_london("2027-03-27 22:00", "2027-03-28 04:00")
+  autumn = span_in_london("2027-10-30 22:00", "2027-10-31 04:00")
   expect spring.end - spring.start == 5 * 60 and autumn.end - autumn.start == 7 * 60
 }
 
@@ -19,7 +19,7 @@ test "a time that the clocks skip or repeat isn't guessed at" {
     message: "the clocks show that time twice, so add +0100 or +0000",
   }
 
-  repeated = night("2027-10-31 01:30 +0100", "2027-10-31 01:30 +0000")
+  repeated = span_in_london("2027-10-31 01:30 +0100", "2027-10-31 01:30 +0000")
   expect repeated.end - repeated.start == 60
 }
 
@@ -45,7 +45,7 @@ test "a deadline names the zone only on a night when the clocks change" {
   local = london()
   expect short_time(local, Span { start: at(22), end: at(2) }, at(1, 30)) == "Sun 01:30"
 
-  window = night("2027-10-30 22:00", each("2027-10-31 04:00", "2027-10-31 01:45 +0100"))
+  window = span_in_london("2027-10-30 22:00", each("2027-10-31 04:00", "2027-10-31 01:45 +0100"))
   expect short_time(local, window, window.start + 210) == "Sun 01:30 BST"
   expect short_time(local, window, window.start + 270) == "Sun 01:30 GMT"
   expect typed_time(local, window.start + 270) == "2027-10-31 01:30 +0000"
@@ -53,8 +53,8 @@ test "a deadline names the zone only on a night when the clocks change" {
 
 test "a repeated hour names the zone even if the window starts and ends in winter" {
   local = london()
-  window = night("2027-03-01 22:00", "2027-11-01 04:00")
-  repeated = night("2027-10-31 01:30 +0100", "2027-10-31 01:30 +0000")
+  window = span_in_london("2027-03-01 22:00", "2027-11-01 04:00")
+  repeated = span_in_london("2027-10-31 01:30 +0100", "2027-10-31 01:30 +0000")
   expect short_time(local, window, repeated.start) == "2027-10-31 01:30 BST"
   expect short_time(local, window, repeated.end) == "2027-10-31 01:30 GMT"
 }

@@ -5,7 +5,7 @@ import extra/term_ui as ui
 import ./app { App }
 import ./register { Change }
 import ./request
-import ./samples { london, services_in }
+import ./samples { demo, london, services_in, words_of }
 import ./storage
 import ./view
 
@@ -18,6 +18,18 @@ pub const down = "\x1b[B"
 pub const home = "\x1b[H"
 pub const save = "\x13"
 pub const erase = "\x15"
+
+pub fn pasted(text: Str) -> Text { "\x1b[200~{text}\x1b[201~" }
+
+// The keys that fill in a freeze, "Audit", from the list of requests. They stop short of saving it.
+// The usual times are the demo's whole window.
+pub fn new_freeze(
+  services: Str,
+  from: Str = "2027-02-06 22:00",
+  until: Str = "2027-02-07 04:00",
+) -> Text {
+  "cnAudit\r\r{from}\r{until}\r{services}"
+}
 
 pub data User { app: App, session: ui.Session }
 
@@ -42,10 +54,6 @@ pub fn User.wait_for_refresh(edit self) {
 pub fn colleague_saves(change: Change) { _ = storage.save("team", change, services_in(change)) }
 
 pub fn saved_request() -> request.Request { storage.load("team").requests[0] }
-
-pub fn words_of(screen: Str) -> Text { screen.words().list().join(" ") }
-
-pub const demo: [u8] = embed "../demo/register.json"
 
 pub fn copy_demo() {
   io.make_folders("team")

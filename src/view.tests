@@ -5,11 +5,11 @@ import time
 import ./page
 import ./plan { Booking, Plan, Service, Span }
 import ./register { Change }
-import ./samples { at, freeze, london, overnight, release, step, team_disk }
+import ./samples { at, demo, freeze, london, overnight, release, step, team_disk, words_of }
 import ./storage
 import ./users {
-  User, colleague_saves, copy_demo, demo, down, erase, escape, save, saved_request, up,
-  user_with_demo, words_of,
+  User, colleague_saves, copy_demo, down, erase, escape, new_freeze, pasted, save, saved_request,
+  up, user_with_demo,
 }
 
 with Fs, Disk, FileInfo, FileControl = team_disk()
@@ -194,7 +194,7 @@ test "wherever the disk fails, nothing that changed is approved before the appro
   var ann = user_with_release(), bo = User.new()
   _ = ann.press("s")
   _ = bo.press("\rv")
-  _ = ann.press(each("uydys", "{escape}cnAudit\r\r2027-01-10 01:30\r2027-01-10 05:00\r\r"))
+  _ = ann.press(each("uydys", "{escape}{new_freeze("", "2027-01-10 01:30", "2027-01-10 05:00")}\r"))
 
   Disk.failing_calls = [each(0..40)]
   bo.session.advance(1m)
@@ -261,22 +261,19 @@ test "work that was approved elsewhere is named when it's in the way" {
   expect user.press("{escape}\r").contains("but the approved work \"Power")
 }
 
-// The keys that add a freeze for the whole night, from the list of requests.
-fn add_freeze_on(services: Str) -> Text {
-  "cnYear end\r\r2027-01-09 20:00\r2027-01-10 05:00\r\x1b[200~{services}\x1b[201~\r"
-}
-
 test "a freeze isn't said to cover every service while plans pass through it" {
   colleague_saves(:add_request(release()))
   var user = User.new()
-  is_said_to = user.press("{add_freeze_on("Every service")}y").contains("Covers every service")
+  _ = user.press(new_freeze(pasted("Every service"), "2027-01-09 20:00", "2027-01-10 05:00"))
+  is_said_to = user.press("\ry").contains("Covers every service")
   expect is_said_to == user.press(escape).contains("FAILS")
 }
 
 test "a freeze whose service was pasted with an invisible character still stops a plan" {
   colleague_saves(:add_request(release()))
   var user = User.new()
-  expect user.press("{add_freeze_on("ledger\u{200b}")}{escape}").contains("FAILS")
+  _ = user.press(new_freeze(pasted("ledger\u{200b}"), "2027-01-09 20:00", "2027-01-10 05:00"))
+  expect user.press("\r{escape}").contains("FAILS")
 }
 
 test "the freeze that I selected is the one that's lifted, though a colleague lifts another" {
@@ -371,7 +368,7 @@ test "in summer time, each form, screen and export goes by the user's own clock"
   expect user.press("rx").contains(window)
   expect io.read_text("team/CR-1-run-sheet.txt").contains("Last start  Sun 01:20.")
   expect user.press("{escape}{escape}").contains("2027-07-03 22:00")
-  expect user.press("cnAudit\r\r2027-07-04 03:00\r2027-07-04 05:00\r\r")
+  expect user.press("{new_freeze("", "2027-07-04 03:00", "2027-07-04 05:00")}\r")
     .contains("2027-07-04 03:00 2027-07-04 05:00")
 
   var abroad = User.new()
@@ -418,7 +415,7 @@ test "no keys or clicks break a screen of any size, whatever a colleague is doin
 
 test "a pasted procedure keeps its lines" {
   var user = user_with_release()
-  expect user.press("\r\t\t\t{erase}\x1b[200~ping\rlog in\x1b[201~{save}").contains("ping / log in")
+  expect user.press("\r\t\t\t{erase}{pasted("ping\rlog in")}{save}").contains("ping / log in")
   expect saved_request().plan.steps[0].check.text == "ping\nlog in"
 }
 
@@ -523,12 +520,9 @@ test "if a register can't be started, it says why and asks again" {
   expect user.press("y").contains("no requests yet")
 }
 
-// The keys that fill in a freeze for the demo's whole window, from the list of requests.
-const demo_freeze = "cnAudit\r\r2027-02-06 22:00\r2027-02-07 04:00\r"
-
 test "a misspelled freeze is asked about, and stops the plan once it's corrected" {
   var user = user_with_demo()
-  form = user.press("{demo_freeze}payment")
+  form = user.press(new_freeze("payment"))
   question = user.press(each("\r", save))
   expect io.read("team/register.json") == demo
   expect question.contains(`"payment" (nearest known: "payments")`)
@@ -547,8 +541,8 @@ fn names_in_file() -> List<Service> {
 }
 
 // The keys that fill in each of the demo's forms that has services, and end in that empty field.
-table ServicesForm | keys: Str {
-  new_entry        | demo_freeze
+table ServicesForm | keys: Text {
+  new_entry        | new_freeze("")
   revised_entry    | "c\r\t\t\t\t\x15"
   new_step         | "\raPatch\r5\r\rProbe\r0\r\rUnpatch\r0\t\t\t"
   revised_step     | "\r\r\t\t\x15"
@@ -592,7 +586,8 @@ test "one question covers a step's new services, which are known once they're sa
   expect user.press("y").contains("PASSES  Any one failed step can be recovered, with 15m to spare")
   expect saved_request().plan.steps[3].services == ["payments", "card", "atm"]
 
-  screen = user.press("{escape}cnAudit\r\r2027-02-07 01:00\r2027-02-07 03:00\rATM\r{escape}\r")
+  screen =
+    user.press("{escape}{new_freeze("ATM", "2027-02-07 01:00", "2027-02-07 03:00")}\r{escape}\r")
   expect screen.contains("FAILS  If step 4 fails, recovery ends Sun 01:45")
 }
 
@@ -610,7 +605,7 @@ test "a service that a colleague has just taken out of the register needs its ow
 
 test "a yes isn't carried over to a name that's typed after the save has failed" {
   var user = user_with_demo()
-  _ = user.press("{demo_freeze}atm{save}")
+  _ = user.press("{new_freeze("atm")}{save}")
   io.rename("team/register.json", "away.json")
   expect user.press("y").contains("Can't save")
   io.rename("away.json", "team/register.json")
@@ -619,7 +614,7 @@ test "a yes isn't carried over to a name that's typed after the save has failed"
 
 test "the first service in a register is asked about, with none beside it" {
   var user = User.new()
-  question = user.press(add_freeze_on("Ledger"))
+  question = user.press("{new_freeze(pasted("Ledger"))}\r")
   expect question.contains(`"ledger"`) and not question.contains("nearest")
   expect storage.load("team").calendar.is_empty()
 }

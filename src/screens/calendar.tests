@@ -4,7 +4,7 @@ import random
 import ../samples { at, freeze, team_disk }
 import ../storage
 import ../users {
-  User, colleague_saves, copy_demo, down, erase, escape, home, save, user_with_demo,
+  User, colleague_saves, copy_demo, down, erase, escape, home, new_freeze, save, user_with_demo,
 }
 
 with Fs, Disk, FileInfo, FileControl = team_disk()
@@ -129,7 +129,7 @@ test "saving an entry's form with nothing retyped refuses a colleague's deletion
 
 test "the file's history has each edit and deletion, but no addition or rename" {
   var user = user_with_demo()
-  _ = user.press("cnAudit\r\r2027-02-08 01:00\r2027-02-08 02:00\rledger\r")
+  _ = user.press("{new_freeze("ledger", "2027-02-08 01:00", "2027-02-08 02:00")}\r")
   expect user.press("{escape}rcards\rledger\r").contains("Renamed")
   expect not io.read_text("team/register.json").contains("calendar_history")
 

@@ -5,14 +5,14 @@ import random { Rng }
 import unicode
 import ../plan { Procedure }
 import ../register { Change }
-import ../samples { team_disk }
+import ../samples { night, team_disk }
 import ../users {
   User, colleague_saves, copy_demo, erase, escape, save, saved_request, user_with_demo,
 }
 
-// It's 22:00 on Saturday 6 February 2027, when the demo's window opens.
+// The clock stands at the opening of the demo's window.
 with Fs, Disk, FileInfo, FileControl = team_disk(),
-  Clock = FakeClock { ms: 30_032_520 * 60_000, frozen: true }
+  Clock = FakeClock { ms: night(22) * 60_000, frozen: true }
 
 const command = "rm -rf /srv/ledger/releases/current/snapshots/before-migration-of-schema/tmp-7"
 const margin = " ".repeat(14)

@@ -1,10 +1,10 @@
 // These tests rename the demo's services. Times are on the night of Saturday 6 February 2027.
 import io
 import ../plan { Service }
-import ../samples { at, freeze, london, team_disk }
+import ../samples { at, demo, freeze, london, team_disk }
 import ../storage
 import ../users {
-  User, colleague_saves, demo, down, erase, escape, save, saved_request, user_with_demo,
+  User, colleague_saves, down, erase, escape, new_freeze, save, saved_request, user_with_demo,
 }
 
 with Fs, Disk, FileInfo, FileControl = team_disk()
@@ -79,14 +79,10 @@ test "a refusal says why, keeps the form's text and saves nothing" {
   expect screen.contains("Old name {from}") and screen.contains("New name {to}")
 }
 
-// The keys that add a freeze from 01:50 to 02:00, from the list of requests.
-fn add_freeze_on(services: Str) -> Text {
-  "cnAudit\r\r2027-02-07 01:50\r2027-02-07 02:00\r{services}\r"
-}
-
 test "an approved request is flagged when a freeze is renamed onto its services" {
   var user = user_with_demo()
-  _ = user.press("{add_freeze_on("ledgr")}y{escape}\rsvaCy\r{escape}{escape}")
+  _ = user.press("{new_freeze("ledgr", "2027-02-07 01:50", "2027-02-07 02:00")}\ry{escape}")
+  _ = user.press("\rsvaCy\r{escape}{escape}")
   expect user.press("rledgr\rledger\r").contains("Renamed in 0 steps and 1 calendar entry.")
   screen = user.sees("\r")
   expect screen.contains("approved by Cy") and screen.contains("CHANGED")
@@ -95,7 +91,8 @@ test "an approved request is flagged when a freeze is renamed onto its services"
 
 test "it works with no requests, and a freeze that covers every service still does" {
   var user = user_with_demo()
-  expect user.press("dy{add_freeze_on("")}{escape}").contains("no requests yet")
+  expect user.press("dy{new_freeze("", "2027-02-07 01:50", "2027-02-07 02:00")}\r{escape}")
+    .contains("no requests yet")
   expect user.press("rledger\rcards\r").contains("Renamed in 0 steps and 1 calendar entry.")
   expect entry_services() == [["cards"], ["cards"], []]
   expect user.press("c").contains("Covers every service")

@@ -3,12 +3,11 @@ import clock { FakeClock }
 import io
 import ../plan { Plan, Procedure, Span, Step }
 import ../record { Event }
-import ../samples { at, freeze, step, team_disk }
+import ../samples { freeze, night, replay_by, step, team_disk }
+import ../storage
 import ../users { User, colleague_saves, down, erase, escape, save, saved_request, user_with_demo }
 
 with Fs, Disk, FileInfo, FileControl = team_disk(), Clock = FakeClock { ms: 0, frozen: true }
-
-fn night(hour: Int, minute: Int = 0) -> Instant { at(hour, minute) + 28 * 24 * 60 }
 
 // Waits until the last second of this minute, and then presses the keys.
 fn User.at(edit self, hour: Int, minute: Int, keys: Str = "") -> Text {
@@ -24,7 +23,8 @@ fn on_run_screen(size: (Int, Int) = (80, 24)) -> User {
 }
 
 fn colleague_records(events: [(Event, Instant)]) {
-  for (event, time) in events { colleague_saves(:record(saved_request(), event, time)) }
+  var register = storage.load("team")
+  replay_by(edit register, 1, events, (edit saved, change) => saved = storage.save("team", change))
 }
 
 const as_planned: List<(Event, Instant)> = [
