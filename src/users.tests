@@ -5,7 +5,7 @@ import extra/term_ui as ui
 import ./app { App }
 import ./register { Change }
 import ./request
-import ./samples { demo, london, services_in, words_of }
+import ./samples { demo, london, release, services_in, words_of }
 import ./storage
 import ./view
 
@@ -18,6 +18,10 @@ pub const down = "\x1b[B"
 pub const home = "\x1b[H"
 pub const save = "\x13"
 pub const erase = "\x15"
+
+// The keys that enter the sample release's window, and its first step.
+pub const new_request = "nRelease 7\rAnn\r2027-01-09 22:00\r2027-01-10 02:00\r"
+pub const add_gateway = "aUpgrade gateway\r25\rGateway\rProbe gateway\r5\r\rDowngrade gateway\r10\r"
 
 pub fn pasted(text: Str) -> Text { "\x1b[200~{text}\x1b[201~" }
 
@@ -63,4 +67,12 @@ pub fn copy_demo() {
 pub fn user_with_demo(size: (Int, Int) = (80, 24)) -> User {
   copy_demo()
   User.new(size, london())
+}
+
+// Someone who has the sample release open.
+pub fn user_with_release() -> User {
+  colleague_saves(:add_request(release()))
+  var user = User.new()
+  _ = user.press("\r")
+  user
 }

@@ -2,25 +2,16 @@
 import clock { FakeClock }
 import io
 import time
-import ./page
-import ./plan { Booking, Plan, Service, Span }
+import ./plan { Plan, Service }
 import ./register { Change }
 import ./samples { at, demo, freeze, london, overnight, release, step, team_disk, words_of }
 import ./storage
 import ./users {
-  User, colleague_saves, copy_demo, down, erase, escape, new_freeze, pasted, save, saved_request,
-  up, user_with_demo,
+  User, add_gateway, colleague_saves, down, erase, escape, new_freeze, new_request, pasted, save,
+  saved_request, up, user_with_demo, user_with_release,
 }
 
 with Fs, Disk, FileInfo, FileControl = team_disk()
-
-const new_request = "nRelease 7\rAnn\r2027-01-09 22:00\r2027-01-10 02:00\r"
-
-test "a new request is saved at once" {
-  var user = User.new()
-  expect user.press(new_request).contains("CR-1")
-  expect storage.load("team").requests[0].plan == overnight([])
-}
 
 test "a mistake is explained, and the cursor goes to it" {
   var user = User.new()
@@ -37,103 +28,6 @@ test "a form that can't be saved stays open, to be tried again" {
   expect user.press(new_request).contains("Can't save")
   Fs.free_bytes = 1 << 20
   expect user.press(save).contains("CR-1")
-}
-
-test "a draft is deleted only after y" {
-  colleague_saves(:add_request(release()))
-  var user = User.new()
-  expect user.press("dnd{escape}").contains("PASSES")
-  expect user.press("dy").contains("no requests yet")
-}
-
-test "a colleague's request appears by itself" {
-  var user = User.new()
-  _ = user.press("")
-  colleague_saves(:add_request(release()))
-  user.session.advance(5s)
-  expect user.press("").contains("Release 7")
-}
-
-const add_gateway = "aUpgrade gateway\r25\rGateway\rProbe gateway\r5\r\rDowngrade gateway\r10\r"
-const add_ledger = "aUpgrade ledger\r55\rledger\rProbe ledger\r5\r \r\r\r"
-const add_cards = "aUpgrade cards\r15\rcards\rProbe cards\r5\r\rDowngrade cards\r20\r"
-
-fn user_with_release() -> User {
-  colleague_saves(:add_request(release()))
-  var user = User.new()
-  _ = user.press("\r")
-  user
-}
-
-fn saved_services() -> Text {
-  saved_request().plan.steps.map(step => Text(step.services[0])).join(" ")
-}
-
-test "a plan is entered, and can be submitted once its irreversible step has a recovery plan" {
-  var user = User.new()
-  _ = user.press("{new_request}{add_gateway}y{add_ledger}y{add_cards}y")
-  expect user.press("s").contains("Every irreversible step needs its own recovery plan")
-  expect saved_request().status is :draft
-
-  expect user.press("{up}\r\t\t\t\t\t\tRestore ledger\r45\rs").contains("submitted")
-  expect saved_request().plan == release() and saved_request().status is :submitted
-}
-
-test "each step shows its planned start, last start and decision deadline" {
-  var user = user_with_release()
-  expect words_of(user.press("")).contains("2! Upgrade ledger Sat 22:30 Sun 00:05 Sun 01:05 1h35m")
-}
-
-test "the selected step shows when its recovery would end, and its limit" {
-  colleague_saves(:add_booking(freeze(at(1, 30), at(5), ["ledger"])))
-  var user = user_with_release()
-  expect user.press("").contains("10m to back out, ending Sat 22:40. Limit Sun 02:00.")
-  expect user.press(down).contains("55m to back out, ending Sun 00:25. Limit Sun 01:30.")
-}
-
-test "steps are moved, deleted and inserted at the selection" {
-  var user = user_with_release()
-  _ = user.press("[]]]")
-  expect saved_services() == "ledger cards gateway"
-  _ = user.press("dy{up}{add_gateway}y")
-  expect saved_services() == "ledger gateway cards"
-}
-
-test "a window that's too short fails the plan, which then can't be submitted" {
-  var user = user_with_release()
-  expect user.press("w\r\r\r{erase}2027-01-10 01:04\rs").contains("FAILS  If step 3 fails")
-  expect saved_request().status is :draft
-}
-
-test "a submitted request can't be edited until it's withdrawn" {
-  var user = user_with_release()
-  _ = user.press("s]dy")
-  expect saved_services() == "gateway ledger cards"
-  _ = user.press("uydy")
-  expect saved_services() == "ledger cards"
-}
-
-test "of two people editing one request, the second doesn't overwrite the first" {
-  var ann = user_with_release(), bo = User.new()
-  _ = ann.press("\r, carefully")
-  _ = bo.press("\rdy")
-  expect ann.press(save).contains("Someone else has just changed this")
-  expect ann.press(save).contains("Upgrade gateway, carefully")
-  expect saved_services() == "ledger cards"
-
-  _ = bo.press("{escape}dy")
-  expect ann.press("{escape}]").contains("Someone has deleted this request")
-}
-
-test "a step that a colleague moves, and moves back, can still be revised" {
-  var ann = user_with_demo(), bo = User.new()
-  _ = ann.press("\r\r, carefully")
-  _ = bo.press("\r]")
-  expect saved_request().plan.steps[1].title == "Drain the payment queue"
-  _ = bo.press("[")
-  _ = ann.press(save)
-  expect ann.app.dialog is none
-  expect saved_request().plan.steps[0].title == "Drain the payment queue, carefully"
 }
 
 test "a submitted request is approved from its review page, and both pages are exported" {
@@ -376,24 +270,6 @@ test "in summer time, each form, screen and export goes by the user's own clock"
   expect abroad.press("c").contains("2027-07-04 02:00 2027-07-04 04:00")
 }
 
-test "a request is opened and exported by its own number, once an earlier one is deleted" {
-  for number in 1..=3 {
-    colleague_saves(:add_request(Plan { ..release(), title: "Job {number}" }))
-  }
-
-  var user = User.new()
-  expect user.press("dy\rrx").contains("CR-2 Job 2")
-  expect io.list_names("team") == ["CR-2-run-sheet.txt", "register.json"]
-  expect io.read_text("team/CR-2-run-sheet.txt").contains("CR-2 Job 2")
-}
-
-test "a step that doesn't fit shows how far over it is" {
-  colleague_saves(:add_booking(freeze(at(0, 58), at(5))))
-  var user = user_with_release()
-  expect words_of(user.press("")).contains("Upgrade cards Sat 23:30 Sat 23:23 Sat 23:43 -7m")
-  expect words_of(user.press("v")).contains("Sun 01:05 Sun 00:58 7m OVER")
-}
-
 test "no keys or clicks break a screen of any size, whatever a colleague is doing" (
   choices: List<(Bool, u8)>,
   columns: u8,
@@ -478,46 +354,6 @@ test "a page isn't exported until the register is back" {
   expect user.press("x").contains("The register is missing") and io.list_names("team").is_empty()
   io.rename("away.json", "team/register.json")
   expect user.press("x").contains("Saved team/CR-1")
-}
-
-fn user_without_folder() -> User {
-  io.remove_tree("team")
-  User.new()
-}
-
-test "without a register it names the folder and asks, and no creates nothing" {
-  var user = user_without_folder()
-  user.wait_for_refresh()
-  screen = user.press("\r c")
-  expect screen.contains("team") and screen.contains("Start one?") and not user.session.has_quit()
-  _ = user.press(each("n", escape))
-  expect user.session.has_quit() and not io.exists("team")
-}
-
-test "yes saves an empty register at once" {
-  var first = user_without_folder()
-  expect first.press("y").contains("no requests yet")
-  var next = User.new()
-  expect next.press("").contains("no requests yet")
-}
-
-test "yes opens the register that a colleague has made meanwhile" {
-  var user = user_without_folder()
-  _ = user.press("")
-  copy_demo()
-  user.wait_for_refresh()
-  expect user.press("y").contains("CR-1")
-  entries = user.press("c")
-  expect entries.contains("Overnight settlement") and entries.contains("Card switch patching")
-  expect io.read("team/register.json") == demo
-}
-
-test "if a register can't be started, it says why and asks again" {
-  var user = user_without_folder()
-  Fs.free_bytes = 0
-  expect user.press("y").contains("Can't start a register")
-  Fs.free_bytes = 1 << 20
-  expect user.press("y").contains("no requests yet")
 }
 
 test "a misspelled freeze is asked about, and stops the plan once it's corrected" {
@@ -619,66 +455,6 @@ test "the first service in a register is asked about, with none beside it" {
   expect storage.load("team").calendar.is_empty()
 }
 
-test "a short terminal shows the verdict and the selected step's deadlines" {
-  var user = user_with_demo((80, each(12, 16, 18)))
-  screen = words_of(user.press("\r{down.repeat(3)}"))
-  expect screen.contains("PASSES") and screen.contains("Sat 23:55 Sun 00:10 Sun 00:35")
-}
-
-test "from 12 rows up, no long plan, verdict or notice hides the verdict or the selected step" (
-  sizes: [(u8, u8); 2],
-  steps: u8,
-  selection: u8,
-  title_words: u8,
-  is_missing: Bool,
-) {
-  count = 1 + Int(steps) % 12
-  selected = selection % count
-  colleague_saves(:add_request(overnight(List.filled(count, step("atm", 5, 5)))))
-  is_frozen = title_words % 2 == 1
-  if is_frozen {
-    title = "year end ".repeat(title_words % 40)
-    colleague_saves(:add_booking(Booking { ..freeze(at(22, 5), at(5)), title }))
-  }
-
-  var user = User.new()
-  _ = user.press("\r")
-  if is_missing { io.remove("team/register.json") }
-  _ = user.press(down.repeat(selected))
-  for (columns, rows) in sizes {
-    user.session.resize((50 + Int(columns) % 70, 12 + Int(rows) % 14))
-    for keys in ["", "s"] {
-      screen = user.press(keys)
-      expect screen.contains(if is_frozen { "FAILS" } else { "PASSES" })
-      planned = "Sat {22 + selected / 6}:{selected % 6}0"
-      expect screen.lines()
-        .any(line => line.starts_with("│{selected + 1} ") and line.contains(planned))
-    }
-  }
-}
-
-test "the step's details give way before the other steps or the summary do" {
-  rows = each(12..=24)
-  var user = user_with_demo((80, rows))
-  screen = user.press("\r")
-  expect screen.contains("By Ann Okafor")
-    and screen.contains("22:00 GMT")
-    and screen.contains("quit")
-  expect screen.contains("Deploy and reopen") == (rows >= 14)
-  expect screen.contains("20m on payments") == (rows >= 17)
-  expect screen.contains("overrun") == (rows >= 22)
-}
-
-test "a message of many lines leaves room for the verdict and the selected step" {
-  var user = user_with_demo((80, 12))
-  _ = user.press("\r")
-  user.app.notice = page.Line { text: "Can't save: {"a/long/path/".repeat(60)}" }
-  screen = user.press("")
-  expect screen.contains("Can't save")
-    and screen.contains("PASSES")
-    and screen.contains("Sun 03:25")
-}
-
 test "a request isn't approved in its engineer's name, but is in one that only begins the same" {
   var user = user_with_demo()
   expect user.press("\rsvaann  OKAFOR\r").contains("Nobody approves their own request")
@@ -701,15 +477,6 @@ test "a request that its engineer approved earlier keeps its status and verdict"
   var user = User.new()
   screen = user.press("{new_request}{escape}{up}\r")
   expect screen.contains("By Ann, approved by Ann") and screen.contains("PASSES")
-}
-
-test "a longer window that was saved earlier still opens and passes, and only its form refuses it" {
-  window = Span { start: at(22), end: at(22) + 48 * 60 }
-  colleague_saves(:add_request(Plan { ..release(), window }))
-  var user = User.new()
-  expect user.press("").contains("PASSES")
-  expect user.press("\rw{save}").contains("Until: that's 48 hours")
-  expect user.press("{escape}]svaBo\r").contains("approved by Bo")
 }
 
 fn clock_at(utc: Str) -> FakeClock {

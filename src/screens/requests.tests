@@ -1,13 +1,46 @@
-// These tests rename the demo's services. Times are on the night of Saturday 6 February 2027.
+// These tests add, open and delete requests, and rename the demo's services.
 import io
-import ../plan { Service }
-import ../samples { at, demo, freeze, london, team_disk }
+import ../plan { Plan, Service }
+import ../samples { at, demo, freeze, london, overnight, release, team_disk }
 import ../storage
 import ../users {
-  User, colleague_saves, down, erase, escape, new_freeze, save, saved_request, user_with_demo,
+  User, colleague_saves, down, erase, escape, new_freeze, new_request, save, saved_request,
+  user_with_demo,
 }
 
 with Fs, Disk, FileInfo, FileControl = team_disk()
+
+test "a new request is saved at once" {
+  var user = User.new()
+  expect user.press(new_request).contains("CR-1")
+  expect storage.load("team").requests[0].plan == overnight([])
+}
+
+test "a draft is deleted only after y" {
+  colleague_saves(:add_request(release()))
+  var user = User.new()
+  expect user.press("dnd{escape}").contains("PASSES")
+  expect user.press("dy").contains("no requests yet")
+}
+
+test "a colleague's request appears by itself" {
+  var user = User.new()
+  _ = user.press("")
+  colleague_saves(:add_request(release()))
+  user.session.advance(5s)
+  expect user.press("").contains("Release 7")
+}
+
+test "a request is opened and exported by its own number, once an earlier one is deleted" {
+  for number in 1..=3 {
+    colleague_saves(:add_request(Plan { ..release(), title: "Job {number}" }))
+  }
+
+  var user = User.new()
+  expect user.press("dy\rrx").contains("CR-2 Job 2")
+  expect io.list_names("team") == ["CR-2-run-sheet.txt", "register.json"]
+  expect io.read_text("team/CR-2-run-sheet.txt").contains("CR-2 Job 2")
+}
 
 fn step_services() -> List<List<Service>> { saved_request().plan.steps.map(step => step.services) }
 
