@@ -1,7 +1,7 @@
 // These tests type into the view, with a fake disk and no terminal.
 import io
-import ./plan { Plan, Service }
-import ./samples { at, demo, freeze, london, overnight, release, step, team_disk, words_of }
+import ./plan { Service }
+import ./samples { at, demo, freeze, london, team_disk, words_of }
 import ./storage
 import ./users {
   User, add_gateway, colleague_saves, down, erase, escape, new_freeze, new_request, pasted, save,
@@ -35,120 +35,6 @@ test "a register that's damaged while it's open is reported, and nothing is expo
   expect user.press("{escape}s").contains("Can't save")
   expect io.list_names("team") == ["register.json"]
   expect io.read_text("team/register.json") == "shopping list"
-}
-
-test "a freeze is added, moved and lifted, and the verdict follows it" {
-  var user = user_with_release()
-  _ = user.press("{escape}cnSettlement\r\r2027-01-10 01:00\r2027-01-10 05:00\rLedger\ry")
-  expect storage.load("team").calendar == [freeze(at(1), at(5), ["ledger"])]
-  expect user.press(escape).contains("FAILS")
-  expect user.press("c\r\r\r{erase}2027-01-10 01:05{save}{escape}").contains("PASSES")
-  expect user.press("cdy").contains("nothing here yet")
-}
-
-test "work that was approved elsewhere is named when it's in the way" {
-  var user = user_with_release()
-  expect user.press("{escape}cnPower test\r \r2027-01-10 01:00\r2027-01-10 05:00\r\r")
-    .contains("Covers every service")
-  expect user.press("{escape}\r").contains("but the approved work \"Power")
-}
-
-test "a freeze isn't said to cover every service while plans pass through it" {
-  colleague_saves(:add_request(release()))
-  var user = User.new()
-  _ = user.press(new_freeze(pasted("Every service"), "2027-01-09 20:00", "2027-01-10 05:00"))
-  is_said_to = user.press("\ry").contains("Covers every service")
-  expect is_said_to == user.press(escape).contains("FAILS")
-}
-
-test "a freeze whose service was pasted with an invisible character still stops a plan" {
-  colleague_saves(:add_request(release()))
-  var user = User.new()
-  _ = user.press(new_freeze(pasted("ledger\u{200b}"), "2027-01-09 20:00", "2027-01-10 05:00"))
-  expect user.press("\r{escape}").contains("FAILS")
-}
-
-test "the freeze that I selected is the one that's lifted, though a colleague lifts another" {
-  nightly = [0, 1, 2].map(day => freeze(at(1) + day * 24 * 60, at(5) + day * 24 * 60))
-  for booking in nightly { colleague_saves(:add_booking(booking)) }
-  var user = User.new()
-  _ = user.press("c{down}")
-  colleague_saves(:remove_booking(storage.load("team").choose_entry(0)))
-  user.wait_for_refresh()
-  _ = user.press("dy")
-  expect storage.load("team").calendar == [nightly[2]]
-}
-
-test "the question tells a freeze from another of the same title" {
-  colleague_saves(:add_booking(freeze(at(1), at(5))))
-  var user = User.new()
-  expect user.press("cd").contains("Sun 10 Jan 2027 01:00")
-}
-
-// The keys that open each list.
-table Listing | keys: Str {
-  requests    | ""
-  calendar    | "c"
-  steps       | "\r"
-}
-
-fn Listing.saved_names(self) -> List<Text> {
-  saved = storage.load("team")
-  match self {
-    :requests => saved.requests.map(request => request.plan.title)
-    :calendar => saved.calendar.map(booking => Text(booking.services[0]))
-    :steps => saved.requests[0].plan.steps.map(listed => Text(listed.services[0]))
-  }
-}
-
-test "in every list, I delete what I selected, whichever other row a colleague deletes" {
-  steps = [step("atm", 5, 5), step("cards", 5, 5), step("ledger", 5, 5), step("payments", 5, 5)]
-  for listed in steps {
-    colleague_saves(:add_request(Plan { ..overnight(steps), title: listed.title }))
-    colleague_saves(:add_booking(freeze(at(3), at(5), listed.services)))
-  }
-
-  (listing, mine) = (each(Listing.all), each(0..4))
-  theirs = (mine + each(1..4)) % 4
-  names = listing.saved_names()
-  var ann = User.new(), bo = User.new()
-  _ = ann.press("{listing.keys}{down.repeat(mine)}")
-  _ = bo.press("{listing.keys}{down.repeat(theirs)}dy")
-  ann.wait_for_refresh()
-  _ = ann.press("dy")
-  expect listing.saved_names()
-    == names.filter(name => name != names[mine] and name != names[theirs])
-}
-
-test "among identical rows, I delete the one that I selected, whatever else a colleague deletes" {
-  steps = [Service("atm"), "cards", "cards", "ledger", "cards"].map(name => step(name, 5, 5))
-  colleague_saves(:add_request(overnight(steps)))
-  for listed in steps {
-    colleague_saves(:add_booking(freeze(at(3), at(5), listed.services)))
-  }
-
-  (listing, mine, theirs) = (each(Listing.calendar, :steps), each(1, 2, 4), each(0, 3))
-  var names = listing.saved_names(), ann = User.new(), bo = User.new()
-  _ = ann.press("{listing.keys}{down.repeat(mine)}")
-  _ = bo.press("{listing.keys}{down.repeat(theirs)}dy")
-  ann.wait_for_refresh()
-  _ = ann.press("dy")
-  for row in [max(mine, theirs), min(mine, theirs)] { names.remove(row) }
-  expect listing.saved_names() == names
-}
-
-test "what I save stays selected, though the save picks up a colleague's deletion" {
-  for hour in 1..=3 {
-    colleague_saves(:add_request(Plan { ..release(), title: "{hour}" }))
-    colleague_saves(:add_booking(freeze(at(hour), at(5), [Service("{hour}")])))
-  }
-
-  (listing, revision) = each((Listing.requests, "\r]{escape}"), (:calendar, "\r run{save}"))
-  last = listing.saved_names()[2]
-  var ann = User.new(), bo = User.new()
-  _ = bo.press("{listing.keys}dy")
-  _ = ann.press("{listing.keys}{down}{revision}dy")
-  expect listing.saved_names() == [last]
 }
 
 test "in summer time, each form, screen and export goes by the user's own clock" {

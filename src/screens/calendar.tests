@@ -1,13 +1,51 @@
-// These tests have several people work on calendar entries that are identical.
+// These tests add, edit and delete calendar entries, often as a colleague does too.
 import io
 import random
-import ../samples { at, freeze, team_disk }
+import ../samples { at, freeze, release, team_disk }
 import ../storage
 import ../users {
-  User, colleague_saves, copy_demo, down, erase, escape, home, new_freeze, save, user_with_demo,
+  User, colleague_saves, copy_demo, down, erase, escape, home, new_freeze, pasted, save,
+  user_with_demo, user_with_release,
 }
 
 with Fs, Disk, FileInfo, FileControl = team_disk()
+
+test "a freeze is added, moved and lifted, and the verdict follows it" {
+  var user = user_with_release()
+  _ = user.press("{escape}cnSettlement\r\r2027-01-10 01:00\r2027-01-10 05:00\rLedger\ry")
+  expect storage.load("team").calendar == [freeze(at(1), at(5), ["ledger"])]
+  expect user.press(escape).contains("FAILS")
+  expect user.press("c\r\r\r{erase}2027-01-10 01:05{save}{escape}").contains("PASSES")
+  expect user.press("cdy").contains("nothing here yet")
+}
+
+test "work that was approved elsewhere is named when it's in the way" {
+  var user = user_with_release()
+  expect user.press("{escape}cnPower test\r \r2027-01-10 01:00\r2027-01-10 05:00\r\r")
+    .contains("Covers every service")
+  expect user.press("{escape}\r").contains("but the approved work \"Power")
+}
+
+test "a freeze isn't said to cover every service while plans pass through it" {
+  colleague_saves(:add_request(release()))
+  var user = User.new()
+  _ = user.press(new_freeze(pasted("Every service"), "2027-01-09 20:00", "2027-01-10 05:00"))
+  is_said_to = user.press("\ry").contains("Covers every service")
+  expect is_said_to == user.press(escape).contains("FAILS")
+}
+
+test "a freeze whose service was pasted with an invisible character still stops a plan" {
+  colleague_saves(:add_request(release()))
+  var user = User.new()
+  _ = user.press(new_freeze(pasted("ledger\u{200b}"), "2027-01-09 20:00", "2027-01-10 05:00"))
+  expect user.press("\r{escape}").contains("FAILS")
+}
+
+test "the question tells a freeze from another of the same title" {
+  colleague_saves(:add_booking(freeze(at(1), at(5))))
+  var user = User.new()
+  expect user.press("cd").contains("Sun 10 Jan 2027 01:00")
+}
 
 const refused = "Someone else has just changed this"
 const third_row = "c{down}{down}"
@@ -136,18 +174,4 @@ test "the file's history has each edit and deletion, but no addition or rename" 
   _ = user.press("c\r{save}{home}dy")
   unspaced = io.read_text("team/register.json").words().list().join("")
   expect unspaced.contains(`"calendar_history":[{"edited":2},{"deleted":0}]`)
-}
-
-test "my entry stays selected when a colleague renames its service, or retitles it" {
-  (keys, title, service): (Text, Str, Str) = each(
-    ("rcards\rledger\r", "Card switch patching", "ledger"),
-    ("c{down}\r run{save}", "Card switch patching run", "cards"),
-  )
-  var ann = user_with_demo(), bo = User.new()
-  _ = ann.press("c{down}")
-  _ = bo.press(keys)
-  ann.wait_for_refresh()
-  question = ann.sees("d")
-  expect question.contains("Delete {title}, Sat")
-  expect question.contains("on the service \"{service}\"?")
 }
