@@ -1,7 +1,8 @@
 // These tests hold drawn nights against the model.
 import random
 import zone { Zone }
-import ./model { Turn, minutes_to_run, minutes_to_undo, night_of, squeezed_run }
+import ./histories { Turn, night_of, squeezed_run }
+import ./model { minutes_to_run, minutes_to_undo }
 import ./register { Register }
 import ./samples { at }
 

@@ -1,4 +1,4 @@
-import ./model { history }
+import ./histories { history }
 import ./plan { Instant, Service, Span }
 import ./samples { approval, at, freeze, on_time, overnight, release, rename, replay, step }
 

@@ -1,4 +1,5 @@
-import ./model { Model, history, minutes_to_undo, planned_start }
+import ./histories { history }
+import ./model { Model, minutes_to_undo, planned_start }
 import ./plan { Instant, Plan, Service, Span, service_key }
 import ./register { Change }
 import ./samples {
