@@ -102,10 +102,14 @@ test "a long field wraps under itself, and control characters are left out" {
   expect not page.text().contains("\x1b")
 }
 
-test "a procedure of several lines keeps them" {
+test "a procedure of several lines keeps them, and so does a field" {
   var page = Page {}
-  page.field("Undo", "stop\n\trestore")
+  page.procedure("Undo", "stop\n\trestore")
   expect page.text() == "  Undo        stop\n                restore\n"
+
+  page = Page {}
+  page.field("Reason", "stuck\n\tagain")
+  expect page.text() == "  Reason      stuck\n                again\n"
 }
 
 test "a broken procedure fits its screen, and loses not even a space" (typed: Text, gap: u8) {
