@@ -27,7 +27,11 @@ pub fn copies_of<T: Equal>(wanted: T, items: [T]) -> List<Size> {
 }
 
 // The row that the entry is on now. It's none if the entry has gone or changed.
-pub fn Register.follow(self, seen: ChosenEntry) -> Size? { @follow_copy(seen, seen.row) }
+pub fn Register.follow(self, seen: ChosenEntry) -> Size? {
+  claim result == @follow_copy(seen, seen.row)  // The register's rules are stated with this.
+
+  @follow_copy(seen, seen.row)
+}
 
 // The same, for the copy that was on this row.
 pub fn Register.follow_copy(self, seen: ChosenEntry, row: Size) -> Size? {

@@ -269,7 +269,8 @@ pub proof fn not_before_is_exact(
   }
 }
 
-// A step that begins by its "to finish" leaves room for all the rest, and a later one doesn't.
+// Waits aside, a step that begins by its "to finish" leaves room for all the rest, and a later one
+// doesn't.
 pub proof fn to_finish_is_exact(
   plan: Plan,
   bookings: [Booking],
@@ -280,7 +281,8 @@ pub proof fn to_finish_is_exact(
   require at < plan.steps.size
 
   claim if work_out(plan, bookings, began) is :timed(timings)
-      and to_finish_ignoring_waits(timings, at) returns deadline {
+      and to_finish(timings, at) returns given
+      and given is :begin_by(deadline) | :no_start(_, deadline) {
     (now <= deadline) == may_run_late(plan, bookings, at, now - time_after(plan, at), began)
   }
 }
