@@ -28,6 +28,7 @@
 
 ### Forms
 - A field with nothing visible in it is blank.
+- Alt with a key never closes a form or answers a question, and Alt-Backspace deletes a word.
 - Durations are whole minutes, up to a year. A step takes at least a minute.
 - A time that the clocks skip is refused. One that they repeat needs its offset, as in `2027-10-31 01:30 +0100`.
 - A window's 24 hours are elapsed time, and only its form checks them. So if the file has a longer window, that has to be shortened before the title or the engineer can be changed. A calendar entry may be any length.
@@ -51,12 +52,12 @@
 - Submitting reserves no time, so a request can lose its time to one that's approved first.
 - An approved or running request reserves each of its services for all the time that its deadlines allowed at approval, and not only until its planned finish.
 - If a booking that an approved request was fitted around is lifted or ends early, its pages still name and count that booking until it's withdrawn.
-- A calendar entry is never refused for clashing with an approved request. That request keeps its status, and is flagged.
+- A calendar entry is never refused for clashing with an approved request, even if it's renamed onto that request's services. That request keeps its status, and is flagged as FAILS or CHANGED.
 
 ### The run
 - If a colleague withdraws the request, its open run screen says so, and gives no instruction.
 - A key that can't be recorded is refused at once, without its question.
-- Only a record on the same request refuses an answer, or stands in for a clock that's behind. It never ends a WAIT.
+- An event is timed at its answer, by the clock or by the request's last record if that's later. Deadlines go by that time too, but only the clock itself ends a WAIT. Another request's record doesn't stand in for the clock, or make my answer out of date.
 - A request is still "running" while it's being backed out. It keeps others waiting, on the services of every step that it has begun, until it ends, even after its window has closed.
 - A step that waits for no booking has the window's opening as its "not before".
 - If several last starts have passed, the instruction names the one that passed first. A tie goes to the earlier step. After that it names the first step whose "not before" is after its last start.
@@ -68,14 +69,14 @@
 - The run sheet's "No start would finish" goes by the estimates, even for a step that has begun. So a run that's ahead can have it on a step that has passed, and GO for the next.
 - Backing out doesn't tick "Fail" on the run sheet, since the check may never have been made.
 - Only an exported page has the date, time and zone of the export under its title, and a warning that it isn't updated. It's never recalled.
-- On the screen, a procedure's lines use the terminal's whole width, and a space at a break stays before the "↩". On any page, its duration follows its last line, and a tab is two spaces.
+- An export keeps each typed line of a procedure whole, however long. On the screen they use the terminal's whole width, and one that has to be broken ends in "↩", after any space at the break. On any page, a procedure's duration follows its last line, and a tab is two spaces.
 - From 12 rows up, a request's screen shows its verdict and the selected step's row. The step's details give way first, to as many as four step rows. Then the other step rows go, then the window and the engineer, and last the end of a long verdict or message.
 - From 12 rows up, the run screen shows the time, and the instruction with its deadline. The instruction's details and then the record are under those, and scroll if they don't fit.
 
 ### Working with colleagues
 - Colleagues' changes appear within 5 seconds, except on the review page, which stays as it was opened until you approve it, or an approval or an export is refused because something changed.
 - The selection stays on its request, step or calendar entry when a colleague changes the others.
-- Saving a calendar entry's form counts as editing it, even if nothing was retyped. A copy that's added after my question or form was opened doesn't refuse my answer, whatever then becomes of it.
+- Deleting or editing a calendar entry is refused if a colleague has deleted or edited it, or an identical entry, since I opened the question or form. Saving its form counts as editing it, even if nothing was retyped. A copy that's added meanwhile doesn't refuse my answer, whatever then becomes of it.
 - A request that a colleague changes, and then puts back exactly as it was, counts as unchanged.
 
 ### The register's file

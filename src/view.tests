@@ -2,9 +2,22 @@
 import io
 import ./samples { at, freeze, london, team_disk, words_of }
 import ./storage
-import ./users { User, add_gateway, colleague_saves, escape, new_freeze, save, user_with_release }
+import ./users {
+  User, add_gateway, colleague_saves, escape, new_freeze, save, user_with_demo, user_with_release,
+}
 
 with Fs, Disk, FileInfo, FileControl = team_disk()
+
+test "the example in README.md" {
+  var user = user_with_demo()
+  screen = user.sees("\r")
+  expect screen.contains("PASSES Any one failed step can be recovered, with 15m to spare.")
+  expect screen.contains("3! Migrate the ledger schema Sat 22:55 Sat 23:50 Sun 00:50 55m")
+  expect user.sees("s").contains("submitted")
+  expect user.sees("vaCy\r").contains("approved by Cy")
+  expect user.sees("{escape}rx").contains("Saved team/CR-1-run-sheet.txt")
+  expect io.read_text("team/CR-1-run-sheet.txt").contains("To finish   Begin by Sat 22:15,")
+}
 
 test "in summer time, each form, screen and export goes by the user's own clock" {
   var user = User.new(local: london())
