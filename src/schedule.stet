@@ -281,8 +281,11 @@ pub proof fn to_finish_is_exact(
   require at < plan.steps.size
 
   claim if work_out(plan, bookings, began) is :timed(timings)
-      and to_finish(timings, at) returns given
-      and given is :begin_by(deadline) | :no_start(_, deadline) {
+      and to_finish(timings, at) returns given {
+    deadline = match given {
+      :begin_by(time) | :no_start(_, time) => time
+    }
+
     (now <= deadline) == may_run_late(plan, bookings, at, now - time_after(plan, at), began)
   }
 }
