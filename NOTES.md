@@ -41,7 +41,7 @@
 
 ### Renaming a service
 - Each field of the form takes one name, with no comma. The old name has to be known, and the new one has to differ from it. A new name that isn't known is asked about, once nothing else refuses the rename.
-- Only whole names are replaced. A step or entry that would list the new name twice keeps just the first.
+- Only whole names are replaced, and only in lists of services. A step or entry that would list the new name twice keeps just the first.
 - If requests that aren't drafts refuse a rename, the message names the first that has begun, or else the first to withdraw.
 - A rename is refused if a colleague has added, changed or deleted a request or calendar entry with the old name since the form was opened. Close the form, and open it again.
 - The bookings that are kept in an approval or by an ended request aren't renamed. An approved request's review page then lists such an entry under both names, as it does after any edit.
@@ -57,7 +57,7 @@
 ### The run
 - If a colleague withdraws the request, its open run screen says so, and gives no instruction.
 - A key that can't be recorded is refused at once, without its question.
-- An event is timed at its answer, by the clock or by the request's last record if that's later. Deadlines go by that time too, but only the clock itself ends a WAIT. Another request's record doesn't stand in for the clock, or make my answer out of date.
+- An event is timed at its answer, by the clock or by the request's last record if that's later. That time also decides whether a deadline has passed, but only the clock itself ends a WAIT. Another request's record doesn't stand in for the clock, or make my answer out of date.
 - A request is still "running" while it's being backed out. It keeps others waiting, on the services of every step that it has begun, until it ends, even after its window has closed.
 - A step that waits for no booking has the window's opening as its "not before".
 - If several last starts have passed, the instruction names the one that passed first. A tie goes to the earlier step. After that it names the first step whose "not before" is after its last start.

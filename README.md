@@ -115,7 +115,7 @@ A *booking* here is a calendar entry, or time that's kept for another request.
 - **The deadlines.** Any time up to a "last start" or a "decide by" leaves room to back out, and no later time does. An approved or running request's deadlines are never later than they were at approval.
 - **Approval.** Only a plan that passes is submitted or approved, and it can't change until it's a draft again. An approval is refused if it's in the engineer's name, or if the request or a booking that counts differs from the approver's copy. It takes no time from another approved or running request.
 - **The run.** A step is allowed to begin, with GO or BEHIND, only if it could fail its check and be backed out in time. After GO, beginning by the time given leaves room to finish, if nothing else holds the work up. CHECK lasts exactly until the time that it names, unless the register changes. No step begins on a service that another running request has begun on. A record stays in order, and loses nothing.
-- **The register.** A change is accepted exactly when it keeps to the [register's rules](src/register_rules.stet), and then does just what was asked. Nothing is lost or altered except by someone with an up-to-date copy of it, and the calendar entry that's deleted or edited is the very one that was chosen. A rename replaces the old name in every step and calendar entry, and takes no step out from under a freeze.
+- **The register.** A change is accepted exactly when it keeps to the [register's rules](src/register_rules.stet), and then does just what was asked. No change loses or alters a request or calendar entry unless its author has an up-to-date copy, and the entry that's deleted or edited is the very one that was chosen. A rename replaces the old name in every step and calendar entry, and takes no step out from under a freeze.
 - **Saving.** A change counts as saved only once the file's update has succeeded. A register is started only by `y` on the screen that asks, and never replaces a file. Nothing else is written but exports.
 
 The proofs take your estimates as true. They stop at the numbers, the register in memory and the calls that are made, and they don't rule out a panic. [src/rules.stet](src/rules.stet) says what "fit" means, and `stet prove --list-claims` lists every claim.
